@@ -1,0 +1,128 @@
+// What a puzzle tells the player, and what it takes to solve one.
+import ./color { Color, mix, opposite, tinted }
+import ./grid { Extent, Spot }
+
+// `jump` is how far the eye moved to get here, if that's given. `seen` has the tinted color of
+// each cell of the view.
+pub data Glance { jump: Spot?, seen: Map<Spot, Color> }
+
+// The eye begins at `start`. That opening stare is `glances[0]`, and nothing of it is remembered
+// but its ghost, so every view that the player gets is a tinted one.
+pub data Puzzle {
+  wall: Extent,
+  view: Extent,
+  start: Spot,
+  glances: List<Glance>,
+  given: Map<Spot, Color>,
+}
+  where wall.holds(view)
+    and glances.size > 0
+    and glances.all(glance => glance.seen.all((cell, _) => view.has(cell)))
+
+// An answer, or part of one: the colors of tiles, and each glance's top left corner by its number.
+pub data Board { tiles: Map<Spot, Color> = Map(), places: Map<Int, Spot> = Map() }
+
+// The places where a glance is wholly on the wall.
+pub fn Puzzle.room(self) -> Extent { @wall.room_for(@view) }
+
+// What's known before any thinking.
+pub fn Puzzle.opening(self) -> Board {
+  var board = Board { tiles: @given }
+  board.places[0] = @start
+  board
+}
+
+// Whether this board has everything that `part` has.
+pub fn Board.includes(self, part: Board) -> Bool {
+  part.tiles.all((spot, color) => @tiles.get(spot) == color)
+    and part.places.all((number, place) => @places.get(number) == place)
+}
+
+// Whether something on the board breaks a rule, whatever its blanks turn out to be.
+pub fn Puzzle.has_clash(self, board: Board) -> Bool {
+  claim result == any number in 0..@glances.size { @clashes_at(board, number) }
+
+  for number in 0..@glances.size {
+    if @clashes_at(board, number) { return true }
+  }
+
+  false
+}
+
+fn Puzzle.clashes_at(self, board: Board, number: Int) -> Bool {
+  require 0 <= number < @glances.size
+
+  place = board.places.get(number) else return false
+  if not @room().has(place) { return true }
+  if number == 0 { return false }
+  previous = board.places.get(number - 1) else return false
+  if not @room().has(previous) { return true }
+  glance = @glances[number]
+  if glance.jump is some(jump) and place.minus(previous) != jump { return true }
+
+  glance.seen.any((cell, seen) => {
+    before = board.tiles.get(previous.plus(cell)) else return false
+    now = board.tiles.get(place.plus(cell)) else return false
+    tinted(before, now) != seen
+  })
+}
+
+pub fn Puzzle.is_filled(self, board: Board) -> Bool {
+  claim result
+    == ((every number in 0..@glances.size { board.places.has(number) })
+      and (every spot: Spot {
+        if @wall.has(spot) { board.tiles.has(spot) }
+      }))
+
+  for number in 0..@glances.size {
+    if not board.places.has(number) { return false }
+  }
+
+  @wall.spots().all(spot => board.tiles.has(spot))
+}
+
+pub fn Puzzle.is_solved_by(self, board: Board) -> Bool {
+  claim result == solves(self, board)
+
+  if not board.includes(@opening()) or not @is_filled(board) { return false }
+  prove every number in 0..@glances.size {
+    explains(self, board, number) == not @clashes_at(board, number)
+  } by {
+    a_full_board_explains_or_clashes(self, board, number)
+  }
+
+  not @has_clash(board)
+}
+
+// The rules, as the proofs state them. Every tile has a color, the start and the true tiles are
+// kept, and every glance is explained.
+pub spec fn solves(puzzle: Puzzle, answer: Board) -> Bool {
+  (every spot: Spot {
+    if puzzle.wall.has(spot) { answer.tiles.has(spot) }
+  })
+    and (every spot, color in puzzle.given { answer.tiles.get(spot) == color })
+    and answer.places.get(0) == puzzle.start
+    and (every number in 0..puzzle.glances.size { explains(puzzle, answer, number) })
+}
+
+// The glance is on the wall, follows its jump if that's given, and shows what the chart says.
+pub spec fn explains(puzzle: Puzzle, answer: Board, number: Int) -> Bool {
+  glance = puzzle.glances.get(number) else return false
+  place = answer.places.get(number) else return false
+  if number == 0 { return puzzle.room().has(place) }
+  previous = answer.places.get(number - 1) else return false
+
+  puzzle.room().has(previous)
+    and puzzle.room().has(place)
+    and (if glance.jump is some(jump) { place.minus(previous) == jump } else { true })
+    and (every cell, seen in glance.seen {
+      answer.tiles.get(previous.plus(cell)) is some(before)
+        and answer.tiles.get(place.plus(cell)) is some(now)
+        and seen == mix(now, opposite(before))
+    })
+}
+
+proof fn a_full_board_explains_or_clashes(puzzle: Puzzle, board: Board, number: Int) {
+  require puzzle.is_filled(board) and 0 <= number < puzzle.glances.size
+  claim explains(puzzle, board, number) == not puzzle.clashes_at(board, number)
+}
