@@ -41,6 +41,9 @@ pub fn Board.includes(self, part: Board) -> Bool {
 // Whether something on the board breaks a rule, whatever its blanks turn out to be.
 pub fn Puzzle.has_clash(self, board: Board) -> Bool {
   claim result == any number in 0..@glances.size { @clashes_at(board, number) }
+  claim every answer: Board {
+    if result and solves(self, answer) { not answer.includes(board) }
+  }
 
   for number in 0..@glances.size {
     if @clashes_at(board, number) { return true }

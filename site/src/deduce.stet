@@ -1,0 +1,185 @@
+// Solves a puzzle as a person would, one forced step at a time. The setter uses it to make sure of
+// a single answer, and the hints are its steps.
+import ./color { Color, tile_before, tile_now }
+import ./grid { Spot }
+import ./puzzle { Board, Puzzle, explains, solves }
+
+// What it may take to rule out a landing place. At a `glance`, tiles that are already known clash
+// with it. With `lookahead`, the clash may only turn up after reading the chart from there.
+pub type Depth = glance | lookahead
+
+// One of the two tiles in a mixture: the one that left the ghost, or the one that's seen through
+// it.
+pub type Role = before | now
+
+pub data Reading { number: Int, cell: Spot, role: Role, spot: Spot, color: Color }
+
+pub type Step =
+  | read_chart(Reading)
+  | follow_jump(number: Int, place: Spot)
+  | only_fit(number: Int, place: Spot)
+
+spec fn completes(puzzle: Puzzle, board: Board, answer: Board) -> Bool {
+  solves(puzzle, answer) and answer.includes(board)
+}
+
+spec fn is_true_of(step: Step, answer: Board) -> Bool {
+  match step {
+    :read_chart(reading) => answer.tiles.get(reading.spot) == reading.color
+    :follow_jump(number, place) | :only_fit(number, place) => answer.places.get(number) == place
+  }
+}
+
+// A step is forced if it's true of every solution that agrees with the board.
+spec fn is_forced(puzzle: Puzzle, board: Board, step: Step) -> Bool {
+  every answer: Board {
+    if completes(puzzle, board, answer) { is_true_of(step, answer) }
+  }
+}
+
+// Takes steps until there are none left.
+pub fn deduce(puzzle: Puzzle, depth: Depth) -> Board {
+  claim every answer: Board {
+    if solves(puzzle, answer) { answer.includes(result) }
+  }
+
+  var board = puzzle.opening()
+  while next_step(puzzle, board, depth) is some(step) {
+    invariant every answer: Board {
+      if solves(puzzle, answer) { answer.includes(board) }
+    }
+
+    apply(edit board, step)
+  }
+
+  board
+}
+
+// The easiest step that there is.
+pub fn next_step(puzzle: Puzzle, board: Board, depth: Depth) -> Step? {
+  claim if result is some(step) { is_forced(puzzle, board, step) }
+
+  if jump_step(puzzle, board) is some(step) { return step }
+  if chart_step(puzzle, board) is some(step) { return step }
+  if fit_step(puzzle, board, :glance) is some(step) { return step }
+  if depth == :lookahead { fit_step(puzzle, board, :lookahead) } else { none }
+}
+
+pub fn apply(edit board: Board, step: Step) {
+  claim every answer: Board {
+    if answer.includes(old board) and is_true_of(step, answer) { answer.includes(board) }
+  }
+
+  match step {
+    :read_chart(reading) => board.tiles[reading.spot] = reading.color
+    :follow_jump(number, place) | :only_fit(number, place) => board.places[number] = place
+  }
+}
+
+// Where one end of a given jump is known, so is the other.
+fn jump_step(puzzle: Puzzle, board: Board) -> Step? {
+  claim if result is some(step) { is_forced(puzzle, board, step) }
+
+  for number in 1..puzzle.glances.size {
+    jump = puzzle.glances[number].jump else continue
+    match (board.places.get(number - 1), board.places.get(number)) {
+      (some(previous), none) => return :follow_jump(number, previous.plus(jump))
+      (none, some(place)) => return :follow_jump(number - 1, place.minus(jump))
+      else => continue
+    }
+  }
+
+  none
+}
+
+fn chart_step(puzzle: Puzzle, board: Board) -> Step? {
+  claim if result is some(step) { is_forced(puzzle, board, step) }
+
+  for number in 1..puzzle.glances.size {
+    if read_glance(puzzle, board, number) is some(step) { return step }
+  }
+
+  none
+}
+
+// Where one tile of a mixture is known, the chart gives the other.
+fn read_glance(puzzle: Puzzle, board: Board, number: Int) -> Step? {
+  require 1 <= number < puzzle.glances.size
+  claim if result is some(step) { is_forced(puzzle, board, step) }
+
+  previous = try board.places.get(number - 1)
+  place = try board.places.get(number)
+  for cell, seen in puzzle.glances[number].seen {
+    (left, reached) = (previous.plus(cell), place.plus(cell))
+    (role, spot, color) = match (board.tiles.get(left), board.tiles.get(reached)) {
+      (some(before), none) => (Role.now, reached, tile_now(before, seen))
+      (none, some(now)) => (Role.before, left, tile_before(now, seen))
+      else => continue
+    }
+
+    return :read_chart(Reading { number, cell, role, spot, color })
+  }
+
+  none
+}
+
+fn fit_step(puzzle: Puzzle, board: Board, depth: Depth) -> Step? {
+  claim if result is some(step) { is_forced(puzzle, board, step) }
+
+  for number in 1..puzzle.glances.size {
+    if board.places.has(number) { continue }
+    if only_place(puzzle, board, number, depth) is some(place) { return :only_fit(number, place) }
+  }
+
+  none
+}
+
+// Where the glance landed, if every other place leads to a clash.
+fn only_place(puzzle: Puzzle, board: Board, number: Int, depth: Depth) -> Spot? {
+  require 0 <= number < puzzle.glances.size
+  claim if result is some(place) { is_forced(puzzle, board, :only_fit(number, place)) }
+
+  places = puzzle.room().spots()
+  var found: Spot? = none
+  for tried, place in places {
+    invariant every answer: Board {
+      if completes(puzzle, board, answer) and answer.places.get(number) is some(truth) {
+        found == truth or not places[..tried].has(truth)
+      }
+    }
+
+    if leads_to_clash(puzzle, board, number, place, depth) { continue }
+    if found is not none { return none }
+    found = place
+  }
+
+  found
+}
+
+fn leads_to_clash(puzzle: Puzzle, board: Board, number: Int, place: Spot, depth: Depth) -> Bool {
+  claim every answer: Board {
+    if result and completes(puzzle, board, answer) { answer.places.get(number) != place }
+  }
+
+  var trial = copy board
+  trial.places[number] = place
+  while consequence(puzzle, trial, depth) is some(step) {
+    invariant every answer: Board {
+      if completes(puzzle, board, answer) and answer.places.get(number) == place {
+        answer.includes(trial)
+      }
+    }
+
+    apply(edit trial, step)
+  }
+
+  puzzle.has_clash(trial)
+}
+
+// The next thing that follows from a trial landing. A trial that has already clashed needs no more.
+fn consequence(puzzle: Puzzle, trial: Board, depth: Depth) -> Step? {
+  claim if result is some(step) { is_forced(puzzle, trial, step) }
+
+  if jump_step(puzzle, trial) is some(step) { return step }
+  if depth == :glance or puzzle.has_clash(trial) { none } else { chart_step(puzzle, trial) }
+}
