@@ -1,0 +1,70 @@
+// Names every wall that can be played, so that an address is enough to set it again.
+import random
+import ./color { Color }
+import ./gallery { exhibits, large_view, small_view, wide_view }
+import ./grid { Extent }
+import ./level { Level }
+import ./mosaic { Mosaic, read_picture }
+import ./setter { Recipe, set_level }
+
+pub table Scale | label: Str {
+  small         | "Small"
+  medium        | "Medium"
+  large         | "Large"
+}
+
+pub type ExhibitNumber = Int where 1 <= it <= exhibits.size
+
+pub type WallId = exhibit(ExhibitNumber) | patchwork(scale: Scale, seed: u32)
+
+// The wall's name in an address and in storage, such as "3" or "medium-4711".
+pub fn WallId.key(self) -> Text {
+  match self {
+    :exhibit(number) => "{number}"
+    :patchwork(scale, seed) => "{scale.name}-{seed}"
+  }
+}
+
+pub fn WallId.from_key(key: Str) -> WallId? {
+  (first, rest) = key.cut('-')
+  seed = rest else return :exhibit(try ExhibitNumber.of(try first.to_int()))
+  :patchwork(try Scale.from_name(first), try u32.of(try seed.to_int()))
+}
+
+pub fn WallId.label(self) -> Text {
+  match self {
+    :exhibit(number) => "Wall {number}"
+    :patchwork(scale, seed) => "{scale.label} patchwork {seed}"
+  }
+}
+
+pub fn WallId.level(self) -> Level {
+  match self {
+    :exhibit(number) => {
+      exhibit = exhibits[number - 1]
+      set_level(read_picture(exhibit.picture), exhibit.recipe, exhibit.seed)
+    }
+    :patchwork(scale, seed) => set_level(patchwork(extent_of(scale), seed), recipe_of(scale), seed)
+  }
+}
+
+pub table extent_of(scale: Scale) -> Extent {
+  :small  => Extent { width: 4, height: 4 }
+  :medium => Extent { width: 6, height: 5 }
+  :large  => Extent { width: 7, height: 7 }
+}
+
+table recipe_of(scale: Scale) -> Recipe {
+  :small  => Recipe { view: small_view, unknown_jumps: 2, shows_start: true }
+  :medium => Recipe { view: wide_view, unknown_jumps: 4, shows_start: true }
+  :large  => Recipe { view: large_view, unknown_jumps: 5, depth: :lookahead }
+}
+
+// The colors are dealt evenly, so no patchwork is so plain that its glances can't be placed.
+fn patchwork(extent: Extent, seed: u32) -> Mosaic {
+  var rng = random.stream(seed, 1), spots = extent.spots()
+  rng.shuffle(edit spots)
+  var mosaic = Mosaic { extent, tiles: Map() }
+  for i, spot in spots { mosaic.tiles[spot] = Color.all[i % Color.all.size] }
+  mosaic
+}

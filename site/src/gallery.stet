@@ -1,0 +1,79 @@
+// The drawn walls, from the easiest to the hardest. A title is kept secret until its wall is
+// solved.
+import ./grid { Extent }
+import ./setter { Recipe }
+
+pub data Exhibit { title: Text, picture: Text, recipe: Recipe, seed: Int = 1 }
+
+pub const small_view = Extent { width: 2, height: 2 }
+pub const wide_view = Extent { width: 3, height: 2 }
+pub const large_view = Extent { width: 3, height: 3 }
+
+pub const exhibits: List<Exhibit> = [
+  Exhibit {
+    title: "Ribbon",
+    picture: "rygc ygcb gcbm",
+    recipe: Recipe { view: small_view, shows_start: true },
+    seed: 5,
+  },
+  Exhibit {
+    title: "Sunset at sea",
+    picture: "mrrm ryyr bccb bbcb",
+    recipe: Recipe { view: small_view },
+    seed: 2,
+  },
+  Exhibit {
+    title: "Heart",
+    picture: "crcrc rmrrr brrrb bbrbb",
+    recipe: Recipe { view: wide_view, unknown_jumps: 1, shows_start: true },
+    seed: 2,
+  },
+  Exhibit {
+    title: "Tulip",
+    picture: "bmymb bmmmb ccgcc gcgcg .ggg.",
+    recipe: Recipe { view: wide_view, unknown_jumps: 2, shows_start: true },
+  },
+  Exhibit {
+    title: "Cottage",
+    picture: "ccrcy crrrc rrrrr c.b.c g.b.g",
+    recipe: Recipe { view: wide_view, unknown_jumps: 3, shows_start: true },
+    seed: 5,
+  },
+  Exhibit {
+    title: "Toadstool",
+    picture: "bbrrbb br.rrb rrrr.r bbyybb mbyybc ggyygg",
+    recipe: Recipe { view: large_view, unknown_jumps: 3, shows_start: true },
+  },
+  Exhibit {
+    title: "Sailboat",
+    picture: "cccmcy cc..cc c...cc ccc.cc rrrrrr brrrrb",
+    recipe: Recipe { view: large_view, unknown_jumps: 4, extra_glances: 1, shows_start: true },
+  },
+  Exhibit {
+    title: "Fish",
+    picture: "cbyybbb byyrybr y.yryrr byyrybr gbyybgb",
+    recipe: Recipe { view: wide_view, unknown_jumps: 3 },
+  },
+  Exhibit {
+    title: "Duck",
+    picture: "cyyyccc cybyccg ryyyccy ccyyyyy bbyyyyb bbbbbbb",
+    recipe: Recipe { view: large_view, unknown_jumps: 3, depth: :lookahead },
+  },
+  Exhibit {
+    title: "Butterfly",
+    picture: "mmcccmm mym.mym mmr.rmm cbb.bbc byb.byb gbgggbg",
+    recipe: Recipe { view: large_view, unknown_jumps: 4, extra_glances: 1, depth: :lookahead },
+    seed: 4,
+  },
+  Exhibit {
+    title: "Rocket",
+    picture: "bbbrbby yb...bb bb.c.bb bb...bb bm...mb bmbrbmb gbbybbb",
+    recipe: Recipe { view: large_view, unknown_jumps: 5, depth: :lookahead },
+    seed: 11,
+  },
+  Exhibit {
+    title: "Balloon",
+    picture: "ccryrcc crmymrc crmymrc ccryrcc ccc.ccc gccbccg ggcccgg",
+    recipe: Recipe { view: wide_view, unknown_jumps: 6, depth: :lookahead },
+  },
+]
