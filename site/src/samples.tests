@@ -1,8 +1,11 @@
 // A small puzzle that was worked out by hand, for the tests to share.
+import ./attempt { Attempt }
 import ./color { Color }
 import ./grid { Extent, Spot }
+import ./level { Level }
 import ./mosaic { read_picture }
 import ./puzzle { Board, Glance, Puzzle }
+import ./work { Work }
 
 pub fn at(x: Int, y: Int) -> Spot { Spot { x, y } }
 
@@ -29,4 +32,15 @@ pub fn sample_answer() -> Board {
     tiles: tiles("rygc bm.r"),
     places: Map.of_pairs([(0, at(0, 0)), (1, at(2, 0)), (2, at(1, 0))]),
   }
+}
+
+pub fn sample_work(attempt: Attempt = Attempt {}) -> Work {
+  Work(Level.of(sample(), :glance) else panic("the sample is fair"), attempt)
+}
+
+// The sample's wall is painted correctly, and its last glance has no place yet.
+pub fn painted() -> Attempt { Attempt { paint: sample_answer().tiles } }
+
+pub fn landed(attempt: Attempt, x: Int) -> Attempt {
+  Attempt { ..attempt, landings: Map.of_pairs([(2, at(x, 0))]) }
 }

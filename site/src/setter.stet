@@ -36,7 +36,7 @@ fn draft(mosaic: Mosaic, recipe: Recipe, edit rng: Rng) -> Level? {
   var puzzle = observe(mosaic, recipe.view, path)
 
   // The first jump is always given, so that there's somewhere to begin.
-  later = List.filled_by(path.size - 2, i => i + 2)
+  later = puzzle.seen_glances().filter(number => number > 1)
   for number in rng.sample(later, recipe.unknown_jumps) { puzzle.glances[number].jump = none }
 
   if recipe.shows_start {

@@ -1,0 +1,33 @@
+import ./samples { at, landed, painted, sample_work }
+
+test "the cursor begins on a tile that can be read, and goes on only after a match" {
+  focus = first_focus(sample_work())
+  expect focus == Focus { number: 1, cursor: :in_glance(at(0, 0), :now) }
+  expect focus.advanced(sample_work(focus.painted(sample_work(), :blue))) == focus
+  expect focus.advanced(sample_work(focus.painted(sample_work(), :green))).cursor
+    == :in_glance(at(1, 0), :now)
+}
+
+test "the cursor goes to the earlier tile when only the later one is known" {
+  work = sample_work(landed(Attempt {}, 0))
+  expect focus_on(work, 2).cursor == :in_glance(at(0, 0), :before)
+  expect focus_on(work, 2).spot(work) == at(2, 0)
+}
+
+test "a tile in both glances is taken in the mixture that tells something" {
+  work = sample_work(landed(Attempt {}, 1))
+  expect focus_on(work, 2).at_tile(work, at(2, 1)).cursor == :in_glance(at(0, 1), :before)
+  full = sample_work(landed(painted(), 1))
+  expect focus_on(full, 2).at_tile(full, at(2, 1)).cursor == :in_glance(at(1, 1), :now)
+}
+
+test "the cursor stops at the wall's edge, and at the edge of the notes" {
+  work = sample_work()
+  on_wall = focus_on(work, 1)
+  expect on_wall.moved(work, at(0, -1)) == on_wall
+  expect on_wall.moved(work, at(-1, 0)).spot(work) == at(1, 0)
+
+  in_notes = focus_on(work, 2)
+  expect in_notes.moved(work, at(-1, 0)) == in_notes
+  expect in_notes.moved(work, at(0, 1)).cursor == :in_glance(at(0, 1), :now)
+}
