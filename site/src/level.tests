@@ -1,4 +1,3 @@
-import ./grid { Extent }
 import ./samples { at, sample, sample_answer, tiles }
 
 test "the sample is accepted, with its answer" {

@@ -1,0 +1,29 @@
+// A canvas that shows a scene, and is painted again whenever that changes.
+import browser
+import ./art
+import ./scene { Point, Scene }
+
+// This many of the canvas's pixels to a unit keep it sharp on a dense screen.
+const density = 2.0
+
+pub view Canvas(scene: Scene, ...canvas) {
+  var surface: HTMLCanvasElement? = none
+
+  task repaint {
+    restart on scene, @surface is none
+
+    canvas = @surface else return
+    canvas.width = (scene.width * density).to_int_clamped(1, 4096)
+    canvas.height = (scene.height * density).to_int_clamped(1, 4096)
+    pen = canvas.get_context("2d") else return
+    pen.scale(density, density)
+    for mark in scene.marks { art.draw(pen, mark) }
+  }
+
+  <canvas on.mount={@surface = element} ...></canvas>
+}
+
+// Where the pointer is, in the units of the scene that it's over.
+pub fn point_in(scene: Scene, event: PointerEvent) -> Point {
+  Point { x: event.x * scene.width / event.width, y: event.y * scene.height / event.height }
+}

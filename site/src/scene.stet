@@ -1,0 +1,57 @@
+// A picture as plain data. The page works these out from its state, and art.stet paints them.
+import ./color { Color }
+import ./grid { Extent, Spot }
+
+pub data Point { x: F64, y: F64 }
+pub data Area { x: F64, y: F64, width: F64, height: F64 }
+
+pub fn Area.grown(self, by: F64) -> Area {
+  Area { x: @x - by, y: @y - by, width: @width + 2.0 * by, height: @height + 2.0 * by }
+}
+
+pub fn Area.middle(self) -> Point { Point { x: @x + @width / 2.0, y: @y + @height / 2.0 } }
+
+// A true tile is a glazed square, a ghost is a glow, and what's seen is a disc.
+pub type Face = blank | tile(Color) | given(Color) | note(Color) | ghost(Color) | seen(Color)
+
+pub type Shape = face(Face) | cursor | mortar
+
+pub data Mark { shape: Shape, area: Area }
+
+// A scene's units are about a pixel when it's shown at its largest. Later marks cover earlier ones.
+pub data Scene { width: F64, height: F64, marks: List<Mark> = [] }
+
+pub fn Scene.add(edit self, shape: Shape, area: Area) { @marks.push(Mark { shape, area }) }
+
+// Equal squares in rows and columns, from `origin`.
+pub data Lattice { origin: Point, pitch: F64 }
+
+pub fn Lattice.square(self, spot: Spot) -> Area { @block(spot, Extent { width: 1, height: 1 }) }
+
+pub fn Lattice.block(self, corner: Spot, extent: Extent) -> Area {
+  Area {
+    x: @origin.x + F64(corner.x) * @pitch,
+    y: @origin.y + F64(corner.y) * @pitch,
+    width: F64(extent.width) * @pitch,
+    height: F64(extent.height) * @pitch,
+  }
+}
+
+pub fn Lattice.spot_at(self, point: Point) -> Spot {
+  Spot {
+    x: ((point.x - @origin.x) / @pitch).floor().to_int_clamped(-99, 99),
+    y: ((point.y - @origin.y) / @pitch).floor().to_int_clamped(-99, 99),
+  }
+}
+
+pub const patch_lattice = Lattice { origin: Point { x: 0.0, y: 0.0 }, pitch: 44.0 }
+
+// A few faces in a block, such as a glance, a ghost or a thumbnail.
+pub fn patch(extent: Extent, face_at: fn(Spot) -> Face) -> Scene {
+  whole = patch_lattice.block(Spot { x: 0, y: 0 }, extent)
+  var scene = Scene { width: whole.width, height: whole.height }
+  for spot in extent.spots() { scene.add(:face(face_at(spot)), patch_lattice.square(spot)) }
+  scene
+}
+
+pub fn swatch(face: Face) -> Scene { patch(Extent { width: 1, height: 1 }, _ => face) }

@@ -1,0 +1,45 @@
+// The wall, and the tools under it.
+import icons { Icon }
+import ./canvas { Canvas, point_in }
+import ./color { Color }
+import ./game
+import ./grid { Spot }
+import ./scene { swatch }
+import ./wall_scene { wall_lattice, wall_scene }
+import ./words
+
+pub view Wall() {
+  live picture = wall_scene(game.work, game.focus)
+
+  fn spot_under(event: PointerEvent) -> Spot {
+    wall_lattice(game.work.puzzle().wall).spot_at(point_in(@picture, event))
+  }
+
+  <Canvas
+    scene={@picture}
+    id="wall"
+    role="img"
+    aria-label={words.describe_wall(game.work)}
+    on.click={game.choose_tile(spot_under(event))}
+  />
+}
+
+pub view Palette() {
+  <div class="paints" role="group" aria-label="Paints">
+    for i, color in Color.all key i {
+      <button
+        class="plain"
+        aria-label="Paint {color.name}"
+        title="{color.name}, {color.symbol}"
+        on.click={game.paint(color)}
+      >
+        <Canvas scene={swatch(:tile(color))} aria-hidden="true"/>
+        <small>{color.name}</small>
+      </button>
+    }
+    <button class="plain" aria-label="Erase" on.click={game.paint(none)}>
+      <span class="eraser"><Icon name={icons.eraser}/></span>
+      <small>"erase"</small>
+    </button>
+  </div>
+}
