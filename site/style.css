@@ -15,12 +15,15 @@
   --bad: #ff8f86;
 }
 
-body {
+html {
   color: var(--chalk);
   background: radial-gradient(70rem 36rem at 25% 0, #28213a, transparent) no-repeat var(--night);
 }
 
+body, .page { color: inherit; background: none; }
+
 canvas { display: block; width: 100%; }
+.clickable { cursor: pointer; }
 
 .page { max-width: 76rem; margin-inline: auto; padding: 0 1.25rem 1rem; }
 
@@ -33,6 +36,64 @@ canvas { display: block; width: 100%; }
 main { display: grid; grid-template-columns: minmax(0, 1fr) minmax(0, 1.15fr); gap: 0.75rem 1.75rem; }
 
 h2 { margin: 0; font-size: 1.15rem; font-weight: 500; }
+
+/* The row of glances */
+
+.glances {
+  grid-column: 1 / -1;
+  display: flex;
+  align-items: center;
+  justify-content: safe center;
+  margin: 0;
+  padding: 0.5rem 0.75rem;
+  list-style: none;
+  overflow-x: auto;
+  border: 1px solid var(--edge);
+  border-radius: 14px;
+  background: var(--panel);
+}
+
+.glances li { display: flex; align-items: center; flex: none; margin: 0; }
+.glances .start { flex-direction: column; padding-inline: 0.25rem; color: var(--dim); }
+.glances .start svg { width: 1.5rem; height: 1.5rem; }
+
+.jump {
+  display: grid;
+  place-content: center;
+  width: 2.1rem;
+  font-size: 0.85rem;
+  line-height: 1.25;
+  color: var(--dim);
+}
+
+.jump.unknown { font: italic 600 1.5rem var(--font-heading); color: var(--lamp); }
+
+.glance {
+  display: block;
+  width: auto;
+  padding: 0.3rem 0.3rem 0.1rem;
+  border: 2px solid transparent;
+  border-radius: 12px;
+  background: var(--night);
+}
+
+.glance:hover { border-color: var(--edge); }
+.glance[aria-pressed="true"] { border-color: var(--chalk); box-shadow: 0 0 12px rgb(255 244 220 / 0.3); }
+.glance canvas { width: 3.5rem; }
+.glance > span { display: flex; justify-content: center; align-items: center; gap: 0.2rem; font-weight: 600; font-size: 0.85rem; }
+.glance svg { width: 0.9rem; height: 0.9rem; }
+.glance.is-explained > span { color: var(--good); }
+.glance.is-clashing > span { color: var(--bad); }
+.glance.is-unplaced > span { color: var(--lamp); }
+
+/* The bench */
+
+.desk { padding: 0.9rem 1.1rem; border: 1px solid var(--edge); border-radius: 14px; background: var(--panel); }
+
+.sum { display: grid; grid-template-columns: repeat(3, minmax(0, 7rem) auto) minmax(0, 7rem); justify-content: space-between; }
+.sum > span { align-self: center; padding: 0 0.15rem 1.3rem; font-size: 1.4rem; color: var(--dim); }
+.sum figure { margin: 0; }
+.sum figcaption { margin-top: 0.2rem; font-size: 0.8rem; text-align: center; color: var(--dim); }
 
 /* The wall */
 

@@ -1,5 +1,6 @@
 import icons { Icon }
 import ./game
+import ./glance_views { Bench, Glances }
 import ./wall_view { Palette, Wall }
 
 view Page() {
@@ -8,6 +9,7 @@ view Page() {
       <h1>"Tiles Behind the " <em>"Afterimage"</em></h1>
     </header>
     <main>
+      <Glances/>
       <section class="easel" aria-label="The wall">
         <header>
           <h2>{game.wall.label()}</h2>
@@ -30,6 +32,9 @@ view Page() {
         </header>
         <Wall/>
         <Palette/>
+      </section>
+      <section class="desk" aria-label="The chosen glance">
+        <Bench/>
       </section>
     </main>
   </div>

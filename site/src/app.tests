@@ -1,14 +1,61 @@
+// Wall 1 is "rygc ygcb gcbm". The eye starts on its top right four tiles, and jumps to the top
+// left.
 import test_tabs { css, open_tab }
+import ./player { bench, click_tile, drawn_block, wall_colors }
 
 with test_tabs
 
 test "a tile is painted, undone and redone" {
   tab = open_tab("/")
   tab.click("Paint red")
-  expect tab.name_of(css("#wall")).starts_with("The wall: red blank green cyan;")
+  expect wall_colors(tab).starts_with("red blank green cyan;")
   tab.click("Undo")
-  expect tab.name_of(css("#wall")).starts_with("The wall: blank blank green cyan;")
-  expect tab.is_disabled("Undo")
+  expect wall_colors(tab).starts_with("blank blank green cyan;") and tab.is_disabled("Undo")
   tab.click("Redo")
-  expect tab.name_of(css("#wall")).starts_with("The wall: red blank green cyan;")
+  expect wall_colors(tab).starts_with("red blank green cyan;")
+}
+
+test "the bench takes a glance apart, in words and in paint" {
+  tab = open_tab("/")
+  tab.click("Paint red")
+  terms: List<Text> = [
+    "Under the start: green cyan; cyan blue",
+    "Their ghost: magenta red; red yellow",
+    "Under glance A: red blank; blank blank",
+    "You saw: cyan blue; blue magenta",
+  ]
+
+  expect bench(tab) == terms
+  for i, term in terms {
+    expect term.ends_with(
+      ": {drawn_block(tab, css(".sum figure:nth-of-type({i + 1}) canvas"), 2, 2)}"
+    )
+  }
+}
+
+test "the row of glances shows each view and each jump" {
+  tab = open_tab("/")
+  expect tab.texts(css(".jump")) == ["←2", "→2", "↓1", "←2"]
+  expect tab.name_of(css("#glance-3 .jump")) == "a jump of 1 down"
+  expect drawn_block(tab, css("#glance-3 canvas"), 2, 2) == "blue magenta; magenta red"
+}
+
+test "a wrong color is a clash, and the cursor waits on it" {
+  tab = open_tab("/")
+  tab.click("Paint blue")
+  expect tab.is_visible("Glance A, has a clash")
+  for color in ["red", "yellow", "yellow", "green"] { tab.click("Paint {color}") }
+  expect tab.is_visible("Glance A, explained")
+}
+
+test "a click on the wall turns to a glance that covers the tile" {
+  tab = open_tab("/")
+  click_tile(tab, 4, 3, 2)
+  expect tab.attribute("Glance C, open", "aria-pressed") == "true"
+  tab.click("Paint magenta")
+  expect wall_colors(tab).ends_with("; blank blank blank magenta")
+  tab.click("Erase")
+  click_tile(tab, 4, 3, 2)
+  tab.click("Erase")
+  expect wall_colors(tab).ends_with("; blank blank blank blank")
 }

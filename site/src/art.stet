@@ -1,25 +1,82 @@
 // Paints the marks of a scene.
 import browser
+import ./drawing {
+  Pen, chalk, fill, ink, stroke, trace_area, trace_circle, trace_line, trace_square, within,
+}
 import ./faces { draw_face }
-import ./drawing { Pen, fill, ink, stroke, trace_area, trace_square, within }
-import ./scene { Mark }
-
-const lamp = "#ffc46b"
+import ./scene { Area, Line, Mark }
 
 pub fn draw(pen: Pen, mark: Mark) {
   area = mark.area
   match mark.shape {
     :face(face) => within(pen, area, () => draw_face(pen, face))
+    :mortar => draw_slab(pen, area, 16.0, "#322d3e")
     :cursor => within(pen, area, () => draw_cursor(pen))
-    :mortar => {
-      trace_area(pen, area, 16.0)
-      fill(pen, "#2e2a38")
-    }
+    :partner => within(pen, area, () => draw_partner(pen))
+    :tick => within(pen, area, () => draw_tick(pen))
+    :cross => within(pen, area, () => draw_cross(pen))
+    :frame(line) => draw_frame(pen, area, line)
+    :tag(text, line) => draw_tag(pen, area, text, line)
   }
 }
 
+fn draw_slab(pen: Pen, area: Area, radius: F64, style: Str) {
+  trace_area(pen, area, radius)
+  fill(pen, style)
+}
+
+// Four corners, like a viewfinder's.
 fn draw_cursor(pen: Pen) {
-  trace_square(pen, 42.0, 8.0)
-  stroke(pen, ink, 13.0)
-  stroke(pen, lamp, 7.0)
+  for (x, y) in [(-1.0, -1.0), (1.0, -1.0), (-1.0, 1.0), (1.0, 1.0)] {
+    trace_line(pen, [(41.0 * x, 20.0 * y), (41.0 * x, 41.0 * y), (20.0 * x, 41.0 * y)])
+    stroke(pen, ink, 13.0)
+    stroke(pen, chalk, 7.0)
+  }
+}
+
+fn draw_partner(pen: Pen) {
+  trace_square(pen, 48.0, 11.0)
+  stroke(pen, chalk, 4.0)
+}
+
+fn draw_tick(pen: Pen) {
+  trace_circle(pen, 0.0, 0.0, 50.0)
+  fill(pen, ink)
+  trace_line(pen, [(-22.0, 2.0), (-6.0, 19.0), (23.0, -17.0)])
+  stroke(pen, "#7fe0a0", 14.0)
+}
+
+fn draw_cross(pen: Pen) {
+  trace_circle(pen, 0.0, 0.0, 45.0)
+  fill(pen, chalk)
+  stroke(pen, ink, 9.0)
+  for slope in [-1.0, 1.0] {
+    trace_line(pen, [(-17.0, -17.0 * slope), (17.0, 17.0 * slope)])
+    stroke(pen, "#c4231b", 14.0)
+  }
+}
+
+fn draw_frame(pen: Pen, area: Area, line: Line) {
+  trace_area(pen, area, 11.0)
+  pen.save()
+  if line == :solid {
+    pen.shadow_color = "rgb(255 244 220 / 0.8)"
+    pen.shadow_blur = 22
+    stroke(pen, chalk, 5.0)
+  } else {
+    pen.set_line_dash([7.0, 9.0])
+    stroke(pen, "#d5cde6", 3.0)
+  }
+
+  pen.restore()
+}
+
+fn draw_tag(pen: Pen, area: Area, text: Str, line: Line) {
+  draw_slab(pen, area, 8.0, if line == :solid { chalk } else { ink })
+  stroke(pen, if line == :solid { ink } else { "#d5cde6" }, 1.5)
+  pen.font = "600 17px system-ui, sans-serif"
+  pen.text_align = :center
+  pen.text_baseline = :middle
+  pen.fill_style = if line == :solid { ink } else { chalk }
+  pen.fill_text(text, area.middle().x, area.middle().y + 1.0)
 }

@@ -23,6 +23,13 @@ pub view Canvas(scene: Scene, ...canvas) {
   <canvas on.mount={@surface = element} ...></canvas>
 }
 
+// A canvas that says where it was clicked. The page has keys for whatever a click on one can do.
+pub view Clickable(scene: Scene, label: Str, on.pick: Point) {
+  <div class="clickable" role="presentation" on.click={on.pick(point_in(scene, event))}>
+    <Canvas scene={scene} role="img" aria-label={label}/>
+  </div>
+}
+
 // Where the pointer is, in the units of the scene that it's over.
 pub fn point_in(scene: Scene, event: PointerEvent) -> Point {
   Point { x: event.x * scene.width / event.width, y: event.y * scene.height / event.height }

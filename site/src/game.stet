@@ -3,7 +3,8 @@ import extra/undo
 import ./attempt { Attempt }
 import ./catalog { WallId }
 import ./color { Color }
-import ./focus { Focus, first_focus }
+import ./deduce { Role }
+import ./focus { Focus, first_focus, focus_on }
 import ./grid { Spot }
 import ./work { Work }
 
@@ -23,6 +24,12 @@ fn change(next: Attempt) {
 
 pub fn undo_move() { @history.undo(edit @attempt) }
 pub fn redo_move() { @history.redo(edit @attempt) }
+
+pub fn choose_glance(number: Int) { @focus = focus_on(@work, number) }
+
+pub fn choose_cell(cell: Spot, role: Role) {
+  if @work.puzzle().view.has(cell) { @focus.cursor = :in_glance(cell, role) }
+}
 
 pub fn choose_tile(spot: Spot) {
   if @work.puzzle().wall.has(spot) { @focus = @focus.at_tile(@work, spot) }

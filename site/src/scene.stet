@@ -11,10 +11,26 @@ pub fn Area.grown(self, by: F64) -> Area {
 
 pub fn Area.middle(self) -> Point { Point { x: @x + @width / 2.0, y: @y + @height / 2.0 } }
 
+// A small square in the bottom right corner.
+pub fn Area.badge(self, side: F64) -> Area {
+  Area { x: @x + @width - side, y: @y + @height - side, width: side, height: side }
+}
+
 // A true tile is a glazed square, a ghost is a glow, and what's seen is a disc.
 pub type Face = blank | tile(Color) | given(Color) | note(Color) | ghost(Color) | seen(Color)
 
-pub type Shape = face(Face) | cursor | mortar
+// A solid frame is the chosen glance's, and a dashed one is the glance's before it.
+pub type Line = solid | dashed
+
+pub type Shape =
+  | face(Face)
+  | mortar
+  | cursor
+  | partner
+  | tick
+  | cross
+  | frame(Line)
+  | tag(Text, Line)
 
 pub data Mark { shape: Shape, area: Area }
 

@@ -20,7 +20,7 @@ pub view Wall() {
     id="wall"
     role="img"
     aria-label={words.describe_wall(game.work)}
-    on.click={game.choose_tile(spot_under(event))}
+    on.pointerup={game.choose_tile(spot_under(event))}
   />
 }
 

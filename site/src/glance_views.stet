@@ -1,0 +1,113 @@
+// The row of glances, and the bench where one of them is taken apart.
+import icons { Icon }
+import ./attempt { Slot }
+import ./canvas { Canvas, Clickable }
+import ./color { Color, opposite }
+import ./deduce { Role }
+import ./game
+import ./glance_scene { ghost_scene, judged_scene, seen_scene, tiles_scene }
+import ./grid { Spot }
+import ./scene { Scene, patch_lattice }
+import ./words { describe_block, glance_letter, glance_name }
+import ./work { Mixture }
+
+pub view Glances() {
+  <ol class="glances" aria-label="Glances, in order">
+    <li class="start"><Icon name={icons.eye}/><small>"Start"</small></li>
+    for number in game.work.puzzle().seen_glances() {
+      <li id="glance-{number}">
+        <Jump jump={game.work.puzzle().glances[number].jump}/>
+        <GlanceCard number={number}/>
+      </li>
+    }
+  </ol>
+}
+
+view Jump(jump: Spot?) {
+  <span class="jump" class.unknown={jump is none} role="img" aria-label={words.describe_jump(jump)}>
+    if jump is some(move) {
+      if move.x != 0 {
+        <span>"{if move.x < 0 { "←" } else { "→" }}{move.x.abs()}"</span>
+      }
+      if move.y != 0 {
+        <span>"{if move.y < 0 { "↑" } else { "↓" }}{move.y.abs()}"</span>
+      }
+    } else {
+      <span>"?"</span>
+    }
+  </span>
+}
+
+view GlanceCard(number: Int) {
+  live standing = game.work.standing(number)
+
+  <button
+    class="plain glance is-{@standing.name}"
+    aria-label="Glance {glance_letter(number)}, {@standing.label}"
+    aria-pressed={game.focus.number == number}
+    on.click={game.choose_glance(number)}
+  >
+    <Canvas scene={seen_scene(game.work, number)} aria-hidden="true"/>
+    <span>
+      {glance_letter(number)}
+      match @standing {
+        :explained => <Icon name={icons.check}/>
+        :clashing => <Icon name={icons.x}/>
+        :unplaced => <Icon name={icons.map_pin_off}/>
+        :open => {}
+      }
+    </span>
+  </button>
+}
+
+pub view Bench() {
+  live number = game.focus.number
+
+  <div class="sum">
+    <Term
+      caption="Under {glance_name(@number - 1)}"
+      colors={describe_mixtures(it => it.before)}
+      scene={tiles_scene(game.work, game.focus, :before)}
+      role={:before}
+    />
+    <span aria-hidden="true">"→"</span>
+    <Term
+      caption="Their ghost"
+      colors={describe_mixtures(it => it.before.map(color => opposite(color)))}
+      scene={ghost_scene(game.work, game.focus)}
+      role={:before}
+    />
+    <span aria-hidden="true">"+"</span>
+    <Term
+      caption="Under {glance_name(@number)}"
+      colors={describe_mixtures(it => it.now)}
+      scene={tiles_scene(game.work, game.focus, :now)}
+      role={:now}
+    />
+    <span aria-hidden="true">"="</span>
+    <Term
+      caption="You saw"
+      colors={describe_mixtures(it => it.seen)}
+      scene={judged_scene(game.work, game.focus)}
+      role={:now}
+    />
+  </div>
+}
+
+fn describe_mixtures(part: fn(Mixture) -> Color?) -> Text {
+  describe_block(game.work.puzzle().view, cell => {
+    part(game.work.mixture(Slot { number: game.focus.number, cell }))
+  })
+}
+
+// A click on a term puts the cursor on the tile in that `role`.
+view Term(caption: Str, colors: Str, scene: Scene, role: Role) {
+  <figure>
+    <Clickable
+      scene={scene}
+      label="{caption}: {colors}"
+      on.pick={game.choose_cell(patch_lattice.spot_at(value), role)}
+    />
+    <figcaption>{caption}</figcaption>
+  </figure>
+}

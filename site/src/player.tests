@@ -1,0 +1,57 @@
+// What a player does and reads on the page, for the page tests to share.
+import test_tabs { BrowserTab, css }
+
+pub fn wall_colors(tab: BrowserTab) -> Text { tab.name_of(css("#wall")).replace("The wall: ", "") }
+
+// The bench's four terms, from the earlier tiles to what was seen.
+pub fn bench(tab: BrowserTab) -> List<Text> {
+  List.filled_by(4, i => tab.name_of(css(".sum figure:nth-of-type({i + 1}) canvas")))
+}
+
+// The middle of a tile, in pixels from the wall's corner.
+pub fn middle_of(tab: BrowserTab, columns: Int, x: Int, y: Int) -> (F64, F64) {
+  scale = tab.bounding_box(css("#wall")).width / 560.0
+  pitch = 516.0 / F64(columns)
+  ((22.0 + (F64(x) + 0.5) * pitch) * scale, (22.0 + (F64(y) + 0.5) * pitch) * scale)
+}
+
+pub fn point_at_tile(tab: BrowserTab, columns: Int, x: Int, y: Int) {
+  (left, top) = middle_of(tab, columns, x, y)
+  tab.point_at(css("#wall"), left, top)
+}
+
+pub fn click_tile(tab: BrowserTab, columns: Int, x: Int, y: Int) {
+  point_at_tile(tab, columns, x, y)
+  tab.pointer_down()
+  tab.pointer_up()
+}
+
+// Names the color that's drawn `across` and `down` the canvas, as fractions of its size. The
+// channels that are bright tell the hues apart, whatever their exact shades.
+pub fn drawn_color(tab: BrowserTab, canvas: Str, across: F64, down: F64) -> Text {
+  box = tab.bounding_box(canvas)
+  pixel = tab.color_at(canvas, box.width * across, box.height * down)
+  match (pixel.r > 150, pixel.g > 150, pixel.b > 150) {
+    (true, true, true) => "gray"
+    (true, false, false) => "red"
+    (true, true, false) => "yellow"
+    (false, true, false) => "green"
+    (false, true, true) => "cyan"
+    (false, false, true) => "blue"
+    (true, false, true) => "magenta"
+    (false, false, false) => "blank"
+  }
+}
+
+// The colors of a canvas that's just a block of faces, sampled beside each one's symbol.
+pub fn drawn_block(tab: BrowserTab, canvas: Str, columns: Int, rows: Int) -> Text {
+  List
+    .filled_by(rows, y => {
+      List
+        .filled_by(columns, x => {
+          drawn_color(tab, canvas, (F64(x) + 0.76) / F64(columns), (F64(y) + 0.46) / F64(rows))
+        })
+        .join(" ")
+    })
+    .join("; ")
+}
