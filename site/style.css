@@ -33,7 +33,7 @@ canvas { display: block; width: 100%; }
 /* The title's last word has a ghost of its own. */
 .masthead em { color: #ff7d74; text-shadow: 0.14em 0.08em 0.12em rgb(84 216 226 / 0.55); }
 
-main { display: grid; grid-template-columns: minmax(0, 1fr) minmax(0, 1.15fr); gap: 0.75rem 1.75rem; }
+main { display: grid; grid-template-columns: minmax(0, 1fr) minmax(0, 1.25fr); gap: 0.75rem 1.75rem; }
 
 h2 { margin: 0; font-size: 1.15rem; font-weight: 500; }
 
@@ -88,9 +88,29 @@ h2 { margin: 0; font-size: 1.15rem; font-weight: 500; }
 
 /* The bench */
 
-.desk { padding: 0.9rem 1.1rem; border: 1px solid var(--edge); border-radius: 14px; background: var(--panel); }
+.desk {
+  display: grid;
+  grid-template-columns: minmax(0, 1.75fr) minmax(0, 1fr);
+  grid-template-rows: auto 1fr;
+  gap: 0.75rem 1.1rem;
+  padding: 0.9rem 1.1rem;
+  border: 1px solid var(--edge);
+  border-radius: 14px;
+  background: var(--panel);
+}
 
-.sum { display: grid; grid-template-columns: repeat(3, minmax(0, 7rem) auto) minmax(0, 7rem); justify-content: space-between; }
+.coach { display: flex; flex-direction: column; align-items: stretch; gap: 0.75rem; padding-top: 0.25rem; }
+.coach p { margin: 0; line-height: 1.45; }
+
+.sum {
+  grid-column: 1 / -1;
+  display: grid;
+  grid-template-columns: repeat(3, minmax(0, 7.25rem) auto) minmax(0, 7.25rem);
+  justify-content: space-between;
+  padding-bottom: 0.6rem;
+  border-bottom: 1px solid var(--edge);
+}
+
 .sum > span { align-self: center; padding: 0 0.15rem 1.3rem; font-size: 1.4rem; color: var(--dim); }
 .sum figure { margin: 0; }
 .sum figcaption { margin-top: 0.2rem; font-size: 0.8rem; text-align: center; color: var(--dim); }

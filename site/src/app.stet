@@ -1,4 +1,5 @@
 import icons { Icon }
+import ./chart_view { Advice, Chart }
 import ./game
 import ./glance_views { Bench, Glances }
 import ./wall_view { Palette, Wall }
@@ -35,6 +36,8 @@ view Page() {
       </section>
       <section class="desk" aria-label="The chosen glance">
         <Bench/>
+        <Chart/>
+        <div class="coach"><Advice/></div>
       </section>
     </main>
   </div>

@@ -10,13 +10,23 @@ pub fn draw(pen: Pen, mark: Mark) {
   area = mark.area
   match mark.shape {
     :face(face) => within(pen, area, () => draw_face(pen, face))
+    :faded(face) => within(pen, area, () => {
+      draw_face(pen, face)
+      trace_square(pen, 52.0, 0.0)
+      fill(pen, "rgb(31 28 41 / 0.55)")
+    })
     :mortar => draw_slab(pen, area, 16.0, "#322d3e")
     :cursor => within(pen, area, () => draw_cursor(pen))
     :partner => within(pen, area, () => draw_partner(pen))
+    :band => {
+      trace_area(pen, area, 9.0)
+      stroke(pen, chalk, 2.0)
+    }
     :tick => within(pen, area, () => draw_tick(pen))
     :cross => within(pen, area, () => draw_cross(pen))
     :frame(line) => draw_frame(pen, area, line)
     :tag(text, line) => draw_tag(pen, area, text, line)
+    :caption(text) => write(pen, area, text, "13px", "#aca5bb")
   }
 }
 
@@ -74,9 +84,13 @@ fn draw_frame(pen: Pen, area: Area, line: Line) {
 fn draw_tag(pen: Pen, area: Area, text: Str, line: Line) {
   draw_slab(pen, area, 8.0, if line == :solid { chalk } else { ink })
   stroke(pen, if line == :solid { ink } else { "#d5cde6" }, 1.5)
-  pen.font = "600 17px system-ui, sans-serif"
+  write(pen, area, text, "600 17px", if line == :solid { ink } else { chalk })
+}
+
+fn write(pen: Pen, area: Area, text: Str, font: Str, style: Str) {
+  pen.font = "{font} system-ui, sans-serif"
   pen.text_align = :center
   pen.text_baseline = :middle
-  pen.fill_style = if line == :solid { ink } else { chalk }
+  pen.fill_style = style
   pen.fill_text(text, area.middle().x, area.middle().y + 1.0)
 }

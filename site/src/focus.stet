@@ -3,7 +3,7 @@ import ./attempt { Attempt, Slot }
 import ./color { Color }
 import ./deduce { Role }
 import ./grid { Spot }
-import ./work { Work, slot_for }
+import ./work { Mixture, Work, slot_for }
 
 // A cursor that's in the glance moves with it. Where a glance overlaps the one before, a tile is in
 // two mixtures, and `role` says which is meant.
@@ -33,7 +33,18 @@ pub fn first_focus(work: Work) -> Focus {
   focus_on(work, number)
 }
 
-pub fn has_reading(work: Work, number: Int) -> Bool {
+// The glance to suggest once this one has nothing more to read. It's the next that has a clash, or
+// else one to read, or else one to place.
+pub fn next_glance(work: Work, number: Int) -> Int? {
+  if has_reading(work, number) or work.standing(number) is :clashing | :unplaced { return none }
+  numbers = work.puzzle().seen_glances()
+  others = numbers.filter(other => other > number) + numbers.filter(other => other < number)
+  others.first_where(other => work.standing(other) == :clashing)
+    else others.first_where(other => has_reading(work, other))
+    else others.first_where(other => work.standing(other) == :unplaced)
+}
+
+fn has_reading(work: Work, number: Int) -> Bool {
   work.slots(number).any(slot => work.mixture(slot).verdict() == :readable)
 }
 
@@ -70,6 +81,16 @@ pub fn cell_at(work: Work, number: Int, spot: Spot) -> Spot? {
   if work.puzzle().view.has(cell) { cell } else { none }
 }
 
+// The mixture that the cursor is in.
+pub fn Focus.mixture(self, work: Work) -> Mixture? {
+  :in_glance(cell, _) = @cursor else return none
+  work.mixture(Slot { number: @number, cell })
+}
+
+pub fn Focus.role(self) -> Role {
+  if @cursor is :in_glance(_, role) { role } else { :now }
+}
+
 // The cursor's tile, unless that's in a glance with no place.
 pub fn Focus.spot(self, work: Work) -> Spot? {
   match @cursor {
@@ -99,7 +120,6 @@ pub fn Focus.painted(self, work: Work, color: Color?) -> Attempt {
 
 // After a color that matches, the cursor goes on to the next tile that this glance can tell.
 pub fn Focus.advanced(self, work: Work) -> Focus {
-  :in_glance(cell, _) = @cursor else return self
-  is_right = work.mixture(Slot { number: @number, cell }).verdict() == :matches
+  is_right = @mixture(work)?.verdict() == :matches
   if is_right and has_reading(work, @number) { focus_on(work, @number) } else { self }
 }

@@ -55,3 +55,17 @@ pub fn drawn_block(tab: BrowserTab, canvas: Str, columns: Int, rows: Int) -> Tex
     })
     .join("; ")
 }
+
+pub fn advice(tab: BrowserTab) -> Text { tab.texts(css("#advice")).join("") }
+
+// Rows and columns are counted from 0, in the order gray, red, yellow, green, cyan, blue, magenta.
+pub fn click_chart(tab: BrowserTab, row: Int, column: Int) {
+  scale = tab.bounding_box(css("#chart canvas")).width / 378.0
+  tab.point_at(
+    css("#chart canvas"),
+    (114.0 + 40.0 * F64(column)) * scale,
+    (92.0 + 40.0 * F64(row)) * scale,
+  )
+  tab.pointer_down()
+  tab.pointer_up()
+}

@@ -24,13 +24,16 @@ pub type Line = solid | dashed
 
 pub type Shape =
   | face(Face)
+  | faded(Face)
   | mortar
   | cursor
   | partner
+  | band
   | tick
   | cross
   | frame(Line)
   | tag(Text, Line)
+  | caption(Text)
 
 pub data Mark { shape: Shape, area: Area }
 

@@ -1,7 +1,10 @@
 // What the page says about a puzzle.
-import ./color { Color }
+import ./chart_scene { Lit }
+import ./color { Color, opposite, tinted }
+import ./deduce { Role }
+import ./focus { Focus }
 import ./grid { Extent, Spot }
-import ./work { Work }
+import ./work { Mixture, Work }
 
 pub fn glance_letter(number: Int) -> Text {
   if number == 0 { "Start" } else { "{Char(u8(Int('A') + number - 1))}" }
@@ -33,4 +36,44 @@ pub fn describe_block(extent: Extent, color_at: fn(Spot) -> Color?) -> Text {
 
 pub fn describe_wall(work: Work) -> Text {
   "The wall: {describe_block(work.puzzle().wall, spot => work.board.tiles.get(spot))}"
+}
+
+pub fn describe_chart(lit: Lit) -> Text {
+  entries = match lit {
+    :nothing => return "The mixing chart"
+    :row(before) => Color.all.map(now => "{now.name} looks {tinted(before, now).name}")
+    :column(now) =>
+      Color.all.map(before => "after {before.name} it looks {tinted(before, now).name}")
+  }
+
+  "The mixing chart, where it's lit: {entries.join(", ")}"
+}
+
+// What the cursor's mixture says, or what's needed before it can say anything.
+pub fn advice(work: Work, focus: Focus) -> Text {
+  mixture = focus.mixture(work) else return "No glance that you've placed covers this tile yet."
+  if work.standing(focus.number) == :explained {
+    return "{describe_mixture(mixture, focus.role())} All of {glance_name(focus.number)} is explained."
+  }
+
+  describe_mixture(mixture, focus.role())
+}
+
+fn describe_mixture(mixture: Mixture, role: Role) -> Text {
+  seen = mixture.seen.name
+  match (mixture.before, mixture.now) {
+    (some(before), some(now)) => {
+      looks = "Through a {opposite(before).name} ghost, {now.name} looks {tinted(before, now).name}"
+      if mixture.verdict() == :matches {
+        "{looks}, just as you saw."
+      } else {
+        "{looks}. But you saw {seen}."
+      }
+    }
+    (some(before), none) if role == :now => "The {before.name} tile left a {opposite(before).name} ghost, and you saw {seen}. Pick {seen} in the chart's lit row. Its column is this tile's true color."
+    (none, some(now)) if role == :before => "This tile's ghost made a {now.name} tile look {seen}. Pick {seen} in the chart's lit column. Its row begins with this tile's true color."
+    (none, none) => "You saw {seen} here, but neither tile behind it is known yet."
+    else =>
+      "This tile is known, so it can tell you the other tile in its mixture, which is outlined."
+  }
 }

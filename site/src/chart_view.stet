@@ -1,0 +1,30 @@
+// The chart, and the words beside it that say how to read it.
+import icons { Icon }
+import ./canvas { Clickable }
+import ./chart_scene { Lit, chart_scene, lit_for, picked_color }
+import ./focus { next_glance }
+import ./game
+import ./words
+
+pub view Chart() {
+  live role = game.focus.role()
+  live lit = game.focus.mixture(game.work).map(mixture => lit_for(mixture, @role)) else Lit.nothing
+
+  <div id="chart">
+    <Clickable
+      scene={chart_scene(@lit)}
+      label={words.describe_chart(@lit)}
+      on.pick={if picked_color(value, @role) is some(color) { game.paint(color) }}
+    />
+  </div>
+}
+
+pub view Advice() {
+  <p id="advice" role="status">{words.advice(game.work, game.focus)}</p>
+  if next_glance(game.work, game.focus.number) is some(next) {
+    <button class="primary" on.click={game.choose_glance(next)}>
+      "Go to {words.glance_name(next)}"
+      <Icon name={icons.arrow_right}/>
+    </button>
+  }
+}

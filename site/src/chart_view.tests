@@ -1,0 +1,41 @@
+import test_tabs { css, open_tab }
+import ./player { advice, click_chart, click_tile, drawn_color, wall_colors }
+
+with test_tabs
+
+test "the lit row is the green tile's, and a click on what was seen paints its column" {
+  tab = open_tab("/")
+  expect advice(tab).starts_with("The green tile left a magenta ghost, and you saw cyan.")
+  row = List.filled_by(7, x => {
+    drawn_color(tab, css("#chart canvas"), (124.0 + 40.0 * F64(x)) / 378.0, 210.0 / 356.0)
+  })
+
+  expect row == ["magenta", "cyan", "red", "gray", "blue", "green", "yellow"]
+  click_chart(tab, 3, 1)
+  expect wall_colors(tab).starts_with("red blank green cyan;")
+  expect advice(tab).starts_with("The cyan tile left a red ghost, and you saw blue.")
+}
+
+test "a clash says what the color would have looked like" {
+  tab = open_tab("/")
+  click_chart(tab, 3, 5)
+  expect advice(tab) == "Through a magenta ghost, blue looks green. But you saw cyan."
+}
+
+test "the chart is read backward for a tile that left a ghost" {
+  tab = open_tab("/")
+  tab.click("Glance B, open")
+  expect advice(tab).starts_with("This tile's ghost made a green tile look red.")
+  expect tab.name_of(css("#chart canvas")).contains("after red it looks red")
+  click_chart(tab, 1, 3)
+  expect wall_colors(tab).starts_with("red blank green cyan;")
+}
+
+test "a finished glance leads to the next that has something to read" {
+  tab = open_tab("/")
+  expect not tab.is_visible("Go to glance C")
+  for color in ["red", "yellow", "yellow", "green"] { tab.click("Paint {color}") }
+  expect advice(tab).ends_with("just as you saw. All of glance A is explained.")
+  tab.click("Go to glance C")
+  expect advice(tab).starts_with("The cyan tile left a red ghost, and you saw magenta.")
+}
