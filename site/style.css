@@ -136,3 +136,40 @@ h2 { margin: 0; font-size: 1.15rem; font-weight: 500; }
   border-radius: 12%;
   scale: 0.92;
 }
+
+/* Dialogs */
+
+dialog { width: 46rem; max-width: calc(100vw - 1.5rem); color: var(--chalk); background: var(--panel); border: 1px solid var(--edge); }
+dialog > header { display: flex; align-items: center; justify-content: space-between; }
+dialog h2 { font: 500 1.5rem var(--font-heading); }
+dialog h3 { font: 500 1.15rem var(--font-heading); }
+
+.gallery p { color: var(--dim); }
+
+.exhibits {
+  display: grid;
+  grid-template-columns: repeat(auto-fill, minmax(6rem, 1fr));
+  gap: 0.6rem;
+  padding: 0;
+  list-style: none;
+}
+
+.exhibits li { margin: 0; }
+
+.exhibit {
+  display: grid;
+  gap: 0.4rem;
+  width: 100%;
+  padding: 0.6rem 0.5rem 0.4rem;
+  border: 2px solid transparent;
+  border-radius: 12px;
+  background: #2b2737;
+  font-size: 0.8rem;
+  text-align: center;
+  color: var(--dim);
+}
+
+.exhibit:hover { border-color: var(--dim); }
+.exhibit[aria-current="true"] { border-color: var(--chalk); }
+.exhibit canvas { height: 5rem; object-fit: contain; }
+.exhibit b { margin-inline-end: 0.2rem; color: var(--chalk); }

@@ -1,36 +1,25 @@
 import icons { Icon }
+import widgets/toasts
 import ./chart_view { Advice, Chart }
+import ./gallery_view { Gallery }
 import ./game
 import ./glance_views { Bench, Glances }
-import ./wall_view { Palette, Wall }
+import ./wall_view { Palette, Toolbar, Wall }
 
 view Page() {
+  var shows_gallery = false
+
   <div class="page dark">
     <header class="masthead">
       <h1>"Tiles Behind the " <em>"Afterimage"</em></h1>
+      <button class="ghost" on.click={@shows_gallery = true}>
+        <Icon name={icons.layout_grid}/>"Walls"
+      </button>
     </header>
     <main>
       <Glances/>
       <section class="easel" aria-label="The wall">
-        <header>
-          <h2>{game.wall.label()}</h2>
-          <button
-            class="ghost icon"
-            aria-label="Undo"
-            disabled={not game.history.can_undo()}
-            on.click={game.undo_move()}
-          >
-            <Icon name={icons.undo_2}/>
-          </button>
-          <button
-            class="ghost icon"
-            aria-label="Redo"
-            disabled={not game.history.can_redo()}
-            on.click={game.redo_move()}
-          >
-            <Icon name={icons.redo_2}/>
-          </button>
-        </header>
+        <Toolbar/>
         <Wall/>
         <Palette/>
       </section>
@@ -40,5 +29,7 @@ view Page() {
         <div class="coach"><Advice/></div>
       </section>
     </main>
+    if @shows_gallery { <Gallery on.close={@shows_gallery = false}/> }
+    <toasts.ToastList/>
   </div>
 }

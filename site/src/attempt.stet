@@ -1,4 +1,5 @@
 // The player's work on one wall.
+import json { Json }
 import ./color { Color }
 import ./grid { Spot }
 import ./puzzle { Board, Puzzle }
@@ -14,6 +15,9 @@ pub data Attempt {
   landings: Map<Int, Spot> = Map(),
   notes: Map<Slot, Color> = Map(),
 }
+
+pub Slot is Json
+pub Attempt is Json
 
 // The puzzle's clues, with the player's work added.
 pub fn Attempt.board(self, puzzle: Puzzle) -> Board {

@@ -1,5 +1,7 @@
 // The model of vision: seven colors, their opposites, and the one chart that mixes them.
 
+import json { Json }
+
 // Mixing adds the colors' strengths, and wraps round at seven. The strengths are chosen so that
 // opposites cancel to gray, and any two hues that flank a third mix to it, as red and green light
 // make yellow.
@@ -12,6 +14,8 @@ pub table Color | strength: Int | symbol: Str {
   blue          | 4             | "hollow triangle"
   magenta       | 5             | "hollow diamond"
 }
+
+pub Color is Json
 
 // No two colors share a symbol.
 claim every a: Color {

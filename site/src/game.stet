@@ -1,29 +1,91 @@
 // The state of play, and the moves that change it.
+import router
+import storage
 import extra/undo
+import widgets/toasts
 import ./attempt { Attempt }
 import ./catalog { WallId }
 import ./color { Color }
 import ./deduce { Role }
 import ./focus { Focus, first_focus, focus_on }
 import ./grid { Spot }
+import ./progress { Progress }
 import ./work { Work }
 
-pub var wall = WallId.exhibit(1)
+live saved = storage.slot("progress", Progress {}, on.outside_change: take_outside_work())
+pub live progress = @saved.value
+
+// The address names the wall, so Back and shared links work.
+live addressed = WallId.from_key(router.query("wall") else "")
+
+pub var wall = @addressed else WallId.from_key(@progress.latest) else WallId.exhibit(1)
 var level = @wall.level()
-var attempt = Attempt {}
+var attempt = @progress.attempt_at(@wall, @level)
 pub var history = undo.History<Attempt>.new()
 
 pub live work = Work(@level, @attempt)
 pub var focus = first_focus(@work)
 
+task follow_address {
+  restart on router.url
+
+  if @addressed is some(wanted) {
+    if wanted != @wall { open(wanted) }
+  } else {
+    if router.query("wall") is not none {
+      toasts.show("That address names no wall, so here's {@wall.label()}.")
+    }
+
+    router.replace("?wall={@wall.key()}")
+  }
+}
+
+pub fn go_to(next: WallId) {
+  if next != @wall { router.push("?wall={next.key()}") }
+}
+
+fn open(next: WallId) {
+  @wall = next
+  @level = next.level()
+  @attempt = @progress.attempt_at(next, @level)
+  @history.clear()
+  @focus = first_focus(@work)
+  @saved.change(it => it.latest = next.key())
+}
+
+// Another tab has saved. If it was on this wall, Undo would now erase its work.
+fn take_outside_work() {
+  theirs = @progress.attempt_at(@wall, @level)
+  if theirs == @attempt { return }
+  @attempt = theirs
+  @history.clear()
+}
+
+fn save() {
+  (id, latest, is_solved) = (copy @wall, copy @attempt, @work.is_solved())
+  @saved.change(it => it.record(id, latest, is_solved))
+}
+
 fn change(next: Attempt) {
   if next == @attempt { return }
   @history.record(@attempt)
   @attempt = next
+  save()
 }
 
-pub fn undo_move() { @history.undo(edit @attempt) }
-pub fn redo_move() { @history.redo(edit @attempt) }
+pub fn undo_move() {
+  if @history.undo(edit @attempt) { save() }
+}
+
+pub fn redo_move() {
+  if @history.redo(edit @attempt) { save() }
+}
+
+// This is one move, so Undo brings the work back.
+pub fn start_over() {
+  change(Attempt {})
+  @focus = first_focus(@work)
+}
 
 pub fn choose_glance(number: Int) { @focus = focus_on(@work, number) }
 

@@ -1,7 +1,11 @@
 // Positions on a wall, counted in tiles from its top left corner.
 
+import json { Json }
+
 // A tile's position, or a move from one position to another.
 pub data Spot { x: Int, y: Int }
+
+pub Spot is Json
 
 pub fn Spot.plus(self, move: Spot) -> Spot { Spot { x: @x + move.x, y: @y + move.y } }
 pub fn Spot.minus(self, move: Spot) -> Spot { Spot { x: @x - move.x, y: @y - move.y } }

@@ -1,5 +1,6 @@
 // The wall, and the tools under it.
 import icons { Icon }
+import ./attempt { Attempt }
 import ./canvas { Canvas, point_in }
 import ./color { Color }
 import ./game
@@ -7,6 +8,39 @@ import ./grid { Spot }
 import ./scene { swatch }
 import ./wall_scene { wall_lattice, wall_scene }
 import ./words
+
+pub view Toolbar() {
+  <header>
+    <h2>{game.wall.label()}</h2>
+    <button
+      class="ghost icon"
+      aria-label="Undo"
+      title="Undo"
+      disabled={not game.history.can_undo()}
+      on.click={game.undo_move()}
+    >
+      <Icon name={icons.undo_2}/>
+    </button>
+    <button
+      class="ghost icon"
+      aria-label="Redo"
+      title="Redo"
+      disabled={not game.history.can_redo()}
+      on.click={game.redo_move()}
+    >
+      <Icon name={icons.redo_2}/>
+    </button>
+    <button
+      class="ghost icon"
+      aria-label="Start over"
+      title="Start over"
+      disabled={game.work.attempt == Attempt {}}
+      on.click={game.start_over()}
+    >
+      <Icon name={icons.rotate_ccw}/>
+    </button>
+  </header>
+}
 
 pub view Wall() {
   live picture = wall_scene(game.work, game.focus)

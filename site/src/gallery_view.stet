@@ -1,0 +1,73 @@
+// The dialog for choosing a wall.
+import icons { Icon }
+import widgets/dialog
+import ./canvas { Canvas }
+import ./catalog { ExhibitNumber, Scale, WallId, extent_of }
+import ./gallery { exhibits }
+import ./game
+import ./mosaic { read_picture }
+import ./scene { patch }
+
+pub view Gallery(on.close) {
+  fn play(wall: WallId) {
+    game.go_to(wall)
+    on.close()
+  }
+
+  <dialog.Dialog class="gallery" aria-label="Walls" on.close={on.close()}>
+    <header>
+      <h2>"Walls"</h2>
+      <button class="ghost icon" aria-label="Close" on.click={on.close()}>
+        <Icon name={icons.x}/>
+      </button>
+    </header>
+    <ul class="exhibits">
+      for number in 1..=exhibits.size {
+        <li><ExhibitCard number={ExhibitNumber(number)} on.choose={play(value)}/></li>
+      }
+    </ul>
+    <h3>"A new patchwork"</h3>
+    <p>
+      "Patchworks never run out, and have no picture to guess from. To share one, send its address."
+    </p>
+    <div class="row">
+      for scale in Scale.all {
+        extent = extent_of(scale)
+        <button on.click={play(:patchwork(scale, u32(Random.below(1_000_000))))}>
+          "{scale.label}, {extent.width} × {extent.height}"
+        </button>
+      }
+    </div>
+  </dialog.Dialog>
+}
+
+view ExhibitCard(number: ExhibitNumber, on.choose: WallId) {
+  live wall = WallId.exhibit(number)
+  live mosaic = read_picture(exhibits[number - 1].picture)
+  live is_solved = game.progress.solved.has(@wall.key())
+  live caption = if @is_solved {
+    exhibits[number - 1].title
+  } else if game.progress.attempts.has(@wall.key()) {
+    "begun"
+  } else {
+    "{@mosaic.extent.width} × {@mosaic.extent.height}"
+  }
+
+  <button
+    class="plain exhibit"
+    aria-label="{@wall.label()}, {@caption}"
+    aria-current={game.wall == @wall}
+    autofocus={game.wall == @wall}
+    on.click={on.choose(@wall)}
+  >
+    <Canvas
+      scene={patch(@mosaic.extent, spot => if @is_solved {
+        :tile(@mosaic.tiles[spot])
+      } else {
+        :blank
+      })}
+      aria-hidden="true"
+    />
+    <span><b>"{number}"</b>" {@caption}"</span>
+  </button>
+}

@@ -1,0 +1,89 @@
+import test_tabs { css, open_blank_tab, open_tab }
+import ./player { wall_colors }
+
+with test_tabs
+
+test "each wall keeps its own work, through Back and a reload" {
+  tab = open_tab("/")
+  expect tab.address() == "/?wall=1"
+  tab.click("Paint red")
+  tab.click("Walls")
+  expect tab.is_visible("Wall 1, begun")
+  tab.click("Wall 3, 5 × 4")
+  expect tab.address() == "/?wall=3" and tab.is_disabled("Undo")
+  expect wall_colors(tab)
+    == "blank blank blank blank blank; blank blank red red red; blank blank red red blue; blank blank blank blank blank"
+
+  tab.back()
+  expect wall_colors(tab).starts_with("red blank green cyan;")
+  tab.reload()
+  expect wall_colors(tab).starts_with("red blank green cyan;")
+}
+
+test "a later visit opens the latest wall" {
+  tab = open_tab("/")
+  tab.click("Walls")
+  tab.click("Wall 4, 5 × 5")
+  tab.visit("/")
+  expect tab.address() == "/?wall=4"
+}
+
+test "a patchwork's address gives a friend the same puzzle" {
+  tab = open_tab("/")
+  tab.click("Walls")
+  tab.click("Medium, 6 × 5")
+  expect tab.address().starts_with("/?wall=medium-")
+  friend = open_tab(tab.address(), browser: "friend")
+  expect friend.screen() == tab.screen()
+}
+
+test "an address that names no wall says so" {
+  tab = open_tab("/?wall=99")
+  expect tab.is_visible("That address names no wall, so here's Wall 1.")
+  expect tab.address() == "/?wall=1"
+}
+
+test "starting over can be undone" {
+  tab = open_tab("/")
+  expect tab.is_disabled("Start over")
+  tab.click("Paint red")
+  tab.click("Start over")
+  expect wall_colors(tab).starts_with("blank blank green cyan;")
+  tab.click("Undo")
+  tab.reload()
+  expect wall_colors(tab).starts_with("red blank green cyan;")
+}
+
+test "two tabs on one wall share their work, and neither can undo the other's" {
+  (first, second) = (open_tab("/?wall=1"), open_tab("/?wall=1"))
+  first.click("Paint red")
+  second.click("Glance A, open")
+  second.click("Paint yellow")
+  expect wall_colors(first).starts_with("red yellow green cyan;")
+  expect first.is_disabled("Undo") and not second.is_disabled("Undo")
+}
+
+test "two tabs on different walls leave each other alone" {
+  (first, second) = (open_tab("/?wall=1"), open_tab("/?wall=3"))
+  first.click("Paint red")
+  second.click("Paint cyan")
+  expect not first.is_disabled("Undo")
+  first.reload()
+  expect wall_colors(first).starts_with("red blank green cyan;")
+}
+
+test "saved work that's damaged, or is off the wall, gives a fresh start" {
+  tab = open_blank_tab()
+  stray = `{"attempts":{"1":{"paint":[[{"x":0,"y":0},"red"],[{"x":9,"y":0},"red"]]}}}`
+  tab.store(:local, "progress", each("nonsense", stray))
+  tab.visit("/")
+  expect wall_colors(tab).starts_with("blank blank green cyan;")
+}
+
+test "play goes on when nothing can be saved" {
+  tab = open_tab("/")
+  tab.set_storage_full(true)
+  tab.click("Paint red")
+  tab.click("Paint yellow")
+  expect wall_colors(tab).starts_with("red yellow green cyan;")
+}
