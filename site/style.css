@@ -121,7 +121,12 @@ h2 { margin: 0; font-size: 1.15rem; font-weight: 500; }
 .easel > header { display: flex; align-items: center; gap: 0.25rem; width: 100%; }
 .easel > header h2 { margin-inline-end: auto; }
 
-#wall { width: auto; max-width: 100%; max-height: max(20rem, 100dvh - 23rem); cursor: pointer; }
+#wall { width: auto; max-width: 100%; max-height: max(20rem, 100dvh - 21.5rem); cursor: pointer; }
+#wall.movable { cursor: grab; touch-action: none; }
+
+.whereabouts { display: flex; align-items: center; justify-content: center; gap: 0.5rem; min-height: 2.6rem; }
+.whereabouts p { margin: 0; font-size: 0.875rem; line-height: 1.3; color: var(--dim); }
+.whereabouts button { flex: none; }
 
 .paints { display: grid; grid-template-columns: repeat(8, minmax(0, 3.4rem)); gap: 0.25rem; }
 .paints button { display: block; padding: 0.15rem; text-align: center; transition: translate 0.1s; }

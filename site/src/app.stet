@@ -4,7 +4,7 @@ import ./chart_view { Advice, Chart }
 import ./gallery_view { Gallery }
 import ./game
 import ./glance_views { Bench, Glances }
-import ./wall_view { Palette, Toolbar, Wall }
+import ./wall_view { Palette, Toolbar, Wall, Whereabouts }
 
 view Page() {
   var shows_gallery = false
@@ -21,6 +21,7 @@ view Page() {
       <section class="easel" aria-label="The wall">
         <Toolbar/>
         <Wall/>
+        <Whereabouts/>
         <Palette/>
       </section>
       <section class="desk" aria-label="The chosen glance">

@@ -69,13 +69,17 @@ fn draw_cross(pen: Pen) {
 fn draw_frame(pen: Pen, area: Area, line: Line) {
   trace_area(pen, area, 11.0)
   pen.save()
-  if line == :solid {
-    pen.shadow_color = "rgb(255 244 220 / 0.8)"
-    pen.shadow_blur = 22
-    stroke(pen, chalk, 5.0)
-  } else {
-    pen.set_line_dash([7.0, 9.0])
-    stroke(pen, "#d5cde6", 3.0)
+  match line {
+    :solid => {
+      pen.shadow_color = "rgb(255 244 220 / 0.8)"
+      pen.shadow_blur = 22
+      stroke(pen, chalk, 5.0)
+    }
+    :dashed => {
+      pen.set_line_dash([7.0, 9.0])
+      stroke(pen, "#d5cde6", 3.0)
+    }
+    :thin => stroke(pen, "#a79fba", 2.0)
   }
 
   pen.restore()

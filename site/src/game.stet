@@ -7,6 +7,7 @@ import ./attempt { Attempt }
 import ./catalog { WallId }
 import ./color { Color }
 import ./deduce { Role }
+import ./drag { Drag }
 import ./focus { Focus, first_focus, focus_on }
 import ./grid { Spot }
 import ./progress { Progress }
@@ -23,7 +24,9 @@ var level = @wall.level()
 var attempt = @progress.attempt_at(@wall, @level)
 pub var history = undo.History<Attempt>.new()
 
-pub live work = Work(@level, @attempt)
+var drag: Drag? = none
+
+pub live work = Work(@level, @drag?.dropped(@level.puzzle, @attempt) else @attempt)
 pub var focus = first_focus(@work)
 
 task follow_address {
@@ -45,6 +48,7 @@ pub fn go_to(next: WallId) {
 }
 
 fn open(next: WallId) {
+  @drag = none
   @wall = next
   @level = next.level()
   @attempt = @progress.attempt_at(next, @level)
@@ -67,6 +71,7 @@ fn save() {
 }
 
 fn change(next: Attempt) {
+  @drag = none
   if next == @attempt { return }
   @history.record(@attempt)
   @attempt = next
@@ -93,8 +98,42 @@ pub fn choose_cell(cell: Spot, role: Role) {
   if @work.puzzle().view.has(cell) { @focus.cursor = :in_glance(cell, role) }
 }
 
-pub fn choose_tile(spot: Spot) {
-  if @work.puzzle().wall.has(spot) { @focus = @focus.at_tile(@work, spot) }
+pub fn press_wall(pointer: Int, spot: Spot) {
+  if @drag is none and @level.puzzle.wall.has(spot) {
+    @drag = Drag.begin(@work, @focus.number, pointer, spot)
+  }
+}
+
+pub fn move_on_wall(pointer: Int, spot: Spot) {
+  if edit @drag is some(held) and held.pointer == pointer and held.spot != spot { held.spot = spot }
+}
+
+// A press that moved no glance chooses the tile under it.
+pub fn release_wall(pointer: Int) {
+  held = copy (@drag else return)
+  if held.pointer != pointer { return }
+  @drag = none
+  next = held.dropped(@level.puzzle, @attempt)
+  if next != @attempt {
+    change(next)
+    choose_glance(held.number)
+  } else if @level.puzzle.wall.has(held.spot) {
+    @focus = @focus.at_tile(@work, held.spot)
+  }
+}
+
+pub fn cancel_drag() { @drag = none }
+
+pub fn lift_glance() {
+  var next = copy @attempt
+  next.lift(@level.puzzle, @focus.number)
+  change(next)
+  choose_glance(@focus.number)
+}
+
+pub fn copy_notes() {
+  change(@work.with_notes_copied(@focus.number))
+  choose_glance(@focus.number)
 }
 
 // Paints at the cursor, or erases there if `color` is none.

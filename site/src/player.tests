@@ -69,3 +69,9 @@ pub fn click_chart(tab: BrowserTab, row: Int, column: Int) {
   tab.pointer_down()
   tab.pointer_up()
 }
+
+pub fn whereabouts(tab: BrowserTab) -> Text { tab.texts(css("#whereabouts")).join("") }
+
+pub fn paint_all(tab: BrowserTab, colors: Str) {
+  for color in colors.words() { tab.click("Paint {color}") }
+}

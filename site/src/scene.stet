@@ -19,8 +19,9 @@ pub fn Area.badge(self, side: F64) -> Area {
 // A true tile is a glazed square, a ghost is a glow, and what's seen is a disc.
 pub type Face = blank | tile(Color) | given(Color) | note(Color) | ghost(Color) | seen(Color)
 
-// A solid frame is the chosen glance's, and a dashed one is the glance's before it.
-pub type Line = solid | dashed
+// The chosen glance's frame is solid, the one before it is dashed, and those that move with it are
+// thin.
+pub type Line = solid | dashed | thin
 
 pub type Shape =
   | face(Face)

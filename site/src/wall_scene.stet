@@ -1,4 +1,5 @@
 // The wall as the player has it.
+import ./attempt { run_of }
 import ./focus { Focus }
 import ./grid { Extent, Spot }
 import ./scene { Area, Face, Lattice, Line, Point, Scene }
@@ -27,31 +28,38 @@ pub fn wall_scene(work: Work, focus: Focus) -> Scene {
   notes = work.loose_notes()
   var scene =
     bare_wall(wall, spot => notes.get(spot).map(note => Face.note(note)) else wall_face(work, spot))
-  add_frames(edit scene, work, focus.number)
+  run = run_of(work.puzzle(), focus.number)
+  moving: List<Int> = if run.is_fixed() { [focus.number] } else { run.offsets.keys() }
+  for number in moving {
+    if number != focus.number and number != focus.number - 1 {
+      add_frame(edit scene, work, number, :thin)
+    }
+  }
+
+  add_frame(edit scene, work, focus.number - 1, :dashed)
+  add_frame(edit scene, work, focus.number, :solid)
   if focus.spot(work) is some(spot) {
     scene.add(:cursor, wall_lattice(wall).square(spot).grown(-4.0))
   }
 
-  add_crosses(edit scene, work, focus.number)
+  for number in moving { add_crosses(edit scene, work, number) }
   scene
 }
 
-fn add_frames(edit scene: Scene, work: Work, number: Int) {
-  if frame_of(work, number - 1) is some(area) { add_frame(edit scene, area, number - 1, :dashed) }
-  if frame_of(work, number) is some(area) { add_frame(edit scene, area, number, :solid) }
-}
-
-fn frame_of(work: Work, number: Int) -> Area? {
-  wall_lattice(work.puzzle().wall).block(try work.board.places.get(number), work.puzzle().view)
-}
-
-// The two kinds of frame have their tags at different corners, so that both show when they meet.
-pub fn add_frame(edit scene: Scene, area: Area, number: Int, line: Line) {
+// Each kind of frame has its tag in a different place, so that they all show when frames meet.
+fn add_frame(edit scene: Scene, work: Work, number: Int, line: Line) {
+  place = work.board.places.get(number) else return
+  area = wall_lattice(work.puzzle().wall).block(place, work.puzzle().view)
   name = glance_letter(number)
   width = 16.0 + 11.0 * F64(name.size)
-  x = if line == :solid { area.x + 14.0 } else { area.x + area.width - width - 14.0 }
+  (x, y) = match line {
+    :solid => (area.x + 14.0, area.y - 17.0)
+    :dashed => (area.x + area.width - width - 14.0, area.y - 17.0)
+    :thin => (area.middle().x - width / 2.0, area.y + area.height - 11.0)
+  }
+
   scene.add(:frame(line), area)
-  scene.add(:tag(name, line), Area { x, y: area.y - 17.0, width, height: 26.0 })
+  scene.add(:tag(name, line), Area { x, y, width, height: 26.0 })
 }
 
 fn add_crosses(edit scene: Scene, work: Work, number: Int) {

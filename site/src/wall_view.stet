@@ -1,6 +1,6 @@
 // The wall, and the tools under it.
 import icons { Icon }
-import ./attempt { Attempt }
+import ./attempt { Attempt, run_of }
 import ./canvas { Canvas, point_in }
 import ./color { Color }
 import ./game
@@ -52,10 +52,30 @@ pub view Wall() {
   <Canvas
     scene={@picture}
     id="wall"
+    class.movable={not run_of(game.work.puzzle(), game.focus.number).is_fixed()}
     role="img"
     aria-label={words.describe_wall(game.work)}
-    on.pointerup={game.choose_tile(spot_under(event))}
+    on.pointerdown={if event.button == 0 { game.press_wall(event.id, spot_under(event)) }}
+    on.pointermove={game.move_on_wall(event.id, spot_under(event))}
+    on.pointerup={game.release_wall(event.id)}
+    on.pointercancel={game.cancel_drag()}
   />
+}
+
+// Says where the chosen glance is, and has the buttons for one that can be moved.
+pub view Whereabouts() {
+  live number = game.focus.number
+  live is_movable = not run_of(game.work.puzzle(), @number).is_fixed()
+
+  <div class="whereabouts">
+    <p id="whereabouts" role="status">{words.whereabouts(game.work, @number)}</p>
+    if @is_movable and game.work.board.places.has(@number) {
+      if game.work.with_notes_copied(@number) != game.work.attempt {
+        <button class="small primary" on.click={game.copy_notes()}>"Paint in my notes"</button>
+      }
+      <button class="small" on.click={game.lift_glance()}>"Lift off"</button>
+    }
+  </div>
 }
 
 pub view Palette() {

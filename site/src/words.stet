@@ -1,4 +1,5 @@
 // What the page says about a puzzle.
+import ./attempt { run_of }
 import ./chart_scene { Lit }
 import ./color { Color, opposite, tinted }
 import ./deduce { Role }
@@ -36,6 +37,24 @@ pub fn describe_block(extent: Extent, color_at: fn(Spot) -> Color?) -> Text {
 
 pub fn describe_wall(work: Work) -> Text {
   "The wall: {describe_block(work.puzzle().wall, spot => work.board.tiles.get(spot))}"
+}
+
+pub fn describe_spot(spot: Spot) -> Text { "row {spot.y + 1}, column {spot.x + 1}" }
+
+pub fn whereabouts(work: Work, number: Int) -> Text {
+  letter = glance_letter(number)
+  run = run_of(work.puzzle(), number)
+  if run.is_fixed() {
+    jump = describe_jump(work.puzzle().glances[number].jump)
+    return "Glance {letter} landed after {jump} from {glance_name(number - 1)}."
+  }
+
+  place = work.board.places.get(number)
+    else return "Where did glance {letter} land? Note its true colors, then press the wall where they fit."
+
+  others = run.offsets.keys().filter(other => other != number).map(glance_letter)
+  company = if others.is_empty() { "" } else { " with {others.join(", ")}" }
+  "Glance {letter} is at {describe_spot(place)}. Drag its frame to move it{company}."
 }
 
 pub fn describe_chart(lit: Lit) -> Text {

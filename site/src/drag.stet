@@ -1,0 +1,31 @@
+// A pointer that's down on the wall. It may be carrying a glance.
+import ./attempt { Attempt, run_of }
+import ./focus { cell_at }
+import ./grid { Spot }
+import ./puzzle { Puzzle }
+import ./work { Work }
+
+// `grip` is the cell of the glance that's held under the pointer, which is over `spot`. The attempt
+// isn't changed until the pointer lifts, so a drag that's interrupted leaves nothing behind.
+pub data Drag { pointer: Int, number: Int, grip: Spot?, spot: Spot }
+
+// A glance that has no place is held by its middle. One that has a place is held where it's
+// pressed.
+pub fn Drag.begin(work: Work, number: Int, pointer: Int, spot: Spot) -> Drag {
+  view = work.puzzle().view
+  grip = if run_of(work.puzzle(), number).is_fixed() {
+    none
+  } else if work.board.places.has(number) {
+    cell_at(work, number, spot)
+  } else {
+    some(Spot { x: (view.width - 1) / 2, y: (view.height - 1) / 2 })
+  }
+
+  Drag { pointer, number, grip, spot }
+}
+
+// The attempt as it would be if the pointer lifted now.
+pub fn Drag.dropped(self, puzzle: Puzzle, take attempt: Attempt) -> Attempt {
+  if @grip is some(grip) { attempt.land(puzzle, @number, @spot.minus(grip)) }
+  attempt
+}
