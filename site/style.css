@@ -100,6 +100,8 @@ h2 { margin: 0; font-size: 1.15rem; font-weight: 500; }
 }
 
 .coach { display: flex; flex-direction: column; align-items: stretch; gap: 0.75rem; padding-top: 0.25rem; }
+.hints { display: grid; margin-top: auto; }
+.hints.is-open p { margin-bottom: 0.6rem; color: var(--lamp); }
 .coach p { margin: 0; line-height: 1.45; }
 
 .sum {

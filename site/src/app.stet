@@ -1,6 +1,6 @@
 import icons { Icon }
 import widgets/toasts
-import ./chart_view { Advice, Chart }
+import ./chart_view { Advice, Chart, Hints }
 import ./gallery_view { Gallery }
 import ./game
 import ./glance_views { Bench, Glances }
@@ -27,7 +27,7 @@ view Page() {
       <section class="desk" aria-label="The chosen glance">
         <Bench/>
         <Chart/>
-        <div class="coach"><Advice/></div>
+        <div class="coach"><Advice/><Hints/></div>
       </section>
     </main>
     if @shows_gallery { <Gallery on.close={@shows_gallery = false}/> }

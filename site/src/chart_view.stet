@@ -28,3 +28,15 @@ pub view Advice() {
     </button>
   }
 }
+
+// One button asks for a hint and then follows it, so it keeps the focus.
+pub view Hints() {
+  live wording = game.hint.map(hint => words.describe_hint(hint))
+
+  <div class="hints" class.is-open={@wording is not none}>
+    <p id="hint" role="status">{@wording?.0 else ""}</p>
+    <button on.click={game.take_hint()}>
+      <Icon name={icons.lightbulb}/>{@wording?.1 else "Hint"}
+    </button>
+  </div>
+}

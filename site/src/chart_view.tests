@@ -39,3 +39,23 @@ test "a finished glance leads to the next that has something to read" {
   tab.click("Go to glance C")
   expect advice(tab).starts_with("The cyan tile left a red ghost, and you saw magenta.")
 }
+
+test "a hint says where to look before it gives anything away" {
+  tab = open_tab("/")
+  tab.click("Glance D, open")
+  tab.click("Hint")
+  expect tab.texts(css("#hint")) == ["Glance A can tell you the tile at row 1, column 1."]
+  expect advice(tab).starts_with("The green tile left") and wall_colors(tab).starts_with("blank")
+  tab.click("Show me")
+  expect wall_colors(tab).starts_with("red blank") and tab.is_visible("Hint")
+}
+
+test "a hint goes away once the wall changes" {
+  tab = open_tab("/")
+  tab.click("Paint blue")
+  tab.click("Hint")
+  expect tab.texts(css("#hint")) == ["The tile at row 1, column 1 is the wrong color."]
+  expect tab.is_visible("Erase it")
+  tab.click(each("Undo", "Paint red"))
+  expect not tab.is_visible("Erase it")
+}

@@ -10,6 +10,7 @@ import ./deduce { Role }
 import ./drag { Drag }
 import ./focus { Focus, first_focus, focus_on }
 import ./grid { Spot }
+import ./hint { Hint, hint_for }
 import ./progress { Progress }
 import ./work { Work }
 
@@ -25,6 +26,7 @@ var attempt = @progress.attempt_at(@wall, @level)
 pub var history = undo.History<Attempt>.new()
 
 var drag: Drag? = none
+pub var hint: Hint? = none
 
 pub live work = Work(@level, @drag?.dropped(@level.puzzle, @attempt) else @attempt)
 pub var focus = first_focus(@work)
@@ -48,7 +50,7 @@ pub fn go_to(next: WallId) {
 }
 
 fn open(next: WallId) {
-  @drag = none
+  forget_passing_state()
   @wall = next
   @level = next.level()
   @attempt = @progress.attempt_at(next, @level)
@@ -61,17 +63,24 @@ fn open(next: WallId) {
 fn take_outside_work() {
   theirs = @progress.attempt_at(@wall, @level)
   if theirs == @attempt { return }
+  forget_passing_state()
   @attempt = theirs
   @history.clear()
 }
 
+// A drag or a hint is about the attempt as it was.
+fn forget_passing_state() {
+  @drag = none
+  @hint = none
+}
+
 fn save() {
+  forget_passing_state()
   (id, latest, is_solved) = (copy @wall, copy @attempt, @work.is_solved())
   @saved.change(it => it.record(id, latest, is_solved))
 }
 
 fn change(next: Attempt) {
-  @drag = none
   if next == @attempt { return }
   @history.record(@attempt)
   @attempt = next
@@ -142,4 +151,21 @@ pub fn paint(color: Color?) {
   if next == @attempt { return }
   change(next)
   @focus = @focus.advanced(@work)
+}
+
+// Asks for a hint, or follows the one that's showing.
+pub fn take_hint() {
+  if @hint is none { ask_for_hint() } else { follow_hint() }
+}
+
+fn ask_for_hint() {
+  @drag = none
+  @hint = hint_for(@work)
+  if @hint is some(hint) { @focus = hint.focus(@work, @focus) }
+}
+
+fn follow_hint() {
+  advised = copy (@hint else return)
+  change(advised.followed(@work))
+  @focus = advised.focus(@work, @focus)
 }

@@ -5,6 +5,7 @@ import ./color { Color, opposite, tinted }
 import ./deduce { Role }
 import ./focus { Focus }
 import ./grid { Extent, Spot }
+import ./hint { Hint }
 import ./work { Mixture, Work }
 
 pub fn glance_letter(number: Int) -> Text {
@@ -94,5 +95,25 @@ fn describe_mixture(mixture: Mixture, role: Role) -> Text {
     (none, none) => "You saw {seen} here, but neither tile behind it is known yet."
     else =>
       "This tile is known, so it can tell you the other tile in its mixture, which is outlined."
+  }
+}
+
+// What a hint says, and the label of the button that follows it.
+pub fn describe_hint(hint: Hint) -> (Text, Text) {
+  match hint {
+    :wrong_place(number) => ("Glance {glance_letter(number)} didn't land there.", "Lift it off")
+    :wrong_tile(spot) => ("The tile at {describe_spot(spot)} is the wrong color.", "Erase it")
+    :wrong_note(slot) => ("This note on {glance_name(slot.number)} is the wrong color.", "Erase it")
+    :loose_notes(_) => ("Your notes are right, and they're in the right place.", "Paint them in")
+    :reading(reading) => (
+      "Glance {glance_letter(reading.number)} can tell you the tile at {describe_spot(reading.spot)}.",
+      "Show me",
+    )
+    :landing(number, _, :glance) =>
+      ("Glance {glance_letter(number)} has only one place where nothing clashes.", "Show me")
+    :landing(number, _, :lookahead) => (
+      "Glance {glance_letter(number)} has only one place left. The others clash once you read on from them.",
+      "Show me",
+    )
   }
 }

@@ -1,0 +1,50 @@
+import ./catalog { ExhibitNumber, WallId }
+import ./color { Color }
+import ./samples { at, landed, painted, sample_work }
+
+test "a mistake comes before a step" {
+  work = sample_work()
+  expect hint_for(work) is some(:reading(_))
+  expect hint_for(sample_work(work.with_tile(at(3, 1), :blue))) == :wrong_tile(at(3, 1))
+  expect hint_for(sample_work(landed(Attempt {}, 0))) == :wrong_place(2)
+  expect hint_for(sample_work(painted())) == :landing(2, at(1, 0), :glance)
+  expect hint_for(sample_work(landed(painted(), 1))) is none
+}
+
+test "a wrong note is pointed out, and right ones are painted in" {
+  slot = Slot { number: 2, cell: at(1, 0) }
+  expect hint_for(sample_work(sample_work().with_slot(slot, :red))) == :wrong_note(slot)
+  right = sample_work().with_slot(slot, :green)
+  expect hint_for(sample_work(right)) is some(:reading(_))
+  expect hint_for(sample_work(landed(right, 1))) == :loose_notes(2)
+}
+
+type Scribble = color(number: u8, x: u8, y: u8, color: Color) | land(number: u8, x: u8, y: u8)
+
+fn scribbled(work: Work, scribble: Scribble) -> Attempt {
+  puzzle = work.puzzle()
+  var attempt = copy work.attempt
+  match scribble {
+    :color(number, x, y, color) => {
+      cell = at(Int(x) % puzzle.view.width, Int(y) % puzzle.view.height)
+      attempt = work.with_slot(Slot { number: Int(number) % puzzle.glances.size, cell }, color)
+    }
+    :land(number, x, y) => attempt.land(puzzle, Int(number) % puzzle.glances.size, at(x % 7, y % 7))
+  }
+
+  attempt
+}
+
+test "hints finish any wall, from any mess" (wall: WallId, scribbles: List<Scribble>) {
+  level = wall.level()
+  var work = Work(level, Attempt {})
+  for scribble in scribbles { work = Work(level, scribbled(work, scribble)) }
+  expect work.attempt.suits(level.puzzle)
+  for _ in 0..300 {
+    hint = hint_for(work) else break
+    expect hint.focus(work, focus_on(work, 1)).number >= 1
+    work = Work(level, hint.followed(work))
+  }
+
+  expect work.is_solved()
+}
