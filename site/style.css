@@ -144,6 +144,22 @@ h2 { margin: 0; font-size: 1.15rem; font-weight: 500; }
   scale: 0.92;
 }
 
+/* A solved wall */
+
+#wall.solved { cursor: default; animation: shine 1.6s ease-out; }
+
+.finale { align-self: center; display: grid; gap: 1rem; padding: 1.5rem 1rem; animation: rise 0.6s ease-out; }
+.finale p { margin: 0; max-width: 30rem; color: var(--dim); }
+.finale h2 { font: italic 500 clamp(2.2rem, 5vw, 3.6rem) / 1.05 var(--font-heading); }
+.finale .eyebrow { font-size: 0.8rem; letter-spacing: 0.12em; text-transform: uppercase; color: var(--good); }
+
+@keyframes shine { 25% { filter: brightness(1.25) drop-shadow(0 0 2rem rgb(255 244 220 / 0.5)); } }
+@keyframes rise { from { opacity: 0; translate: 0 0.75rem; } }
+
+@media (prefers-reduced-motion: reduce) {
+  #wall.solved, .finale { animation: none; }
+}
+
 /* Dialogs */
 
 dialog { width: 46rem; max-width: calc(100vw - 1.5rem); color: var(--chalk); background: var(--panel); border: 1px solid var(--edge); }

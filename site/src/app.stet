@@ -1,6 +1,7 @@
 import icons { Icon }
 import widgets/toasts
 import ./chart_view { Advice, Chart, Hints }
+import ./finale { Congratulations, SolvedWall }
 import ./gallery_view { Gallery }
 import ./game
 import ./glance_views { Bench, Glances }
@@ -20,15 +21,23 @@ view Page() {
       <Glances/>
       <section class="easel" aria-label="The wall">
         <Toolbar/>
-        <Wall/>
-        <Whereabouts/>
-        <Palette/>
+        if game.is_solved {
+          <SolvedWall/>
+        } else {
+          <Wall/>
+          <Whereabouts/>
+          <Palette/>
+        }
       </section>
-      <section class="desk" aria-label="The chosen glance">
-        <Bench/>
-        <Chart/>
-        <div class="coach"><Advice/><Hints/></div>
-      </section>
+      if game.is_solved {
+        <Congratulations on.browse={@shows_gallery = true}/>
+      } else {
+        <section class="desk" aria-label="The chosen glance">
+          <Bench/>
+          <Chart/>
+          <div class="coach"><Advice/><Hints/></div>
+        </section>
+      }
     </main>
     if @shows_gallery { <Gallery on.close={@shows_gallery = false}/> }
     <toasts.ToastList/>

@@ -38,6 +38,19 @@ pub fn WallId.label(self) -> Text {
   }
 }
 
+// What a solved wall is called.
+pub fn WallId.title(self) -> Text {
+  if self is :exhibit(number) { exhibits[number - 1].title } else { @label() }
+}
+
+// The next drawn wall, or another patchwork of the same size.
+pub fn WallId.next(self) -> WallId? {
+  match self {
+    :exhibit(number) => :exhibit(try ExhibitNumber.of(number + 1))
+    :patchwork(scale, seed) => :patchwork(scale, seed +% 1)
+  }
+}
+
 pub fn WallId.level(self) -> Level {
   match self {
     :exhibit(number) => {

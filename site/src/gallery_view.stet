@@ -46,7 +46,7 @@ view ExhibitCard(number: ExhibitNumber, on.choose: WallId) {
   live mosaic = read_picture(exhibits[number - 1].picture)
   live is_solved = game.progress.solved.has(@wall.key())
   live caption = if @is_solved {
-    exhibits[number - 1].title
+    @wall.title()
   } else if game.progress.attempts.has(@wall.key()) {
     "begun"
   } else {

@@ -29,6 +29,10 @@ var drag: Drag? = none
 pub var hint: Hint? = none
 
 pub live work = Work(@level, @drag?.dropped(@level.puzzle, @attempt) else @attempt)
+
+// A glance that's only passing over its true place hasn't been put there yet.
+pub live is_solved = @drag is none and @work.is_solved()
+
 pub var focus = first_focus(@work)
 
 task follow_address {
@@ -76,8 +80,8 @@ fn forget_passing_state() {
 
 fn save() {
   forget_passing_state()
-  (id, latest, is_solved) = (copy @wall, copy @attempt, @work.is_solved())
-  @saved.change(it => it.record(id, latest, is_solved))
+  (id, latest, has_won) = (copy @wall, copy @attempt, @is_solved)
+  @saved.change(it => it.record(id, latest, has_won))
 }
 
 fn change(next: Attempt) {

@@ -7,6 +7,7 @@ import ./deduce { Role }
 import ./game
 import ./glance_scene { ghost_scene, judged_scene, seen_scene, tiles_scene }
 import ./grid { Spot }
+import ./replay
 import ./scene { Scene, patch_lattice }
 import ./words { describe_block, glance_letter, glance_name }
 import ./work { Mixture }
@@ -45,7 +46,7 @@ view GlanceCard(number: Int) {
     class="plain glance is-{@standing.name}"
     aria-label="Glance {glance_letter(number)}, {@standing.label}"
     aria-pressed={game.focus.number == number}
-    on.click={game.choose_glance(number)}
+    on.click={if game.is_solved { replay.play([number]) } else { game.choose_glance(number) }}
   >
     <Canvas scene={seen_scene(game.work, number)} aria-hidden="true"/>
     <span>

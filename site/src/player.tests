@@ -75,3 +75,13 @@ pub fn whereabouts(tab: BrowserTab) -> Text { tab.texts(css("#whereabouts")).joi
 pub fn paint_all(tab: BrowserTab, colors: Str) {
   for color in colors.words() { tab.click("Paint {color}") }
 }
+
+// Follows hints, two clicks to each, until the wall is solved.
+pub fn solve_by_hints(tab: BrowserTab) {
+  for _ in 0..400 {
+    if tab.count(css(".finale")) == 1 { return }
+    tab.click(css(".hints button"))
+  }
+
+  panic("the hints never ended")
+}

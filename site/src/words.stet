@@ -6,6 +6,7 @@ import ./deduce { Role }
 import ./focus { Focus }
 import ./grid { Extent, Spot }
 import ./hint { Hint }
+import ./puzzle { Puzzle }
 import ./work { Mixture, Work }
 
 pub fn glance_letter(number: Int) -> Text {
@@ -116,4 +117,16 @@ pub fn describe_hint(hint: Hint) -> (Text, Text) {
       "Show me",
     )
   }
+}
+
+pub fn tally(puzzle: Puzzle) -> Text {
+  found = puzzle.wall.spots().size - puzzle.given.size
+  unknown = puzzle.seen_glances().count(number => puzzle.glances[number].jump is none)
+  jumps = if unknown == 0 {
+    ""
+  } else {
+    " and {unknown.with_noun("unknown jump", "unknown jumps")}"
+  }
+
+  "You recovered {found} tiles{jumps}, from {puzzle.seen_glances().size} glances and {puzzle.given.size.with_noun("true tile", "true tiles")}."
 }

@@ -1,0 +1,39 @@
+// What's shown once a wall is solved.
+import icons { Icon }
+import ./canvas { Canvas }
+import ./finale_scene { solved_scene }
+import ./game
+import ./replay
+import ./words
+
+pub view SolvedWall() {
+  <Canvas
+    scene={solved_scene(game.work.level, replay.beat)}
+    id="wall"
+    class="solved"
+    role="img"
+    aria-label={words.describe_wall(game.work)}
+  />
+}
+
+pub view Congratulations(on.browse) {
+  live puzzle = game.work.puzzle()
+
+  <section class="finale" aria-label="Solved">
+    <p class="eyebrow">"Every glance is explained"</p>
+    <h2>{game.wall.title()}</h2>
+    <p id="tally">{words.tally(@puzzle)}</p>
+    <div class="row">
+      if game.wall.next() is some(next) {
+        <button class="primary" autofocus on.click={game.go_to(next)}>
+          "Next wall" <Icon name={icons.arrow_right}/>
+        </button>
+      } else {
+        <button class="primary" autofocus on.click={on.browse()}>"Choose another wall"</button>
+      }
+      <button on.click={replay.play(@puzzle.seen_glances())}>
+        <Icon name={icons.play}/>"Replay the glances"
+      </button>
+    </div>
+  </section>
+}

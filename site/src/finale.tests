@@ -1,0 +1,74 @@
+import test_tabs { BrowserTab, css, open_tab, wait }
+import ./player { drawn_color, paint_all, point_at_tile, solve_by_hints }
+
+with test_tabs
+
+fn solve_first_wall() -> BrowserTab {
+  tab = open_tab("/")
+  paint_all(tab, "red yellow yellow green")
+  tab.click("Go to glance C")
+  paint_all(tab, "blue magenta")
+  tab.click("Go to glance D")
+  paint_all(tab, "green")
+  expect not tab.is_visible("Ribbon")
+  paint_all(tab, "cyan")
+  tab
+}
+
+test "the last tile reveals the title, which the gallery then keeps" {
+  tab = solve_first_wall()
+  expect tab.is_visible("Ribbon")
+  expect tab.texts(css("#tally")) == ["You recovered 8 tiles, from 4 glances and 4 true tiles."]
+  tab.click("Start over")
+  tab.reload()
+  tab.click("Walls")
+  expect tab.is_visible("Wall 1, Ribbon") and tab.is_visible("Wall 2, 4 × 4")
+}
+
+fn top_left_color(tab: BrowserTab) -> Text { drawn_color(tab, css("#wall"), 0.22, 0.2) }
+
+test "the replay shows what the eye saw, and then the true wall again" {
+  tab = solve_first_wall()
+  tab.set_frame_rate(10)
+  expect top_left_color(tab) == "red"
+  wait(2100ms)
+  expect top_left_color(tab) == "cyan"
+  wait(6s)
+  expect top_left_color(tab) == "red"
+  tab.click("Glance A, explained")
+  wait(900ms)
+  expect top_left_color(tab) == "cyan"
+}
+
+test "leaving in the middle of a replay stops it" {
+  tab = solve_first_wall()
+  tab.set_frame_rate(10)
+  wait(2s)
+  tab.click(each("Next wall", "Undo"))
+  tab.click("Glance A, " + (if tab.address() == "/?wall=2" { "open" } else { "explained" }))
+  wait(4s)
+  expect tab.attribute(css("#glance-1 button"), "aria-pressed") == "true"
+}
+
+test "a wall isn't solved until its last glance is put down" {
+  tab = open_tab("/?wall=3")
+  solve_by_hints(tab)
+  expect tab.texts(css("#tally"))
+    == ["You recovered 14 tiles and 1 unknown jump, from 5 glances and 6 true tiles."]
+
+  // Undoing the last tile opens the wall again, so that its glance can be lifted.
+  tab.click("Undo")
+  tab.click("Glance E, open")
+  tab.click("Lift off")
+  tab.click("Glance A, explained")
+  point_at_tile(tab, 5, 0, 3)
+  tab.pointer_down()
+  tab.pointer_up()
+  tab.click("Paint blue")
+  tab.click("Glance E, not placed")
+  point_at_tile(tab, 5, 1, 2)
+  tab.pointer_down()
+  expect not tab.is_visible("Heart")
+  tab.pointer_up()
+  expect tab.is_visible("Heart")
+}
