@@ -153,6 +153,8 @@ h2 { margin: 0; font-size: 1.15rem; font-weight: 500; }
 .finale h2 { font: italic 500 clamp(2.2rem, 5vw, 3.6rem) / 1.05 var(--font-heading); }
 .finale .eyebrow { font-size: 0.8rem; letter-spacing: 0.12em; text-transform: uppercase; color: var(--good); }
 
+.trick { display: grid; gap: 0.75rem; justify-items: start; margin-top: 1rem; padding-top: 1.5rem; border-top: 1px solid var(--edge); }
+
 @keyframes shine { 25% { filter: brightness(1.25) drop-shadow(0 0 2rem rgb(255 244 220 / 0.5)); } }
 @keyframes rise { from { opacity: 0; translate: 0 0.75rem; } }
 
@@ -196,3 +198,9 @@ dialog h3 { font: 500 1.15rem var(--font-heading); }
 .exhibit[aria-current="true"] { border-color: var(--chalk); }
 .exhibit canvas { height: 5rem; object-fit: contain; }
 .exhibit b { margin-inline-end: 0.2rem; color: var(--chalk); }
+
+dialog.stare { width: 36rem; }
+.stare canvas { max-height: max(12rem, 100dvh - 16rem); object-fit: contain; }
+.stare footer { display: flex; flex-wrap: nowrap; align-items: center; gap: 1rem; min-height: 3.5rem; }
+.stare footer p { flex: 1; margin: 0; font-size: 0.9rem; color: var(--dim); }
+.stare footer button { flex: none; min-width: 5rem; }

@@ -30,7 +30,7 @@ view Page() {
         }
       </section>
       if game.is_solved {
-        <Congratulations on.browse={@shows_gallery = true}/>
+        <Congratulations key={game.wall.key()} on.browse={@shows_gallery = true}/>
       } else {
         <section class="desk" aria-label="The chosen glance">
           <Bench/>

@@ -1,9 +1,10 @@
 // Paints the marks of a scene.
 import browser
+import ./color { Color }
 import ./drawing {
   Pen, chalk, fill, ink, stroke, trace_area, trace_circle, trace_line, trace_square, within,
 }
-import ./faces { draw_face }
+import ./faces { draw_face, hue }
 import ./scene { Area, Line, Mark }
 
 pub fn draw(pen: Pen, mark: Mark) {
@@ -27,12 +28,24 @@ pub fn draw(pen: Pen, mark: Mark) {
     :frame(line) => draw_frame(pen, area, line)
     :tag(text, line) => draw_tag(pen, area, text, line)
     :caption(text) => write(pen, area, text, "13px", "#aca5bb")
+    :paper => draw_slab(pen, area, 12.0, "#dcdcdc")
+    :flat(color) => draw_flat(pen, area, color)
+    :dot => {
+      draw_slab(pen, area, area.width / 2.0, ink)
+      stroke(pen, chalk, 2.0)
+    }
   }
 }
 
 fn draw_slab(pen: Pen, area: Area, radius: F64, style: Str) {
   trace_area(pen, area, radius)
   fill(pen, style)
+}
+
+fn draw_flat(pen: Pen, area: Area, color: Color?) {
+  trace_area(pen, area, 0.0)
+  if color is some(paint) { fill(pen, hue(paint)) }
+  stroke(pen, "#8c8c8c", 1.0)
 }
 
 // Four corners, like a viewfinder's.

@@ -14,7 +14,7 @@ table channels(color: Color) -> (Int, Int, Int) {
   :magenta => (220, 98, 212)
 }
 
-fn hue(color: Color, opacity: F64 = 1.0) -> Text {
+pub fn hue(color: Color, opacity: F64 = 1.0) -> Text {
   (red, green, blue) = channels(color)
   "rgb({red} {green} {blue} / {opacity})"
 }

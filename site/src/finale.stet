@@ -4,6 +4,7 @@ import ./canvas { Canvas }
 import ./finale_scene { solved_scene }
 import ./game
 import ./replay
+import ./stare { Stare }
 import ./words
 
 pub view SolvedWall() {
@@ -17,6 +18,7 @@ pub view SolvedWall() {
 }
 
 pub view Congratulations(on.browse) {
+  var is_staring = false
   live puzzle = game.work.puzzle()
 
   <section class="finale" aria-label="Solved">
@@ -35,5 +37,16 @@ pub view Congratulations(on.browse) {
         <Icon name={icons.play}/>"Replay the glances"
       </button>
     </div>
+    <div class="trick">
+      <p>
+        "The puzzle's ghosts are make-believe, but your eyes have real ones. They can paint this wall on an empty screen."
+      </p>
+      <button on.click={@is_staring = true}>
+        <Icon name={icons.eye}/>"Try it with your own eyes"
+      </button>
+    </div>
+    if @is_staring {
+      <Stare level={game.work.level} on.close={@is_staring = false}/>
+    }
   </section>
 }

@@ -72,3 +72,18 @@ test "a wall isn't solved until its last glance is put down" {
   tab.pointer_up()
   expect tab.is_visible("Heart")
 }
+
+test "the stare shows the opposite colors for twenty seconds, and then none" {
+  tab = solve_first_wall()
+  tab.set_frame_rate(4)
+  tab.click("Try it with your own eyes")
+  tab.click("Begin")
+  wait(19s)
+  expect drawn_color(tab, css(".stare canvas"), 0.2, 0.25) == "cyan"
+  expect drawn_color(tab, css(".stare canvas"), 0.8, 0.75) == "green"
+  wait(1100ms)
+  expect drawn_color(tab, css(".stare canvas"), 0.2, 0.25) == "gray"
+  tab.click("Close")
+  tab.click("Try it with your own eyes")
+  expect tab.is_visible("Begin")
+}

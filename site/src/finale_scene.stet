@@ -2,7 +2,7 @@
 import ./color { opposite }
 import ./grid { Spot }
 import ./level { Level }
-import ./scene { Lattice, Point, Scene }
+import ./scene { Area, Lattice, Point, Scene }
 import ./wall_scene { bare_wall, wall_lattice }
 
 // The part of a glance's turn that the eye spends in the air.
@@ -39,4 +39,27 @@ fn eye_lattice(level: Level, number: Int, fraction: F64) -> Lattice {
     ..wall,
     origin: Point { x: from.x + (to.x - from.x) * eased, y: from.y + (to.y - from.y) * eased },
   }
+}
+
+// The wall's opposite colors, with a dot to stare at. The grid stays when the colors go, since an
+// afterimage is much stronger inside outlines.
+pub fn stare_scene(level: Level, is_blank: Bool = false) -> Scene {
+  wall = level.puzzle.wall
+  lattice = Lattice {
+    origin: Point { x: 48.0, y: 48.0 },
+    pitch: 384.0 / F64(max(wall.width, wall.height)),
+  }
+
+  whole = lattice.block(Spot { x: 0, y: 0 }, wall).grown(48.0)
+  var scene = Scene { width: whole.width, height: whole.height }
+  scene.add(:paper, whole)
+  for spot, color in level.answer.tiles {
+    scene.add(:flat(if is_blank { none } else { opposite(color) }), lattice.square(spot))
+  }
+
+  scene.add(
+    :dot,
+    Area { x: whole.middle().x, y: whole.middle().y, width: 0.0, height: 0.0 }.grown(6.0),
+  )
+  scene
 }

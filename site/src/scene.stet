@@ -35,6 +35,9 @@ pub type Shape =
   | frame(Line)
   | tag(Text, Line)
   | caption(Text)
+  | paper
+  | flat(Color?)
+  | dot
 
 pub data Mark { shape: Shape, area: Area }
 
