@@ -131,9 +131,25 @@ h2 { margin: 0; font-size: 1.15rem; font-weight: 500; }
 .whereabouts button { flex: none; }
 
 .paints { display: grid; grid-template-columns: repeat(8, minmax(0, 3.4rem)); gap: 0.25rem; }
-.paints button { display: block; padding: 0.15rem; text-align: center; transition: translate 0.1s; }
+.paints button { position: relative; display: block; padding: 0.15rem; text-align: center; transition: translate 0.1s; }
 .paints button:hover { translate: 0 -2px; }
 .paints small { display: block; font-size: 0.7rem; color: var(--dim); }
+
+.paints kbd {
+  position: absolute;
+  inset: 0.35rem auto auto 0.45rem;
+  padding: 0;
+  min-width: 0;
+  border: 0;
+  box-shadow: none;
+  background: none;
+  font: 700 0.65rem / 1 var(--font-sans);
+  color: var(--night);
+}
+
+@media (hover: none) {
+  .paints kbd { display: none; }
+}
 
 .eraser {
   display: grid;

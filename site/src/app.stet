@@ -5,12 +5,13 @@ import ./finale { Congratulations, SolvedWall }
 import ./gallery_view { Gallery }
 import ./game
 import ./glance_views { Bench, Glances }
+import ./keys
 import ./wall_view { Palette, Toolbar, Wall, Whereabouts }
 
 view Page() {
   var shows_gallery = false
 
-  <div class="page dark">
+  <div class="page dark" on.keydown={keys.press(event)}>
     <header class="masthead">
       <h1>"Tiles Behind the " <em>"Afterimage"</em></h1>
       <button class="ghost" on.click={@shows_gallery = true}>

@@ -107,6 +107,13 @@ pub fn start_over() {
 
 pub fn choose_glance(number: Int) { @focus = focus_on(@work, number) }
 
+// Turns to a later or an earlier glance, going round at the ends.
+pub fn turn(by: Int) {
+  choose_glance((@focus.number - 1 + by).floor_mod(@level.puzzle.seen_glances().size) + 1)
+}
+
+pub fn move_cursor(move: Spot) { @focus = @focus.moved(@work, move) }
+
 pub fn choose_cell(cell: Spot, role: Role) {
   if @work.puzzle().view.has(cell) { @focus.cursor = :in_glance(cell, role) }
 }
@@ -137,6 +144,16 @@ pub fn release_wall(pointer: Int) {
 
 pub fn cancel_drag() { @drag = none }
 
+// A glance that has no place begins in the top left corner.
+pub fn move_glance(move: Spot) {
+  place = @work.board.places.get(@focus.number)?.plus(move) else Spot { x: 0, y: 0 }
+  var next = copy @attempt
+  next.land(@level.puzzle, @focus.number, place)
+  if next == @attempt { return }
+  change(next)
+  choose_glance(@focus.number)
+}
+
 pub fn lift_glance() {
   var next = copy @attempt
   next.lift(@level.puzzle, @focus.number)
@@ -163,7 +180,6 @@ pub fn take_hint() {
 }
 
 fn ask_for_hint() {
-  @drag = none
   @hint = hint_for(@work)
   if @hint is some(hint) { @focus = hint.focus(@work, @focus) }
 }

@@ -89,6 +89,7 @@ pub view Palette() {
       >
         <Canvas scene={swatch(:tile(color))} aria-hidden="true"/>
         <small>{color.name}</small>
+        <kbd aria-hidden="true">"{i + 1}"</kbd>
       </button>
     }
     <button class="plain" aria-label="Erase" on.click={game.paint(none)}>

@@ -1,0 +1,85 @@
+// The keyboard. The same list runs the keys and fills the help's sheet.
+import widgets/shortcuts { Command }
+import ./color { Color }
+import ./game
+import ./grid { Spot }
+
+table Direction | x: Int | y: Int {
+  left          | -1     | 0
+  right         | 1      | 0
+  up            | 0      | -1
+  down          | 0      | 1
+}
+
+pub type Order =
+  | paint(Color?)
+  | move_cursor(Spot)
+  | move_glance(Spot)
+  | turn(by: Int)
+  | copy_notes
+  | lift
+  | hint
+  | undo
+  | redo
+
+const history_commands: List<Command<Order>> = [
+  Command { id: :undo, label: "Undo", keys: "mod+z" },
+  Command { id: :redo, label: "Redo", keys: "mod+shift+z" },
+]
+
+pub const commands: List<Command<Order>> = paint_commands()
+  + arrow_commands()
+  + [
+    Command { id: :turn(1), label: "Next glance", keys: "n" },
+    Command { id: :turn(-1), label: "Previous glance", keys: "p" },
+    Command { id: :copy_notes, label: "Paint in my notes", keys: "c" },
+    Command { id: :lift, label: "Lift the glance off", keys: "l" },
+    Command { id: :hint, label: "Ask for a hint, or follow it", keys: "h" },
+  ]
+  + history_commands
+
+fn paint_commands() -> List<Command<Order>> {
+  paints = Color.all.map(color => Command {
+    id: Order.paint(color),
+    label: "Paint {color.name}",
+    keys: "{Int(color) + 1}",
+  })
+
+  paints + [Command { id: :paint(none), label: "Erase", keys: "backspace" }]
+}
+
+fn arrow_commands() -> List<Command<Order>> {
+  cursor = Direction.all.map(way => Command {
+    id: Order.move_cursor(Spot { x: way.x, y: way.y }),
+    label: "Cursor {way.name}",
+    keys: "{way.name}",
+  })
+
+  glance = Direction.all.map(way => Command {
+    id: Order.move_glance(Spot { x: way.x, y: way.y }),
+    label: "Move the glance {way.name}",
+    keys: "shift+{way.name}",
+  })
+
+  cursor + glance
+}
+
+var listener = shortcuts.Listener()
+
+// A solved wall can't be spoiled by a stray key.
+pub fn press(event: KeyEvent) {
+  order =
+    @listener.press(event, if game.is_solved { history_commands } else { commands }) else return
+  game.cancel_drag()
+  match order {
+    :paint(color) => game.paint(color)
+    :move_cursor(move) => game.move_cursor(move)
+    :move_glance(move) => game.move_glance(move)
+    :turn(by) => game.turn(by)
+    :copy_notes => game.copy_notes()
+    :lift => game.lift_glance()
+    :hint => game.take_hint()
+    :undo => game.undo_move()
+    :redo => game.redo_move()
+  }
+}

@@ -1,0 +1,49 @@
+import test_tabs { css, open_tab }
+import ./player { advice, point_at_tile, wall_colors, whereabouts }
+
+with test_tabs
+
+test "a wall is solved by the keys alone, and then they can't spoil it" {
+  tab = open_tab("/")
+  for key in "2 3 3 4 n n 6 7 n 4 5".words() { tab.press(key) }
+  expect tab.is_visible("Ribbon")
+  for key in ["1", "backspace", "h"] { tab.press(key) }
+  expect tab.is_visible("Ribbon")
+  tab.press("ctrl+z")
+  expect wall_colors(tab).ends_with("; green blank blue magenta")
+}
+
+test "the arrows move the cursor, and a true tile takes no paint" {
+  tab = open_tab("/")
+  for key in "right right 2 down down 6".words() { tab.press(key) }
+  expect wall_colors(tab) == "blank blank green cyan; blank blank cyan blue; blank blank blue blank"
+}
+
+test "a glance is placed, moved and lifted by the keys" {
+  tab = open_tab("/?wall=3")
+  tab.press("p")
+  tab.press("shift+down")
+  expect whereabouts(tab).starts_with("Glance E is at row 1, column 1.")
+  for key in "shift+down shift+down shift+down shift+right".words() { tab.press(key) }
+  expect whereabouts(tab).starts_with("Glance E is at row 3, column 2.")
+  tab.press("l")
+  expect tab.is_visible("Glance E, not placed")
+}
+
+test "keys don't reach the wall from a dialog" {
+  tab = open_tab("/")
+  tab.click("Walls")
+  tab.press("2")
+  tab.press("escape")
+  expect tab.is_disabled("Undo")
+}
+
+test "a key in the middle of a drag ends the drag, and doesn't put the glance down" {
+  tab = open_tab("/?wall=3")
+  tab.click("Glance E, not placed")
+  point_at_tile(tab, 5, 1, 0)
+  tab.pointer_down()
+  tab.press(each("2", "c", "l", "n", "h", "ctrl+z"))
+  tab.pointer_up()
+  expect tab.is_visible("Glance E, not placed")
+}
