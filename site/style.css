@@ -22,13 +22,18 @@ html {
 
 body, .page { color: inherit; background: none; }
 
+/* The look's gray buttons would be too green for these panels. */
+button:not(.primary, .ghost, .plain) { background: #353045; }
+button:not(.primary, .ghost, .plain):hover { background: #433d57; }
+
 canvas { display: block; width: 100%; }
 .clickable { cursor: pointer; }
 
 .page { max-width: 76rem; margin-inline: auto; padding: 0 1.25rem 1rem; }
 
 .masthead { display: flex; align-items: center; gap: 0.5rem; min-height: 3.5rem; }
-.masthead h1 { margin: 0 auto 0 0; font-size: 1.6rem; font-weight: 500; }
+.masthead h1 { flex: none; margin: 0; font-size: 1.6rem; font-weight: 500; }
+.masthead p { flex: 1; margin: 0.3rem 0 0 1rem; font-size: 0.875rem; line-height: 1.25; color: var(--dim); }
 
 /* The title's last word has a ghost of its own. */
 .masthead em { color: #ff7d74; text-shadow: 0.14em 0.08em 0.12em rgb(84 216 226 / 0.55); }
@@ -53,14 +58,15 @@ h2 { margin: 0; font-size: 1.15rem; font-weight: 500; }
   background: var(--panel);
 }
 
-.glances li { display: flex; align-items: center; flex: none; margin: 0; }
-.glances .start { flex-direction: column; padding-inline: 0.25rem; color: var(--dim); }
+.glances li { display: flex; align-items: center; flex: 0 1 auto; min-width: 5.85rem; margin: 0; }
+.glances .start { flex: none; min-width: 0; flex-direction: column; padding-inline: 0.25rem; color: var(--dim); }
 .glances .start svg { width: 1.5rem; height: 1.5rem; }
 
 .jump {
   display: grid;
   place-content: center;
-  width: 2.1rem;
+  width: 2.4rem;
+  min-width: 1.5rem;
   font-size: 0.85rem;
   line-height: 1.25;
   color: var(--dim);
@@ -70,6 +76,7 @@ h2 { margin: 0; font-size: 1.15rem; font-weight: 500; }
 
 .glance {
   display: block;
+  flex: none;
   width: auto;
   padding: 0.3rem 0.3rem 0.1rem;
   border: 2px solid transparent;
@@ -100,6 +107,7 @@ h2 { margin: 0; font-size: 1.15rem; font-weight: 500; }
 }
 
 .coach { display: flex; flex-direction: column; align-items: stretch; gap: 0.75rem; padding-top: 0.25rem; }
+.coach .lesson { padding-bottom: 0.75rem; border-bottom: 1px solid var(--edge); font-size: 0.875rem; color: var(--dim); }
 .hints { display: grid; margin-top: auto; }
 .hints.is-open p { margin-bottom: 0.6rem; color: var(--lamp); }
 .coach p { margin: 0; line-height: 1.45; }
@@ -216,7 +224,45 @@ dialog h3 { font: 500 1.15rem var(--font-heading); }
 .exhibit b { margin-inline-end: 0.2rem; color: var(--chalk); }
 
 dialog.stare { width: 36rem; }
+
+/* Nothing may move at the edge of a stare. */
+dialog.stare::backdrop { background: var(--night); }
+
 .stare canvas { max-height: max(12rem, 100dvh - 16rem); object-fit: contain; }
 .stare footer { display: flex; flex-wrap: nowrap; align-items: center; gap: 1rem; min-height: 3.5rem; }
 .stare footer p { flex: 1; margin: 0; font-size: 0.9rem; color: var(--dim); }
 .stare footer button { flex: none; min-width: 5rem; }
+
+.help { line-height: 1.5; }
+.help .sum { grid-template-columns: repeat(3, minmax(0, 7rem) auto) minmax(0, 7rem); justify-content: center; padding: 0.75rem 0; border: 0; border-radius: 12px; background: var(--night); }
+.help .sum canvas { width: 3.5rem; margin-inline: auto; }
+.help li + li { margin-top: 0.4rem; }
+
+/* Narrow screens */
+
+@media (max-width: 64rem) {
+  .masthead { flex-wrap: wrap; gap: 0 0.25rem; padding-block: 0.4rem 0.6rem; }
+  .masthead h1 { flex: 1; font-size: clamp(1.15rem, 5.4vw, 1.6rem); }
+  .masthead p { order: 1; flex-basis: 100%; margin: 0; }
+}
+
+/* One column, with the bench and the chart as near to the wall as they can be. */
+@media (max-width: 52rem) {
+  .page { max-width: 34rem; padding-inline: 0.6rem; }
+  main { display: flex; flex-direction: column; gap: 0.4rem; }
+  .easel, .coach { display: contents; }
+  #wall { align-self: center; max-height: max(17rem, 40dvh); }
+  .glance canvas { width: 2.75rem; }
+  .glances { padding-block: 0.35rem; }
+  .glances li { min-width: 5.2rem; }
+  .whereabouts { min-height: 3.4rem; }
+  .paints { order: 1; justify-content: center; }
+  .paints small { font-size: 0.6rem; }
+  .desk { display: flex; flex-direction: column; gap: 0.5rem; padding: 0.6rem; }
+  .sum { order: -2; }
+  .sum > span { font-size: 1rem; }
+  .sum figcaption { font-size: 0.7rem; white-space: nowrap; }
+  #advice { order: -1; min-height: 4.35em; font-size: 0.875rem; }
+  .coach .lesson { order: 1; padding: 0; border: 0; }
+  .finale { padding-block: 0.5rem; }
+}

@@ -1,21 +1,27 @@
 import icons { Icon }
 import widgets/toasts
-import ./chart_view { Advice, Chart, Hints }
+import ./chart_view { Advice, Chart, Hints, Lesson }
 import ./finale { Congratulations, SolvedWall }
 import ./gallery_view { Gallery }
 import ./game
 import ./glance_views { Bench, Glances }
+import ./help { Help }
 import ./keys
 import ./wall_view { Palette, Toolbar, Wall, Whereabouts }
 
 view Page() {
   var shows_gallery = false
+  var shows_help = false
 
   <div class="page dark" on.keydown={keys.press(event)}>
     <header class="masthead">
       <h1>"Tiles Behind the " <em>"Afterimage"</em></h1>
-      <button class="ghost" on.click={@shows_gallery = true}>
-        <Icon name={icons.layout_grid}/>"Walls"
+      <p>"Each glance is tinted by the ghost of the last. Recover the wall's true colors."</p>
+      <button class="ghost" aria-label="How to play" on.click={@shows_help = true}>
+        <Icon name={icons.circle_question_mark}/><span class="wide-only">"How to play"</span>
+      </button>
+      <button class="ghost" aria-label="Walls" on.click={@shows_gallery = true}>
+        <Icon name={icons.layout_grid}/><span class="wide-only">"Walls"</span>
       </button>
     </header>
     <main>
@@ -36,11 +42,12 @@ view Page() {
         <section class="desk" aria-label="The chosen glance">
           <Bench/>
           <Chart/>
-          <div class="coach"><Advice/><Hints/></div>
+          <div class="coach"><Lesson/><Advice/><Hints/></div>
         </section>
       }
     </main>
     if @shows_gallery { <Gallery on.close={@shows_gallery = false}/> }
+    if @shows_help { <Help on.close={@shows_help = false}/> }
     <toasts.ToastList/>
   </div>
 }

@@ -59,3 +59,25 @@ test "a click on the wall turns to a glance that covers the tile" {
   tab.click("Erase")
   expect wall_colors(tab).ends_with("; blank blank blank blank")
 }
+
+test "the help's example follows the chart" {
+  tab = open_tab("/")
+  tab.click("How to play")
+  expect tab.texts(css(".help figcaption"))
+    == ["Stare at red", "Its ghost is cyan", "Look at yellow", "You see green"]
+}
+
+test "the largest wall fits a phone, and its row follows the chosen glance" {
+  tab = open_tab("/?wall=12")
+  tab.resize(each(320, 390, 860), 800)
+  tab.press("p")
+  expect not tab.overflows_horizontally(css("html"))
+  row = tab.bounding_box(css("#glances"))
+  card = tab.bounding_box(css(".glance[aria-pressed=true]"))
+  expect row.x <= card.x and card.x + card.width <= row.x + row.width
+}
+
+test "random use never breaks the page" {
+  set_time_limit(120s)
+  open_tab(each("/?wall=4", "/?wall=small-1")).run_random_steps(60)
+}

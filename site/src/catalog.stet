@@ -43,6 +43,10 @@ pub fn WallId.title(self) -> Text {
   if self is :exhibit(number) { exhibits[number - 1].title } else { @label() }
 }
 
+pub fn WallId.lesson(self) -> Text? {
+  if self is :exhibit(number) { exhibits[number - 1].lesson } else { none }
+}
+
 // The next drawn wall, or another patchwork of the same size.
 pub fn WallId.next(self) -> WallId? {
   match self {

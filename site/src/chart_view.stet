@@ -29,6 +29,10 @@ pub view Advice() {
   }
 }
 
+pub view Lesson() {
+  if game.wall.lesson() is some(lesson) { <p class="lesson">{lesson}</p> }
+}
+
 // One button asks for a hint and then follows it, so it keeps the focus.
 pub view Hints() {
   live wording = game.hint.map(hint => words.describe_hint(hint))

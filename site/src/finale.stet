@@ -45,8 +45,8 @@ pub view Congratulations(on.browse) {
         <Icon name={icons.eye}/>"Try it with your own eyes"
       </button>
     </div>
-    if @is_staring {
-      <Stare level={game.work.level} on.close={@is_staring = false}/>
-    }
   </section>
+  if @is_staring {
+    <Stare level={game.work.level} on.close={@is_staring = false}/>
+  }
 }

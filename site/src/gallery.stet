@@ -3,7 +3,7 @@
 import ./grid { Extent }
 import ./setter { Recipe }
 
-pub data Exhibit { title: Text, picture: Text, recipe: Recipe, seed: Int = 1 }
+pub data Exhibit { title: Text, picture: Text, recipe: Recipe, seed: Int = 1, lesson: Text? = none }
 
 pub const small_view = Extent { width: 2, height: 2 }
 pub const wide_view = Extent { width: 3, height: 2 }
@@ -15,23 +15,27 @@ pub const exhibits: List<Exhibit> = [
     picture: "rygc ygcb gcbm",
     recipe: Recipe { view: small_view, shows_start: true },
     seed: 5,
+    lesson: "The pinned tiles are true. Your eye started on them, and carried their ghost to glance A.",
   },
   Exhibit {
     title: "Sunset at sea",
     picture: "mrrm ryyr bccb bbcb",
     recipe: Recipe { view: small_view },
     seed: 2,
+    lesson: "One true tile is enough. The chart also reads backward, from a tile to the one whose ghost tinted it.",
   },
   Exhibit {
     title: "Heart",
     picture: "crcrc rmrrr brrrb bbrbb",
     recipe: Recipe { view: wide_view, unknown_jumps: 1, shows_start: true },
     seed: 2,
+    lesson: "The jump to glance E is unknown. Its colors will tell you where it landed.",
   },
   Exhibit {
     title: "Tulip",
     picture: "bmymb bmmmb ccgcc gcgcg .ggg.",
     recipe: Recipe { view: wide_view, unknown_jumps: 2, shows_start: true },
+    lesson: "Glances that are joined by a known jump move together. Note them all, and then find where they fit.",
   },
   Exhibit {
     title: "Cottage",
@@ -53,6 +57,7 @@ pub const exhibits: List<Exhibit> = [
     title: "Fish",
     picture: "cbyybbb byyrybr y.yryrr byyrybr gbyybgb",
     recipe: Recipe { view: wide_view, unknown_jumps: 3 },
+    lesson: "There's little to go on. A long run of known jumps has few places where it stays on the wall.",
   },
   Exhibit {
     title: "Duck",

@@ -1,11 +1,10 @@
 // The dialog for choosing a wall.
-import icons { Icon }
-import widgets/dialog
 import ./canvas { Canvas }
 import ./catalog { ExhibitNumber, Scale, WallId, extent_of }
 import ./gallery { exhibits }
 import ./game
 import ./mosaic { read_picture }
+import ./panel { Panel }
 import ./scene { patch }
 
 pub view Gallery(on.close) {
@@ -14,13 +13,7 @@ pub view Gallery(on.close) {
     on.close()
   }
 
-  <dialog.Dialog class="gallery" aria-label="Walls" on.close={on.close()}>
-    <header>
-      <h2>"Walls"</h2>
-      <button class="ghost icon" aria-label="Close" on.click={on.close()}>
-        <Icon name={icons.x}/>
-      </button>
-    </header>
+  <Panel class="gallery" title="Walls" on.close={on.close()}>
     <ul class="exhibits">
       for number in 1..=exhibits.size {
         <li><ExhibitCard number={ExhibitNumber(number)} on.choose={play(value)}/></li>
@@ -38,7 +31,7 @@ pub view Gallery(on.close) {
         </button>
       }
     </div>
-  </dialog.Dialog>
+  </Panel>
 }
 
 view ExhibitCard(number: ExhibitNumber, on.choose: WallId) {

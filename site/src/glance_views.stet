@@ -1,4 +1,5 @@
 // The row of glances, and the bench where one of them is taken apart.
+import browser
 import icons { Icon }
 import ./attempt { Slot }
 import ./canvas { Canvas, Clickable }
@@ -12,8 +13,19 @@ import ./scene { Scene, patch_lattice }
 import ./words { describe_block, glance_letter, glance_name }
 import ./work { Mixture }
 
+// On a narrow screen the row scrolls, so this keeps the chosen glance in its middle.
+task reveal_chosen_glance {
+  restart on game.wall, game.focus.number
+
+  await next_draw()
+  row = document.get_element_by_id("glances") else return
+  card = document.get_element_by_id("glance-{game.focus.number}") else return
+  (outer, inner) = (row.get_bounding_client_rect(), card.get_bounding_client_rect())
+  row.scroll_left += inner.x + inner.width / 2.0 - outer.x - outer.width / 2.0
+}
+
 pub view Glances() {
-  <ol class="glances" aria-label="Glances, in order">
+  <ol id="glances" class="glances" aria-label="Glances, in order">
     <li class="start"><Icon name={icons.eye}/><small>"Start"</small></li>
     for number in game.work.puzzle().seen_glances() {
       <li id="glance-{number}">

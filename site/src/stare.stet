@@ -1,9 +1,8 @@
 // Lets the player see a solved wall as a real afterimage, by staring at its opposite colors.
-import icons { Icon }
-import widgets/dialog
 import ./canvas { Canvas }
 import ./finale_scene { stare_scene }
 import ./level { Level }
+import ./panel { Panel }
 
 const staring_seconds = 20
 
@@ -23,13 +22,7 @@ pub view Stare(level: Level, on.close) {
     @stage = :blank
   }
 
-  <dialog.Dialog class="stare" aria-label="Your own afterimage" on.close={on.close()}>
-    <header>
-      <h2>"Your own afterimage"</h2>
-      <button class="ghost icon" aria-label="Close" on.click={on.close()}>
-        <Icon name={icons.x}/>
-      </button>
-    </header>
+  <Panel class="stare" title="Your own afterimage" on.close={on.close()}>
     <Canvas
       scene={stare_scene(level, is_blank: @stage == :blank)}
       role="img"
@@ -40,7 +33,7 @@ pub view Stare(level: Level, on.close) {
     <footer>
       <p id="stare-advice" role="status">
         match @stage {
-          :ready => "These are the wall's opposite colors. Stare at the dot for {staring_seconds} seconds, and they'll vanish."
+          :ready => "These are the wall's opposite colors. Press Begin, and stare at the dot for {staring_seconds} seconds."
           :staring(_) => "Keep your eyes on the dot, even after the colors go."
           :blank => "The grid is empty. Any color that you see in it is your own eyes' doing. Blink to bring it back."
         }
@@ -53,5 +46,5 @@ pub view Stare(level: Level, on.close) {
         }
       </button>
     </footer>
-  </dialog.Dialog>
+  </Panel>
 }
