@@ -59,3 +59,13 @@ test "a hint goes away once the wall changes" {
   tab.click(each("Undo", "Paint red"))
   expect not tab.is_visible("Erase it")
 }
+
+test "a clash with a pinned tile puts the cursor on the tile that can change" {
+  tab = open_tab("/")
+  tab.click("Paint blue")
+  tab.click("Glance B, has a clash")
+  tab.click("Paint red")
+  expect wall_colors(tab).starts_with("red blank green cyan;")
+  click_tile(tab, 4, 2, 0)
+  expect advice(tab).starts_with("This tile is pinned.")
+}

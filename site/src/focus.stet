@@ -19,7 +19,7 @@ pub fn focus_on(work: Work, number: Int) -> Focus {
     else slots[0]
 
   mixture = work.mixture(slot)
-  is_backward = mixture.before is none and mixture.now is not none
+  is_backward = if mixture.before is none { mixture.now is not none } else { work.is_pinned(slot) }
   Focus { number, cursor: :in_glance(slot.cell, if is_backward { :before } else { :now }) }
 }
 

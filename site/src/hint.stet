@@ -71,7 +71,7 @@ fn wrong_note(work: Work) -> Slot? {
 }
 
 fn glance_with_loose_notes(work: Work) -> Int? {
-  work.puzzle().seen_glances().first_where(number => work.with_notes_copied(number) != work.attempt)
+  work.puzzle().seen_glances().first_where(number => work.can_copy_notes(number))
 }
 
 // Where the player should look.

@@ -70,7 +70,7 @@ pub view Whereabouts() {
   <div class="whereabouts">
     <p id="whereabouts" role="status">{words.whereabouts(game.work, @number)}</p>
     if @is_movable and game.work.board.places.has(@number) {
-      if game.work.with_notes_copied(@number) != game.work.attempt {
+      if game.work.can_copy_notes(@number) {
         <button class="small primary" on.click={game.copy_notes()}>"Paint in my notes"</button>
       }
       <button class="small" on.click={game.lift_glance()}>"Lift off"</button>

@@ -2,7 +2,8 @@
 // column 1.
 import test_tabs { BrowserTab, css, open_tab }
 import ./player {
-  bench, click_tile, drawn_color, middle_of, paint_all, point_at_tile, wall_colors, whereabouts,
+  advice, bench, click_tile, drawn_color, middle_of, paint_all, point_at_tile, wall_colors,
+  whereabouts,
 }
 
 with test_tabs
@@ -27,8 +28,10 @@ test "a glance is noted, placed, and painted in" {
   before = wall_colors(tab)
   paint_all(tab, "blue red red blue blue red")
   expect bench(tab)[2] == "Under glance E: blue red red; blue blue red"
+  expect advice(tab).ends_with("Now find where these notes fit on the wall.")
   click_tile(tab, 5, 1, 2)
   expect whereabouts(tab).starts_with("Glance E is at row 3, column 1.")
+  expect advice(tab).ends_with("If the glance belongs here, paint in your notes.")
   expect wall_colors(tab) == before
   tab.click("Paint in my notes")
   expect wall_colors(tab)

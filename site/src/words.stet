@@ -73,11 +73,22 @@ pub fn describe_chart(lit: Lit) -> Text {
 // What the cursor's mixture says, or what's needed before it can say anything.
 pub fn advice(work: Work, focus: Focus) -> Text {
   mixture = focus.mixture(work) else return "No glance that you've placed covers this tile yet."
-  if work.standing(focus.number) == :explained {
-    return "{describe_mixture(mixture, focus.role())} All of {glance_name(focus.number)} is explained."
-  }
+  is_pinned = focus.spot(work) is some(spot) and work.puzzle().given.has(spot)
+  var sentences: List<Text> = if is_pinned { ["This tile is pinned."] } else { [] }
+  sentences.push(describe_mixture(mixture, focus.role()))
+  if what_next(work, focus.number) is some(sentence) { sentences.push(sentence) }
+  sentences.join(" ")
+}
 
-  describe_mixture(mixture, focus.role())
+// What to do with a glance whose mixtures all match.
+fn what_next(work: Work, number: Int) -> Text? {
+  if work.slots(number).any(slot => work.mixture(slot).verdict() != :matches) { return none }
+  match work.standing(number) {
+    :explained => "All of {glance_name(number)} is explained."
+    :unplaced => "Now find where these notes fit on the wall."
+    :open if work.can_copy_notes(number) => "If the glance belongs here, paint in your notes."
+    else => none
+  }
 }
 
 fn describe_mixture(mixture: Mixture, role: Role) -> Text {
@@ -95,7 +106,7 @@ fn describe_mixture(mixture: Mixture, role: Role) -> Text {
     (none, some(now)) if role == :before => "This tile's ghost made a {now.name} tile look {seen}. Pick {seen} in the chart's lit column. Its row begins with this tile's true color."
     (none, none) => "You saw {seen} here, but neither tile behind it is known yet."
     else =>
-      "This tile is known, so it can tell you the other tile in its mixture, which is outlined."
+      "The chart can tell you the other tile in its mixture. Choose the outlined blank to read it."
   }
 }
 

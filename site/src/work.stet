@@ -88,6 +88,10 @@ pub fn Work.standing(self, number: Int) -> Standing {
   if is_on_wall { :explained } else { :open }
 }
 
+pub fn Work.is_pinned(self, slot: Slot) -> Bool {
+  @spot_of(slot) is some(spot) and @puzzle().given.has(spot)
+}
+
 fn Work.is_painted(self, slot: Slot) -> Bool {
   @spot_of(slot) is some(spot) and @board.tiles.has(spot)
 }
@@ -101,6 +105,9 @@ pub fn Work.loose_notes(self) -> Map<Spot, Color> {
 
   loose
 }
+
+// Whether a glance's run has notes that are ready to be painted in.
+pub fn Work.can_copy_notes(self, number: Int) -> Bool { @with_notes_copied(number) != @attempt }
 
 // The attempt with a tile painted, or erased if `color` is none.
 pub fn Work.with_tile(self, spot: Spot, color: Color?) -> Attempt {
