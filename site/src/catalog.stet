@@ -74,7 +74,7 @@ pub table extent_of(scale: Scale) -> Extent {
 table recipe_of(scale: Scale) -> Recipe {
   :small  => Recipe { view: small_view, unknown_jumps: 2, shows_start: true }
   :medium => Recipe { view: wide_view, unknown_jumps: 4, shows_start: true }
-  :large  => Recipe { view: large_view, unknown_jumps: 5, depth: :lookahead }
+  :large  => Recipe { view: large_view, unknown_jumps: 5 }
 }
 
 // The colors are dealt evenly, so no patchwork is so plain that its glances can't be placed.

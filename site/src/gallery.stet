@@ -3,7 +3,7 @@
 import ./grid { Extent }
 import ./setter { Recipe }
 
-pub data Exhibit { title: Text, picture: Text, recipe: Recipe, seed: Int = 1, lesson: Text? = none }
+pub data Exhibit { title: Text, picture: Text, recipe: Recipe, seed: Int, lesson: Text? = none }
 
 pub const small_view = Extent { width: 2, height: 2 }
 pub const wide_view = Extent { width: 3, height: 2 }
@@ -35,6 +35,7 @@ pub const exhibits: List<Exhibit> = [
     title: "Tulip",
     picture: "bmymb bmmmb ccgcc gcgcg .ggg.",
     recipe: Recipe { view: wide_view, unknown_jumps: 2, shows_start: true },
+    seed: 4,
     lesson: "Glances that are joined by a known jump move together. Note them all, and then find where they fit.",
   },
   Exhibit {
@@ -47,38 +48,44 @@ pub const exhibits: List<Exhibit> = [
     title: "Toadstool",
     picture: "bbrrbb br.rrb rrrr.r bbyybb mbyybc ggyygg",
     recipe: Recipe { view: large_view, unknown_jumps: 3, shows_start: true },
+    seed: 3,
   },
   Exhibit {
     title: "Sailboat",
     picture: "cccmcy cc..cc c...cc ccc.cc rrrrrr brrrrb",
     recipe: Recipe { view: large_view, unknown_jumps: 4, extra_glances: 1, shows_start: true },
+    seed: 3,
   },
   Exhibit {
     title: "Fish",
     picture: "cbyybbb byyrybr y.yryrr byyrybr gbyybgb",
     recipe: Recipe { view: wide_view, unknown_jumps: 3 },
+    seed: 3,
     lesson: "There's little to go on. A long run of known jumps has few places where it stays on the wall.",
   },
   Exhibit {
     title: "Duck",
     picture: "cyyyccc cybyccg ryyyccy ccyyyyy bbyyyyb bbbbbbb",
-    recipe: Recipe { view: large_view, unknown_jumps: 3, depth: :lookahead },
+    recipe: Recipe { view: large_view, unknown_jumps: 3, shows_start: true, depth: :lookahead },
+    seed: 5,
+    lesson: "A place with no clash may still be wrong. If two places fit, read on from each until one fails.",
   },
   Exhibit {
     title: "Butterfly",
     picture: "mmcccmm mym.mym mmr.rmm cbb.bbc byb.byb gbgggbg",
-    recipe: Recipe { view: large_view, unknown_jumps: 4, extra_glances: 1, depth: :lookahead },
+    recipe: Recipe { view: large_view, unknown_jumps: 4, extra_glances: 1 },
     seed: 4,
   },
   Exhibit {
     title: "Rocket",
     picture: "bbbrbby yb...bb bb.c.bb bb...bb bm...mb bmbrbmb gbbybbb",
-    recipe: Recipe { view: large_view, unknown_jumps: 5, depth: :lookahead },
-    seed: 11,
+    recipe: Recipe { view: large_view, unknown_jumps: 5, shows_start: true, depth: :lookahead },
+    seed: 7,
   },
   Exhibit {
     title: "Balloon",
     picture: "ccryrcc crmymrc crmymrc ccryrcc ccc.ccc gccbccg ggcccgg",
     recipe: Recipe { view: wide_view, unknown_jumps: 6, depth: :lookahead },
+    seed: 4,
   },
 ]
