@@ -65,6 +65,10 @@ pub fn tile_before(now: Color, seen: Color) -> Color {
   mix(now, opposite(seen))
 }
 
+pub proof fn opposites_cancel(color: Color) {
+  claim opposite(opposite(color)) == color and mix(color, opposite(color)) == :gray
+}
+
 // The help offers this as a shortcut.
 pub proof fn gray_means_alike(before: Color, now: Color) {
   claim (tinted(before, now) == :gray) == (before == now)

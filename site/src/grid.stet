@@ -36,6 +36,9 @@ pub fn Extent.spots(self) -> List<Spot> {
 // The spots where the top left corner of `inner` can be, with all of it inside this extent.
 pub fn Extent.room_for(self, inner: Extent) -> Extent {
   require @holds(inner)
+  claim every corner: Spot {
+    result.has(corner) == (corner.x >= 0 and corner.y >= 0 and corner.x + inner.width <= @width and corner.y + inner.height <= @height)
+  }
 
   Extent { width: @width - inner.width + 1, height: @height - inner.height + 1 }
 }
