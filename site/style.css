@@ -33,12 +33,23 @@ canvas { display: block; width: 100%; }
 
 .masthead { display: flex; align-items: center; gap: 0.5rem; min-height: 3.5rem; }
 .masthead h1 { flex: none; margin: 0; font-size: 1.6rem; font-weight: 500; }
-.masthead p { flex: 1; margin: 0.3rem 0 0 1rem; font-size: 0.875rem; line-height: 1.25; color: var(--dim); }
+
+.masthead p {
+  flex: 1;
+  margin: 0.3rem 0 0 1rem;
+  font-size: 0.875rem;
+  line-height: 1.25;
+  color: var(--dim);
+}
 
 /* The title's last word has a ghost of its own. */
 .masthead em { color: #ff7d74; text-shadow: 0.14em 0.08em 0.12em rgb(84 216 226 / 0.55); }
 
-main { display: grid; grid-template-columns: minmax(0, 1fr) minmax(0, 1.25fr); gap: 0.75rem 1.75rem; }
+main {
+  display: grid;
+  grid-template-columns: minmax(0, 1fr) minmax(0, 1.25fr);
+  gap: 0.75rem 1.75rem;
+}
 
 h2 { margin: 0; font-size: 1.15rem; font-weight: 500; }
 
@@ -59,7 +70,15 @@ h2 { margin: 0; font-size: 1.15rem; font-weight: 500; }
 }
 
 .glances li { display: flex; align-items: center; flex: 0 1 auto; min-width: 5.85rem; margin: 0; }
-.glances .start { flex: none; min-width: 0; flex-direction: column; padding-inline: 0.25rem; color: var(--dim); }
+
+.glances .start {
+  flex: none;
+  min-width: 0;
+  flex-direction: column;
+  padding-inline: 0.25rem;
+  color: var(--dim);
+}
+
 .glances .start svg { width: 1.5rem; height: 1.5rem; }
 
 .jump {
@@ -85,9 +104,23 @@ h2 { margin: 0; font-size: 1.15rem; font-weight: 500; }
 }
 
 .glance:hover { border-color: var(--edge); }
-.glance[aria-pressed="true"] { border-color: var(--chalk); box-shadow: 0 0 12px rgb(255 244 220 / 0.3); }
+
+.glance[aria-pressed="true"] {
+  border-color: var(--chalk);
+  box-shadow: 0 0 12px rgb(255 244 220 / 0.3);
+}
+
 .glance canvas { width: 3.5rem; }
-.glance > span { display: flex; justify-content: center; align-items: center; gap: 0.2rem; font-weight: 600; font-size: 0.85rem; }
+
+.glance > span {
+  display: flex;
+  justify-content: center;
+  align-items: center;
+  gap: 0.2rem;
+  font-weight: 600;
+  font-size: 0.85rem;
+}
+
 .glance svg { width: 0.9rem; height: 0.9rem; }
 .glance.is-explained > span { color: var(--good); }
 .glance.is-clashing > span { color: var(--bad); }
@@ -106,8 +139,21 @@ h2 { margin: 0; font-size: 1.15rem; font-weight: 500; }
   background: var(--panel);
 }
 
-.coach { display: flex; flex-direction: column; align-items: stretch; gap: 0.75rem; padding-top: 0.25rem; }
-.coach .lesson { padding-bottom: 0.75rem; border-bottom: 1px solid var(--edge); font-size: 0.875rem; color: var(--dim); }
+.coach {
+  display: flex;
+  flex-direction: column;
+  align-items: stretch;
+  gap: 0.75rem;
+  padding-top: 0.25rem;
+}
+
+.coach .lesson {
+  padding-bottom: 0.75rem;
+  border-bottom: 1px solid var(--edge);
+  font-size: 0.875rem;
+  color: var(--dim);
+}
+
 .hints { display: grid; margin-top: auto; }
 .hints.is-open p { margin-bottom: 0.6rem; color: var(--lamp); }
 .coach p { margin: 0; line-height: 1.45; }
@@ -134,12 +180,27 @@ h2 { margin: 0; font-size: 1.15rem; font-weight: 500; }
 #wall { width: auto; max-width: 100%; max-height: max(20rem, 100dvh - 21.5rem); cursor: pointer; }
 #wall.movable { cursor: grab; touch-action: none; }
 
-.whereabouts { display: flex; align-items: center; justify-content: center; gap: 0.5rem; min-height: 2.6rem; }
+.whereabouts {
+  display: flex;
+  align-items: center;
+  justify-content: center;
+  gap: 0.5rem;
+  min-height: 2.6rem;
+}
+
 .whereabouts p { margin: 0; font-size: 0.875rem; line-height: 1.3; color: var(--dim); }
 .whereabouts button { flex: none; }
 
 .paints { display: grid; grid-template-columns: repeat(8, minmax(0, 3.4rem)); gap: 0.25rem; }
-.paints button { position: relative; display: block; padding: 0.15rem; text-align: center; transition: translate 0.1s; }
+
+.paints button {
+  position: relative;
+  display: block;
+  padding: 0.15rem;
+  text-align: center;
+  transition: translate 0.1s;
+}
+
 .paints button:hover { translate: 0 -2px; }
 .paints small { display: block; font-size: 0.7rem; color: var(--dim); }
 
@@ -172,12 +233,32 @@ h2 { margin: 0; font-size: 1.15rem; font-weight: 500; }
 
 #wall.solved { cursor: default; animation: shine 1.6s ease-out; }
 
-.finale { align-self: center; display: grid; gap: 1rem; padding: 1.5rem 1rem; animation: rise 0.6s ease-out; }
+.finale {
+  align-self: center;
+  display: grid;
+  gap: 1rem;
+  padding: 1.5rem 1rem;
+  animation: rise 0.6s ease-out;
+}
+
 .finale p { margin: 0; max-width: 30rem; color: var(--dim); }
 .finale h2 { font: italic 500 clamp(2.2rem, 5vw, 3.6rem) / 1.05 var(--font-heading); }
-.finale .eyebrow { font-size: 0.8rem; letter-spacing: 0.12em; text-transform: uppercase; color: var(--good); }
 
-.trick { display: grid; gap: 0.75rem; justify-items: start; margin-top: 1rem; padding-top: 1.5rem; border-top: 1px solid var(--edge); }
+.finale .eyebrow {
+  font-size: 0.8rem;
+  letter-spacing: 0.12em;
+  text-transform: uppercase;
+  color: var(--good);
+}
+
+.trick {
+  display: grid;
+  gap: 0.75rem;
+  justify-items: start;
+  margin-top: 1rem;
+  padding-top: 1.5rem;
+  border-top: 1px solid var(--edge);
+}
 
 @keyframes shine { 25% { filter: brightness(1.25) drop-shadow(0 0 2rem rgb(255 244 220 / 0.5)); } }
 @keyframes rise { from { opacity: 0; translate: 0 0.75rem; } }
@@ -188,7 +269,14 @@ h2 { margin: 0; font-size: 1.15rem; font-weight: 500; }
 
 /* Dialogs */
 
-dialog { width: 46rem; max-width: calc(100vw - 1.5rem); color: var(--chalk); background: var(--panel); border: 1px solid var(--edge); }
+dialog {
+  width: 46rem;
+  max-width: calc(100vw - 1.5rem);
+  color: var(--chalk);
+  background: var(--panel);
+  border: 1px solid var(--edge);
+}
+
 dialog > header { display: flex; align-items: center; justify-content: space-between; }
 dialog h2 { font: 500 1.5rem var(--font-heading); }
 dialog h3 { font: 500 1.15rem var(--font-heading); }
@@ -229,14 +317,51 @@ dialog.stare { width: 36rem; }
 dialog.stare::backdrop { background: var(--night); }
 
 .stare canvas { max-height: max(12rem, 100dvh - 16rem); object-fit: contain; }
-.stare footer { display: flex; flex-wrap: nowrap; align-items: center; gap: 1rem; min-height: 3.5rem; }
+
+.stare footer {
+  display: flex;
+  flex-wrap: nowrap;
+  align-items: center;
+  gap: 1rem;
+  min-height: 3.5rem;
+}
+
 .stare footer p { flex: 1; margin: 0; font-size: 0.9rem; color: var(--dim); }
 .stare footer button { flex: none; min-width: 5rem; }
 
 .help { line-height: 1.5; }
-.help .sum { grid-template-columns: repeat(3, minmax(0, 7rem) auto) minmax(0, 7rem); justify-content: center; padding: 0.75rem 0; border: 0; border-radius: 12px; background: var(--night); }
+
+.help .sum {
+  grid-template-columns: repeat(3, minmax(0, 7rem) auto) minmax(0, 7rem);
+  justify-content: center;
+  padding: 0.75rem 0;
+  border: 0;
+  border-radius: 12px;
+  background: var(--night);
+}
+
 .help .sum canvas { width: 3.5rem; margin-inline: auto; }
 .help li + li { margin-top: 0.4rem; }
+
+/* On a short laptop screen, everything shrinks so that the whole chart is in view. */
+@media (min-width: 52.01rem) and (max-height: 46rem) {
+  .masthead { min-height: 3rem; }
+  .glances { padding-block: 0.25rem; }
+  .glance canvas { width: 2.9rem; }
+
+  .desk {
+    grid-template-columns: clamp(16rem, 106dvh - 22.5rem, 60%) minmax(0, 1fr);
+    gap: 0.4rem 1.1rem;
+    padding-block: 0.6rem;
+  }
+
+  .desk .sum {
+    grid-template-columns: repeat(3, minmax(0, 5.9rem) auto) minmax(0, 5.9rem);
+    padding-bottom: 0.3rem;
+  }
+
+  #wall { max-height: max(17rem, 100dvh - 19rem); }
+}
 
 /* Narrow screens */
 
@@ -259,9 +384,9 @@ dialog.stare::backdrop { background: var(--night); }
   .paints { order: 1; justify-content: center; }
   .paints small { font-size: 0.6rem; }
   .desk { display: flex; flex-direction: column; gap: 0.5rem; padding: 0.6rem; }
-  .sum { order: -2; }
+  .desk .sum { order: -2; }
   .sum > span { font-size: 1rem; }
-  .sum figcaption { font-size: 0.7rem; white-space: nowrap; }
+  .desk figcaption { font-size: 0.7rem; white-space: nowrap; }
   #advice { order: -1; min-height: 4.35em; font-size: 0.875rem; }
   .coach .lesson { order: 1; padding: 0; border: 0; }
   .finale { padding-block: 0.5rem; }

@@ -96,3 +96,21 @@ test "each color is drawn with its own symbol" {
 
   expect symbols == ["#...", "##..", "###.", "##.#", ".#..", ".##.", ".#.#"]
 }
+
+test "the whole chart is in view on a small laptop" {
+  tab = open_tab("/?wall=9")
+  tab.resize(1366, 660)
+  chart = tab.bounding_box(css("#chart"))
+  expect chart.y + chart.height <= 660.0
+}
+
+test "a click on the bench moves the cursor to that tile" {
+  tab = open_tab("/")
+  term = css(".sum figure:nth-of-type(3) canvas")
+  box = tab.bounding_box(term)
+  tab.point_at(term, box.width * 0.25, box.height * 0.75)
+  tab.pointer_down()
+  tab.pointer_up()
+  tab.click("Paint yellow")
+  expect wall_colors(tab).starts_with("blank blank green cyan; yellow blank cyan blue;")
+}

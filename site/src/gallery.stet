@@ -18,7 +18,7 @@ pub const exhibits: List<Exhibit> = [
     lesson: "The pinned tiles are true. Your eye started on them, and carried their ghost to glance A.",
   },
   Exhibit {
-    title: "Sunset at sea",
+    title: "Sunset",
     picture: "mrrm ryyr bccb bbcb",
     recipe: Recipe { view: small_view },
     seed: 2,
@@ -52,7 +52,7 @@ pub const exhibits: List<Exhibit> = [
   },
   Exhibit {
     title: "Sailboat",
-    picture: "cccmcy cc..cc c...cc ccc.cc rrrrrr brrrrb",
+    picture: "cccycc ccyymc cyyymm ccc.cc rrrrrr brrrrb",
     recipe: Recipe { view: large_view, unknown_jumps: 4, extra_glances: 1, shows_start: true },
     seed: 3,
   },

@@ -37,7 +37,11 @@ pub fn Extent.spots(self) -> List<Spot> {
 pub fn Extent.room_for(self, inner: Extent) -> Extent {
   require @holds(inner)
   claim every corner: Spot {
-    result.has(corner) == (corner.x >= 0 and corner.y >= 0 and corner.x + inner.width <= @width and corner.y + inner.height <= @height)
+    result.has(corner)
+      == (corner.x >= 0
+        and corner.y >= 0
+        and corner.x + inner.width <= @width
+        and corner.y + inner.height <= @height)
   }
 
   Extent { width: @width - inner.width + 1, height: @height - inner.height + 1 }

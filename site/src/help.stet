@@ -40,7 +40,7 @@ pub view Help(on.close) {
       </li>
       <li>
         <b>"Two shortcuts."</b>
-        " Seeing gray means that the two tiles are alike. Opposite colors share a symbol, one solid and one hollow."
+        " Seeing gray means that the two tiles are alike. The symbols of opposite colors have the same shape, one solid and one hollow."
       </li>
     </ul>
     <details>

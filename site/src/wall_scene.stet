@@ -30,35 +30,39 @@ pub fn wall_scene(work: Work, focus: Focus) -> Scene {
     bare_wall(wall, spot => notes.get(spot).map(note => Face.note(note)) else wall_face(work, spot))
   run = run_of(work.puzzle(), focus.number)
   moving: List<Int> = if run.is_fixed() { [focus.number] } else { run.offsets.keys() }
-  for number in moving {
-    if number != focus.number and number != focus.number - 1 {
-      add_frame(edit scene, work, number, :thin)
-    }
+  others = moving.filter(number => number != focus.number and number != focus.number - 1)
+  frames = others.map(number => (number, Line.thin))
+    + [(focus.number - 1, Line.dashed), (focus.number, Line.solid)]
+  for (number, line) in frames {
+    scene.add(:frame(line), frame_of(work, number) else continue)
   }
 
-  add_frame(edit scene, work, focus.number - 1, :dashed)
-  add_frame(edit scene, work, focus.number, :solid)
   if focus.spot(work) is some(spot) {
     scene.add(:cursor, wall_lattice(wall).square(spot).grown(-4.0))
+  }
+
+  for (number, line) in frames {
+    add_tag(edit scene, frame_of(work, number) else continue, number, line)
   }
 
   for number in moving { add_crosses(edit scene, work, number) }
   scene
 }
 
+fn frame_of(work: Work, number: Int) -> Area? {
+  wall_lattice(work.puzzle().wall).block(try work.board.places.get(number), work.puzzle().view)
+}
+
 // Each kind of frame has its tag in a different place, so that they all show when frames meet.
-fn add_frame(edit scene: Scene, work: Work, number: Int, line: Line) {
-  place = work.board.places.get(number) else return
-  area = wall_lattice(work.puzzle().wall).block(place, work.puzzle().view)
+fn add_tag(edit scene: Scene, frame: Area, number: Int, line: Line) {
   name = glance_letter(number)
   width = 16.0 + 11.0 * F64(name.size)
   (x, y) = match line {
-    :solid => (area.x + 14.0, area.y - 17.0)
-    :dashed => (area.x + area.width - width - 14.0, area.y - 17.0)
-    :thin => (area.middle().x - width / 2.0, area.y + area.height - 11.0)
+    :solid => (frame.x + 6.0, frame.y - 19.0)
+    :dashed => (frame.x + frame.width - width - 6.0, frame.y - 19.0)
+    :thin => (frame.x - 17.0, frame.y + 24.0)
   }
 
-  scene.add(:frame(line), area)
   scene.add(:tag(name, line), Area { x, y, width, height: 26.0 })
 }
 

@@ -4,7 +4,7 @@ import ./color { Color, tinted }
 import ./deduce { Role }
 import ./grid { Spot }
 import ./level { Level }
-import ./puzzle { Board, Puzzle }
+import ./puzzle { Board, Puzzle, solves }
 
 pub type Work {
   pub readonly level: Level,
@@ -24,6 +24,7 @@ pub fn Work.puzzle(self) -> read Puzzle { @level.puzzle }
 pub fn Work.is_solved(self) -> Bool {
   claim result == @board.includes(@level.answer)
 
+  prove if solves(@level.puzzle, @board) { @board.includes(@level.answer) }
   @level.puzzle.is_solved_by(@board)
 }
 

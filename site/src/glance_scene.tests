@@ -1,0 +1,20 @@
+import ./focus { focus_on }
+import ./grid { Spot }
+import ./scene { Shape }
+import ./samples { at, sample_work }
+
+fn cells_marked(scene: Scene, shape: Shape) -> List<Spot> {
+  scene.marks
+    .filter(mark => mark.shape == shape)
+    .map(mark => patch_lattice.spot_at(mark.area.middle()))
+}
+
+test "a right tile gets a tick, a wrong one a cross, and a blank neither" {
+  half_done = sample_work(sample_work().with_tile(at(3, 0), :cyan))
+  work = sample_work(half_done.with_tile(at(2, 1), :red))
+  focus = focus_on(work, 1)
+  expect cells_marked(judged_scene(work, focus), :tick) == [at(1, 0)]
+  expect cells_marked(judged_scene(work, focus), :cross) == [at(0, 1)]
+  expect cells_marked(tiles_scene(work, focus, :now), :cursor) == [at(0, 1)]
+  expect cells_marked(tiles_scene(work, focus, :before), :partner) == [at(0, 1)]
+}
