@@ -31,6 +31,9 @@ canvas { display: block; width: 100%; }
 
 .page { max-width: 76rem; margin-inline: auto; padding: 0 1.25rem 1rem; }
 
+/* The page takes the focus when a button goes away, only so that it goes on hearing keys. */
+.page:focus { outline: none; }
+
 .masthead { display: flex; align-items: center; gap: 0.5rem; min-height: 3.5rem; }
 .masthead h1 { flex: none; margin: 0; font-size: 1.6rem; font-weight: 500; }
 

@@ -45,6 +45,7 @@ test "a drag shows its clashes on the way, and is one move" {
   tab.pointer_down()
   point_at_tile(tab, 5, 4, 3)
   expect tab.is_visible("Glance E, has a clash")
+  expect advice(tab).ends_with("Perhaps a glance is in the wrong place.")
   point_at_tile(tab, 5, 2, 3)
   expect tab.is_visible("Glance E, open")
   tab.pointer_up()

@@ -80,8 +80,13 @@ pub fn advice(work: Work, focus: Focus) -> Text {
   sentences.join(" ")
 }
 
-// What to do with a glance whose mixtures all match.
+// What to do with a glance that's been read, or that clashes where the player put it.
 fn what_next(work: Work, number: Int) -> Text? {
+  is_tentative = work.board.places.has(number) and not run_of(work.puzzle(), number).is_fixed()
+  if is_tentative and work.standing(number) == :clashing {
+    return "Perhaps a glance is in the wrong place."
+  }
+
   if work.slots(number).any(slot => work.mixture(slot).verdict() != :matches) { return none }
   match work.standing(number) {
     :explained => "All of {glance_name(number)} is explained."
