@@ -19,3 +19,22 @@ test "the entry that's drawn at a point is the mixture of the colors that a clic
 
   expect entries == 49
 }
+
+// The faces that are inside the lit band, from left to right or from top to bottom.
+fn faces_in_band(lit: Lit) -> List<Face> {
+  marks = chart_scene(lit).marks
+  outline = marks.first_where(mark => mark.shape == :band)?.area else panic("nothing is lit")
+  marks.filter_map(mark => {
+    :face(face) = mark.shape else return none
+    Point { x, y } = mark.area.middle()
+    is_inside = 0.0 < x - outline.x < outline.width and 0.0 < y - outline.y < outline.height
+    if is_inside { face } else { none }
+  })
+}
+
+test "a lit row begins with its tile and that tile's ghost, and a lit column with its tile" {
+  row = faces_in_band(:row(:red))
+  expect row.size == 9 and row[..4] == [:tile(:red), :ghost(:cyan), :seen(:cyan), :seen(:gray)]
+  column = faces_in_band(:column(:yellow))
+  expect column.size == 8 and column[..3] == [:tile(:yellow), :seen(:yellow), :seen(:green)]
+}

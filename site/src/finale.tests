@@ -23,6 +23,8 @@ test "the last tile reveals the title, which the gallery then keeps" {
   tab.reload()
   tab.click("Walls")
   expect tab.is_visible("Wall 1, Ribbon") and tab.is_visible("Wall 2, 4 × 4")
+  expect drawn_color(tab, css(".exhibits li:nth-child(1) canvas"), 0.06, 0.5) == "yellow"
+  expect drawn_color(tab, css(".exhibits li:nth-child(2) canvas"), 0.1, 0.3) == "blank"
 }
 
 fn top_left_color(tab: BrowserTab) -> Text { drawn_color(tab, css("#wall"), 0.22, 0.2) }
