@@ -43,6 +43,4 @@ pub proof fn no_wholesale_shift(level: Level, other: Board, shift: Color) {
   require shift != :gray
   require every spot, color in level.answer.tiles { other.tiles.get(spot) == mix(color, shift) }
   claim not solves(level.puzzle, other)
-
-  prove level.answer.tiles.has(Spot { x: 0, y: 0 })
 }
