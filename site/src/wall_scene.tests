@@ -16,6 +16,8 @@ test "frames are where their glances are, and crosses are on the tiles that clas
   scene = wall_scene(work, focus_on(work, 2))
   expect tiles_marked(scene, :frame(:solid)) == [at(1, 0)]
   expect tiles_marked(scene, :frame(:dashed)) == [at(2, 0)]
+  expect scene.marks.map(mark => mark.shape).filter(shape => shape is :tag(_, _))
+    == [:tag("A", :dashed), :tag("B", :solid)]
 
   // The wrong tile is in two mixtures: it's seen in one, and leaves the ghost in the other.
   expect tiles_marked(scene, :cross) == [at(1, 1), at(2, 1)]
