@@ -1,3 +1,7 @@
+import codec
+import sha256
+import ./grid { Spot }
+
 test "every exhibit's one answer is its picture" {
   number = each(1..=exhibits.size)
   exhibit = exhibits[number - 1]
@@ -34,4 +38,52 @@ test "a wall's address goes on naming the same puzzle" {
   expect List.filled_by(12, i => fingerprint(:exhibit(ExhibitNumber(i + 1))))
     == [6015, 8790, 4894, 8926, 8095, 6382, 3041, 8492, 292, 5783, 6321, 9284]
   expect Scale.all.map(scale => fingerprint(:patchwork(scale, 4711))) == [7175, 304, 2]
+}
+
+// All that a player is shown and has to find, in an order that owes nothing to the setter.
+fn written_out(level: Level) -> Text {
+  (puzzle, answer) = (level.puzzle, level.answer)
+  var lines: List<Text> = [in_rows(puzzle.wall, answer.tiles), in_rows(puzzle.wall, puzzle.given)]
+  for number, glance in puzzle.glances {
+    place = answer.places[number]
+    clue = if glance.jump is none { "unknown" } else { "given" }
+    lines.push("{place.x},{place.y} {clue} {in_rows(puzzle.view, glance.seen)}")
+  }
+
+  lines.join("\n")
+}
+
+fn in_rows(extent: Extent, tiles: Map<Spot, Color>) -> Text {
+  names = extent.spots().map(spot => Text(tiles.get(spot)?.name else "blank"))
+  names.chunks(extent.width).map(row => row.join(" ")).join("; ")
+}
+
+fn digest(address: Str) -> Text {
+  wall = WallId.from_key(address) else panic("this names no wall")
+  codec.hex(sha256.sha256(written_out(wall.level()))[..6])
+}
+
+// These were recorded too, and cover every color as well. Saved work is only right while they hold.
+test digest {
+  "1"                => "a7b668acf163"
+  "2"                => "4e6d57efccfe"
+  "3"                => "a1d5e02ea2c1"
+  "4"                => "fef88dba8b85"
+  "5"                => "f181c159307d"
+  "6"                => "585f22def228"
+  "7"                => "ebf300d7652e"
+  "8"                => "586a94e88f8f"
+  "9"                => "fba57dc42c45"
+  "10"               => "332c02ff9e99"
+  "11"               => "823ebb7082ad"
+  "12"               => "5a7c8c3a147a"
+  "small-0"          => "eff56076bf46"
+  "small-4711"       => "26b7b25cffe9"
+  "small-4294967295" => "905e63a910ad"
+  "medium-0"         => "8c5552118784"
+  "medium-4711"      => "3b9114c2b919"
+  "medium-999999"    => "4645f71a05cd"
+  "large-0"          => "ab1bec69cbee"
+  "large-4711"       => "46c10e624b02"
+  "large-4294967295" => "52dc04416995"
 }

@@ -72,6 +72,25 @@ test "two tabs on different walls leave each other alone" {
   expect wall_colors(first).starts_with("red blank green cyan;")
 }
 
+// The page runs as JavaScript, and the catalog's own tests don't.
+test "work that an earlier visit saved on a patchwork still solves it" {
+  paint = `[{"x":0,"y":0},"red"],[{"x":1,"y":0},"yellow"],[{"x":2,"y":0},"red"],`
+    + `[{"x":3,"y":0},"gray"],[{"x":2,"y":1},"green"],[{"x":3,"y":1},"magenta"],`
+    + `[{"x":2,"y":2},"gray"],[{"x":3,"y":2},"red"],[{"x":0,"y":3},"yellow"],`
+    + `[{"x":1,"y":3},"cyan"],[{"x":2,"y":3},"cyan"]`
+  stored = `{"latest":"small-4711","solved":[],"attempts":{"small-4711":{"paint":[`
+    + paint
+    + `],"landings":[[3,{"x":0,"y":2}],[4,{"x":2,"y":1}]],`
+    + `"notes":[[{"number":5,"cell":{"x":1,"y":1}},"green"]]}}}`
+
+  tab = open_blank_tab()
+  tab.store(:local, "progress", stored)
+  tab.visit("/")
+  tab.click("Glance E, open")
+  tab.click("Paint in my notes")
+  expect tab.is_visible("Every glance is explained")
+}
+
 test "saved work that's damaged, or is off the wall, gives a fresh start" {
   tab = open_blank_tab()
   stray = `{"attempts":{"1":{"paint":[[{"x":0,"y":0},"red"],[{"x":9,"y":0},"red"]]}}}`
