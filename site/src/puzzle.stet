@@ -37,6 +37,10 @@ pub fn Puzzle.opening(self) -> Board {
 
 // Whether this board has everything that `part` has.
 pub fn Board.includes(self, part: Board) -> Bool {
+  claim result
+    == ((every spot, color in part.tiles { @tiles.get(spot) == color })
+      and (every number, place in part.places { @places.get(number) == place }))
+
   part.tiles.all((spot, color) => @tiles.get(spot) == color)
     and part.places.all((number, place) => @places.get(number) == place)
 }
