@@ -28,6 +28,7 @@ pub fn Attempt.board(self, puzzle: Puzzle) -> Board {
 
   claim result.places.get(0) == puzzle.start
   claim every number in 1..puzzle.glances.size { keeps_jump(puzzle, result.places, number) }
+  claim @traces(puzzle, result.places)
 
   var tiles = copy @paint
   for spot, color in puzzle.given { tiles[spot] = color }
@@ -37,11 +38,13 @@ pub fn Attempt.board(self, puzzle: Puzzle) -> Board {
 fn Attempt.path(self, puzzle: Puzzle) -> Map<Int, Spot> {
   claim result.get(0) == puzzle.start
   claim every number in 1..puzzle.glances.size { keeps_jump(puzzle, result, number) }
+  claim @traces(puzzle, result)
 
   var places = Map<Int, Spot>()
   places[0] = puzzle.start
   for number in 1..puzzle.glances.size {
-    invariant every later: Int { later < number or not places.has(later) }
+    invariant every other: Int { 0 <= other < number or not places.has(other) }
+    invariant every earlier in 0..number { @puts(puzzle, earlier, places.get(earlier)) }
     invariant every earlier in 1..number { keeps_jump(puzzle, places, earlier) }
 
     if puzzle.glances[number].jump is some(jump) {
@@ -54,41 +57,61 @@ fn Attempt.path(self, puzzle: Puzzle) -> Map<Int, Spot> {
   places
 }
 
-// The two ends of a given jump are that far apart, or else neither is on the wall.
-spec fn keeps_jump(puzzle: Puzzle, places: Map<Int, Spot>, number: Int) -> Bool {
-  glance = puzzle.glances.get(number) else return true
-  jump = glance.jump else return true
-  match (places.get(number - 1), places.get(number)) {
-    (some(from), some(to)) => to.x - from.x == jump.x and to.y - from.y == jump.y
-    (none, none) => true
-    else => false
-  }
-}
-
 // Puts a glance as near to `place` as its whole run can go. The first run can't be moved.
 pub fn Attempt.land(edit self, puzzle: Puzzle, number: Int, place: Spot) {
+  require 0 <= number < puzzle.glances.size
+  spec first = leader(puzzle, number)
+  claim @differs_only_in(old self, first)
+  claim if first == 0 { identical(self, old self) } else { @landings.has(first) }
+
+  // However far a glance is dragged, its whole run stays on the wall.
+  claim if (old self).is_in_bounds(puzzle) { @is_in_bounds(puzzle) }
+
+  // It lands exactly at `place` if there's room for that.
+  claim every anchor: Spot {
+    if first > 0
+        and anchor.x + offset_in_run(puzzle, number).x == place.x
+        and anchor.y + offset_in_run(puzzle, number).y == place.y
+        and has_room_for_run(puzzle, first, anchor) {
+      @landings.get(first) == anchor
+    }
+  }
+
   run = run_of(puzzle, number)
   if run.is_fixed() { return }
   room = puzzle.room()
   wanted = place.minus(run.offsets[number])
   offsets = run.offsets.values()
+  prove run.offsets.get(first) == Spot { x: 0, y: 0 }
   @landings[run.first] = Spot {
     x: nearest_fit(wanted.x, offsets.map(offset => offset.x), room.width),
     y: nearest_fit(wanted.y, offsets.map(offset => offset.y), room.height),
   }
+
+  prove has_room(puzzle, first, @landings[first])
 }
 
 fn nearest_fit(wanted: Int, offsets: [Int], room: Int) -> Int {
+  claim every away in offsets { 0 <= result + away < room }
+  claim if every away in offsets { 0 <= wanted + away < room } { result == wanted }
+
   (some(lowest), some(highest)) = (offsets.min(), offsets.max()) else panic("a run is never empty")
   wanted.clamp(-lowest, room - 1 - highest)
 }
 
 pub fn Attempt.lift(edit self, puzzle: Puzzle, number: Int) {
+  require 0 <= number < puzzle.glances.size
+  spec first = leader(puzzle, number)
+  claim @differs_only_in(old self, first) and not @landings.has(first)
+  claim if (old self).is_in_bounds(puzzle) { @is_in_bounds(puzzle) }
+
   @landings.swap_remove(run_of(puzzle, number).first)
 }
 
 // Whether this could be work on the puzzle. What's saved may have come from anywhere.
 pub fn Attempt.suits(self, puzzle: Puzzle) -> Bool {
+  claim result == @is_in_bounds(puzzle)
+
   @paint.all((spot, _) => puzzle.wall.has(spot))
     and @notes.all(
       (slot, _) => 0 < slot.number < puzzle.glances.size and puzzle.view.has(slot.cell)
@@ -103,14 +126,118 @@ pub data Run { first: Int, offsets: Map<Int, Spot> }
 pub fn Run.is_fixed(self) -> Bool { @first == 0 }
 
 pub fn run_of(puzzle: Puzzle, number: Int) -> Run {
+  require 0 <= number < puzzle.glances.size
+  claim result.first == leader(puzzle, number)
+  claim every other: Int {
+    result.offsets.has(other)
+      == (0 <= other < puzzle.glances.size and leader(puzzle, other) == result.first)
+  }
+
+  claim every other, away in result.offsets { is_offset_of(puzzle, other, away) }
+
   var first = number
   while first > 0 and puzzle.glances[first].jump is not none { first -= 1 }
 
   var offset = Spot { x: 0, y: 0 }, offsets = Map.of_pairs([(first, offset)])
   for next in first + 1..puzzle.glances.size {
+    invariant is_offset_of(puzzle, next - 1, offset)
+    invariant every other, away in offsets { is_offset_of(puzzle, other, away) }
+
     offset = offset.plus(puzzle.glances[next].jump else break)
     offsets[next] = offset
   }
 
   Run { first, offsets }
+}
+
+// The rest says the same things for the proofs, in numbers that can't overflow.
+
+// The two ends of a given jump are that far apart, or else neither is on the wall.
+pub spec fn keeps_jump(puzzle: Puzzle, places: Map<Int, Spot>, number: Int) -> Bool {
+  glance = puzzle.glances.get(number) else return true
+  jump = glance.jump else return true
+  match (places.get(number - 1), places.get(number)) {
+    (some(from), some(to)) => to.x - from.x == jump.x and to.y - from.y == jump.y
+    (none, none) => true
+    else => false
+  }
+}
+
+// The first glance of this one's run.
+pub spec fn leader(puzzle: Puzzle, number: Int) -> Int {
+  claim if number >= 0 { 0 <= result <= number }
+
+  glance = puzzle.glances.get(number) else return number
+  if number == 0 or glance.jump is none { number } else { leader(puzzle, number - 1) }
+}
+
+pub spec data Offset { x: Int, y: Int }
+
+// How far a glance is from its leader, which is the sum of the jumps between them.
+pub spec fn offset_in_run(puzzle: Puzzle, number: Int) -> Offset {
+  glance = puzzle.glances.get(number) else return Offset { x: 0, y: 0 }
+  jump = glance.jump else return Offset { x: 0, y: 0 }
+  if number == 0 { return Offset { x: 0, y: 0 } }
+  earlier = offset_in_run(puzzle, number - 1)
+  Offset { x: earlier.x + jump.x, y: earlier.y + jump.y }
+}
+
+spec fn is_offset_of(puzzle: Puzzle, number: Int, away: Spot) -> Bool {
+  away.x == offset_in_run(puzzle, number).x and away.y == offset_in_run(puzzle, number).y
+}
+
+// Where a glance's leader is.
+pub spec fn Attempt.anchor(self, puzzle: Puzzle, number: Int) -> Spot? {
+  first = leader(puzzle, number)
+  if first == 0 { puzzle.start } else { @landings.get(first) }
+}
+
+// Whether this is where the attempt puts a glance. None means that it has no place.
+pub spec fn Attempt.puts(self, puzzle: Puzzle, number: Int, place: Spot?) -> Bool {
+  away = offset_in_run(puzzle, number)
+  match (@anchor(puzzle, number), place) {
+    (some(anchor), some(spot)) => spot.x == anchor.x + away.x and spot.y == anchor.y + away.y
+    (none, none) => true
+    else => false
+  }
+}
+
+// Whether these are the attempt's places, and no others.
+pub spec fn Attempt.traces(self, puzzle: Puzzle, places: Map<Int, Spot>) -> Bool {
+  (every number in 0..puzzle.glances.size { @puts(puzzle, number, places.get(number)) })
+    and (every number, _ in places { 0 <= number < puzzle.glances.size })
+}
+
+// Whether the glance is wholly on the wall when its leader is at `anchor`.
+pub spec fn has_room(puzzle: Puzzle, number: Int, anchor: Spot) -> Bool {
+  away = offset_in_run(puzzle, number)
+  0 <= anchor.x + away.x <= puzzle.wall.width - puzzle.view.width
+    and 0 <= anchor.y + away.y <= puzzle.wall.height - puzzle.view.height
+}
+
+// No paint, note or glance is off the wall or out of its frame.
+pub spec fn Attempt.is_in_bounds(self, puzzle: Puzzle) -> Bool {
+  (every spot, _ in @paint { puzzle.wall.has(spot) })
+    and (every slot, _ in @notes {
+      0 < slot.number < puzzle.glances.size and puzzle.view.has(slot.cell)
+    })
+    and (every _, place in @landings { puzzle.room().has(place) })
+    and (every number in 0..puzzle.glances.size {
+      if @anchor(puzzle, number) is some(anchor) { has_room(puzzle, number, anchor) }
+    })
+}
+
+pub spec fn has_room_for_run(puzzle: Puzzle, first: Int, anchor: Spot) -> Bool {
+  every number in 0..puzzle.glances.size {
+    if leader(puzzle, number) == first { has_room(puzzle, number, anchor) }
+  }
+}
+
+// The two attempts are the same, but for where one run is.
+pub spec fn Attempt.differs_only_in(self, other: Attempt, first: Int) -> Bool {
+  identical(@paint, other.paint)
+    and identical(@notes, other.notes)
+    and (every number: Int {
+      number == first or @landings.get(number) == other.landings.get(number)
+    })
 }

@@ -26,6 +26,8 @@ pub fn Drag.begin(work: Work, number: Int, pointer: Int, spot: Spot) -> Drag {
 
 // The attempt as it would be if the pointer lifted now.
 pub fn Drag.dropped(self, puzzle: Puzzle, take attempt: Attempt) -> Attempt {
+  claim if (old attempt).is_in_bounds(puzzle) { result.is_in_bounds(puzzle) }
+
   if @grip is some(grip) { attempt.land(puzzle, @number, @spot.minus(grip)) }
   attempt
 }
