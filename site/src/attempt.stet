@@ -21,14 +21,9 @@ pub Attempt is Json
 
 // The puzzle's clues, with the player's work added.
 pub fn Attempt.board(self, puzzle: Puzzle) -> Board {
-  claim every spot: Spot {
-    result.tiles.get(spot)
-      == (if puzzle.given.has(spot) { puzzle.given.get(spot) } else { @paint.get(spot) })
-  }
-
+  claim @gives(puzzle, result)
   claim result.places.get(0) == puzzle.start
   claim every number in 1..puzzle.glances.size { keeps_jump(puzzle, result.places, number) }
-  claim @traces(puzzle, result.places)
 
   var tiles = copy @paint
   for spot, color in puzzle.given { tiles[spot] = color }
@@ -206,6 +201,15 @@ pub spec fn Attempt.puts(self, puzzle: Puzzle, number: Int, place: Spot?) -> Boo
 pub spec fn Attempt.traces(self, puzzle: Puzzle, places: Map<Int, Spot>) -> Bool {
   (every number in 0..puzzle.glances.size { @puts(puzzle, number, places.get(number)) })
     and (every number, _ in places { 0 <= number < puzzle.glances.size })
+}
+
+// Whether this is the attempt's board.
+pub spec fn Attempt.gives(self, puzzle: Puzzle, board: Board) -> Bool {
+  @traces(puzzle, board.places)
+    and (every spot: Spot {
+      board.tiles.get(spot)
+        == (if puzzle.given.has(spot) { puzzle.given.get(spot) } else { @paint.get(spot) })
+    })
 }
 
 // Whether the glance is wholly on the wall when its leader is at `anchor`.

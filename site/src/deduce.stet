@@ -2,7 +2,7 @@
 // a single answer, and the hints are its steps.
 import ./color { Color, tile_before, tile_now }
 import ./grid { Spot }
-import ./puzzle { Board, Puzzle, explains, solves }
+import ./puzzle { Board, Puzzle, explains, fits_clues }
 
 // What it may take to rule out a landing place. At a `glance`, tiles that are already known clash
 // with it. With `lookahead`, the clash may only turn up after reading the chart from there.
@@ -20,7 +20,7 @@ pub type Step =
   | only_fit(number: Int, place: Spot)
 
 spec fn completes(puzzle: Puzzle, board: Board, answer: Board) -> Bool {
-  solves(puzzle, answer) and answer.includes(board)
+  fits_clues(puzzle, answer) and answer.includes(board)
 }
 
 spec fn is_true_of(step: Step, answer: Board) -> Bool {
@@ -30,7 +30,8 @@ spec fn is_true_of(step: Step, answer: Board) -> Bool {
   }
 }
 
-// A step is forced if it's true of every solution that agrees with the board.
+// A step is forced if it's true of every way to fit the clues that agrees with the board. Every
+// solution is one of those.
 spec fn is_forced(puzzle: Puzzle, board: Board, step: Step) -> Bool {
   every answer: Board {
     if completes(puzzle, board, answer) { is_true_of(step, answer) }
@@ -40,13 +41,13 @@ spec fn is_forced(puzzle: Puzzle, board: Board, step: Step) -> Bool {
 // Takes steps until there are none left.
 pub fn deduce(puzzle: Puzzle, depth: Depth) -> Board {
   claim every answer: Board {
-    if solves(puzzle, answer) { answer.includes(result) }
+    if fits_clues(puzzle, answer) { answer.includes(result) }
   }
 
   var board = puzzle.opening()
   while next_step(puzzle, board, depth) is some(step) {
     invariant every answer: Board {
-      if solves(puzzle, answer) { answer.includes(board) }
+      if fits_clues(puzzle, answer) { answer.includes(board) }
     }
 
     apply(edit board, step)

@@ -2,13 +2,13 @@
 import ./color { Color, mix, opposite }
 import ./deduce { Depth, deduce }
 import ./grid { Spot }
-import ./puzzle { Board, Puzzle, solves }
+import ./puzzle { Board, Puzzle, fits_clues, solves }
 
 pub type Level { pub readonly puzzle: Puzzle, pub readonly answer: Board }
   claim solves(@puzzle, @answer)
-  // No other colors and no other path would do.
+  // No other colors and no other path would do, even with some tiles left blank.
   claim every other: Board {
-    if solves(@puzzle, other) { other.includes(@answer) }
+    if fits_clues(@puzzle, other) { other.includes(@answer) }
   }
   // Every glance is wholly on the wall.
   claim every number in 0..@puzzle.glances.size {

@@ -49,7 +49,7 @@ pub fn Board.includes(self, part: Board) -> Bool {
 pub fn Puzzle.has_clash(self, board: Board) -> Bool {
   claim result == any number in 0..@glances.size { @clashes_at(board, number) }
   claim every answer: Board {
-    if result and solves(self, answer) { not answer.includes(board) }
+    if result and fits_clues(self, answer) { not answer.includes(board) }
   }
 
   for number in 0..@glances.size {
@@ -104,13 +104,16 @@ pub fn Puzzle.is_solved_by(self, board: Board) -> Bool {
   not @has_clash(board)
 }
 
-// The rules, as the proofs state them. Every tile has a color, the start and the true tiles are
-// kept, and every glance is explained.
+// The rules, as the proofs state them. Every tile has a color, and the board fits the clues.
 pub spec fn solves(puzzle: Puzzle, answer: Board) -> Bool {
   (every spot: Spot {
     if puzzle.wall.has(spot) { answer.tiles.has(spot) }
-  })
-    and (every spot, color in puzzle.given { answer.tiles.get(spot) == color })
+  }) and fits_clues(puzzle, answer)
+}
+
+// The start and the true tiles are kept, and every glance is explained.
+pub spec fn fits_clues(puzzle: Puzzle, answer: Board) -> Bool {
+  (every spot, color in puzzle.given { answer.tiles.get(spot) == color })
     and answer.places.get(0) == puzzle.start
     and (every number in 0..puzzle.glances.size { explains(puzzle, answer, number) })
 }

@@ -1,20 +1,29 @@
 // A level and an attempt at it, read together: what's in each mixture, and whether it's solved.
-import ./attempt { Attempt, Slot, run_of }
-import ./color { Color, tinted }
+import ./attempt { Attempt, Slot, keeps_jump, run_of }
+import ./color { Color, mix, opposite, tinted }
 import ./deduce { Role }
 import ./grid { Spot }
 import ./level { Level }
-import ./puzzle { Board, Puzzle, solves }
+import ./puzzle { Board, Puzzle, explains, solves }
 
 pub type Work {
   pub readonly level: Level,
   pub readonly attempt: Attempt,
   pub readonly board: Board,
 }
-  // Nothing that the player does can change a true tile.
+  claim @attempt.gives(@level.puzzle, @board) and @attempt.is_in_bounds(@level.puzzle)
+  // Nothing that the player does can change a true tile, the start or a given jump.
   claim every spot, color in @level.puzzle.given { @board.tiles.get(spot) == color }
+  claim @board.places.get(0) == @level.puzzle.start
+  claim every number in 1..@level.puzzle.glances.size {
+    keeps_jump(@level.puzzle, @board.places, number)
+  }
+  // No glance is ever off the wall.
+  claim every _, place in @board.places { @level.puzzle.room().has(place) }
 
 pub fn Work.new(level: Level, attempt: Attempt) -> Work {
+  require attempt.suits(level.puzzle)
+
   Work { level, attempt, board: attempt.board(level.puzzle) }
 }
 
@@ -46,6 +55,12 @@ pub data Mixture { before: Color?, now: Color?, seen: Color }
 pub type Verdict = unknown | readable | matches | clashes
 
 pub fn Work.mixture(self, slot: Slot) -> Mixture {
+  require 1 <= slot.number < @level.puzzle.glances.size and @level.puzzle.view.has(slot.cell)
+  claim never panics
+  claim result.before == @showing(slot.number - 1, slot.cell)
+  claim result.now == @showing(slot.number, slot.cell)
+  claim @level.puzzle.glances[slot.number].seen.get(slot.cell) == result.seen
+
   Mixture {
     before: @color_in(slot_for(slot, :before)),
     now: @color_in(slot),
@@ -63,6 +78,12 @@ pub fn Mixture.tile(self, role: Role) -> Color? {
 }
 
 pub fn Mixture.verdict(self) -> Verdict {
+  claim (result == :matches)
+    == (@before is some(before) and @now is some(now) and @seen == mix(now, opposite(before)))
+  claim (result == :clashes)
+    == (@before is some(before) and @now is some(now) and @seen != mix(now, opposite(before)))
+  claim (result == :unknown) == (@before is none and @now is none)
+
   match (@before, @now) {
     (some(before), some(now)) => if tinted(before, now) == @seen { :matches } else { :clashes }
     (none, none) => :unknown
@@ -71,6 +92,10 @@ pub fn Mixture.verdict(self) -> Verdict {
 }
 
 pub fn Work.slots(self, number: Int) -> List<Slot> {
+  claim every slot: Slot {
+    result.has(slot) == (slot.number == number and @level.puzzle.view.has(slot.cell))
+  }
+
   @puzzle().view.spots().map(cell => Slot { number, cell })
 }
 
@@ -83,9 +108,32 @@ pub table Standing | label: Str {
 
 // A glance is only explained by colors that are on the wall, and not by notes.
 pub fn Work.standing(self, number: Int) -> Standing {
+  require 1 <= number < @level.puzzle.glances.size
+
+  // A card's tick is the very rule that decides a win.
+  claim (result == :explained) == explains(@level.puzzle, @board, number)
+  claim (result == :clashing) == @has_cross(number)
+  claim (result == :unplaced) == (not @has_cross(number) and not @board.places.has(number))
+
+  prove every cell, _ in @level.puzzle.glances[number].seen {
+    @slots(number).has(Slot { number, cell })
+      and @slots(number - 1).has(Slot { number: number - 1, cell })
+  }
+
   if @slots(number).any(slot => @mixture(slot).verdict() == :clashes) { return :clashing }
+  prove not @has_cross(number)
   if not @board.places.has(number) { return :unplaced }
   is_on_wall = (@slots(number - 1) + @slots(number)).all(slot => @is_painted(slot))
+  prove every cell, _ in @level.puzzle.glances[number].seen {
+    if is_on_wall {
+      @is_painted(Slot { number, cell }) and @is_painted(Slot { number: number - 1, cell })
+    }
+  }
+
+  prove if is_on_wall { @board.places.has(number - 1) } by {
+    prove @slots(number - 1).has(Slot { number: number - 1, cell: Spot { x: 0, y: 0 } })
+  }
+
   if is_on_wall { :explained } else { :open }
 }
 
@@ -140,4 +188,46 @@ pub fn Work.with_notes_copied(self, number: Int) -> Attempt {
   }
 
   attempt
+}
+
+// The player has won just when every glance is explained, which is when its card has a tick. So
+// there's no way to tick every card and leave a tile blank.
+pub proof fn all_ticks_is_a_win(work: Work) {
+  claim work.is_solved() == every number in 1..work.level.puzzle.glances.size {
+    explains(work.level.puzzle, work.board, number)
+  }
+}
+
+// A cross is never a false alarm: some color or place that the player has is wrong.
+pub proof fn a_cross_means_a_mistake(work: Work, number: Int) {
+  require work.level.answer.includes(work.board)
+  require every slot, _ in work.attempt.notes { work.shows_the_truth(slot) }
+  claim not work.has_cross(number)
+}
+
+// Whether the player has the color that was really in this cell of a glance.
+pub spec fn Work.shows_the_truth(self, slot: Slot) -> Bool {
+  @level.answer.places.get(slot.number) is some(place)
+    and @showing(slot.number, slot.cell) == @level.answer.tiles.get(place.plus(slot.cell))
+}
+
+// The color that the player has in one cell of a glance: the wall's, or else a note's.
+pub spec fn Work.showing(self, number: Int, cell: Spot) -> Color? {
+  if @board.places.get(number) is some(place)
+      and @board.tiles.get(place.plus(cell)) is some(color) {
+    return color
+  }
+
+  @attempt.notes.get(Slot { number, cell })
+}
+
+// Whether the player has two colors in one of this glance's mixtures that the chart doesn't allow.
+pub spec fn Work.has_cross(self, number: Int) -> Bool {
+  glance = @level.puzzle.glances.get(number) else return false
+  number > 0
+    and (any cell, seen in glance.seen {
+      @showing(number - 1, cell) is some(before)
+        and @showing(number, cell) is some(now)
+        and seen != mix(now, opposite(before))
+    })
 }
