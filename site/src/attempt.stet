@@ -2,7 +2,7 @@
 import json { Json }
 import ./color { Color }
 import ./grid { Spot }
-import ./puzzle { Board, Puzzle }
+import ./puzzle { Board, Puzzle, fits_clues }
 
 // One cell of one glance, wherever that glance turns out to be.
 pub data Slot { number: Int, cell: Spot }
@@ -244,4 +244,15 @@ pub spec fn Attempt.differs_only_in(self, other: Attempt, first: Int) -> Bool {
     and (every number: Int {
       number == first or @landings.get(number) == other.landings.get(number)
     })
+}
+
+// In a solution too, each glance is as far from its leader as the jumps say.
+pub proof fn runs_are_rigid(puzzle: Puzzle, answer: Board, number: Int) {
+  require fits_clues(puzzle, answer) and 0 <= number < puzzle.glances.size
+  claim answer.places.get(leader(puzzle, number)) is some(anchor)
+    and answer.places.get(number) is some(place)
+    and place.x == anchor.x + offset_in_run(puzzle, number).x
+    and place.y == anchor.y + offset_in_run(puzzle, number).y
+
+  if number > 0 { runs_are_rigid(puzzle, answer, number - 1) }
 }

@@ -38,6 +38,14 @@ spec fn is_forced(puzzle: Puzzle, board: Board, step: Step) -> Bool {
   }
 }
 
+// A step fills a blank, and never goes over what the board already has.
+spec fn is_new(board: Board, step: Step) -> Bool {
+  match step {
+    :read_chart(reading) => not board.tiles.has(reading.spot)
+    :follow_jump(number, _) | :only_fit(number, _) => not board.places.has(number)
+  }
+}
+
 // Takes steps until there are none left.
 pub fn deduce(puzzle: Puzzle, depth: Depth) -> Board {
   claim every answer: Board {
@@ -58,7 +66,7 @@ pub fn deduce(puzzle: Puzzle, depth: Depth) -> Board {
 
 // The easiest step that there is.
 pub fn next_step(puzzle: Puzzle, board: Board, depth: Depth) -> Step? {
-  claim if result is some(step) { is_forced(puzzle, board, step) }
+  claim if result is some(step) { is_forced(puzzle, board, step) and is_new(board, step) }
 
   if jump_step(puzzle, board) is some(step) { return step }
   if chart_step(puzzle, board) is some(step) { return step }
@@ -79,7 +87,7 @@ pub fn apply(edit board: Board, step: Step) {
 
 // Where one end of a given jump is known, so is the other.
 fn jump_step(puzzle: Puzzle, board: Board) -> Step? {
-  claim if result is some(step) { is_forced(puzzle, board, step) }
+  claim if result is some(step) { is_forced(puzzle, board, step) and is_new(board, step) }
 
   for number in 1..puzzle.glances.size {
     jump = puzzle.glances[number].jump else continue
@@ -94,7 +102,7 @@ fn jump_step(puzzle: Puzzle, board: Board) -> Step? {
 }
 
 fn chart_step(puzzle: Puzzle, board: Board) -> Step? {
-  claim if result is some(step) { is_forced(puzzle, board, step) }
+  claim if result is some(step) { is_forced(puzzle, board, step) and is_new(board, step) }
 
   for number in 1..puzzle.glances.size {
     if read_glance(puzzle, board, number) is some(step) { return step }
@@ -106,7 +114,7 @@ fn chart_step(puzzle: Puzzle, board: Board) -> Step? {
 // Where one tile of a mixture is known, the chart gives the other.
 fn read_glance(puzzle: Puzzle, board: Board, number: Int) -> Step? {
   require 1 <= number < puzzle.glances.size
-  claim if result is some(step) { is_forced(puzzle, board, step) }
+  claim if result is some(step) { is_forced(puzzle, board, step) and is_new(board, step) }
 
   previous = try board.places.get(number - 1)
   place = try board.places.get(number)
@@ -125,7 +133,7 @@ fn read_glance(puzzle: Puzzle, board: Board, number: Int) -> Step? {
 }
 
 fn fit_step(puzzle: Puzzle, board: Board, depth: Depth) -> Step? {
-  claim if result is some(step) { is_forced(puzzle, board, step) }
+  claim if result is some(step) { is_forced(puzzle, board, step) and is_new(board, step) }
 
   for number in 1..puzzle.glances.size {
     if board.places.has(number) { continue }

@@ -1,9 +1,14 @@
 // A hint points out a mistake if there is one, and otherwise the easiest step that's left.
-import ./attempt { Attempt, Slot }
+import ./attempt {
+  Attempt, Slot, has_room, has_room_for_run, leader, offset_in_run, runs_are_rigid,
+}
 import ./deduce { Depth, Reading, next_step }
 import ./focus { Focus, focus_on }
 import ./grid { Spot }
+import ./puzzle { Board }
 import ./work { Work }
+
+part proofs/hint
 
 pub type Hint =
   | wrong_place(number: Int)
@@ -31,17 +36,26 @@ pub fn hint_for(work: Work) -> Hint? {
   none
 }
 
-// A hint never gives a wrong color or place, and never calls a right one wrong. Hints about notes
-// are only tested.
+// A hint never calls a right or missing thing wrong. It only fills a blank, and only with the
+// truth.
 spec fn is_truthful(hint: Hint, work: Work) -> Bool {
-  answer = work.level.answer
+  (board, answer) = (work.board, work.level.answer)
   match hint {
-    :wrong_place(number) => work.board.places.get(number) != answer.places.get(number)
-    :wrong_tile(spot) => work.board.tiles.get(spot) != answer.tiles.get(spot)
-    :reading(reading) => answer.tiles.get(reading.spot) == reading.color
-    :landing(number, place, _) => answer.places.get(number) == place
-    :wrong_note(_) | :loose_notes(_) => true
+    :wrong_place(number) =>
+      board.places.has(number) and board.places.get(number) != answer.places.get(number)
+    :wrong_tile(spot) => board.tiles.has(spot) and board.tiles.get(spot) != answer.tiles.get(spot)
+    :wrong_note(slot) => work.attempt.notes.has(slot) and not work.shows_the_truth(slot)
+    :loose_notes(number) => board.places.has(number) and has_no_mistake(work)
+    :reading(reading) =>
+      not board.tiles.has(reading.spot) and answer.tiles.get(reading.spot) == reading.color
+    :landing(number, place, _) =>
+      not board.places.has(number) and answer.places.get(number) == place
   }
+}
+
+spec fn has_no_mistake(work: Work) -> Bool {
+  work.level.answer.includes(work.board)
+    and (every slot, _ in work.attempt.notes { work.shows_the_truth(slot) })
 }
 
 fn wrong_on_wall(work: Work) -> Hint? {
@@ -64,6 +78,12 @@ fn wrong_on_wall(work: Work) -> Hint? {
 
 // A note that the wall hides can't mislead anyone.
 fn wrong_note(work: Work) -> Slot? {
+  claim if result is some(slot) {
+    is_truthful(:wrong_note(slot), work)
+  } else {
+    every slot, _ in work.attempt.notes { work.shows_the_truth(slot) }
+  }
+
   answer = work.level.answer
   work.attempt.notes.keys().first_where(slot => {
     work.color_in(slot) != answer.tiles[answer.places[slot.number].plus(slot.cell)]
@@ -71,6 +91,8 @@ fn wrong_note(work: Work) -> Slot? {
 }
 
 fn glance_with_loose_notes(work: Work) -> Int? {
+  claim if result is some(number) { work.board.places.has(number) }
+
   work.puzzle().seen_glances().first_where(number => work.can_copy_notes(number))
 }
 
@@ -89,6 +111,9 @@ pub fn Hint.focus(self, work: Work, present: Focus) -> Focus {
 
 // The attempt once the hint has been followed.
 pub fn Hint.followed(self, work: Work) -> Attempt {
+  claim if is_truthful(self, work) { is_sound(self, work, result) }
+  claim every slot, note in result.notes { work.attempt.notes.get(slot) == note }
+
   var attempt = copy work.attempt
   match self {
     :wrong_place(number) => attempt.lift(work.puzzle(), number)
@@ -99,5 +124,55 @@ pub fn Hint.followed(self, work: Work) -> Attempt {
     :landing(number, place, _) => attempt.land(work.puzzle(), number, place)
   }
 
+  // Moving one glance moves its whole run, and the run's glances are all right or all wrong.
+  prove if is_truthful(self, work) { is_sound(self, work, attempt) } by {
+    if self is :wrong_place(number) { lifting_a_wrong_run(work, number, attempt) }
+    if self is :landing(number, _, _) {
+      the_answer_has_room(work, number)
+      landing_a_run_rightly(work, number, attempt)
+    }
+  }
+
   attempt
+}
+
+spec fn is_sound(hint: Hint, work: Work, attempt: Attempt) -> Bool {
+  attempt.is_in_bounds(work.level.puzzle)
+    and (every next: Board {
+      if attempt.gives(work.level.puzzle, next) {
+        is_carried_out(hint, work, attempt, next) and does_no_harm(work, next)
+      }
+    })
+}
+
+// What the hint's button offers has been done. `next` is the board of the new attempt.
+spec fn is_carried_out(hint: Hint, work: Work, attempt: Attempt, next: Board) -> Bool {
+  puzzle = work.level.puzzle
+  match hint {
+    :wrong_place(number) => not next.places.has(number)
+    :wrong_tile(spot) => not next.tiles.has(spot)
+    :wrong_note(slot) => not attempt.notes.has(slot)
+    :loose_notes(number) => every slot, _ in work.attempt.notes {
+      if leader(puzzle, slot.number) == leader(puzzle, number) {
+        work.spot_of(slot) is some(spot) and next.tiles.has(spot)
+      }
+    }
+    :reading(reading) => next.tiles.get(reading.spot) == reading.color
+    :landing(number, place, _) => next.places.get(number) == place
+  }
+}
+
+// No tile or place that was right has changed, and whatever has changed is now right or blank.
+spec fn does_no_harm(work: Work, next: Board) -> Bool {
+  (board, answer) = (work.board, work.level.answer)
+  (every spot: Spot {
+    is_no_worse(board.tiles.get(spot), next.tiles.get(spot), answer.tiles.get(spot))
+  })
+    and (every number: Int {
+      is_no_worse(board.places.get(number), next.places.get(number), answer.places.get(number))
+    })
+}
+
+spec fn is_no_worse<T: Equal>(was: T?, now: T?, truth: T?) -> Bool {
+  now == was or (was != truth and (now == truth or now is none))
 }

@@ -48,3 +48,12 @@ test "hints finish any wall, from any mess" (wall: WallId, scribbles: List<Scrib
 
   expect work.is_solved()
 }
+
+test "following a hint makes its step, and no other" {
+  wrong_paint = sample_work(sample_work().with_tile(at(3, 1), :blue))
+  expect Hint.wrong_tile(at(3, 1)).followed(wrong_paint) == Attempt {}
+  expect Hint.wrong_place(2).followed(sample_work(landed(painted(), 0))) == painted()
+  expect Hint.landing(2, at(1, 0), :glance).followed(sample_work(painted())) == landed(painted(), 1)
+  expect hint_for(sample_work())?.followed(sample_work())
+    == sample_work().with_tile(at(2, 0), :green)
+}

@@ -1,5 +1,5 @@
 // A level and an attempt at it, read together: what's in each mixture, and whether it's solved.
-import ./attempt { Attempt, Slot, keeps_jump, run_of }
+import ./attempt { Attempt, Slot, keeps_jump, leader, run_of }
 import ./color { Color, mix, opposite, tinted }
 import ./deduce { Role }
 import ./grid { Spot }
@@ -156,10 +156,23 @@ pub fn Work.loose_notes(self) -> Map<Spot, Color> {
 }
 
 // Whether a glance's run has notes that are ready to be painted in.
-pub fn Work.can_copy_notes(self, number: Int) -> Bool { @with_notes_copied(number) != @attempt }
+pub fn Work.can_copy_notes(self, number: Int) -> Bool {
+  claim if result { @board.places.has(number) }
+
+  @with_notes_copied(number) != @attempt
+}
 
 // The attempt with a tile painted, or erased if `color` is none.
 pub fn Work.with_tile(self, spot: Spot, color: Color?) -> Attempt {
+  require @level.puzzle.wall.has(spot)
+  claim result.is_in_bounds(@level.puzzle) and identical(result.landings, @attempt.landings)
+  claim @level.puzzle.given.has(spot) or result.paint.get(spot) == color
+  claim every other: Spot {
+    other == spot or result.paint.get(other) == @attempt.paint.get(other)
+  }
+
+  claim every slot, note in result.notes { @attempt.notes.get(slot) == note }
+
   var attempt = copy @attempt
   if @puzzle().given.has(spot) { return attempt }
   if color is some(paint) { attempt.paint[spot] = paint } else { attempt.paint.swap_remove(spot) }
@@ -171,6 +184,9 @@ pub fn Work.with_tile(self, spot: Spot, color: Color?) -> Attempt {
 
 // The same for a slot, whose color is a note until its glance has a place.
 pub fn Work.with_slot(self, slot: Slot, color: Color?) -> Attempt {
+  require 0 <= slot.number < @level.puzzle.glances.size and @level.puzzle.view.has(slot.cell)
+  claim result.is_in_bounds(@level.puzzle) and identical(result.landings, @attempt.landings)
+
   if @spot_of(slot) is some(spot) { return @with_tile(spot, color) }
   var attempt = copy @attempt
   if color is some(note) { attempt.notes[slot] = note } else { attempt.notes.swap_remove(slot) }
@@ -180,6 +196,22 @@ pub fn Work.with_slot(self, slot: Slot, color: Color?) -> Attempt {
 // The attempt with the notes of a glance's run painted on the blank tiles under them. The notes are
 // kept, in case the run is in the wrong place.
 pub fn Work.with_notes_copied(self, number: Int) -> Attempt {
+  require 0 <= number < @level.puzzle.glances.size
+  claim result.is_in_bounds(@level.puzzle)
+  claim identical(result.landings, @attempt.landings) and identical(result.notes, @attempt.notes)
+  claim @board.places.has(number) or identical(result, @attempt)
+  claim every spot: Spot {
+    result.paint.get(spot) == @attempt.paint.get(spot)
+      or @is_loose_note(spot, result.paint.get(spot))
+  }
+
+  claim every slot, _ in @attempt.notes {
+    if leader(@level.puzzle, slot.number) == leader(@level.puzzle, number)
+        and @spot_of(slot) is some(spot) {
+      @board.tiles.has(spot) or result.paint.has(spot)
+    }
+  }
+
   var attempt = copy @attempt
   run = run_of(@puzzle(), number)
   for slot, color in @attempt.notes {
@@ -230,4 +262,10 @@ pub spec fn Work.has_cross(self, number: Int) -> Bool {
         and @showing(number, cell) is some(now)
         and seen != mix(now, opposite(before))
     })
+}
+
+// Whether this tile is blank, and a note of this color lies over it.
+pub spec fn Work.is_loose_note(self, spot: Spot, color: Color?) -> Bool {
+  not @board.tiles.has(spot)
+    and (any slot, note in @attempt.notes { @spot_of(slot) == spot and color == note })
 }
