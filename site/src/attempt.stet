@@ -2,7 +2,7 @@
 import json { Json }
 import ./color { Color }
 import ./grid { Spot }
-import ./puzzle { Board, Puzzle, fits_clues }
+import ./puzzle { Board, Puzzle, fits_clues, keeps_jump }
 
 // One cell of one glance, wherever that glance turns out to be.
 pub data Slot { number: Int, cell: Spot }
@@ -146,17 +146,6 @@ pub fn run_of(puzzle: Puzzle, number: Int) -> Run {
 }
 
 // The rest says the same things for the proofs, in numbers that can't overflow.
-
-// The two ends of a given jump are that far apart, or else neither is on the wall.
-pub spec fn keeps_jump(puzzle: Puzzle, places: Map<Int, Spot>, number: Int) -> Bool {
-  glance = puzzle.glances.get(number) else return true
-  jump = glance.jump else return true
-  match (places.get(number - 1), places.get(number)) {
-    (some(from), some(to)) => to.x - from.x == jump.x and to.y - from.y == jump.y
-    (none, none) => true
-    else => false
-  }
-}
 
 // The first glance of this one's run.
 pub spec fn leader(puzzle: Puzzle, number: Int) -> Int {

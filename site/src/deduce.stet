@@ -2,7 +2,7 @@
 // a single answer, and the hints are its steps.
 import ./color { Color, tile_before, tile_now }
 import ./grid { Spot }
-import ./puzzle { Board, Puzzle, explains, fits_clues }
+import ./puzzle { Board, Puzzle, a_clash_stays, explains, fits_clues, keeps_jumps }
 
 // What it may take to rule out a landing place. At a `glance`, tiles that are already known clash
 // with it. With `lookahead`, the clash may only turn up after reading the chart from there.
@@ -46,6 +46,32 @@ spec fn is_new(board: Board, step: Step) -> Bool {
   }
 }
 
+// The reading's glance has the tile in that cell and role, and the mixture's other tile is known.
+pub spec fn is_readable(puzzle: Puzzle, board: Board, reading: Reading) -> Bool {
+  glance = puzzle.glances.get(reading.number) else return false
+  previous = board.places.get(reading.number - 1) else return false
+  place = board.places.get(reading.number) else return false
+  (own, other) = if reading.role == :now { (place, previous) } else { (previous, place) }
+  glance.seen.has(reading.cell)
+    and reading.spot == own.plus(reading.cell)
+    and board.tiles.has(other.plus(reading.cell))
+}
+
+// With the glance at `place`, and its run where the jumps say, what the board already has clashes.
+spec fn clashes_at_once(puzzle: Puzzle, board: Board, number: Int, place: Spot) -> Bool {
+  every moved: Board {
+    if moved.includes(board) and keeps_jumps(puzzle, moved) and moved.places.get(number) == place {
+      puzzle.has_clash(moved)
+    }
+  }
+}
+
+pub spec fn clashes_elsewhere(puzzle: Puzzle, board: Board, number: Int, place: Spot) -> Bool {
+  every other: Spot {
+    if puzzle.room().has(other) and other != place { clashes_at_once(puzzle, board, number, other) }
+  }
+}
+
 // Takes steps until there are none left.
 pub fn deduce(puzzle: Puzzle, depth: Depth) -> Board {
   claim every answer: Board {
@@ -67,6 +93,11 @@ pub fn deduce(puzzle: Puzzle, depth: Depth) -> Board {
 // The easiest step that there is.
 pub fn next_step(puzzle: Puzzle, board: Board, depth: Depth) -> Step? {
   claim if result is some(step) { is_forced(puzzle, board, step) and is_new(board, step) }
+  claim if result is some(:read_chart(reading)) { is_readable(puzzle, board, reading) }
+  claim if result is some(:follow_jump(_, _)) { not keeps_jumps(puzzle, board) }
+  claim if depth == :glance and result is some(:only_fit(number, place)) {
+    clashes_elsewhere(puzzle, board, number, place)
+  }
 
   if jump_step(puzzle, board) is some(step) { return step }
   if chart_step(puzzle, board) is some(step) { return step }
@@ -88,6 +119,15 @@ pub fn apply(edit board: Board, step: Step) {
 // Where one end of a given jump is known, so is the other.
 fn jump_step(puzzle: Puzzle, board: Board) -> Step? {
   claim if result is some(step) { is_forced(puzzle, board, step) and is_new(board, step) }
+  claim if result is some(step) {
+    step is :follow_jump(_, _) and not keeps_jumps(puzzle, board)
+  }
+
+  claim every fuller: Board {
+    if result is some(step) and fuller.includes(board) and keeps_jumps(puzzle, fuller) {
+      is_true_of(step, fuller)
+    }
+  }
 
   for number in 1..puzzle.glances.size {
     jump = puzzle.glances[number].jump else continue
@@ -103,6 +143,9 @@ fn jump_step(puzzle: Puzzle, board: Board) -> Step? {
 
 fn chart_step(puzzle: Puzzle, board: Board) -> Step? {
   claim if result is some(step) { is_forced(puzzle, board, step) and is_new(board, step) }
+  claim if result is some(step) {
+    step is :read_chart(reading) and is_readable(puzzle, board, reading)
+  }
 
   for number in 1..puzzle.glances.size {
     if read_glance(puzzle, board, number) is some(step) { return step }
@@ -115,6 +158,9 @@ fn chart_step(puzzle: Puzzle, board: Board) -> Step? {
 fn read_glance(puzzle: Puzzle, board: Board, number: Int) -> Step? {
   require 1 <= number < puzzle.glances.size
   claim if result is some(step) { is_forced(puzzle, board, step) and is_new(board, step) }
+  claim if result is some(step) {
+    step is :read_chart(reading) and is_readable(puzzle, board, reading)
+  }
 
   previous = try board.places.get(number - 1)
   place = try board.places.get(number)
@@ -134,6 +180,10 @@ fn read_glance(puzzle: Puzzle, board: Board, number: Int) -> Step? {
 
 fn fit_step(puzzle: Puzzle, board: Board, depth: Depth) -> Step? {
   claim if result is some(step) { is_forced(puzzle, board, step) and is_new(board, step) }
+  claim if result is some(step) {
+    step is :only_fit(number, place)
+      and (depth != :glance or clashes_elsewhere(puzzle, board, number, place))
+  }
 
   for number in 1..puzzle.glances.size {
     if board.places.has(number) { continue }
@@ -147,6 +197,9 @@ fn fit_step(puzzle: Puzzle, board: Board, depth: Depth) -> Step? {
 fn only_place(puzzle: Puzzle, board: Board, number: Int, depth: Depth) -> Spot? {
   require 0 <= number < puzzle.glances.size
   claim if result is some(place) { is_forced(puzzle, board, :only_fit(number, place)) }
+  claim if depth == :glance and result is some(place) {
+    clashes_elsewhere(puzzle, board, number, place)
+  }
 
   places = puzzle.room().spots()
   var found: Spot? = none
@@ -155,6 +208,10 @@ fn only_place(puzzle: Puzzle, board: Board, number: Int, depth: Depth) -> Spot? 
       if completes(puzzle, board, answer) and answer.places.get(number) is some(truth) {
         found == truth or not places[..tried].has(truth)
       }
+    }
+
+    invariant every other in places[..tried] {
+      depth != :glance or found == other or clashes_at_once(puzzle, board, number, other)
     }
 
     if leads_to_clash(puzzle, board, number, place, depth) { continue }
@@ -170,6 +227,8 @@ fn leads_to_clash(puzzle: Puzzle, board: Board, number: Int, place: Spot, depth:
     if result and completes(puzzle, board, answer) { answer.places.get(number) != place }
   }
 
+  claim if result and depth == :glance { clashes_at_once(puzzle, board, number, place) }
+
   var trial = copy board
   trial.places[number] = place
   while consequence(puzzle, trial, depth) is some(step) {
@@ -179,7 +238,22 @@ fn leads_to_clash(puzzle: Puzzle, board: Board, number: Int, place: Spot, depth:
       }
     }
 
+    invariant every moved: Board {
+      if depth == :glance
+          and moved.includes(board)
+          and keeps_jumps(puzzle, moved)
+          and moved.places.get(number) == place {
+        moved.includes(trial)
+      }
+    }
+
     apply(edit trial, step)
+  }
+
+  prove every moved: Board {
+    if puzzle.has_clash(trial) and moved.includes(trial) { puzzle.has_clash(moved) }
+  } by {
+    a_clash_stays(puzzle, trial, moved)
   }
 
   puzzle.has_clash(trial)
@@ -188,6 +262,14 @@ fn leads_to_clash(puzzle: Puzzle, board: Board, number: Int, place: Spot, depth:
 // The next thing that follows from a trial landing. A trial that has already clashed needs no more.
 fn consequence(puzzle: Puzzle, trial: Board, depth: Depth) -> Step? {
   claim if result is some(step) { is_forced(puzzle, trial, step) }
+  claim every moved: Board {
+    if depth == :glance
+        and result is some(step)
+        and moved.includes(trial)
+        and keeps_jumps(puzzle, moved) {
+      is_true_of(step, moved)
+    }
+  }
 
   if jump_step(puzzle, trial) is some(step) { return step }
   if depth == :glance or puzzle.has_clash(trial) { none } else { chart_step(puzzle, trial) }

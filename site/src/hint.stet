@@ -2,11 +2,11 @@
 import ./attempt {
   Attempt, Slot, has_room, has_room_for_run, leader, offset_in_run, runs_are_rigid,
 }
-import ./deduce { Depth, Reading, next_step }
+import ./deduce { Depth, Reading, clashes_elsewhere, is_readable, next_step }
 import ./focus { Focus, focus_on }
 import ./grid { Spot }
 import ./puzzle { Board }
-import ./work { Work }
+import ./work { Work, a_clash_shows_a_cross }
 
 part proofs/hint
 
@@ -21,6 +21,14 @@ pub type Hint =
 pub fn hint_for(work: Work) -> Hint? {
   claim if result is some(hint) { is_truthful(hint, work) }
 
+  // "Glance A can tell you this tile."
+  claim if result is some(:reading(reading)) { is_readable(work.level.puzzle, work.board, reading) }
+
+  // "Glance A has only one place where nothing clashes."
+  claim if result is some(:landing(number, place, :glance)) {
+    has_cross_elsewhere(work, number, place)
+  }
+
   if wrong_on_wall(work) is some(hint) { return hint }
   if wrong_note(work) is some(slot) { return :wrong_note(slot) }
   if glance_with_loose_notes(work) is some(number) { return :loose_notes(number) }
@@ -28,8 +36,10 @@ pub fn hint_for(work: Work) -> Hint? {
   for depth in Depth.all {
     match next_step(work.level.puzzle, work.board, depth) else continue {
       :read_chart(reading) => return :reading(reading)
-      :only_fit(number, place) | :follow_jump(number, place) =>
+      :only_fit(number, place) | :follow_jump(number, place) => {
+        proof clashes_elsewhere_show(work, number, place)
         return :landing(number, place, depth)
+      }
     }
   }
 
@@ -50,6 +60,18 @@ spec fn is_truthful(hint: Hint, work: Work) -> Bool {
       not board.tiles.has(reading.spot) and answer.tiles.get(reading.spot) == reading.color
     :landing(number, place, _) =>
       not board.places.has(number) and answer.places.get(number) == place
+  }
+}
+
+// Wherever else the player puts the glance, some card shows a cross.
+spec fn has_cross_elsewhere(work: Work, number: Int, place: Spot) -> Bool {
+  every moved: Work {
+    if identical(moved.level, work.level)
+        and moved.board.includes(work.board)
+        and moved.board.places.get(number) is some(other)
+        and other != place {
+      any crossed in 1..moved.level.puzzle.glances.size { moved.has_cross(crossed) }
+    }
   }
 }
 

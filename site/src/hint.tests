@@ -57,3 +57,32 @@ test "following a hint makes its step, and no other" {
   expect hint_for(sample_work())?.followed(sample_work())
     == sample_work().with_tile(at(2, 0), :green)
 }
+
+// The places where the player could drop this glance and see no cross on any card.
+fn places_with_no_cross(work: Work, number: Int) -> List<Spot> {
+  work.puzzle().room().spots().filter(place => {
+    var attempt = copy work.attempt
+    attempt.land(work.puzzle(), number, place)
+    moved = Work(work.level, attempt)
+    moved.board.places[number] == place
+      and work.puzzle().seen_glances().all(other => moved.standing(other) != :clashing)
+  })
+}
+
+test "a hint asks the player to read on just when several places have no cross" {
+  number = each(3..=12)
+  level = WallId.exhibit(ExhibitNumber(number)).level()
+  var work = Work(level, Attempt {}), needs_lookahead = false
+  for _ in 0..300 {
+    hint = hint_for(work) else break
+    if hint is :landing(glance, place, depth) {
+      places = places_with_no_cross(work, glance)
+      expect places.has(place) and (places.size == 1) == (depth == :glance)
+      if depth == :lookahead { needs_lookahead = true }
+    }
+
+    work = Work(level, hint.followed(work))
+  }
+
+  expect work.is_solved() and needs_lookahead == (number is 9 | 11 | 12)
+}

@@ -135,6 +135,31 @@ pub spec fn explains(puzzle: Puzzle, answer: Board, number: Int) -> Bool {
     })
 }
 
+// The two ends of a given jump are that far apart, or else neither is on the wall.
+pub spec fn keeps_jump(puzzle: Puzzle, places: Map<Int, Spot>, number: Int) -> Bool {
+  glance = puzzle.glances.get(number) else return true
+  jump = glance.jump else return true
+  match (places.get(number - 1), places.get(number)) {
+    (some(from), some(to)) => to.x - from.x == jump.x and to.y - from.y == jump.y
+    (none, none) => true
+    else => false
+  }
+}
+
+pub spec fn keeps_jumps(puzzle: Puzzle, board: Board) -> Bool {
+  every number in 1..puzzle.glances.size { keeps_jump(puzzle, board.places, number) }
+}
+
+// Filling in blanks never mends a clash.
+pub proof fn a_clash_stays(puzzle: Puzzle, board: Board, fuller: Board) {
+  require puzzle.has_clash(board) and fuller.includes(board)
+  claim puzzle.has_clash(fuller)
+
+  prove every number in 0..puzzle.glances.size {
+    if puzzle.clashes_at(board, number) { puzzle.clashes_at(fuller, number) }
+  }
+}
+
 proof fn a_full_board_explains_or_clashes(puzzle: Puzzle, board: Board, number: Int) {
   require puzzle.is_filled(board) and 0 <= number < puzzle.glances.size
   claim explains(puzzle, board, number) == not puzzle.clashes_at(board, number)

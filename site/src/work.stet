@@ -1,10 +1,10 @@
 // A level and an attempt at it, read together: what's in each mixture, and whether it's solved.
-import ./attempt { Attempt, Slot, keeps_jump, leader, run_of }
+import ./attempt { Attempt, Slot, leader, run_of }
 import ./color { Color, mix, opposite, tinted }
 import ./deduce { Role }
 import ./grid { Spot }
 import ./level { Level }
-import ./puzzle { Board, Puzzle, explains, solves }
+import ./puzzle { Board, Puzzle, explains, keeps_jumps, solves }
 
 pub type Work {
   pub readonly level: Level,
@@ -15,9 +15,7 @@ pub type Work {
   // Nothing that the player does can change a true tile, the start or a given jump.
   claim every spot, color in @level.puzzle.given { @board.tiles.get(spot) == color }
   claim @board.places.get(0) == @level.puzzle.start
-  claim every number in 1..@level.puzzle.glances.size {
-    keeps_jump(@level.puzzle, @board.places, number)
-  }
+  claim keeps_jumps(@level.puzzle, @board)
   // No glance is ever off the wall.
   claim every _, place in @board.places { @level.puzzle.room().has(place) }
 
@@ -228,6 +226,12 @@ pub proof fn all_ticks_is_a_win(work: Work) {
   claim work.is_solved() == every number in 1..work.level.puzzle.glances.size {
     explains(work.level.puzzle, work.board, number)
   }
+}
+
+// Whatever on the wall breaks a rule gets a cross.
+pub proof fn a_clash_shows_a_cross(work: Work) {
+  require work.level.puzzle.has_clash(work.board)
+  claim any number in 1..work.level.puzzle.glances.size { work.has_cross(number) }
 }
 
 // A cross is never a false alarm: some color or place that the player has is wrong.

@@ -1,6 +1,20 @@
 // The lemmas behind the claims on hints.
 part of hint
 
+proof fn clashes_elsewhere_show(work: Work, number: Int, place: Spot) {
+  claim if clashes_elsewhere(work.level.puzzle, work.board, number, place) {
+    has_cross_elsewhere(work, number, place)
+  }
+
+  prove every moved: Work {
+    if moved.level.puzzle.has_clash(moved.board) {
+      any crossed in 1..moved.level.puzzle.glances.size { moved.has_cross(crossed) }
+    }
+  } by {
+    a_clash_shows_a_cross(moved)
+  }
+}
+
 proof fn lifting_a_wrong_run(work: Work, number: Int, lifted: Attempt) {
   spec puzzle = work.level.puzzle
   spec first = leader(puzzle, number)
