@@ -28,6 +28,9 @@ pub var history = undo.History<Attempt>.new()
 var drag: Drag? = none
 pub var hint: Hint? = none
 
+// What's proved of a hint only holds for the attempt that it was made for.
+tested claim if @hint is some(shown) { hint_for(Work(@level, @attempt)) == shown }
+
 pub live work = Work(@level, @drag?.dropped(@level.puzzle, @attempt) else @attempt)
 
 // A glance that's only passing over its true place hasn't been put there yet.
@@ -142,6 +145,7 @@ pub fn release_wall(pointer: Int) {
   }
 }
 
+// `work` has the glance where it's being held. So a move that builds on `work` ends the drag first.
 pub fn cancel_drag() { @drag = none }
 
 // A glance that has no place begins in the top left corner.
@@ -162,12 +166,14 @@ pub fn lift_glance() {
 }
 
 pub fn copy_notes() {
+  cancel_drag()
   change(@work.with_notes_copied(@focus.number))
   choose_glance(@focus.number)
 }
 
 // Paints at the cursor, or erases there if `color` is none.
 pub fn paint(color: Color?) {
+  cancel_drag()
   next = @focus.painted(@work, color)
   if next == @attempt { return }
   change(next)
@@ -176,6 +182,7 @@ pub fn paint(color: Color?) {
 
 // Asks for a hint, or follows the one that's showing.
 pub fn take_hint() {
+  cancel_drag()
   if @hint is none { ask_for_hint() } else { follow_hint() }
 }
 

@@ -104,3 +104,33 @@ test "the canvas has each tile's color in its place" {
   expect rows.join("; ")
     == "cyan red cyan red cyan; red magenta red red red; blank red red red blue; blank blue red blue blue"
 }
+
+// A finger that holds a glance leaves the mouse free.
+test "a hint that's asked for during a drag doesn't call the glance's right place wrong" {
+  tab = read_the_given_jumps()
+  click_tile(tab, 5, 1, 2)
+  ((x, y), (away_x, away_y)) = (middle_of(tab, 5, 1, 2), middle_of(tab, 5, 3, 0))
+  tab.finger_down(css("#wall"), x, y)
+  tab.finger_move(css("#wall"), away_x, away_y)
+  expect whereabouts(tab).starts_with("Glance E is at row 1, column 3.")
+  tab.click("Hint")
+  tab.finger_move(css("#wall"), x, y)
+  tab.finger_up()
+  expect whereabouts(tab).starts_with("Glance E is at row 3, column 1.")
+  expect tab.texts(css("#hint")) == ["Glance E can tell you the tile at row 3, column 1."]
+}
+
+test "a button in the middle of a drag doesn't put the glance down" {
+  tab = open_tab("/?wall=3")
+  tab.click("Glance E, not placed")
+  paint_all(tab, "red")
+  tab.click("Hint")
+  tab.click("Glance E, not placed")
+  (x, y) = middle_of(tab, 5, 1, 2)
+  tab.finger_down(css("#wall"), x, y)
+  expect whereabouts(tab).starts_with("Glance E is at row 3, column 1.")
+  tab.click(each("Paint gray", "Erase", "Show me", "Paint in my notes", "Lift off"))
+  tab.cancel_touch()
+  tab.click(css("#glance-5 button"))
+  expect whereabouts(tab).starts_with("Where did glance E land?")
+}
