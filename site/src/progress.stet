@@ -1,6 +1,6 @@
 // What the browser keeps between visits.
 import json { Json }
-import ./attempt { Attempt }
+import ./attempt { Attempt, has_room, leader, runs_are_rigid }
 import ./catalog { WallId }
 import ./level { Level }
 
@@ -18,6 +18,20 @@ pub data Progress {
 pub Progress is Json
 
 pub fn Progress.record(edit self, wall: WallId, attempt: Attempt, is_solved: Bool) {
+  // Playing one wall never loses the work on another drawn wall, or any drawn wall's title.
+  claim every other, kept in old @attempts {
+    if other != wall.key() and WallId.from_key(other) is some(:exhibit(_)) {
+      @attempts.get(other) == kept
+    }
+  }
+
+  claim every other in old @solved { @solved.has(other) }
+
+  // A title is only given away once its wall is solved.
+  claim every other in @solved {
+    (old @solved).has(other) or (is_solved and other == wall.key())
+  }
+
   key = wall.key()
   @latest = key
   @attempts.retain((other, _) => other != key)
@@ -31,6 +45,18 @@ pub fn Progress.record(edit self, wall: WallId, attempt: Attempt, is_solved: Boo
 
 // The saved work on a wall, or a fresh start if there's none that suits it.
 pub fn Progress.attempt_at(self, wall: WallId, level: Level) -> Attempt {
+  claim result.is_in_bounds(level.puzzle)
+  claim if @attempts.get(wall.key()) is some(saved) and saved.is_in_bounds(level.puzzle) {
+    result == saved
+  }
+
+  // The first run is on the wall, since it's where the answer has it.
+  prove every number in 0..level.puzzle.glances.size {
+    leader(level.puzzle, number) > 0 or has_room(level.puzzle, number, level.puzzle.start)
+  } by {
+    runs_are_rigid(level.puzzle, level.answer, number)
+  }
+
   saved = @attempts.get(wall.key()) else return Attempt {}
   if saved.suits(level.puzzle) { saved } else { Attempt {} }
 }
