@@ -61,6 +61,13 @@ test "the chosen glance's frame is solid, and the one before it is dashed" {
   expect points_on_line(tab, 22.0, 320.0) == 0
 }
 
+// The start is only named by this tag, which is chalk on ink.
+test "a frame's tag has writing on it" {
+  tab = open_tab("/")
+  across = List.filled_by(30, i => wall().pixel(tab, 474.0 + 1.5 * F64(i), 18.0))
+  expect across.any(is_chalk) and across.any(is_ink)
+}
+
 // The green tile's row is lit. Its gray entry is in the fourth column, and red's is in the second.
 test "the chart's lit row is outlined, and the other rows are faded" {
   tab = open_tab("/")

@@ -110,11 +110,22 @@ test "the chart's margins have each color's symbol, as a tile and as a ghost" {
   expect List.filled_by(7, i => read_chart(tab, 64, 92 + 40 * i)) == faces("ghost", "-cbmryg")
 }
 
-test "a glance's discs have their symbols, in the row and on the bench" {
+test "each glance's discs have their symbols, in the row and on the bench" {
   tab = open_tab("/?wall=3")
+  for i, seen in "---y-- m-mb-b g-m-yy m-g-rb m-gyc-".words().list() {
+    expect read_block(tab, css("#glance-{i + 1} canvas"), 3, 2) == faces("disc", seen)
+  }
+
   tab.click("Glance E, not placed")
-  canvas = each(css("#glance-5 canvas"), css(".sum figure:nth-of-type(4) canvas"))
-  expect read_block(tab, canvas, 3, 2) == faces("disc", "m-gyc-")
+  expect read_block(tab, css(".sum figure:nth-of-type(4) canvas"), 3, 2) == faces("disc", "m-gyc-")
+}
+
+test "the help's example is drawn as its captions say" {
+  tab = open_tab("/")
+  tab.click("How to play")
+  drawn =
+    List.filled_by(4, i => read_block(tab, css(".help figure:nth-of-type({i + 1}) canvas"), 1, 1))
+  expect drawn == [faces("tile", "r"), faces("ghost", "c"), faces("tile", "y"), faces("disc", "g")]
 }
 
 test "a note has its own color's symbol" {

@@ -18,3 +18,10 @@ test "a right tile gets a tick, a wrong one a cross, and a blank neither" {
   expect cells_marked(tiles_scene(work, focus, :now), :cursor) == [at(0, 1)]
   expect cells_marked(tiles_scene(work, focus, :before), :partner) == [at(0, 1)]
 }
+
+test "the bench tells pinned tiles from painted ones, as the wall does" {
+  work = sample_work(sample_work().with_tile(at(2, 0), :red))
+  expect cells_marked(tiles_scene(work, focus_on(work, 1), :before), :face(:given(:red)))
+    == [at(0, 0)]
+  expect cells_marked(tiles_scene(work, focus_on(work, 1), :now), :face(:tile(:red))) == [at(0, 0)]
+}

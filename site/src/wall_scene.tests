@@ -1,4 +1,5 @@
 import ./attempt { Attempt, Slot }
+import ./catalog { WallId }
 import ./focus { focus_on }
 import ./scene { Shape }
 import ./samples { at, landed, painted, sample_work }
@@ -36,4 +37,16 @@ test "pinned tiles, painted tiles and notes all look different" {
 test "a glance with no place has no frame" {
   scene = wall_scene(sample_work(), focus_on(sample_work(), 2))
   expect tiles_marked(scene, :frame(:solid)).is_empty() and tiles_marked(scene, :cursor).is_empty()
+}
+
+// This patchwork's glance E is one tile below D, and is the only one over the last corner.
+test "the rest of a run is framed too, and shows its crosses" {
+  level = WallId.patchwork(:small, 4711).level()
+  var attempt = Attempt { paint: level.answer.tiles }
+  attempt.land(level.puzzle, 4, at(2, 1))
+  work = Work(level, Work(level, attempt).with_tile(at(3, 3), :red))
+  scene = wall_scene(work, focus_on(work, 4))
+  expect tiles_marked(scene, :frame(:solid)) == [at(2, 1)]
+  expect tiles_marked(scene, :frame(:thin)) == [at(2, 2)]
+  expect tiles_marked(scene, :cross) == [at(3, 3)]
 }

@@ -14,3 +14,10 @@ test describe_hint {
   :landing(5, at(1, 0), :glance)                  => ("Glance E has only one place where nothing clashes.", "Show me")
   :landing(5, at(1, 0), :lookahead)               => ("Glance E has only one place left. The others clash once you read on from them.", "Show me")
 }
+
+test "the chart's lit row and column are spoken as they're drawn" {
+  expect describe_chart(:row(:red))
+    == "The mixing chart, where it's lit: gray looks cyan, red looks gray, yellow looks green, green looks red, cyan looks magenta, blue looks yellow, magenta looks blue"
+  expect describe_chart(:column(:red))
+    == "The mixing chart, where it's lit: after gray it looks red, after red it looks gray, after yellow it looks magenta, after green it looks cyan, after cyan it looks green, after blue it looks blue, after magenta it looks yellow"
+}
