@@ -87,3 +87,8 @@ test digest {
   "large-4711"       => "46c10e624b02"
   "large-4294967295" => "52dc04416995"
 }
+
+test "the next wall is the one after, and there's none after the last drawn one" {
+  expect WallId.exhibit(7).next() == :exhibit(8) and WallId.exhibit(12).next() is none
+  expect WallId.patchwork(:large, 9).next() == :patchwork(:large, 10)
+}

@@ -63,6 +63,15 @@ test "two tabs on one wall share their work, and neither can undo the other's" {
   expect first.is_disabled("Undo") and not second.is_disabled("Undo")
 }
 
+test "a hint goes away when another tab changes the wall" {
+  (first, second) = (open_tab("/?wall=1"), open_tab("/?wall=1"))
+  first.click("Paint blue")
+  first.click("Hint")
+  expect first.is_visible("Erase it")
+  second.click("Paint red")
+  expect wall_colors(first).starts_with("red blank") and not first.is_visible("Erase it")
+}
+
 test "two tabs on different walls leave each other alone" {
   (first, second) = (open_tab("/?wall=1"), open_tab("/?wall=3"))
   first.click("Paint red")

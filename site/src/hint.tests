@@ -35,6 +35,16 @@ fn scribbled(work: Work, scribble: Scribble) -> Attempt {
   attempt
 }
 
+// Whether the cursor is on what the hint speaks of.
+fn points_at(focus: Focus, hint: Hint, work: Work) -> Bool {
+  match hint {
+    :wrong_place(number) | :loose_notes(number) | :landing(number, _, _) => focus.number == number
+    :wrong_tile(spot) => focus.spot(work) == spot
+    :wrong_note(slot) => not focus.painted(work, none).notes.has(slot)
+    :reading(reading) => focus.number == reading.number and focus.spot(work) == reading.spot
+  }
+}
+
 test "hints finish any wall, from any mess" (wall: WallId, scribbles: List<Scribble>) {
   level = wall.level()
   var work = Work(level, Attempt {})
@@ -42,7 +52,8 @@ test "hints finish any wall, from any mess" (wall: WallId, scribbles: List<Scrib
   expect work.attempt.suits(level.puzzle)
   for _ in 0..300 {
     hint = hint_for(work) else break
-    expect hint.focus(work, focus_on(work, 1)).number >= 1
+    focus = hint.focus(work, focus_on(work, 1))
+    expect focus.number >= 1 and points_at(focus, hint, work)
     work = Work(level, hint.followed(work))
   }
 

@@ -47,3 +47,27 @@ test "a key in the middle of a drag ends the drag, and doesn't put the glance do
   tab.pointer_up()
   expect tab.is_visible("Glance E, not placed")
 }
+
+test "the left and up arrows move the cursor back" {
+  tab = open_tab("/")
+  for key in "down down right right left up 7".words() { tab.press(key) }
+  expect wall_colors(tab)
+    == "blank blank green cyan; blank magenta cyan blue; blank blank blank blank"
+}
+
+test "the keys erase, undo and redo, and what's redone is saved" {
+  tab = open_tab("/")
+  for key in "6 backspace".words() { tab.press(key) }
+  expect wall_colors(tab).starts_with("blank blank green cyan;")
+  for key in "ctrl+z ctrl+z ctrl+shift+z".words() { tab.press(key) }
+  tab.reload()
+  expect wall_colors(tab).starts_with("blue blank green cyan;")
+}
+
+test "a key paints in a glance's notes" {
+  tab = open_tab("/?wall=3")
+  for key in "p 2 shift+down shift+down shift+down".words() { tab.press(key) }
+  expect wall_colors(tab).ends_with("; blank blank blank blank blank")
+  tab.press("c")
+  expect wall_colors(tab).ends_with("; blank blank red blank blank")
+}

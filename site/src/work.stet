@@ -184,6 +184,9 @@ pub fn Work.with_tile(self, spot: Spot, color: Color?) -> Attempt {
 pub fn Work.with_slot(self, slot: Slot, color: Color?) -> Attempt {
   require 0 <= slot.number < @level.puzzle.glances.size and @level.puzzle.view.has(slot.cell)
   claim result.is_in_bounds(@level.puzzle) and identical(result.landings, @attempt.landings)
+  claim if not @board.places.has(slot.number) {
+    result.notes.get(slot) == color and identical(result.paint, @attempt.paint)
+  }
 
   if @spot_of(slot) is some(spot) { return @with_tile(spot, color) }
   var attempt = copy @attempt
