@@ -136,7 +136,6 @@ pub fn run_of(puzzle: Puzzle, number: Int) -> Run {
   var offset = Spot { x: 0, y: 0 }, offsets = Map.of_pairs([(first, offset)])
   for next in first + 1..puzzle.glances.size {
     invariant is_offset_of(puzzle, next - 1, offset)
-    invariant every other, away in offsets { is_offset_of(puzzle, other, away) }
 
     offset = offset.plus(puzzle.glances[next].jump else break)
     offsets[next] = offset

@@ -80,6 +80,7 @@ pub fn deduce(puzzle: Puzzle, depth: Depth) -> Board {
 
   var board = puzzle.opening()
   while next_step(puzzle, board, depth) is some(step) {
+    // No step has been a guess, so every solution still agrees with the board.
     invariant every answer: Board {
       if fits_clues(puzzle, answer) { answer.includes(board) }
     }

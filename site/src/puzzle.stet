@@ -154,10 +154,6 @@ pub spec fn keeps_jumps(puzzle: Puzzle, board: Board) -> Bool {
 pub proof fn a_clash_stays(puzzle: Puzzle, board: Board, fuller: Board) {
   require puzzle.has_clash(board) and fuller.includes(board)
   claim puzzle.has_clash(fuller)
-
-  prove every number in 0..puzzle.glances.size {
-    if puzzle.clashes_at(board, number) { puzzle.clashes_at(fuller, number) }
-  }
 }
 
 proof fn a_full_board_explains_or_clashes(puzzle: Puzzle, board: Board, number: Int) {

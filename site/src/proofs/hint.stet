@@ -46,11 +46,6 @@ proof fn the_answer_has_room(work: Work, number: Int) {
     and place.y == anchor.y + offset_in_run(puzzle, number).y
 
   runs_are_rigid(puzzle, work.level.answer, number)
-  prove every other in 0..puzzle.glances.size {
-    places.get(leader(puzzle, other)) is some(anchor) and has_room(puzzle, other, anchor)
-  } by {
-    runs_are_rigid(puzzle, work.level.answer, other)
-  }
 }
 
 proof fn landing_a_run_rightly(work: Work, number: Int, landed: Attempt) {
