@@ -35,6 +35,7 @@ so it can be shared. The browser keeps the work on each drawn wall and on the la
 - There are six hues and gray. Opposites cancel to gray, and two hues that flank a third mix to it.
   The rest of the chart is make-believe, so that each color comes once in every row and column.
 - Every puzzle has just one answer, for its path as well as its colors.
+- Painting, a hint or one of the game's keys ends a drag, and doesn't put the glance down.
 
 ## The rules that it keeps
 
@@ -46,31 +47,51 @@ These are proved, for calls that return.
 | Each step of the deduction is true of every solution, so none is a guess. | deduce.stet |
 | Every puzzle that can be played has a solution, in which each glance is on the wall, follows its given jump, and shows what the chart says. | level.stet |
 | It has no other solution. In particular, the true tiles rule out a wholesale shift of colors. | level.stet |
-| Every tile to be solved is in at least one glance, not counting the opening stare. | level.stet |
-| The player's board always keeps the true tiles, the start and the given jumps. | attempt.stet |
+| Each glance shows a color in every cell of its frame, and every tile to be solved is behind one of those. The opening stare doesn't count. | level.stet |
+| The player's board always keeps the true tiles, the start and the given jumps. | work.stet |
+| However far a glance is dragged, it and those that move with it stay on the wall. One that can be moved lands just where it's put, if there's room. | attempt.stet, drag.stet |
 | A board counts as solved just when it has the answer's colors and path. | work.stet |
-| A hint never gives a wrong color or place, and never calls a right tile or place wrong. | hint.stet |
+| A mixture earns a tick just when its two colors agree with the chart, and a cross just when they don't. A wall that breaks a rule always earns a cross, and work with no mistake earns none. | work.stet |
+| A glance's card earns a tick just when the wall explains it, and the player has won just when every card has. | work.stet |
+| A hint never gives a wrong color or place, and never calls a right tile, place or note wrong. If it says that the notes are right, they are. | hint.stet |
+| If a hint says that a glance can tell you a tile, the other tile of that mixture is known. If it says that a glance has only one place where nothing clashes, every other place earns a cross. | hint.stet |
+| Following a hint does what its button offers. It changes no tile or place that was right, and what it does change ends up right or blank. | hint.stet |
+| Saving one wall's work keeps the work on the other drawn walls, and the list of solved ones. Saved work is loaded if it fits its wall, and what's loaded always fits. | progress.stet |
 
-The setter itself isn't proved. It drafts puzzles, and `Level.of` checks each one on every call, by
-deducing it and seeing that its tiles are covered. What's proved is that a puzzle which passes has
-the properties above. The page can hold no other kind.
+The proofs stop at those files' answers. None says what the page does with a click or a key, what it
+draws or says, or what the browser stores.
+
+Two rules are checked at run time, on every call.
+
+- The setter isn't proved. It drafts puzzles, and `Level.of` checks each one, by deducing it and
+  seeing that its glances are whole and cover its tiles. What's proved is that a puzzle which passes
+  has the properties above. The page can hold no other kind.
+- `Work.new` checks that the player's work fits the wall, and panics if it doesn't. Each move is
+  proved to keep it so, but not that the page makes only those moves.
 
 These are only tested.
 
 - The setter finds a puzzle for each drawn wall and for generated seeds, and its answer is the
-  picture that it was set from. An address goes on naming the same puzzle.
+  picture that it was set from.
+- An address goes on naming the same puzzle, colors and all, for each drawn wall and nine recorded
+  patchworks. Work in today's saved form goes on loading.
 - The chart's 49 entries match a table that was worked out by hand.
-- Hints about notes are right, and following hints finishes a wall from any mess.
-- A dragged glance stays on the wall, and an interrupted drag changes nothing.
-- The ticks, crosses and words, and all that's drawn. Tests read colors and symbols back from the
-  canvases. The stare at the end has no symbols, since they'd spoil the illusion.
+- There's always a hint until the wall is solved, and following hints finishes it from any mess. A
+  hint puts the cursor on what it speaks of, and only says to read on if several places have no cross.
+- The hint on show is the one for the present board. That's a `tested claim` in game.stet, which is
+  checked after every event in the page tests.
+- An interrupted drag changes nothing.
+- The words, the jumps' arrows, and what's drawn. Tests read back from the canvases each color's
+  symbol on tiles, discs, ghosts and notes, and the pins, ticks, crosses, frames and cursor. The
+  stare at the end has no symbols, since they'd spoil the illusion.
 - Saving, Undo, two tabs at once, the keys, and fitting a phone.
 
 ## The code
 
-The rules are in the files above, with puzzle.stet, and have no vars or views. setter, gallery and
-catalog make the walls. game.stet has the state. The `*_scene` files turn that into lists of marks,
-which art.stet and faces.stet paint, and words.stet has what the page says about it.
+The rules are in the table's files, with puzzle.stet, and have no vars or views. The lemmas about
+hints are in site/src/proofs. setter, gallery and catalog make the walls. game.stet has the state.
+The `*_scene` files turn that into lists of marks, which art.stet and faces.stet paint, and
+words.stet has what the page says about it.
 
 The page uses Stet's look, icons, dialog, toasts, shortcuts and extra/undo. It leaves out
 extra/data_table, since the chart is a fixed picture with nothing to sort or filter, and

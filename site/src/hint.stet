@@ -158,6 +158,7 @@ pub fn Hint.followed(self, work: Work) -> Attempt {
   attempt
 }
 
+// The new attempt fits the wall, and its board has the hint's step with nothing spoiled.
 spec fn is_sound(hint: Hint, work: Work, attempt: Attempt) -> Bool {
   attempt.is_in_bounds(work.level.puzzle)
     and (every next: Board {

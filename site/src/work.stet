@@ -231,7 +231,7 @@ pub proof fn all_ticks_is_a_win(work: Work) {
   }
 }
 
-// Whatever on the wall breaks a rule gets a cross.
+// A wall that breaks a rule always gets a cross.
 pub proof fn a_clash_shows_a_cross(work: Work) {
   require work.level.puzzle.has_clash(work.board)
   claim any number in 1..work.level.puzzle.glances.size { work.has_cross(number) }
