@@ -63,6 +63,15 @@ test "two tabs on one wall share their work, and neither can undo the other's" {
   expect first.is_disabled("Undo") and not second.is_disabled("Undo")
 }
 
+test "a tab that was frozen doesn't paint over what another saved meanwhile" {
+  tab = open_tab("/?wall=1")
+  theirs = `{"attempts":{"1":{"paint":[[{"x":0,"y":2},"green"],[{"x":1,"y":2},"cyan"]]}}}`
+  tab.store(:local, "progress", theirs, is_heard: false)
+  tab.click("Paint red")
+  tab.reload()
+  expect wall_colors(tab).ends_with("; green cyan blank blank")
+}
+
 test "a hint goes away when another tab changes the wall" {
   (first, second) = (open_tab("/?wall=1"), open_tab("/?wall=1"))
   first.click("Paint blue")
