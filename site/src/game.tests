@@ -1,5 +1,5 @@
 import test_tabs { css, open_blank_tab, open_tab }
-import ./player { wall_colors }
+import ./player { drag_tile, wall_colors }
 
 with test_tabs
 
@@ -70,6 +70,24 @@ test "a tab that was frozen doesn't paint over what another saved meanwhile" {
   tab.click("Paint red")
   tab.reload()
   expect wall_colors(tab).ends_with("; green cyan blank blank")
+}
+
+test "no move replaces saved work that the player hasn't seen" {
+  set_time_limit(120s)
+  tab = open_tab("/?wall=3")
+
+  // After these, every kind of move has something to change, and a hint is waiting to be followed.
+  for key in "2 p left 3 shift+down shift+right ctrl+z h".words() { tab.press(key) }
+  theirs = `{"attempts":{"3":{"paint":[[{"x":4,"y":3},"blue"]]}}}`
+  tab.store(:local, "progress", theirs, is_heard: false)
+  match each("2", "shift+right", "c", "l", "h", "ctrl+z", "ctrl+shift+z", "drag", "start over") {
+    "drag" => drag_tile(tab, 5, (1, 0), (2, 0))
+    "start over" => tab.click("Start over")
+    key => tab.press(key)
+  }
+
+  expect tab.stored(:local, "progress") == theirs
+  expect wall_colors(tab).ends_with("; blank blank blank blank blue") and tab.is_disabled("Undo")
 }
 
 test "a hint goes away when another tab changes the wall" {

@@ -26,6 +26,13 @@ pub fn click_tile(tab: BrowserTab, columns: Int, x: Int, y: Int) {
   tab.pointer_up()
 }
 
+pub fn drag_tile(tab: BrowserTab, columns: Int, from: (Int, Int), to: (Int, Int)) {
+  point_at_tile(tab, columns, from.0, from.1)
+  tab.pointer_down()
+  point_at_tile(tab, columns, to.0, to.1)
+  tab.pointer_up()
+}
+
 // Names the color that's drawn `across` and `down` the canvas, as fractions of its size. The
 // channels that are bright tell the hues apart, whatever their exact shades.
 pub fn drawn_color(tab: BrowserTab, canvas: Str, across: F64, down: F64) -> Text {
