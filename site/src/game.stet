@@ -75,6 +75,16 @@ fn take_outside_work() {
   @history.clear()
 }
 
+// A tab that was frozen hasn't heard what the others saved, so this looks before each move. If the
+// wall has changed, the move was meant for the old one, and saving it would erase their work.
+fn was_overtaken() -> Bool {
+  shown = copy @attempt
+  @saved.read_again()
+  if @attempt == shown { return false }
+  toasts.show("Another tab had changed this wall, so that move wasn't made.")
+  true
+}
+
 // A drag or a hint is about the attempt as it was.
 fn forget_passing_state() {
   @drag = none
@@ -88,18 +98,18 @@ fn save() {
 }
 
 fn change(next: Attempt) {
-  if next == @attempt { return }
+  if next == @attempt or was_overtaken() { return }
   @history.record(@attempt)
   @attempt = next
   save()
 }
 
 pub fn undo_move() {
-  if @history.undo(edit @attempt) { save() }
+  if not was_overtaken() and @history.undo(edit @attempt) { save() }
 }
 
 pub fn redo_move() {
-  if @history.redo(edit @attempt) { save() }
+  if not was_overtaken() and @history.redo(edit @attempt) { save() }
 }
 
 // This is one move, so Undo brings the work back.

@@ -68,6 +68,7 @@ test "a tab that was frozen doesn't paint over what another saved meanwhile" {
   theirs = `{"attempts":{"1":{"paint":[[{"x":0,"y":2},"green"],[{"x":1,"y":2},"cyan"]]}}}`
   tab.store(:local, "progress", theirs, is_heard: false)
   tab.click("Paint red")
+  expect tab.is_visible("Another tab had changed this wall, so that move wasn't made.")
   tab.reload()
   expect wall_colors(tab).ends_with("; green cyan blank blank")
 }
