@@ -19,6 +19,13 @@ test "a wrong note is pointed out, and right ones are painted in" {
   expect hint_for(sample_work(landed(right, 1))) == :loose_notes(2)
 }
 
+test "erasing a wrong tile leaves the right note that it hid" {
+  noted = sample_work().with_slot(Slot { number: 2, cell: at(1, 0) }, :green)
+  work = sample_work(landed(sample_work(noted).with_tile(at(2, 0), :red), 1))
+  expect hint_for(work) == :wrong_tile(at(2, 0))
+  expect hint_for(work)?.followed(work) == landed(noted, 1)
+}
+
 type Scribble = color(number: u8, x: u8, y: u8, color: Color) | land(number: u8, x: u8, y: u8)
 
 fn scribbled(work: Work, scribble: Scribble) -> Attempt {

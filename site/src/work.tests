@@ -36,6 +36,13 @@ test "a note gives way to the wall" {
   expect work.with_notes_copied(2) == work.attempt
 }
 
+test "a note outlasts painting the tile under it for another glance" {
+  noted = sample_work().with_slot(corner, :green)
+  misplaced = sample_work(landed(noted, 2))
+  repainted = misplaced.with_slot(Slot { number: 1, cell: at(1, 0) }, :cyan)
+  expect repainted.paint.get(at(3, 0)) == :cyan and repainted.notes == noted.notes
+}
+
 test "erasing a tile takes the note over it too" {
   work = sample_work(landed(sample_work(painted()).with_slot(corner, :green), 1))
   expect sample_work(work.with_slot(corner, none)).color_in(corner) is none
