@@ -136,6 +136,11 @@ pub fn Hint.followed(self, work: Work) -> Attempt {
   claim if is_truthful(self, work) { is_sound(self, work, result) }
   claim every slot, note in result.notes { work.attempt.notes.get(slot) == note }
 
+  // The only note that a hint takes away is one that it has called wrong.
+  claim every slot, _ in work.attempt.notes {
+    if is_truthful(self, work) { result.notes.has(slot) or self == :wrong_note(slot) }
+  }
+
   var attempt = copy work.attempt
   match self {
     :wrong_place(number) => attempt.lift(work.puzzle(), number)

@@ -170,6 +170,7 @@ pub fn Work.with_tile(self, spot: Spot, color: Color?) -> Attempt {
   }
 
   claim every slot, note in result.notes { @attempt.notes.get(slot) == note }
+  claim every slot, _ in @attempt.notes { result.notes.has(slot) or @rubs_out(spot, color, slot) }
 
   var attempt = copy @attempt
   if @puzzle().given.has(spot) { return attempt }
@@ -186,6 +187,13 @@ pub fn Work.with_slot(self, slot: Slot, color: Color?) -> Attempt {
   claim result.is_in_bounds(@level.puzzle) and identical(result.landings, @attempt.landings)
   claim if not @board.places.has(slot.number) {
     result.notes.get(slot) == color and identical(result.paint, @attempt.paint)
+  }
+
+  // No other cell loses its note, unless that's what the player is erasing from the wall.
+  claim every other, note in @attempt.notes {
+    other == slot
+      or result.notes.get(other) == note
+      or (@spot_of(slot) is some(spot) and @rubs_out(spot, color, other))
   }
 
   if @spot_of(slot) is some(spot) { return @with_tile(spot, color) }
@@ -275,4 +283,9 @@ pub spec fn Work.has_cross(self, number: Int) -> Bool {
 pub spec fn Work.is_loose_note(self, spot: Spot, color: Color?) -> Bool {
   not @board.tiles.has(spot)
     and (any slot, note in @attempt.notes { @spot_of(slot) == spot and color == note })
+}
+
+// Whether this is an erasure of a tile that has no paint, and shows this slot's note instead.
+pub spec fn Work.rubs_out(self, spot: Spot, color: Color?, slot: Slot) -> Bool {
+  color is none and not @board.tiles.has(spot) and @spot_of(slot) == spot
 }
