@@ -160,7 +160,8 @@ pub fn Work.can_copy_notes(self, number: Int) -> Bool {
   @with_notes_copied(number) != @attempt
 }
 
-// The attempt with a tile painted, or erased if `color` is none.
+// The attempt with a tile painted, or erased if `color` is none. The notes over it are kept, since
+// their glances may yet move, unless they're all that there is to erase.
 pub fn Work.with_tile(self, spot: Spot, color: Color?) -> Attempt {
   require @level.puzzle.wall.has(spot)
   claim result.is_in_bounds(@level.puzzle) and identical(result.landings, @attempt.landings)
@@ -174,10 +175,12 @@ pub fn Work.with_tile(self, spot: Spot, color: Color?) -> Attempt {
 
   var attempt = copy @attempt
   if @puzzle().given.has(spot) { return attempt }
-  if color is some(paint) { attempt.paint[spot] = paint } else { attempt.paint.swap_remove(spot) }
+  match color {
+    some(paint) => attempt.paint[spot] = paint
+    none if @board.tiles.has(spot) => attempt.paint.swap_remove(spot)
+    none => attempt.notes.retain((slot, _) => @spot_of(slot) != spot)
+  }
 
-  // A note that stayed would show through the erased tile.
-  attempt.notes.retain((slot, _) => @spot_of(slot) != spot)
   attempt
 }
 
@@ -196,7 +199,14 @@ pub fn Work.with_slot(self, slot: Slot, color: Color?) -> Attempt {
       or (@spot_of(slot) is some(spot) and @rubs_out(spot, color, other))
   }
 
-  if @spot_of(slot) is some(spot) { return @with_tile(spot, color) }
+  if @is_pinned(slot) { return @attempt }
+  if @spot_of(slot) is some(spot) {
+    // The cell's own note is superseded, and would show through if the tile were erased.
+    var painted = @with_tile(spot, color)
+    painted.notes.swap_remove(slot)
+    return painted
+  }
+
   var attempt = copy @attempt
   if color is some(note) { attempt.notes[slot] = note } else { attempt.notes.swap_remove(slot) }
   attempt

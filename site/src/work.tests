@@ -47,3 +47,12 @@ test "erasing a tile takes the note over it too" {
   work = sample_work(landed(sample_work(painted()).with_slot(corner, :green), 1))
   expect sample_work(work.with_slot(corner, none)).color_in(corner) is none
 }
+
+test "erasing for another glance takes the paint first, and then the note that shows" {
+  noted = sample_work().with_slot(corner, :green)
+  under_it = Slot { number: 1, cell: at(0, 0) }
+  once =
+    sample_work(landed(sample_work(noted).with_tile(at(2, 0), :red), 1)).with_slot(under_it, none)
+  expect once == landed(noted, 1)
+  expect sample_work(once).with_slot(under_it, none) == landed(Attempt {}, 1)
+}
