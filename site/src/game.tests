@@ -109,6 +109,19 @@ test "two tabs on different walls leave each other alone" {
   expect wall_colors(first).starts_with("red blank green cyan;")
 }
 
+test "a patchwork that's open keeps its work while another tab plays twenty more" {
+  set_time_limit(120s)
+  (first, second) = (open_tab("/?wall=small-100"), open_tab("/?wall=1"))
+  first.click("Paint red")
+  painted = wall_colors(first)
+  for seed in 0..20 {
+    second.visit("/?wall=small-{seed}")
+    second.click("Paint red")
+  }
+
+  expect wall_colors(first) == painted and not first.is_disabled("Undo")
+}
+
 // The page runs as JavaScript, and the catalog's own tests don't.
 test "work that an earlier visit saved on a patchwork still solves it" {
   paint = `[{"x":0,"y":0},"red"],[{"x":1,"y":0},"yellow"],[{"x":2,"y":0},"red"],`
