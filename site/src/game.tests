@@ -1,5 +1,7 @@
+import json
 import test_tabs { css, open_blank_tab, open_tab }
 import ./player { drag_tile, wall_colors }
+import ./samples { tiles }
 
 with test_tabs
 
@@ -120,6 +122,28 @@ test "a patchwork that's open keeps its work while another tab plays twenty more
   }
 
   expect wall_colors(first) == painted and not first.is_disabled("Undo")
+}
+
+// The other tab is played here, by saving as the page does.
+test "another tab changes what's on a wall only by playing that wall" {
+  set_time_limit(120s)
+  (address, others, then_clears) = (each("2", "small-100"), each(1, 25), each(false, true))
+  tab = open_tab("/?wall={address}")
+  blank = wall_colors(tab)
+  tab.click("Paint red")
+  painted = wall_colors(tab)
+  var theirs = json.decode<Progress>(tab.stored(:local, "progress") else panic("it was saved"))
+  for seed in 0..others {
+    theirs.record(:patchwork(:small, u32(seed)), Attempt { paint: tiles("r") }, false)
+  }
+
+  tab.store(:local, "progress", json.encode(theirs))
+  if then_clears {
+    theirs.record(WallId.from_key(address) else panic("this names a wall"), Attempt {}, false)
+    tab.store(:local, "progress", json.encode(theirs))
+  }
+
+  expect painted != blank and wall_colors(tab) == (if then_clears { blank } else { painted })
 }
 
 // The page runs as JavaScript, and the catalog's own tests don't.
