@@ -69,7 +69,7 @@ fn open(next: WallId) {
 // Another tab has saved. If it was on this wall, Undo would now erase its work.
 fn take_outside_work() {
   theirs = @progress.attempt_at(@wall, @level)
-  if theirs == @attempt { return }
+  if theirs == @attempt or @progress.has_forgotten(@wall) { return }
   forget_passing_state()
   @attempt = theirs
   @history.clear()

@@ -43,6 +43,12 @@ pub fn Progress.record(edit self, wall: WallId, attempt: Attempt, is_solved: Boo
   @attempts.retain((other, _) => not oldest.has(other))
 }
 
+// Whether this patchwork may have been dropped to make room. One that has just been started over
+// has no work either, but it's the latest.
+pub fn Progress.has_forgotten(self, wall: WallId) -> Bool {
+  wall is :patchwork(_, _) and not @attempts.has(wall.key()) and @latest != wall.key()
+}
+
 // The saved work on a wall, or a fresh start if there's none that suits it.
 pub fn Progress.attempt_at(self, wall: WallId, level: Level) -> Attempt {
   claim result.is_in_bounds(level.puzzle)
