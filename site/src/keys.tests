@@ -1,5 +1,5 @@
 import test_tabs { css, open_tab }
-import ./player { advice, point_at_tile, wall_colors, whereabouts }
+import ./player { advice, bench, point_at_tile, wall_colors, whereabouts }
 
 with test_tabs
 
@@ -70,4 +70,12 @@ test "a key paints in a glance's notes" {
   expect wall_colors(tab).ends_with("; blank blank blank blank blank")
   tab.press("c")
   expect wall_colors(tab).ends_with("; blank blank red blank blank")
+}
+
+test "the keys get back to a note whose ghost isn't known" {
+  tab = open_tab("/?wall=3")
+  for key in "p left 2 n p".words() { tab.press(key) }
+  expect advice(tab).starts_with("This tile's ghost made a red tile look cyan.")
+  for key in "o backspace".words() { tab.press(key) }
+  expect bench(tab)[2] == "Under glance E: blank blank blank; blank blank blank"
 }
