@@ -1,6 +1,5 @@
 import ./catalog { ExhibitNumber, WallId }
-import ./color { Color }
-import ./samples { at, landed, painted, sample_work }
+import ./samples { Scribble, at, landed, painted, sample_work, scribbled }
 
 test "a mistake comes before a step" {
   work = sample_work()
@@ -24,22 +23,6 @@ test "erasing a wrong tile leaves the right note that it hid" {
   work = sample_work(landed(sample_work(noted).with_tile(at(2, 0), :red), 1))
   expect hint_for(work) == :wrong_tile(at(2, 0))
   expect hint_for(work)?.followed(work) == landed(noted, 1)
-}
-
-type Scribble = color(number: u8, x: u8, y: u8, color: Color) | land(number: u8, x: u8, y: u8)
-
-fn scribbled(work: Work, scribble: Scribble) -> Attempt {
-  puzzle = work.puzzle()
-  var attempt = copy work.attempt
-  match scribble {
-    :color(number, x, y, color) => {
-      cell = at(Int(x) % puzzle.view.width, Int(y) % puzzle.view.height)
-      attempt = work.with_slot(Slot { number: Int(number) % puzzle.glances.size, cell }, color)
-    }
-    :land(number, x, y) => attempt.land(puzzle, Int(number) % puzzle.glances.size, at(x % 7, y % 7))
-  }
-
-  attempt
 }
 
 // Whether the cursor is on what the hint speaks of.

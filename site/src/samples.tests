@@ -1,5 +1,5 @@
 // A small puzzle that was worked out by hand, for the tests to share.
-import ./attempt { Attempt }
+import ./attempt { Attempt, Slot }
 import ./color { Color }
 import ./grid { Extent, Spot }
 import ./level { Level }
@@ -43,4 +43,21 @@ pub fn painted() -> Attempt { Attempt { paint: sample_answer().tiles } }
 
 pub fn landed(attempt: Attempt, x: Int) -> Attempt {
   Attempt { ..attempt, landings: Map.of_pairs([(2, at(x, 0))]) }
+}
+
+// A move made at random, which suits any wall.
+pub type Scribble = color(number: u8, x: u8, y: u8, color: Color) | land(number: u8, x: u8, y: u8)
+
+pub fn scribbled(work: Work, scribble: Scribble) -> Attempt {
+  puzzle = work.puzzle()
+  var attempt = copy work.attempt
+  match scribble {
+    :color(number, x, y, color) => {
+      cell = at(Int(x) % puzzle.view.width, Int(y) % puzzle.view.height)
+      attempt = work.with_slot(Slot { number: Int(number) % puzzle.glances.size, cell }, color)
+    }
+    :land(number, x, y) => attempt.land(puzzle, Int(number) % puzzle.glances.size, at(x % 7, y % 7))
+  }
+
+  attempt
 }
