@@ -110,6 +110,12 @@ pub fn Focus.moved(self, work: Work, move: Spot) -> Focus {
   self
 }
 
+// Moves the cursor to the other tile of its mixture.
+pub fn Focus.at_other_tile(self) -> Focus {
+  :in_glance(cell, role) = @cursor else return self
+  Focus { number: @number, cursor: :in_glance(cell, if role == :now { :before } else { :now }) }
+}
+
 // The attempt with a color at the cursor, or with that tile erased.
 pub fn Focus.painted(self, work: Work, color: Color?) -> Attempt {
   match @cursor {

@@ -38,6 +38,7 @@ test "the cursor stops at the wall's edge, and at the edge of the notes" {
 fn after_key(focus: Focus, order: Order, work: Work) -> Focus? {
   match order {
     :move_cursor(move) => focus.moved(work, move)
+    :other_tile => focus.at_other_tile()
     :turn(by) =>
       focus_on(work, work.puzzle().seen_glances().get(focus.number - 1 + by) else return none)
     :paint(_) | :move_glance(_) | :copy_notes | :lift | :hint | :undo | :redo => none

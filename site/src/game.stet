@@ -127,6 +127,8 @@ pub fn turn(by: Int) {
 
 pub fn move_cursor(move: Spot) { @focus = @focus.moved(@work, move) }
 
+pub fn choose_other_tile() { @focus = @focus.at_other_tile() }
+
 pub fn choose_cell(cell: Spot, role: Role) {
   if @work.puzzle().view.has(cell) { @focus.cursor = :in_glance(cell, role) }
 }

@@ -14,6 +14,7 @@ table Direction | x: Int | y: Int {
 pub type Order =
   | paint(Color?)
   | move_cursor(Spot)
+  | other_tile
   | move_glance(Spot)
   | turn(by: Int)
   | copy_notes
@@ -30,6 +31,7 @@ const history_commands: List<Command<Order>> = [
 pub const commands: List<Command<Order>> = paint_commands()
   + arrow_commands()
   + [
+    Command { id: :other_tile, label: "Cursor to the mixture's other tile", keys: "o" },
     Command { id: :turn(1), label: "Next glance", keys: "n" },
     Command { id: :turn(-1), label: "Previous glance", keys: "p" },
     Command { id: :copy_notes, label: "Paint in my notes", keys: "c" },
@@ -74,6 +76,7 @@ pub fn press(event: KeyEvent) {
   match order {
     :paint(color) => game.paint(color)
     :move_cursor(move) => game.move_cursor(move)
+    :other_tile => game.choose_other_tile()
     :move_glance(move) => game.move_glance(move)
     :turn(by) => game.turn(by)
     :copy_notes => game.copy_notes()
