@@ -60,6 +60,13 @@ test "a hint goes away once the wall changes" {
   expect not tab.is_visible("Erase it")
 }
 
+test "a hint about a wrong note doesn't blame the right one that the cursor moves to" {
+  tab = open_tab("/?wall=3")
+  for key in "p 2 left 2 h right".words() { tab.press(key) }
+  expect advice(tab).contains("just as you saw")
+  expect tab.texts(css("#hint")) == ["The note at row 2, column 2 of glance E is the wrong color."]
+}
+
 test "a clash with a pinned tile puts the cursor on the tile that can change" {
   tab = open_tab("/")
   tab.click("Paint blue")
