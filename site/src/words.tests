@@ -15,6 +15,18 @@ test describe_hint {
   :landing(5, at(1, 0), :lookahead)               => ("Glance E has only one place left. The others clash once you read on from them.", "Show me")
 }
 
+// A hint stays up while the cursor moves on, so its words have to say what it's about.
+test "no two mistakes are described alike" {
+  spots = Extent { width: 7, height: 7 }.spots()
+  var mistakes = spots.map(spot => Hint.wrong_tile(spot))
+  for number in 1..=12 {
+    mistakes.push(:wrong_place(number))
+    mistakes.extend(spots.map(cell => Hint.wrong_note(Slot { number, cell })))
+  }
+
+  expect Set.of(mistakes.map(hint => describe_hint(hint).0)).size == mistakes.size
+}
+
 test "the chart's lit row and column are spoken as they're drawn" {
   expect describe_chart(:row(:red))
     == "The mixing chart, where it's lit: gray looks cyan, red looks gray, yellow looks green, green looks red, cyan looks magenta, blue looks yellow, magenta looks blue"
