@@ -120,7 +120,10 @@ pub fn describe_hint(hint: Hint) -> (Text, Text) {
   match hint {
     :wrong_place(number) => ("Glance {glance_letter(number)} didn't land there.", "Lift it off")
     :wrong_tile(spot) => ("The tile at {describe_spot(spot)} is the wrong color.", "Erase it")
-    :wrong_note(slot) => ("This note on {glance_name(slot.number)} is the wrong color.", "Erase it")
+    :wrong_note(slot) => (
+      "The note at {describe_spot(slot.cell)} of {glance_name(slot.number)} is the wrong color.",
+      "Erase it",
+    )
     :loose_notes(_) => ("Your notes are right, and they're in the right place.", "Paint them in")
     :reading(reading) => (
       "Glance {glance_letter(reading.number)} can tell you the tile at {describe_spot(reading.spot)}.",

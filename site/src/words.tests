@@ -8,7 +8,7 @@ const reading = Reading { number: 3, cell: at(0, 1), role: :now, spot: at(4, 1),
 test describe_hint {
   :wrong_place(2)                                 => ("Glance B didn't land there.", "Lift it off")
   :wrong_tile(at(2, 0))                           => ("The tile at row 1, column 3 is the wrong color.", "Erase it")
-  :wrong_note(Slot { number: 4, cell: at(1, 0) }) => ("This note on glance D is the wrong color.", "Erase it")
+  :wrong_note(Slot { number: 4, cell: at(1, 0) }) => ("The note at row 1, column 2 of glance D is the wrong color.", "Erase it")
   :loose_notes(2)                                 => ("Your notes are right, and they're in the right place.", "Paint them in")
   :reading(reading)                               => ("Glance C can tell you the tile at row 2, column 5.", "Show me")
   :landing(5, at(1, 0), :glance)                  => ("Glance E has only one place where nothing clashes.", "Show me")
