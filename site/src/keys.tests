@@ -1,4 +1,4 @@
-import test_tabs { css, open_tab }
+import test_tabs { BrowserTab, css, open_tab }
 import ./player { advice, bench, point_at_tile, wall_colors, whereabouts }
 
 with test_tabs
@@ -78,4 +78,16 @@ test "the keys get back to a note whose ghost isn't known" {
   expect advice(tab).starts_with("This tile's ghost made a red tile look cyan.")
   for key in "o backspace".words() { tab.press(key) }
   expect bench(tab)[2] == "Under glance E: blank blank blank; blank blank blank"
+}
+
+fn hold(tab: BrowserTab, key: Str, repeats: Int) {
+  tab.key_down(key)
+  for _ in 0..repeats { tab.key_repeat(key) }
+  tab.key_up(key)
+}
+
+test "holding the hint's key doesn't give the wall away" {
+  tab = open_tab("/")
+  hold(tab, "h", 20)
+  expect wall_colors(tab).starts_with("blank blank green cyan;") and tab.is_visible("Show me")
 }
