@@ -91,3 +91,14 @@ test "holding the hint's key doesn't give the wall away" {
   hold(tab, "h", 20)
   expect wall_colors(tab).starts_with("blank blank green cyan;") and tab.is_visible("Show me")
 }
+
+test "a held key acts once, unless it travels" {
+  set_time_limit(120s)
+  (key, presses) = each(("2", 1), ("h", 1), ("o", 1), ("enter", 1), ("right", 2), ("n", 2))
+
+  (held, pressed) = (open_tab("/"), open_tab("/", browser: "other"))
+  for tab in [held, pressed] { tab.focus("Hint") }
+  hold(held, key, 1)
+  for _ in 0..presses { pressed.press(key) }
+  expect held.screen() == pressed.screen()
+}
