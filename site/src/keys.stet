@@ -23,6 +23,11 @@ pub type Order =
   | undo
   | redo
 
+// Whether it's done again and again while its key is held.
+fn Order.repeats(self) -> Bool {
+  self is :move_cursor(_) | :move_glance(_) | :turn(_) | :undo | :redo
+}
+
 const history_commands: List<Command<Order>> = [
   Command { id: :undo, label: "Undo", keys: "mod+z" },
   Command { id: :redo, label: "Redo", keys: "mod+shift+z" },
@@ -72,6 +77,7 @@ var listener = shortcuts.Listener()
 pub fn press(event: KeyEvent) {
   order =
     @listener.press(event, if game.is_solved { history_commands } else { commands }) else return
+  if event.repeat and not order.repeats() { return }
   game.cancel_drag()
   match order {
     :paint(color) => game.paint(color)
