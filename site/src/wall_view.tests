@@ -134,3 +134,14 @@ test "a button in the middle of a drag doesn't put the glance down" {
   tab.click(css("#glance-5 button"))
   expect whereabouts(tab).starts_with("Where did glance E land?")
 }
+
+test "a tile that Redo covers with a glance can be read" {
+  tab = read_the_given_jumps()
+  click_tile(tab, 5, 1, 2)
+  tab.click("Undo")
+  tab.click("Glance A, explained")
+  click_tile(tab, 5, 0, 3)
+  expect advice(tab) == "No glance that you've placed covers this tile yet."
+  tab.click("Redo")
+  expect advice(tab).starts_with("The red tile left a cyan ghost, and you saw yellow.")
+}
