@@ -8,7 +8,7 @@ import ./catalog { WallId }
 import ./color { Color }
 import ./deduce { Role }
 import ./drag { Drag }
-import ./focus { Focus, first_focus, focus_on }
+import ./focus { Focus, cell_at, first_focus, focus_on }
 import ./grid { Spot }
 import ./hint { Hint, hint_for }
 import ./progress { Progress }
@@ -37,6 +37,11 @@ pub live work = Work(@level, @drag?.dropped(@level.puzzle, @attempt) else @attem
 pub live is_solved = @drag is none and @work.is_solved()
 
 pub var focus = first_focus(@work)
+
+// The page says of such a cursor that no glance covers its tile.
+tested claim if @focus.cursor is :on_wall(spot) {
+  @level.puzzle.seen_glances().all(number => cell_at(@work, number, spot) is none)
+}
 
 task follow_address {
   restart on router.url
