@@ -61,6 +61,11 @@ pub fn Focus.at_tile(self, work: Work, spot: Spot) -> Focus {
   Focus { number: @number, cursor: :on_wall(spot) }
 }
 
+// The same tile, but in a glance if one has come to cover it.
+pub fn Focus.settled(self, work: Work) -> Focus {
+  if @cursor is :on_wall(spot) { @at_tile(work, spot) } else { self }
+}
+
 // Of a tile's two mixtures in one glance, this prefers one whose other tile is known.
 fn cursor_in(work: Work, number: Int, spot: Spot) -> Cursor? {
   as_before = cell_at(work, number - 1, spot).map(cell => Cursor.in_glance(cell, :before))

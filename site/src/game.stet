@@ -36,7 +36,9 @@ pub live work = Work(@level, @drag?.dropped(@level.puzzle, @attempt) else @attem
 // A glance that's only passing over its true place hasn't been put there yet.
 pub live is_solved = @drag is none and @work.is_solved()
 
-pub var focus = first_focus(@work)
+// The focus is derived, since Undo, a drag or another tab can bring a glance over the chosen tile.
+var chosen = first_focus(@work)
+pub live focus = @chosen.settled(@work)
 
 // The page says of such a cursor that no glance covers its tile.
 tested claim if @focus.cursor is :on_wall(spot) {
@@ -67,7 +69,7 @@ fn open(next: WallId) {
   @level = next.level()
   @attempt = @progress.attempt_at(next, @level)
   @history.clear()
-  @focus = first_focus(@work)
+  @chosen = first_focus(@work)
   @saved.change(it => it.latest = next.key())
 }
 
@@ -120,22 +122,22 @@ pub fn redo_move() {
 // This is one move, so Undo brings the work back.
 pub fn start_over() {
   change(Attempt {})
-  @focus = first_focus(@work)
+  @chosen = first_focus(@work)
 }
 
-pub fn choose_glance(number: Int) { @focus = focus_on(@work, number) }
+pub fn choose_glance(number: Int) { @chosen = focus_on(@work, number) }
 
 // Turns to a later or an earlier glance, going round at the ends.
 pub fn turn(by: Int) {
   choose_glance((@focus.number - 1 + by).floor_mod(@level.puzzle.seen_glances().size) + 1)
 }
 
-pub fn move_cursor(move: Spot) { @focus = @focus.moved(@work, move) }
+pub fn move_cursor(move: Spot) { @chosen = @focus.moved(@work, move) }
 
-pub fn choose_other_tile() { @focus = @focus.at_other_tile() }
+pub fn choose_other_tile() { @chosen = @focus.at_other_tile() }
 
 pub fn choose_cell(cell: Spot, role: Role) {
-  if @work.puzzle().view.has(cell) { @focus.cursor = :in_glance(cell, role) }
+  if @work.puzzle().view.has(cell) { @chosen = Focus { ..@focus, cursor: :in_glance(cell, role) } }
 }
 
 pub fn press_wall(pointer: Int, spot: Spot) {
@@ -158,7 +160,7 @@ pub fn release_wall(pointer: Int) {
     change(next)
     choose_glance(held.number)
   } else if @level.puzzle.wall.has(held.spot) {
-    @focus = @focus.at_tile(@work, held.spot)
+    @chosen = @focus.at_tile(@work, held.spot)
   }
 }
 
@@ -167,19 +169,21 @@ pub fn cancel_drag() { @drag = none }
 
 // A glance that has no place begins in the top left corner.
 pub fn move_glance(move: Spot) {
-  place = @work.board.places.get(@focus.number)?.plus(move) else Spot { x: 0, y: 0 }
+  number = @focus.number
+  place = @work.board.places.get(number)?.plus(move) else Spot { x: 0, y: 0 }
   var next = copy @attempt
-  next.land(@level.puzzle, @focus.number, place)
+  next.land(@level.puzzle, number, place)
   if next == @attempt { return }
   change(next)
-  choose_glance(@focus.number)
+  choose_glance(number)
 }
 
 pub fn lift_glance() {
+  number = @focus.number
   var next = copy @attempt
-  next.lift(@level.puzzle, @focus.number)
+  next.lift(@level.puzzle, number)
   change(next)
-  choose_glance(@focus.number)
+  choose_glance(number)
 }
 
 pub fn copy_notes() {
@@ -194,7 +198,7 @@ pub fn paint(color: Color?) {
   next = @focus.painted(@work, color)
   if next == @attempt { return }
   change(next)
-  @focus = @focus.advanced(@work)
+  @chosen = @focus.advanced(@work)
 }
 
 // Asks for a hint, or follows the one that's showing.
@@ -205,11 +209,11 @@ pub fn take_hint() {
 
 fn ask_for_hint() {
   @hint = hint_for(@work)
-  if @hint is some(hint) { @focus = hint.focus(@work, @focus) }
+  if @hint is some(hint) { @chosen = hint.focus(@work, @focus) }
 }
 
 fn follow_hint() {
   advised = copy (@hint else return)
   change(advised.followed(@work))
-  @focus = advised.focus(@work, @focus)
+  @chosen = advised.focus(@work, @focus)
 }

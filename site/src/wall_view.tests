@@ -144,4 +144,6 @@ test "a tile that Redo covers with a glance can be read" {
   expect advice(tab) == "No glance that you've placed covers this tile yet."
   tab.click("Redo")
   expect advice(tab).starts_with("The red tile left a cyan ghost, and you saw yellow.")
+  tab.click("Lift off")
+  expect whereabouts(tab).starts_with("Where did glance E land?")
 }
