@@ -147,3 +147,13 @@ test "a tile that Redo covers with a glance can be read" {
   tab.click("Lift off")
   expect whereabouts(tab).starts_with("Where did glance E land?")
 }
+
+test "a glance that's lifted off while it's held stays off" {
+  tab = open_tab("/?wall=3")
+  tab.click("Glance E, not placed")
+  (x, y) = middle_of(tab, 5, 1, 2)
+  tab.finger_down(css("#wall"), x, y)
+  tab.click("Lift off")
+  tab.finger_up()
+  expect tab.is_visible("Glance E, not placed")
+}
