@@ -121,6 +121,7 @@ test "a hint that's asked for during a drag doesn't call the glance's right plac
 }
 
 test "a button in the middle of a drag doesn't put the glance down" {
+  set_time_limit(120s)
   tab = open_tab("/?wall=3")
   tab.click("Glance E, not placed")
   paint_all(tab, "red")
@@ -129,8 +130,10 @@ test "a button in the middle of a drag doesn't put the glance down" {
   (x, y) = middle_of(tab, 5, 1, 2)
   tab.finger_down(css("#wall"), x, y)
   expect whereabouts(tab).starts_with("Glance E is at row 3, column 1.")
-  tab.click(each("Paint gray", "Erase", "Show me", "Paint in my notes", "Lift off"))
-  tab.cancel_touch()
+  tab.click(
+    each("Paint gray", "Erase", "Show me", "Paint in my notes", "Lift off", "Undo", "Start over")
+  )
+  if each(true, false) { tab.cancel_touch() } else { tab.finger_up() }
   tab.click(css("#glance-5 button"))
   expect whereabouts(tab).starts_with("Where did glance E land?")
 }
