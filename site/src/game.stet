@@ -105,6 +105,7 @@ fn save() {
 }
 
 fn change(next: Attempt) {
+  cancel_drag()
   if next == @attempt or was_overtaken() { return }
   @history.record(@attempt)
   @attempt = next
