@@ -1,5 +1,5 @@
 // A pointer that's down on the wall. It may be carrying a glance.
-import ./attempt { Attempt, run_of }
+import ./attempt { Attempt, has_room_for_run, leader, offset_in_run, run_of }
 import ./focus { cell_at }
 import ./grid { Spot }
 import ./puzzle { Puzzle }
@@ -27,6 +27,20 @@ pub fn Drag.begin(work: Work, number: Int, pointer: Int, spot: Spot) -> Drag {
 // The attempt as it would be if the pointer lifted now.
 pub fn Drag.dropped(self, puzzle: Puzzle, take attempt: Attempt) -> Attempt {
   claim if (old attempt).is_in_bounds(puzzle) { result.is_in_bounds(puzzle) }
+  claim result.differs_only_in(old attempt, leader(puzzle, @number))
+
+  // The cell that's held lands on the tile under the pointer, if there's room for that.
+  claim every anchor: Spot {
+    first = leader(puzzle, @number)
+    away = offset_in_run(puzzle, @number)
+    if first > 0
+        and @grip is some(grip)
+        and anchor.x + away.x + grip.x == @spot.x
+        and anchor.y + away.y + grip.y == @spot.y
+        and has_room_for_run(puzzle, first, anchor) {
+      result.landings.get(first) == anchor
+    }
+  }
 
   if @grip is some(grip) { attempt.land(puzzle, @number, @spot.minus(grip)) }
   attempt

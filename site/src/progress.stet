@@ -18,6 +18,14 @@ pub data Progress {
 pub Progress is Json
 
 pub fn Progress.record(edit self, wall: WallId, attempt: Attempt, is_solved: Bool) {
+  // What's saved for this wall is the work that was given, and solving a drawn wall earns its
+  // title.
+  claim (@attempts.get(wall.key()) else Attempt {}) == attempt and @latest == wall.key()
+  claim if is_solved and wall is :exhibit(_) { @solved.has(wall.key()) }
+
+  // No other wall's work is altered, though an old patchwork's may be dropped.
+  claim every other, kept in @attempts { other == wall.key() or (old @attempts).get(other) == kept }
+
   // Playing one wall never loses the work on another drawn wall, or any drawn wall's title.
   claim every other, kept in old @attempts {
     if other != wall.key() and WallId.from_key(other) is some(:exhibit(_)) {
