@@ -209,8 +209,9 @@ pub fn take_hint() {
 }
 
 fn ask_for_hint() {
-  @hint = hint_for(@work)
-  if @hint is some(hint) { @chosen = hint.focus(@work, @focus) }
+  found = hint_for(@work) else panic("a wall that isn't solved always has a hint")
+  @chosen = found.focus(@work, @focus)
+  @hint = found
 }
 
 fn follow_hint() {
