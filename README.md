@@ -35,7 +35,24 @@ so it can be shared. The browser keeps the work on each drawn wall and on the la
 - There are six hues and gray. Opposites cancel to gray, and two hues that flank a third mix to it.
   The rest of the chart is make-believe, so that each color comes once in every row and column.
 - Every puzzle has just one answer, for its path as well as its colors.
-- Painting, a hint or one of the game's keys ends a drag, and doesn't put the glance down.
+- Any move, a hint or one of the game's keys ends a drag, and doesn't put the glance down.
+- Painting or erasing a cell of a glance replaces that cell's note. Other glances' notes on the same
+  tile stay under the paint, and go only if the tile is erased while it's blank.
+- A held key acts once, except for the arrows, N, P, Undo and Redo.
+- If a tab has missed another's work on its wall, its next move isn't made. It shows that work, and
+  says why.
+- A patchwork that falls out of the last 20 stays in a tab that has it open, and its next move saves
+  it again.
+
+## Open questions for the owner
+
+- Solved patchworks count toward the last 20, so twenty quick small ones drop a half-solved large
+  one without a word. And only its address or Back leads to a patchwork that's been left. Should
+  unfinished ones be kept longer, and be listed under Walls?
+- Start over doesn't ask first, and only Undo brings the work back. Undo is emptied by a reload, by
+  going to another wall, or by another tab's move. Should it ask?
+- The work is in the browser's ordinary storage, where a crash can lose the last minute. Stet's
+  `:unsent` area would outlast that, but what people have saved would have to be moved there.
 
 ## The rules that it keeps
 
@@ -50,13 +67,14 @@ These are proved, for calls that return.
 | Each glance shows a color in every cell of its frame, and every tile to be solved is behind one of those. The opening stare doesn't count. | level.stet |
 | The player's board always keeps the true tiles, the start and the given jumps. | work.stet |
 | However far a glance is dragged, it and those that move with it stay on the wall. One that can be moved lands just where it's put, if there's room. | attempt.stet, drag.stet |
+| Painting or erasing one cell changes no other cell's note, except that erasing a blank tile takes the notes that lie on it. | work.stet |
 | A board counts as solved just when it has the answer's colors and path. | work.stet |
 | A mixture earns a tick just when its two colors agree with the chart, and a cross just when they don't. A wall that breaks a rule always earns a cross, and work with no mistake earns none. | work.stet |
 | A glance's card earns a tick just when the wall explains it, and the player has won just when every card has. | work.stet |
-| A hint never gives a wrong color or place, and never calls a right tile, place or note wrong. If it says that the notes are right, they are. | hint.stet |
+| A hint never gives a wrong color or place, and never calls a right tile, place or note wrong. If it says that the notes are right, all that show are. One that a painted tile hides isn't judged. | hint.stet |
 | If a hint says that a glance can tell you a tile, the other tile of that mixture is known. If it says that a glance has only one place where nothing clashes, every other place earns a cross. | hint.stet |
-| Following a hint does what its button offers. It changes no tile or place that was right, and what it does change ends up right or blank. | hint.stet |
-| Saving one wall's work keeps the work on the other drawn walls, and the list of solved ones. Saved work is loaded if it fits its wall, and what's loaded always fits. | progress.stet |
+| Following a hint does what its button offers. It changes no tile or place that was right, and what it does change ends up right or blank. The only note that it takes away is one that it called wrong. | hint.stet |
+| Saving a wall records its work, and a drawn wall's title if it's solved. It keeps the work on the other drawn walls and the list of solved ones, and alters no patchwork that it keeps. Saved work is loaded if it fits its wall, and what's loaded always fits. | progress.stet |
 
 The proofs stop at those files' answers. None says what the page does with a click or a key, what it
 draws or says, or what the browser stores.
@@ -77,14 +95,17 @@ These are only tested.
   patchworks. Work in today's saved form goes on loading.
 - The chart's 49 entries match a table that was worked out by hand.
 - There's always a hint until the wall is solved, and following hints finishes it from any mess. A
-  hint puts the cursor on what it speaks of, and only says to read on if several places have no cross.
-- The hint on show is the one for the present board. That's a `tested claim` in game.stet, which is
-  checked after every event in the page tests.
+  hint puts the cursor on what it speaks of, and names each mistake in words of its own. On a wall
+  with no notes, it only says to read on if several places have no cross.
+- The hint on show is the one for the present board, and a cursor that's in no glance is on a tile
+  that none covers. Those are `tested claim`s in game.stet, which are checked after every event in
+  the page tests.
 - An interrupted drag changes nothing.
 - The words, the jumps' arrows, and what's drawn. Tests read back from the canvases each color's
   symbol on tiles, discs, ghosts and notes, and the pins, ticks, crosses, frames and cursor. The
   stare at the end has no symbols, since they'd spoil the illusion.
-- Saving, Undo, two tabs at once, the keys, and fitting a phone.
+- The keys can put the cursor on every tile and every note.
+- Saving, which patchworks are kept, Undo, two tabs at once, the other keys, and fitting a phone.
 
 ## The code
 
