@@ -67,7 +67,7 @@ These are proved, for calls that return.
 | Each glance shows a color in every cell of its frame, and every tile to be solved is behind one of those. The opening stare doesn't count. | level.stet |
 | The player's board always keeps the true tiles, the start and the given jumps. | work.stet |
 | However far a glance is dragged, it and those that move with it stay on the wall. One that can be moved lands just where it's put, if there's room. | attempt.stet, drag.stet |
-| Painting or erasing one cell changes no other cell's note, except that erasing a blank tile takes the notes that lie on it. | work.stet |
+| Painting or erasing one cell keeps every other cell's note, except that erasing a blank tile takes the notes that lie on it. | work.stet |
 | A board counts as solved just when it has the answer's colors and path. | work.stet |
 | A mixture earns a tick just when its two colors agree with the chart, and a cross just when they don't. A wall that breaks a rule always earns a cross, and work with no mistake earns none. | work.stet |
 | A glance's card earns a tick just when the wall explains it, and the player has won just when every card has. | work.stet |
