@@ -12,8 +12,6 @@ wall replays the eye's journey, and can be seen as a real afterimage.
     stet prove
     stet release        # writes the site to site/dist
 
-Stet's pages are experimental, and this one has only been tried in Chromium.
-
 ## How to play
 
 - Choose a glance. The bench shows it as a sum: the tiles you'd just left, their ghost, the tiles
@@ -25,7 +23,28 @@ Stet's pages are experimental, and this one has only been tried in Chromium.
 - A hint points out a mistake, or else says where to look. Press it again to have the step made.
 
 It all works by keyboard too, and "How to play" lists the keys. A wall's address names its puzzle,
-so it can be shared. The browser keeps the work on each drawn wall and on the last 20 patchworks.
+so it can be shared.
+
+## What's kept
+
+The browser keeps the work on each drawn wall, on the 50 unfinished patchworks that were last moved
+on, and on the last 20 solved ones. A patchwork is unfinished if it has work that doesn't solve it,
+and opening one isn't a move. Walls lists the unfinished ones, latest first. These must always hold.
+
+- An unfinished patchwork's work is dropped only when 50 other unfinished ones are more recent, and
+  a drawn wall's work never is.
+- While there's room, every move is saved, and no save erases another tab's work that the player
+  hasn't seen.
+- Start over clears only the work that the player agreed to clear. If that work changes while the
+  question is open, the question closes.
+
+Work that couldn't be saved stays in its tab, whose next move saves it once there's room. If another
+tab has meanwhile saved work on the same wall, that work stands.
+
+## Limits
+
+- A browser that crashes can lose the last minute of saves.
+- Stet's pages are experimental, and this one is tested in Chromium alone.
 
 ## What was decided where the brief is silent
 
@@ -41,18 +60,7 @@ so it can be shared. The browser keeps the work on each drawn wall and on the la
 - A held key acts once, except for the arrows, N, P, Undo and Redo.
 - If a tab has missed another's work on its wall, its next move isn't made. It shows that work, and
   says why.
-- A patchwork that falls out of the last 20 stays in a tab that has it open, and its next move saves
-  it again.
-
-## Open questions for the owner
-
-- Solved patchworks count toward the last 20, so twenty quick small ones drop a half-solved large
-  one without a word. And only its address or Back leads to a patchwork that's been left. Should
-  unfinished ones be kept longer, and be listed under Walls?
-- Start over doesn't ask first, and only Undo brings the work back. Undo is emptied by a reload, by
-  going to another wall, or by another tab's move. Should it ask?
-- The work is in the browser's ordinary storage, where a crash can lose the last minute. Stet's
-  `:unsent` area would outlast that, but what people have saved would have to be moved there.
+- A patchwork that's dropped stays in a tab that has it open, and its next move saves it again.
 
 ## The rules that it keeps
 
