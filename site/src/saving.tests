@@ -1,5 +1,6 @@
 // What the page saves when storage fills up, and when tabs share it.
-import test_tabs { BrowserTab, open_tab }
+import random
+import test_tabs { BrowserTab, css, open_tab }
 import ./player { wall_colors }
 
 with test_tabs
@@ -41,4 +42,51 @@ test "a move that can't be saved says so, even after the notice was dismissed" {
   tab.click("Dismiss")
   expect not tab.is_visible(warning)
   paint_with_storage_full(tab, "yellow")
+}
+
+// What a tab should have. Work is known here by how its wall looks.
+data Expected { wall: Int = 1, unsaved: Map<Int, Text> = Map(), is_warned: Bool = false }
+
+// Two tabs paint and change walls at random, while storage fills and empties.
+test "every move is saved or warned of, and only another tab's move replaces one" {
+  set_time_limit(120s)
+  var rng = random.new(each(1..=5)), saved = Map<Int, Text>(), is_full = false
+  tabs = [open_tab("/?wall=1"), open_tab("/?wall=1")]
+  var expected = [Expected {}, Expected {}]
+  for wall in 1..=3 {
+    saved[wall] = wall_colors(open_tab("/?wall={wall}", browser: "fresh"))
+  }
+
+  for _ in 0..30 {
+    if rng.below(4) == 0 { is_full = not is_full }
+    for tab in tabs { tab.set_storage_full(is_full) }
+    me = rng.below(2)
+    if rng.below(4) == 0 {
+      expected[me].wall = (expected[me].wall + rng.below(2)) % 3 + 1
+      tabs[me].click("Walls")
+      tabs[me].click(css(".exhibits li:nth-child({expected[me].wall}) button"))
+    } else {
+      shown = wall_colors(tabs[me])
+      tabs[me].press("{rng.below(7) + 1}")
+      if wall_colors(tabs[me]) == shown { continue }
+      wall = expected[me].wall
+      expected[me].unsaved[wall] = wall_colors(tabs[me])
+    }
+
+    expected[me].is_warned = is_full
+    if not is_full {
+      for wall, work in replace(edit expected[me].unsaved, Map()) {
+        if saved[wall] != work { expected[1 - me].unsaved.swap_remove(wall) }
+        saved[wall] = work
+      }
+    }
+
+    for i, tab in tabs {
+      wall = expected[i].wall
+      expect wall_colors(tab) == (expected[i].unsaved.get(wall) else saved[wall])
+      expect tab.is_visible(warning) == expected[i].is_warned
+    }
+  }
+
+  for wall, work in saved { expect wall_colors(open_tab("/?wall={wall}")) == work }
 }
