@@ -270,6 +270,24 @@ h2 { margin: 0; font-size: 1.15rem; font-weight: 500; }
   #wall.solved, .finale { animation: none; }
 }
 
+/* It's sticky, so that the end of the page can be scrolled clear of it. */
+.save-warning {
+  position: sticky;
+  bottom: 1rem;
+  display: flex;
+  align-items: center;
+  gap: 1rem;
+  width: fit-content;
+  margin: 0.75rem auto 0;
+  padding: 0.5rem 1rem;
+  border: 1px solid var(--bad);
+  border-radius: 12px;
+  background: var(--panel);
+}
+
+.save-warning p { margin: 0; color: var(--bad); }
+.save-warning button { flex: none; }
+
 /* Dialogs */
 
 dialog {

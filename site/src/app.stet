@@ -46,6 +46,12 @@ view Page() {
         </section>
       }
     </main>
+    if game.shows_save_warning {
+      <div class="save-warning">
+        <p role="alert">"Your changes couldn't be saved on this device."</p>
+        <button class="small" on.click={game.dismiss_save_warning()}>"Dismiss"</button>
+      </div>
+    }
     if @shows_gallery { <Gallery on.close={@shows_gallery = false}/> }
     if @shows_help { <Help on.close={@shows_help = false}/> }
     <toasts.ToastList/>

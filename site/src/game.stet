@@ -1,6 +1,5 @@
 // The state of play, and the moves that change it.
 import router
-import storage
 import extra/undo
 import widgets/toasts
 import ./attempt { Attempt }
@@ -11,11 +10,14 @@ import ./drag { Drag }
 import ./focus { Focus, cell_at, first_focus, focus_on }
 import ./grid { Spot }
 import ./hint { Hint, hint_for }
-import ./progress { Progress }
+import ./store { store }
 import ./work { Work }
 
-live saved = storage.slot("progress", Progress {}, on.outside_change: take_outside_work())
-pub live progress = @saved.value
+live saved = store(on.outside_change: take_outside_work())
+pub live progress = @saved.progress
+pub live shows_save_warning = @saved.shows_warning
+
+pub fn dismiss_save_warning() { @saved.dismiss_warning() }
 
 // The address names the wall, so Back and shared links work.
 live addressed = WallId.from_key(router.query("wall") else "")
@@ -76,7 +78,7 @@ fn open(next: WallId) {
 // Another tab has saved. If it was on this wall, Undo would now erase its work.
 fn take_outside_work() {
   theirs = @progress.attempt_at(@wall, @level)
-  if theirs == @attempt or @progress.has_forgotten(@wall) { return }
+  if theirs == @attempt or @progress.has_forgotten(@wall.key()) { return }
   forget_passing_state()
   @attempt = theirs
   @history.clear()
@@ -86,7 +88,7 @@ fn take_outside_work() {
 // wall has changed, the move was meant for the old one, and saving it would erase their work.
 fn was_overtaken() -> Bool {
   shown = copy @attempt
-  @saved.read_again()
+  @saved.catch_up()
   if @attempt == shown { return false }
   toasts.show("Another tab had changed this wall, so that move wasn't made.")
   true

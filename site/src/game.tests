@@ -1,6 +1,7 @@
 import json
 import test_tabs { css, open_blank_tab, open_tab }
 import ./player { drag_tile, wall_colors }
+import ./progress { Progress }
 import ./samples { tiles }
 
 with test_tabs

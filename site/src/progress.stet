@@ -46,15 +46,42 @@ pub fn Progress.record(edit self, wall: WallId, attempt: Attempt, is_solved: Boo
   if attempt != (Attempt {}) { @attempts[key] = attempt }
   if is_solved and wall is :exhibit(_) and not @solved.has(key) { @solved.push(key) }
 
-  patchworks = @attempts.keys().filter(other => WallId.from_key(other) is not some(:exhibit(_)))
+  @drop_oldest()
+}
+
+// For a tab that has work which it couldn't save. Storage has gone from `was` to `now` since this
+// tab's last move, so what the other tabs did there is the later, and stands.
+pub fn Progress.take_in(edit self, was: Progress, now: Progress) {
+  for key, earlier in was.attempts {
+    if now.attempts.has(key) { continue }
+    is_only_here = now.has_forgotten(key) and @attempts.get(key) != earlier
+    if not is_only_here { @attempts.retain((other, _) => other != key) }
+  }
+
+  for key, theirs in now.attempts {
+    if was.attempts.get(key) == theirs { continue }
+    @attempts.retain((other, _) => other != key)
+    @attempts[key] = theirs
+  }
+
+  for key in now.solved {
+    if not @solved.has(key) { @solved.push(key) }
+  }
+
+  @latest = now.latest
+  @drop_oldest()
+}
+
+fn Progress.drop_oldest(edit self) {
+  patchworks = @attempts.keys().filter(key => WallId.from_key(key) is not some(:exhibit(_)))
   oldest = patchworks[..max(patchworks.size - patchworks_kept, 0)]
-  @attempts.retain((other, _) => not oldest.has(other))
+  @attempts.retain((key, _) => not oldest.has(key))
 }
 
 // Whether this patchwork may have been dropped to make room. One that has just been started over
 // has no work either, but it's the latest.
-pub fn Progress.has_forgotten(self, wall: WallId) -> Bool {
-  wall is :patchwork(_, _) and not @attempts.has(wall.key()) and @latest != wall.key()
+pub fn Progress.has_forgotten(self, key: Str) -> Bool {
+  WallId.from_key(key) is some(:patchwork(_, _)) and not @attempts.has(key) and @latest != key
 }
 
 // The saved work on a wall, or a fresh start if there's none that suits it.

@@ -1,4 +1,5 @@
-import ./samples { painted }
+import ./catalog { ExhibitNumber }
+import ./samples { painted, tiles }
 
 test "old patchworks are forgotten, but no drawn wall is" {
   var progress = Progress {}
@@ -19,4 +20,24 @@ test "a wall that's cleared stays solved" {
   progress.record(:exhibit(2), painted(), true)
   progress.record(:exhibit(2), Attempt {}, false)
   expect progress.attempts.is_empty() and progress.solved == ["2"]
+}
+
+fn drawn(color: Str) -> Attempt { Attempt { paint: tiles(color) } }
+
+test "work that couldn't be saved is kept, unless another tab has played its wall since" {
+  var was = Progress {}
+  for number in 1..=4 {
+    was.record(:exhibit(ExhibitNumber(number)), drawn("r"), false)
+  }
+
+  var mine = copy was, now = copy was
+  for number in 1..=3 {
+    mine.record(:exhibit(ExhibitNumber(number)), drawn("y"), number == 1)
+  }
+
+  now.record(:exhibit(2), drawn("b"), true)
+  now.record(:exhibit(3), Attempt {}, false)
+  mine.take_in(was, now)
+  expect mine.attempts.into_list() == [("4", drawn("r")), ("1", drawn("y")), ("2", drawn("b"))]
+  expect mine.solved == ["1", "2"]
 }

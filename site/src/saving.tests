@@ -50,7 +50,7 @@ data Expected { wall: Int = 1, unsaved: Map<Int, Text> = Map(), is_warned: Bool 
 // Two tabs paint and change walls at random, while storage fills and empties.
 test "every move is saved or warned of, and only another tab's move replaces one" {
   set_time_limit(120s)
-  var rng = random.new(each(1..=5)), saved = Map<Int, Text>(), is_full = false
+  var rng = random.new(each(1..=5)), saved = Map<Int, Text>(), is_full = false, latest = 1
   tabs = [open_tab("/?wall=1"), open_tab("/?wall=1")]
   var expected = [Expected {}, Expected {}]
   for wall in 1..=3 {
@@ -73,8 +73,12 @@ test "every move is saved or warned of, and only another tab's move replaces one
       expected[me].unsaved[wall] = wall_colors(tabs[me])
     }
 
-    expected[me].is_warned = is_full
+    // There's nothing to warn of if storage already holds just what the tab would save.
+    has_news =
+      expected[me].wall != latest or expected[me].unsaved.any((wall, work) => saved[wall] != work)
+    expected[me].is_warned = is_full and has_news
     if not is_full {
+      latest = expected[me].wall
       for wall, work in replace(edit expected[me].unsaved, Map()) {
         if saved[wall] != work { expected[1 - me].unsaved.swap_remove(wall) }
         saved[wall] = work
@@ -89,4 +93,36 @@ test "every move is saved or warned of, and only another tab's move replaces one
   }
 
   for wall, work in saved { expect wall_colors(open_tab("/?wall={wall}")) == work }
+}
+
+test "a frozen tab whose work couldn't be saved doesn't paint over another's" {
+  tab = open_tab("/?wall=1")
+  paint_with_storage_full(tab, "red")
+  theirs = `{"attempts":{"1":{"paint":[[{"x":0,"y":0},"blue"]]}}}`
+  tab.store(:local, "progress", theirs, is_heard: false)
+  tab.click("Paint yellow")
+  expect tab.is_visible("Another tab had changed this wall, so that move wasn't made.")
+  expect wall_colors(tab).starts_with("blue blank green cyan;")
+  tab.click("Paint yellow")
+  tab.reload()
+  expect wall_colors(tab).starts_with("blue yellow green cyan;")
+}
+
+test "emptying storage to make room doesn't take the work that's waiting to be saved" {
+  tab = open_tab("/?wall=1")
+  tab.click("Paint red")
+  paint_with_storage_full(tab, "yellow")
+  tab.store(:local, "progress", none)
+  tab.click("Paint yellow")
+  tab.reload()
+  expect wall_colors(tab).starts_with("red yellow green cyan; yellow blank")
+}
+
+test "saved text that can't be read is set aside, and saving goes on" {
+  tab = open_tab("/?wall=1")
+  tab.store(:local, "progress", "nonsense")
+  tab.click("Paint red")
+  tab.reload()
+  expect wall_colors(tab).starts_with("red blank green cyan;")
+  expect tab.stored(:local, "progress.unread") == "nonsense"
 }
