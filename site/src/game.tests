@@ -147,6 +147,18 @@ test "another tab changes what's on a wall only by playing that wall" {
   expect painted != blank and wall_colors(tab) == (if then_clears { blank } else { painted })
 }
 
+test "a patchwork that's been dropped stays on screen when another tab opens it" {
+  tab = open_tab("/?wall=small-100")
+  tab.click("Paint red")
+  painted = wall_colors(tab)
+  tab.store(:local, "progress", `{"latest":"small-1"}`)
+  other = open_tab("/?wall=small-100")
+  other.click("Walls")
+  other.click("Wall 1, 4 × 3")
+  other.back()
+  expect wall_colors(tab) == painted
+}
+
 // The page runs as JavaScript, and the catalog's own tests don't.
 test "work that an earlier visit saved on a patchwork still solves it" {
   paint = `[{"x":0,"y":0},"red"],[{"x":1,"y":0},"yellow"],[{"x":2,"y":0},"red"],`
