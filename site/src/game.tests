@@ -138,12 +138,14 @@ test "another tab changes what's on a wall only by playing that wall" {
     theirs.record(:patchwork(:small, u32(seed)), Attempt { paint: tiles("r") }, false)
   }
 
-  tab.store(:local, "progress", json.encode(theirs))
+  tab.store(:local, "progress", json.encode(theirs), is_heard: each(true, false))
   if then_clears {
     theirs.record(WallId.from_key(address) else panic("this names a wall"), Attempt {}, false)
-    tab.store(:local, "progress", json.encode(theirs))
   }
 
+  // It ends by opening this wall, or another.
+  theirs.latest = each(address, "5")
+  tab.store(:local, "progress", json.encode(theirs))
   expect painted != blank and wall_colors(tab) == (if then_clears { blank } else { painted })
 }
 
