@@ -8,11 +8,13 @@ import ./level { Level }
 const patchworks_kept = 20
 
 // Walls are known by their keys, and `attempts` ends with the latest. A drawn wall stays in
-// `solved` even if it's played again.
+// `solved` even if it's played again. `cleared` is the last patchwork that a move left with no
+// work, until it has some again.
 pub data Progress {
   attempts: Map<Text, Attempt> = Map(),
   solved: List<Text> = [],
   latest: Text = "",
+  cleared: Text = "",
 }
 
 pub Progress is Json
@@ -43,10 +45,15 @@ pub fn Progress.record(edit self, wall: WallId, attempt: Attempt, is_solved: Boo
   key = wall.key()
   @latest = key
   @attempts.retain((other, _) => other != key)
-  if attempt != (Attempt {}) { @attempts[key] = attempt }
+  if attempt != (Attempt {}) {
+    @attempts[key] = attempt
+  } else if wall is :patchwork(_, _) {
+    @cleared = key
+  }
+
   if is_solved and wall is :exhibit(_) and not @solved.has(key) { @solved.push(key) }
 
-  @drop_oldest()
+  @tidy()
 }
 
 // For a tab that has work which it couldn't save. Storage has gone from `was` to `now` since this
@@ -68,20 +75,20 @@ pub fn Progress.take_in(edit self, was: Progress, now: Progress) {
     if not @solved.has(key) { @solved.push(key) }
   }
 
-  @latest = now.latest
-  @drop_oldest()
+  if now.cleared != was.cleared { @cleared = now.cleared }
+  @tidy()
 }
 
-fn Progress.drop_oldest(edit self) {
+fn Progress.tidy(edit self) {
+  if @attempts.has(@cleared) { @cleared = "" }
   patchworks = @attempts.keys().filter(key => WallId.from_key(key) is not some(:exhibit(_)))
   oldest = patchworks[..max(patchworks.size - patchworks_kept, 0)]
   @attempts.retain((key, _) => not oldest.has(key))
 }
 
-// Whether this patchwork may have been dropped to make room. One that has just been started over
-// has no work either, but it's the latest.
+// Whether this patchwork may have been dropped to make room, and not started over.
 pub fn Progress.has_forgotten(self, key: Str) -> Bool {
-  WallId.from_key(key) is some(:patchwork(_, _)) and not @attempts.has(key) and @latest != key
+  WallId.from_key(key) is some(:patchwork(_, _)) and not @attempts.has(key) and @cleared != key
 }
 
 // The saved work on a wall, or a fresh start if there's none that suits it.
