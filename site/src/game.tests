@@ -112,23 +112,27 @@ test "two tabs on different walls leave each other alone" {
   expect wall_colors(first).starts_with("red blank green cyan;")
 }
 
-test "a patchwork that's open keeps its work while another tab plays twenty more" {
+test "a patchwork that's open keeps its work while another tab plays fifty more" {
   set_time_limit(120s)
   (first, second) = (open_tab("/?wall=small-100"), open_tab("/?wall=1"))
   first.click("Paint red")
   painted = wall_colors(first)
-  for seed in 0..20 {
+  for seed in 0..50 {
     second.visit("/?wall=small-{seed}")
     second.click("Paint red")
   }
 
   expect wall_colors(first) == painted and not first.is_disabled("Undo")
+  second.visit("/?wall=small-100")
+  expect wall_colors(second) != painted
+  first.click("Paint blue")
+  expect wall_colors(second) == wall_colors(first)
 }
 
 // The other tab is played here, by saving as the page does.
 test "another tab changes what's on a wall only by playing that wall" {
   set_time_limit(120s)
-  (address, others, then_clears) = (each("2", "small-100"), each(1, 25), each(false, true))
+  (address, others, then_clears) = (each("2", "small-100"), each(1, 55), each(false, true))
   tab = open_tab("/?wall={address}")
   blank = wall_colors(tab)
   tab.click("Paint red")

@@ -3,17 +3,24 @@ import json { Json }
 import ./attempt { Attempt, has_room, leader, runs_are_rigid }
 import ./catalog { WallId }
 import ./level { Level }
+import ./work { Work }
 
-// There's no end to the patchworks, so only the latest few are kept.
-const patchworks_kept = 20
+// There's no end to the patchworks, so only the latest of each kind are kept.
+pub table Kind | kept: Size {
+  unfinished   | 50
+  solved       | 20
+}
+
+pub Kind is Json
 
 // Walls are known by their keys, and `attempts` ends with the latest. A drawn wall stays in
 // `solved` even if it's played again. `cleared` is the last patchwork that a move left with no
-// work, until it has some again.
+// work, until it has some again. Each patchwork's kind is saved, since setting its puzzle is slow.
 pub data Progress {
   attempts: Map<Text, Attempt> = Map(),
   solved: List<Text> = [],
   latest: Text = "",
+  kinds: Map<Text, Kind> = Map(),
   cleared: Text = "",
 }
 
@@ -45,10 +52,10 @@ pub fn Progress.record(edit self, wall: WallId, attempt: Attempt, is_solved: Boo
   key = wall.key()
   @latest = key
   @attempts.retain((other, _) => other != key)
-  if attempt != (Attempt {}) {
-    @attempts[key] = attempt
-  } else if wall is :patchwork(_, _) {
-    @cleared = key
+  if attempt != (Attempt {}) { @attempts[key] = attempt }
+  if wall is :patchwork(_, _) {
+    @kinds[key] = if is_solved { :solved } else { :unfinished }
+    if attempt == (Attempt {}) { @cleared = key }
   }
 
   if is_solved and wall is :exhibit(_) and not @solved.has(key) { @solved.push(key) }
@@ -69,6 +76,7 @@ pub fn Progress.take_in(edit self, was: Progress, now: Progress) {
     if was.attempts.get(key) == theirs { continue }
     @attempts.retain((other, _) => other != key)
     @attempts[key] = theirs
+    if now.kinds.get(key) is some(kind) { @kinds[key] = kind }
   }
 
   for key in now.solved {
@@ -81,14 +89,45 @@ pub fn Progress.take_in(edit self, was: Progress, now: Progress) {
 
 fn Progress.tidy(edit self) {
   if @attempts.has(@cleared) { @cleared = "" }
-  patchworks = @attempts.keys().filter(key => WallId.from_key(key) is not some(:exhibit(_)))
-  oldest = patchworks[..max(patchworks.size - patchworks_kept, 0)]
+  @keep_latest(:unfinished)
+  @keep_latest(:solved)
+  @kinds.retain((key, _) => @attempts.has(key))
+}
+
+fn Progress.keep_latest(edit self, kind: Kind) {
+  keys = @patchworks(kind)
+  oldest = keys[..max(keys.size - kind.kept, 0)]
   @attempts.retain((key, _) => not oldest.has(key))
+}
+
+// The keys of the patchworks of one kind, ending with the one that was last moved on.
+fn Progress.patchworks(self, kind: Kind) -> List<Text> {
+  @attempts.keys().filter(key => is_patchwork(key) and @kinds.get(key) == kind)
+}
+
+fn is_patchwork(key: Str) -> Bool { WallId.from_key(key) is some(:patchwork(_, _)) }
+
+// Earlier versions of the page saved no kinds, so those are worked out from the puzzles.
+pub fn Progress.with_kinds(self) -> Progress {
+  var progress = copy self
+  for key, _ in @attempts {
+    wall = WallId.from_key(key) else continue
+    if wall is :exhibit(_) or @kinds.has(key) { continue }
+    level = wall.level()
+    attempt = @attempt_at(wall, level)
+    if attempt == (Attempt {}) {
+      progress.attempts.retain((other, _) => other != key)
+    } else {
+      progress.kinds[key] = if Work(level, attempt).is_solved() { :solved } else { :unfinished }
+    }
+  }
+
+  progress
 }
 
 // Whether this patchwork may have been dropped to make room, and not started over.
 pub fn Progress.has_forgotten(self, key: Str) -> Bool {
-  WallId.from_key(key) is some(:patchwork(_, _)) and not @attempts.has(key) and @cleared != key
+  is_patchwork(key) and not @attempts.has(key) and @cleared != key
 }
 
 // The saved work on a wall, or a fresh start if there's none that suits it.

@@ -1,18 +1,73 @@
 import ./catalog { ExhibitNumber }
 import ./samples { painted, tiles }
 
-test "old patchworks are forgotten, but no drawn wall is" {
+fn small(seed: Int) -> WallId { :patchwork(:small, u32(seed)) }
+
+fn small_keys(from: Int, to: Int) -> List<Text> {
+  List.filled_by(to - from + 1, i => "small-{from + i}")
+}
+
+test "solved patchworks are forgotten after twenty, and push out nothing else" {
   var progress = Progress {}
   progress.record(:exhibit(2), painted(), true)
-  for seed in 0..25 {
-    progress.record(:patchwork(:small, u32(seed)), painted(), true)
+  progress.record(:patchwork(:large, 1), painted(), false)
+  for seed in 1..=25 { progress.record(small(seed), painted(), true) }
+  expect progress.attempts.keys() == ["2", "large-1"] + small_keys(6, 25)
+  expect progress.solved == ["2"]
+}
+
+test "unfinished patchworks are forgotten after fifty, and push out nothing else" {
+  var progress = Progress {}
+  progress.record(:exhibit(2), painted(), false)
+  progress.record(:patchwork(:large, 1), painted(), true)
+  for seed in 1..=50 { progress.record(small(seed), painted(), false) }
+  progress.record(small(1), drawn("b"), false)
+  progress.record(small(51), painted(), false)
+  expect progress.attempts.keys() == ["2", "large-1"] + small_keys(3, 50) + ["small-1", "small-51"]
+}
+
+type Move = leave_unfinished | solve | clear
+type Seed = Int where 0 <= it < 80
+
+// Both kinds begin at their limits, since random moves would seldom get there.
+test "the patchworks that are kept match two plain queues" (moves: List<(Seed, Move)>) {
+  var progress = Progress {}, unfinished = List<Text>(), solved = List<Text>()
+  filling =
+    List.filled_by(70, i => (Seed(i), if i % 7 < 5 { Move.leave_unfinished } else { :solve }))
+  for (seed, move) in filling + moves {
+    progress.record(
+      small(seed),
+      if move == :clear { Attempt {} } else { drawn("r") },
+      move == :solve,
+    )
+    key = "small-{seed}"
+    unfinished.retain(other => other != key)
+    solved.retain(other => other != key)
+    if move == :leave_unfinished { unfinished.push(key) }
+    if move == :solve { solved.push(key) }
+    if unfinished.size > 50 { _ = unfinished.remove(0) }
+    if solved.size > 20 { _ = solved.remove(0) }
   }
 
-  progress.record(:patchwork(:small, 5), painted(), false)
-  progress.record(:patchwork(:large, 1), painted(), false)
-  keys = progress.attempts.keys()
-  expect keys.size == 21 and keys[..2] == ["2", "small-7"] and keys[19..] == ["small-5", "large-1"]
-  expect progress.solved == ["2"]
+  expect progress.patchworks(:unfinished) == unfinished and progress.patchworks(:solved) == solved
+  expect progress.attempts.size == unfinished.size + solved.size
+  expect progress.kinds.size == progress.attempts.size
+}
+
+test "a patchwork that was saved with no kind gets one, unless its work is no use" {
+  level = small(1).level()
+  var progress = Progress {}
+  progress.attempts["small-1"] = Attempt {
+    paint: level.answer.tiles,
+    landings: level.answer.places,
+  }
+
+  progress.attempts["small-2"] = Attempt { paint: small(2).level().answer.tiles }
+  progress.attempts["small-3"] = drawn("rrrrrrrrr")
+  progress.attempts["4"] = drawn("r")
+  upgraded = progress.with_kinds()
+  expect upgraded.kinds == Map.of_pairs([("small-1", :solved), ("small-2", :unfinished)])
+  expect upgraded.attempts.keys() == ["small-1", "small-2", "4"]
 }
 
 test "a wall that's cleared stays solved" {
@@ -40,4 +95,13 @@ test "work that couldn't be saved is kept, unless another tab has played its wal
   mine.take_in(was, now)
   expect mine.attempts.into_list() == [("4", drawn("r")), ("1", drawn("y")), ("2", drawn("b"))]
   expect mine.solved == ["1", "2"]
+}
+
+test "a patchwork that couldn't be saved is older than those that another tab has played since" {
+  others = each(49, 50)
+  var mine = Progress {}, now = Progress {}
+  mine.record(small(0), painted(), false)
+  for seed in 1..=others { now.record(small(seed), painted(), false) }
+  mine.take_in(Progress {}, now)
+  expect mine.patchworks(:unfinished) == small_keys(others - 49, others)
 }

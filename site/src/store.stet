@@ -9,16 +9,18 @@ pub helper store(on.outside_change) {
   live reader = storage.slot(storage_key, Progress {}, on.outside_change: take_in())
   live writer = storage.slot(storage_key, Progress {}, shows_notice: false)
 
+  live stored = @reader.value.with_kinds()
+
   // `seen` is what storage last held. `progress` is that, with any work that couldn't be saved.
-  var seen = @reader.value
-  pub var progress = @reader.value
+  var seen = @stored
+  pub var progress = @stored
   pub var shows_warning = false
 
   // A tab that was frozen hasn't heard what the others saved.
   pub fn catch_up() { @reader.read_again() }
 
   fn take_in() {
-    now = copy @reader.value
+    now = copy @stored
     if not @writer.has_failed {
       @progress = now
     } else if @reader.found is not none {
