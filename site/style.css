@@ -304,7 +304,7 @@ dialog h3 { font: 500 1.15rem var(--font-heading); }
 
 .gallery p { color: var(--dim); }
 
-.exhibits {
+.exhibits, .unfinished {
   display: grid;
   grid-template-columns: repeat(auto-fill, minmax(6rem, 1fr));
   gap: 0.6rem;
@@ -312,9 +312,9 @@ dialog h3 { font: 500 1.15rem var(--font-heading); }
   list-style: none;
 }
 
-.exhibits li { margin: 0; }
+.exhibits li, .unfinished li { margin: 0; }
 
-.exhibit {
+.exhibit, .unfinished button {
   display: grid;
   gap: 0.4rem;
   width: 100%;
@@ -327,10 +327,15 @@ dialog h3 { font: 500 1.15rem var(--font-heading); }
   color: var(--dim);
 }
 
-.exhibit:hover { border-color: var(--dim); }
-.exhibit[aria-current="true"] { border-color: var(--chalk); }
+.exhibit:hover, .unfinished button:hover { border-color: var(--dim); }
+.gallery button[aria-current="true"] { border-color: var(--chalk); }
 .exhibit canvas { height: 5rem; object-fit: contain; }
 .exhibit b { margin-inline-end: 0.2rem; color: var(--chalk); }
+
+.unfinished { grid-template-columns: repeat(auto-fill, minmax(13rem, 1fr)); gap: 0.4rem; }
+.unfinished button { gap: 0; padding: 0.45rem 0.75rem; text-align: start; }
+.unfinished b { font-size: 0.875rem; font-weight: 500; color: var(--chalk); }
+.unfinished small { font-size: inherit; }
 
 dialog.stare { width: 36rem; }
 

@@ -5,6 +5,7 @@ import ./gallery { exhibits }
 import ./game
 import ./mosaic { read_picture }
 import ./panel { Panel }
+import ./progress { Kind }
 import ./scene { patch }
 
 pub view Gallery(on.close) {
@@ -31,7 +32,33 @@ pub view Gallery(on.close) {
         </button>
       }
     </div>
+    <UnfinishedList on.choose={play(value)}/>
   </Panel>
+}
+
+view UnfinishedList(on.choose: WallId) {
+  live patchworks = game.progress.unfinished()
+
+  if not @patchworks.is_empty() {
+    <h3>"Unfinished patchworks"</h3>
+    <p>"The latest {Kind.unfinished.kept} are kept."</p>
+    <ul class="unfinished" aria-label="Unfinished patchworks">
+      for patchwork in @patchworks key patchwork.wall.key() {
+        tally = "{patchwork.tiles_painted.with_noun("tile", "tiles")} painted"
+        <li>
+          <button
+            class="plain"
+            aria-label="{patchwork.wall.label()}, {tally}"
+            aria-current={game.wall == patchwork.wall}
+            on.click={on.choose(patchwork.wall)}
+          >
+            <b>{patchwork.wall.label()}</b>
+            <small>{tally}</small>
+          </button>
+        </li>
+      }
+    </ul>
+  }
 }
 
 view ExhibitCard(number: ExhibitNumber, on.choose: WallId) {

@@ -105,6 +105,16 @@ fn Progress.patchworks(self, kind: Kind) -> List<Text> {
   @attempts.keys().filter(key => is_patchwork(key) and @kinds.get(key) == kind)
 }
 
+pub data Unfinished { wall: WallId, tiles_painted: Size }
+
+// The latest comes first. No move paints a pinned tile, so all of the paint is the player's.
+pub fn Progress.unfinished(self) -> List<Unfinished> {
+  @patchworks(:unfinished).reversed().map(key => Unfinished {
+    wall: WallId.from_key(key) else panic("a patchwork's key names it"),
+    tiles_painted: @attempts[key].paint.size,
+  })
+}
+
 fn is_patchwork(key: Str) -> Bool { WallId.from_key(key) is some(:patchwork(_, _)) }
 
 // Earlier versions of the page saved no kinds, so those are worked out from the puzzles.

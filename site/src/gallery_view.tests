@@ -1,0 +1,158 @@
+import json
+import test_tabs { BrowserTab, css, open_blank_tab, open_tab }
+import ./attempt { Attempt }
+import ./player { click_tile, solve_by_hints, wall_colors }
+import ./progress { Progress }
+import ./samples { tiles }
+
+with test_tabs
+
+// What Walls lists as unfinished.
+fn listed(tab: BrowserTab) -> List<Text> {
+  tab.click("Walls")
+  rows = tab.texts(css(".unfinished button"))
+  expect tab.is_visible("Unfinished patchworks") == not rows.is_empty()
+  expect tab.is_visible("The latest 50 are kept.") == not rows.is_empty()
+  tab.press("escape")
+  rows
+}
+
+fn has_no_work(tab: BrowserTab) -> Bool { tab.is_disabled("Start over") }
+
+fn is_solved(tab: BrowserTab) -> Bool { tab.count(css(".finale")) == 1 }
+
+fn answer_to(wall: WallId) -> Attempt {
+  (puzzle, answer) = (wall.level().puzzle, wall.level().answer)
+  Attempt {
+    paint: answer.tiles.filter((spot, _) => not puzzle.given.has(spot)),
+    landings: answer.places.filter(
+      (number, _) => number > 0 and puzzle.glances[number].jump is none
+    ),
+  }
+}
+
+fn stored_progress(tab: BrowserTab) -> Progress {
+  json.decode<Progress>(tab.stored(:local, "progress") else panic("nothing is saved"))
+}
+
+test "a large patchwork outlasts twenty-one small ones that are solved" {
+  set_time_limit(120s)
+  tab = open_tab("/?wall=large-4711")
+  tab.click("Paint red")
+  painted = wall_colors(tab)
+  expect painted.split_text("; ").list()[3].words().list()[4] == "red"
+
+  // The first twenty are saved as the page would, since solving each by hand takes seconds.
+  var progress = stored_progress(tab)
+  for seed in 1..=20 {
+    wall = WallId.patchwork(:small, u32(seed))
+    progress.record(wall, answer_to(wall), true)
+  }
+
+  tab.store(:local, "progress", json.encode(progress))
+  tab.visit("/?wall=small-21")
+  solve_by_hints(tab)
+  expect listed(tab) == ["Large patchwork 4711 1 tile painted"]
+  tab.click("Walls")
+  tab.click("Large patchwork 4711, 1 tile painted")
+  expect tab.address() == "/?wall=large-4711" and wall_colors(tab) == painted
+  tab.visit("/?wall=small-2")
+  expect is_solved(tab)
+  tab.visit("/?wall=small-1")
+  expect has_no_work(tab)
+}
+
+test "the fifty that were last moved on are listed, and opening one isn't a move" {
+  set_time_limit(120s)
+  tab = open_blank_tab()
+  for seed in 1..=50 {
+    tab.visit("/?wall=small-{seed}")
+    tab.click("Paint red")
+  }
+
+  tab.visit("/?wall=small-1")
+  colors = wall_colors(tab).replace(";", "").words().list().map(word => Text(word))
+  blank = wall_colors(open_tab("/?wall=small-1", browser: "fresh")).replace(";", "")
+  for i, color in blank.words().list() {
+    if colors[i] != color { click_tile(tab, 4, i % 4, i / 4) }
+  }
+
+  tab.click("Erase")
+  expect has_no_work(tab)
+  tab.click("Paint blue")
+  tab.visit("/?wall=small-2")
+  expect not has_no_work(tab)
+  tab.visit("/?wall=small-51")
+  tab.click("Paint red")
+  seeds = [51, 1] + List.filled_by(48, i => 50 - i)
+  expect listed(tab) == seeds.map(seed => "Small patchwork {seed} 1 tile painted")
+  tab.visit("/?wall=small-2")
+  expect has_no_work(tab)
+}
+
+test "a patchwork is listed just while it has work that doesn't solve it" {
+  tab = open_tab("/?wall=small-7")
+  expect listed(tab).is_empty()
+  solve_by_hints(tab)
+  expect listed(tab).is_empty()
+  tab.click("Undo")
+  expect listed(tab) == ["Small patchwork 7 11 tiles painted"]
+  tab.click("Start over")
+  expect listed(tab).is_empty()
+}
+
+test "notes, pinned tiles and drawn walls aren't counted, and the keys open a patchwork" {
+  tab = open_tab("/?wall=1")
+  tab.click("Paint red")
+  tab.visit("/?wall=small-100")
+  click_tile(tab, 4, 0, 0)
+  tab.click("Paint red")
+  tab.click("Glance E, not placed")
+  tab.click("Paint red")
+  tab.visit("/?wall=12")
+  expect listed(tab) == ["Small patchwork 100 0 tiles painted"]
+  tab.click("Walls")
+  for key in "tab tab tab tab enter".words() { tab.press(key) }
+  expect tab.address() == "/?wall=small-100" and not has_no_work(tab)
+}
+
+test "fifty large patchworks fit a phone, and the last can be reached" {
+  set_time_limit(120s)
+  var progress = Progress {}
+  for seed in 0..50 {
+    progress.record(
+      :patchwork(:large, u32(4294967295 - seed)),
+      Attempt { paint: tiles("r") },
+      false,
+    )
+  }
+
+  tab = open_blank_tab()
+  tab.store(:local, "progress", json.encode(progress))
+  tab.visit("/?wall=1")
+  tab.resize(320, 640)
+  tab.click("Walls")
+  expect not tab.overflows_horizontally(css("html, dialog, .unfinished button"))
+  expect tab.bounding_boxes(css(".unfinished button")).count(box => box.height >= 44.0) == 50
+  tab.click(css(".unfinished li:last-child button"))
+  expect tab.address() == "/?wall=large-4294967295"
+}
+
+// This text was recorded from the page, before it saved a patchwork's kind.
+test "a patchwork that an earlier version saved as solved isn't listed" {
+  stored = `{"attempts":{"small-7":{"paint":[[{"x":2,"y":0},"blue"],[{"x":3,"y":0},"gray"],`
+    + `[{"x":2,"y":1},"cyan"],[{"x":3,"y":1},"magenta"],[{"x":1,"y":2},"red"],`
+    + `[{"x":1,"y":3},"red"],[{"x":1,"y":0},"green"],[{"x":0,"y":0},"gray"],`
+    + `[{"x":1,"y":1},"yellow"],[{"x":0,"y":1},"cyan"],[{"x":0,"y":2},"gray"],`
+    + `[{"x":0,"y":3},"blue"]],"landings":[[5,{"x":1,"y":0}],[4,{"x":0,"y":2}]],"notes":[]},`
+    + `"medium-9":{"paint":[[{"x":0,"y":1},"red"]],"landings":[],"notes":[]}},`
+    + `"solved":[],"latest":"medium-9"}`
+
+  tab = open_blank_tab()
+  tab.store(:local, "progress", stored)
+  tab.visit("/?wall=1")
+  expect listed(tab) == ["Medium patchwork 9 1 tile painted"]
+  tab.click("Paint red")
+  tab.visit("/?wall=small-7")
+  expect is_solved(tab) and listed(tab) == ["Medium patchwork 9 1 tile painted"]
+}
