@@ -156,3 +156,11 @@ test "a patchwork that an earlier version saved as solved isn't listed" {
   tab.visit("/?wall=small-7")
   expect is_solved(tab) and listed(tab) == ["Medium patchwork 9 1 tile painted"]
 }
+
+test "a wall's number has a line to itself, above its size" {
+  tab = open_tab("/")
+  tab.click("Walls")
+  number = tab.bounding_box(css(".exhibits li:first-child b"))
+  label = tab.bounding_box(css(".exhibits li:first-child span"))
+  expect label.y + label.height >= number.y + number.height + 10.0
+}
