@@ -157,10 +157,14 @@ test "a patchwork that an earlier version saved as solved isn't listed" {
   expect is_solved(tab) and listed(tab) == ["Medium patchwork 9 1 tile painted"]
 }
 
-test "a wall's number has a line to itself, above its size" {
+test "each wall's number has a line to itself, above its size" {
   tab = open_tab("/")
+  tab.resize(each(320, 1280), 800)
   tab.click("Walls")
-  number = tab.bounding_box(css(".exhibits li:first-child b"))
-  label = tab.bounding_box(css(".exhibits li:first-child span"))
-  expect label.y + label.height >= number.y + number.height + 10.0
+  (numbers, labels) =
+    (tab.bounding_boxes(css(".exhibit b")), tab.bounding_boxes(css(".exhibit span")))
+  expect tab.texts(css(".exhibit"))[0].ends_with("1 4 × 3") and numbers.size == 12
+  for i, number in numbers {
+    expect labels[i].y + labels[i].height >= number.y + number.height + 10.0
+  }
 }
