@@ -330,7 +330,7 @@ dialog h3 { font: 500 1.15rem var(--font-heading); }
 .exhibit:hover, .unfinished button:hover { border-color: var(--dim); }
 .gallery button[aria-current="true"] { border-color: var(--chalk); }
 .exhibit canvas { height: 5rem; object-fit: contain; }
-.exhibit b { margin-inline-end: 0.2rem; color: var(--chalk); }
+.exhibit b { display: block; color: var(--chalk); }
 
 .unfinished { grid-template-columns: repeat(auto-fill, minmax(13rem, 1fr)); gap: 0.4rem; }
 .unfinished button { gap: 0; padding: 0.45rem 0.75rem; text-align: start; }

@@ -88,6 +88,6 @@ view ExhibitCard(number: ExhibitNumber, on.choose: WallId) {
       })}
       aria-hidden="true"
     />
-    <span><b>"{number}"</b>" {@caption}"</span>
+    <span><b>{@wall.label()}</b>{@caption}</span>
   </button>
 }
