@@ -23,8 +23,8 @@ html {
 body, .page { color: inherit; background: none; }
 
 /* The look's gray buttons would be too green for these panels. */
-button:not(.primary, .ghost, .plain) { background: #353045; }
-button:not(.primary, .ghost, .plain):hover { background: #433d57; }
+button:not(.primary, .danger, .ghost, .plain) { background: #353045; }
+button:not(.primary, .danger, .ghost, .plain):hover { background: #433d57; }
 
 canvas { display: block; width: 100%; }
 .clickable { cursor: pointer; }
@@ -337,6 +337,7 @@ dialog h3 { font: 500 1.15rem var(--font-heading); }
 .unfinished b { font-size: 0.875rem; font-weight: 500; color: var(--chalk); }
 .unfinished small { font-size: inherit; }
 
+dialog.confirm { width: 28rem; }
 dialog.stare { width: 36rem; }
 
 /* Nothing may move at the edge of a stare. */

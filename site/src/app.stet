@@ -1,4 +1,5 @@
 import icons { Icon }
+import widgets/dialog
 import widgets/toasts
 import ./chart_view { Advice, Chart, Hints, Lesson }
 import ./finale { Congratulations, SolvedWall }
@@ -54,6 +55,7 @@ view Page() {
     }
     if @shows_gallery { <Gallery on.close={@shows_gallery = false}/> }
     if @shows_help { <Help on.close={@shows_help = false}/> }
+    <dialog.ConfirmDialog/>
     <toasts.ToastList/>
   </div>
 }

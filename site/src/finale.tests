@@ -1,5 +1,5 @@
 import test_tabs { BrowserTab, css, open_tab, wait }
-import ./player { drawn_color, paint_all, point_at_tile, solve_by_hints }
+import ./player { drawn_color, paint_all, point_at_tile, solve_by_hints, start_over }
 
 with test_tabs
 
@@ -19,7 +19,7 @@ test "the last tile reveals the title, which the gallery then keeps" {
   tab = solve_first_wall()
   expect tab.is_visible("Ribbon")
   expect tab.texts(css("#tally")) == ["You recovered 8 tiles, from 4 glances and 4 true tiles."]
-  tab.click("Start over")
+  start_over(tab)
   tab.reload()
   tab.click("Walls")
   expect tab.is_visible("Wall 1, Ribbon") and tab.is_visible("Wall 2, 4 × 4")

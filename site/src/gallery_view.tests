@@ -1,7 +1,7 @@
 import json
 import test_tabs { BrowserTab, css, open_blank_tab, open_tab }
 import ./attempt { Attempt }
-import ./player { click_tile, solve_by_hints, wall_colors }
+import ./player { click_tile, solve_by_hints, start_over, wall_colors }
 import ./progress { Progress }
 import ./samples { tiles }
 
@@ -97,7 +97,7 @@ test "a patchwork is listed just while it has work that doesn't solve it" {
   expect listed(tab).is_empty()
   tab.click("Undo")
   expect listed(tab) == ["Small patchwork 7 11 tiles painted"]
-  tab.click("Start over")
+  start_over(tab)
   expect listed(tab).is_empty()
 }
 

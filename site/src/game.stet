@@ -1,6 +1,7 @@
 // The state of play, and the moves that change it.
 import router
 import extra/undo
+import widgets/dialog
 import widgets/toasts
 import ./attempt { Attempt }
 import ./catalog { WallId }
@@ -94,10 +95,11 @@ fn was_overtaken() -> Bool {
   true
 }
 
-// A drag or a hint is about the attempt as it was.
+// A drag, a hint or a question is about the attempt as it was.
 fn forget_passing_state() {
   @drag = none
   @hint = none
+  ask_to_start_over.stop()
 }
 
 fn save() {
@@ -122,8 +124,26 @@ pub fn redo_move() {
   if not was_overtaken() and @history.redo(edit @attempt) { save() }
 }
 
+pub live is_asking = ask_to_start_over.running
+
+pub action ask_to_start_over() {
+  skip if running
+
+  cancel_drag()
+  if @attempt == (Attempt {}) or was_overtaken() { return }
+  has_agreed = await dialog.confirm(
+    "Start over on {@wall.label()}?",
+    detail: "This clears your tiles, your notes and the glances that you've placed. Undo brings them back, until you reload or leave this wall.",
+    accept: "Clear my work",
+    decline: "Keep my work",
+    is_destructive: true,
+  )
+
+  if has_agreed { start_over() }
+}
+
 // This is one move, so Undo brings the work back.
-pub fn start_over() {
+fn start_over() {
   change(Attempt {})
   @chosen = first_focus(@work)
 }

@@ -51,6 +51,7 @@ test "starting over can be undone" {
   expect tab.is_disabled("Start over")
   tab.click("Paint red")
   tab.click("Start over")
+  tab.click("Clear my work")
   expect wall_colors(tab).starts_with("blank blank green cyan;")
   tab.click("Undo")
   tab.reload()

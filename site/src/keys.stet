@@ -75,6 +75,7 @@ var listener = shortcuts.Listener()
 
 // A solved wall can't be spoiled by a stray key.
 pub fn press(event: KeyEvent) {
+  if game.is_asking { return }
   order =
     @listener.press(event, if game.is_solved { history_commands } else { commands }) else return
   if event.repeat and not order.repeats() { return }

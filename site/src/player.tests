@@ -83,6 +83,11 @@ pub fn paint_all(tab: BrowserTab, colors: Str) {
   for color in colors.words() { tab.click("Paint {color}") }
 }
 
+pub fn start_over(tab: BrowserTab) {
+  tab.click("Start over")
+  tab.click("Clear my work")
+}
+
 // Follows hints, two clicks to each, until the wall is solved.
 pub fn solve_by_hints(tab: BrowserTab) {
   for _ in 0..400 {

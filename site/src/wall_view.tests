@@ -134,6 +134,7 @@ test "a button in the middle of a drag doesn't put the glance down" {
     each("Paint gray", "Erase", "Show me", "Paint in my notes", "Lift off", "Undo", "Start over")
   )
   if each(true, false) { tab.cancel_touch() } else { tab.finger_up() }
+  if tab.is_visible("Keep my work") { tab.click("Keep my work") }
   tab.click(css("#glance-5 button"))
   expect whereabouts(tab).starts_with("Where did glance E land?")
 }

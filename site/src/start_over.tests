@@ -1,0 +1,114 @@
+// The question that Start over asks.
+import test_tabs { BrowserTab, css, open_tab }
+import ./player { middle_of, wall_colors }
+
+with test_tabs
+
+fn is_asking(tab: BrowserTab) -> Bool { tab.is_visible("Start over on Wall 1?") }
+
+fn ask_after_painting_red(tab: BrowserTab) {
+  tab.click("Paint red")
+  tab.click("Start over")
+  expect is_asking(tab)
+}
+
+test "Start over clears nothing until it's agreed to, and is then one move" {
+  tab = open_tab("/?wall=1")
+  ask_after_painting_red(tab)
+  for key in ["3", "escape"] { tab.press(key) }
+  expect not is_asking(tab) and wall_colors(tab).starts_with("red blank green cyan;")
+  tab.click("Start over")
+  tab.click("Clear my work")
+  expect not is_asking(tab) and wall_colors(tab).starts_with("blank blank green cyan;")
+  tab.press("ctrl+z")
+  expect wall_colors(tab).starts_with("red blank green cyan;")
+}
+
+test "agreeing is saved, and puts the cursor back at the start" {
+  tab = open_tab("/?wall=1")
+  ask_after_painting_red(tab)
+  tab.click("Clear my work")
+  expect wall_colors(open_tab("/?wall=1")).starts_with("blank blank green cyan;")
+  tab.press("6")
+  expect wall_colors(tab).starts_with("blue blank green cyan;")
+}
+
+test "keeping the work changes nothing, whatever keys were pressed meanwhile" {
+  set_time_limit(120s)
+  tab = open_tab("/?wall=3")
+  for key in "2 p left 3 shift+down shift+right ctrl+z h".words() { tab.press(key) }
+  (shown, stored) = (tab.screen(), tab.stored(:local, "progress"))
+  tab.click("Start over")
+  expect tab.is_visible("Start over on Wall 3?") and tab.is_focused("Keep my work")
+  for key in "4 backspace right o n p shift+right c l h ctrl+z ctrl+z ctrl+shift+z".words() {
+    tab.press(key)
+  }
+
+  match each("escape", "enter", "click") {
+    "click" => tab.click("Keep my work")
+    key => tab.press(key)
+  }
+
+  expect tab.screen() == shown and tab.stored(:local, "progress") == stored
+  expect tab.is_focused("Start over")
+}
+
+test "the game's keys do nothing from a toast either, while the question is open" {
+  tab = open_tab("/?wall=99")
+  ask_after_painting_red(tab)
+  tab.press_in("Dismiss", "3")
+  expect is_asking(tab)
+  tab.click("Keep my work")
+  expect wall_colors(tab).starts_with("red blank green cyan;")
+}
+
+test "another tab's move closes the question, but only if it's on this wall" {
+  (first, second) = (open_tab("/?wall=1"), open_tab("/?wall=1"))
+  ask_after_painting_red(first)
+  open_tab("/?wall=3").click("Paint cyan")
+  expect is_asking(first)
+  second.click("Glance A, open")
+  second.click("Paint yellow")
+  expect not is_asking(first)
+  for tab in [first, second] {
+    expect wall_colors(tab).starts_with("red yellow green cyan;")
+  }
+}
+
+test "agreeing clears nothing in a tab that has missed another's move" {
+  tab = open_tab("/?wall=1")
+  tab.set_storage_full(each(false, true))
+  ask_after_painting_red(tab)
+  tab.set_storage_full(false)
+  theirs = `{"attempts":{"1":{"paint":[[{"x":0,"y":0},"red"],[{"x":1,"y":0},"yellow"]]}}}`
+  tab.store(:local, "progress", theirs, is_heard: false)
+  tab.click("Clear my work")
+  expect tab.is_visible("Another tab had changed this wall, so that move wasn't made.")
+  expect wall_colors(tab).starts_with("red yellow green cyan;")
+  expect tab.stored(:local, "progress") == theirs
+}
+
+test "Back closes the question, and clears neither wall" {
+  tab = open_tab("/?wall=3")
+  tab.click("Paint cyan")
+  earlier = wall_colors(tab)
+  tab.click("Walls")
+  tab.click("Wall 1, 4 × 3")
+  ask_after_painting_red(tab)
+  tab.back()
+  expect tab.count(css("dialog")) == 0 and wall_colors(tab) == earlier
+  tab.forward()
+  expect tab.count(css("dialog")) == 0 and wall_colors(tab).starts_with("red blank green cyan;")
+  tab.press("3")
+  expect wall_colors(tab).starts_with("red yellow green cyan;")
+}
+
+test "there's nothing to ask about a glance that's only being held" {
+  tab = open_tab("/?wall=3")
+  tab.click("Glance E, not placed")
+  (x, y) = middle_of(tab, 5, 1, 2)
+  tab.finger_down(css("#wall"), x, y)
+  tab.click("Start over")
+  tab.finger_up()
+  expect tab.count(css("dialog")) == 0 and tab.is_visible("Glance E, not placed")
+}
