@@ -288,6 +288,11 @@ h2 { margin: 0; font-size: 1.15rem; font-weight: 500; }
 .save-warning p { margin: 0; color: var(--bad); }
 .save-warning button { flex: none; }
 
+/* Beside the wall, it covers none of the paints. */
+@media (min-width: 52.01rem) {
+  .save-warning { margin-inline-start: 46%; font-size: 0.875rem; }
+}
+
 /* Dialogs */
 
 dialog {
@@ -333,11 +338,13 @@ dialog h3 { font: 500 1.15rem var(--font-heading); }
 .exhibit b { display: block; color: var(--chalk); }
 
 .unfinished { grid-template-columns: repeat(auto-fill, minmax(13rem, 1fr)); gap: 0.4rem; }
-.unfinished button { gap: 0; padding: 0.45rem 0.75rem; text-align: start; }
+.unfinished button { justify-content: start; gap: 0; padding: 0.45rem 0.75rem; text-align: start; }
 .unfinished b { font-size: 0.875rem; font-weight: 500; color: var(--chalk); }
 .unfinished small { font-size: inherit; }
 
 dialog.confirm { width: 28rem; }
+dialog.confirm h2 { margin-bottom: 1rem; }
+
 dialog.stare { width: 36rem; }
 
 /* Nothing may move at the edge of a stare. */
