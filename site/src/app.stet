@@ -10,6 +10,9 @@ import ./help { Help }
 import ./keys
 import ./wall_view { Palette, Toolbar, Wall, Whereabouts }
 
+// No button or key starts over unless the player has just agreed to it.
+claim before game.start_over() { dialog.confirm returned true }
+
 view Page() {
   var shows_gallery = false
   var shows_help = false

@@ -143,7 +143,7 @@ pub action ask_to_start_over() {
 }
 
 // This is one move, so Undo brings the work back.
-fn start_over() {
+pub fn start_over() {
   change(Attempt {})
   @chosen = first_focus(@work)
 }

@@ -44,6 +44,25 @@ pub fn Progress.record(edit self, wall: WallId, attempt: Attempt, is_solved: Boo
 
   claim every other in old @solved { @solved.has(other) }
 
+  // A patchwork is unfinished just when its work doesn't solve it.
+  claim if wall is :patchwork(_, _) and attempt != (Attempt {}) {
+    @kinds.get(wall.key()) == (if is_solved { Kind.solved } else { Kind.unfinished })
+  }
+
+  claim every other, _ in @attempts {
+    other == wall.key() or @kinds.get(other) == (old @kinds).get(other)
+  }
+
+  // An unfinished patchwork is dropped only if 50 others are kept, and all are more recent.
+  claim every other, _ in old @attempts {
+    if other != wall.key() and (old @kinds).get(other) == :unfinished and not @attempts.has(other) {
+      @patchworks(:unfinished).size >= 50
+        and (every later in @patchworks(:unfinished) {
+          later == wall.key() or (old self).is_later(later, other)
+        })
+    }
+  }
+
   // A title is only given away once its wall is solved.
   claim every other in @solved {
     (old @solved).has(other) or (is_solved and other == wall.key())
@@ -51,8 +70,7 @@ pub fn Progress.record(edit self, wall: WallId, attempt: Attempt, is_solved: Boo
 
   key = wall.key()
   @latest = key
-  @attempts.retain((other, _) => other != key)
-  if attempt != (Attempt {}) { @attempts[key] = attempt }
+  @put(key, if attempt == (Attempt {}) { none } else { attempt })
   if wall is :patchwork(_, _) {
     @kinds[key] = if is_solved { :solved } else { :unfinished }
     if attempt == (Attempt {}) { @cleared = key }
@@ -66,16 +84,51 @@ pub fn Progress.record(edit self, wall: WallId, attempt: Attempt, is_solved: Boo
 // For a tab that has work which it couldn't save. Storage has gone from `was` to `now` since this
 // tab's last move, so what the other tabs did there is the later, and stands.
 pub fn Progress.take_in(edit self, was: Progress, now: Progress) {
+  // What another tab saved stands. Only a patchwork may then be dropped, as too old.
+  claim every key, theirs in now.attempts {
+    if was.attempts.get(key) != theirs {
+      @attempts.get(key) == theirs or (is_patchwork(key) and not @attempts.has(key))
+    }
+  }
+
+  // So does this tab's work on any wall that the others left alone.
+  claim every key, own in old @attempts {
+    if was.attempts.get(key) == now.attempts.get(key) {
+      @attempts.get(key) == own or (is_patchwork(key) and not @attempts.has(key))
+    }
+  }
+
+  claim every key: Text {
+    @solved.has(key) == ((old @solved).has(key) or now.solved.has(key))
+  }
+
   for key, earlier in was.attempts {
+    invariant identical(@solved, old @solved)
+    invariant every other: Text {
+      was.attempts.get(other) != now.attempts.get(other)
+        or identical(@attempts.get(other), (old @attempts).get(other))
+    }
+
     if now.attempts.has(key) { continue }
     is_only_here = now.has_forgotten(key) and @attempts.get(key) != earlier
-    if not is_only_here { @attempts.retain((other, _) => other != key) }
+    if not is_only_here { @put(key, none) }
   }
 
   for key, theirs in now.attempts {
+    invariant identical(@solved, old @solved)
+    invariant every other: Text {
+      was.attempts.get(other) != now.attempts.get(other)
+        or identical(@attempts.get(other), (old @attempts).get(other))
+    }
+
+    invariant every other, work in now.attempts {
+      _rest.has(other)
+        or was.attempts.get(other) == work
+        or identical(@attempts.get(other), now.attempts.get(other))
+    }
+
     if was.attempts.get(key) == theirs { continue }
-    @attempts.retain((other, _) => other != key)
-    @attempts[key] = theirs
+    @put(key, theirs)
     if now.kinds.get(key) is some(kind) { @kinds[key] = kind }
   }
 
@@ -87,21 +140,66 @@ pub fn Progress.take_in(edit self, was: Progress, now: Progress) {
   @tidy()
 }
 
-fn Progress.tidy(edit self) {
-  if @attempts.has(@cleared) { @cleared = "" }
-  @keep_latest(:unfinished)
-  @keep_latest(:solved)
-  @kinds.retain((key, _) => @attempts.has(key))
+// Replaces a wall's work, which is then the most recent.
+fn Progress.put(edit self, key: Str, take attempt: Attempt?) {
+  claim identical(self, Progress { ..old self, attempts: @attempts })
+  claim identical(@attempts.get(key), attempt)
+  claim every other: Text {
+    other == key or identical(@attempts.get(other), (old @attempts).get(other))
+  }
+
+  claim every first: Text {
+    every second: Text {
+      if first != key and @is_later(first, second) {
+        second != key and (old self).is_later(first, second)
+      }
+    }
+  }
+
+  @attempts.retain((other, _) => other != key)
+  if attempt is some(work) { @attempts[key] = work }
 }
 
-fn Progress.keep_latest(edit self, kind: Kind) {
+// Drops the patchworks that are too old, and what's noted about walls that no longer need it.
+fn Progress.tidy(edit self) {
+  claim identical(@solved, old @solved) and @latest == old @latest
+  claim every key, _ in @attempts {
+    identical(@attempts.get(key), (old @attempts).get(key))
+      and @kinds.get(key) == (old @kinds).get(key)
+  }
+
+  claim every key, _ in old @attempts {
+    @attempts.has(key)
+      or (is_patchwork(key)
+        and (old @kinds).get(key) is some(kind)
+        and @patchworks(kind).size >= kind.kept
+        and (every later in @patchworks(kind) { (old self).is_later(later, key) }))
+  }
+
+  spec before = self
+  if @attempts.has(@cleared) { @cleared = "" }
+  too_old = @oldest(:unfinished) + @oldest(:solved)
+  @attempts.retain((key, _) => not too_old.has(key))
+  @kinds.retain((key, _) => @attempts.has(key))
+  proof the_newest_remain(before, self, :unfinished)
+  proof the_newest_remain(before, self, :solved)
+}
+
+fn Progress.oldest(self, kind: Kind) -> List<Text> {
   keys = @patchworks(kind)
-  oldest = keys[..max(keys.size - kind.kept, 0)]
-  @attempts.retain((key, _) => not oldest.has(key))
+  keys[..max(keys.size - kind.kept, 0)]
 }
 
 // The keys of the patchworks of one kind, ending with the one that was last moved on.
 fn Progress.patchworks(self, kind: Kind) -> List<Text> {
+  claim every key: Text {
+    result.has(key) == (@attempts.has(key) and is_patchwork(key) and @kinds.get(key) == kind)
+  }
+
+  claim every i in 0..result.size {
+    every j in 0..i { @is_later(result[i], result[j]) }
+  }
+
   @attempts.keys().filter(key => is_patchwork(key) and @kinds.get(key) == kind)
 }
 
@@ -126,7 +224,7 @@ pub fn Progress.with_kinds(self) -> Progress {
     level = wall.level()
     attempt = @attempt_at(wall, level)
     if attempt == (Attempt {}) {
-      progress.attempts.retain((other, _) => other != key)
+      progress.put(key, none)
     } else {
       progress.kinds[key] = if Work(level, attempt).is_solved() { :solved } else { :unfinished }
     }
@@ -156,4 +254,33 @@ pub fn Progress.attempt_at(self, wall: WallId, level: Level) -> Attempt {
 
   saved = @attempts.get(wall.key()) else return Attempt {}
   if saved.suits(level.puzzle) { saved } else { Attempt {} }
+}
+
+// Whether the first wall was moved on after the second.
+spec fn Progress.is_later(self, first: Text, second: Text) -> Bool {
+  @attempts.position(first) is some(a) and @attempts.position(second) is some(b) and a > b
+}
+
+// If just the oldest of a kind have gone, a full set is left, and each is later than any of those.
+proof fn the_newest_remain(before: Progress, after: Progress, kind: Kind) {
+  require every key: Text {
+    after.patchworks(kind).has(key)
+      == (before.patchworks(kind).has(key) and not before.oldest(kind).has(key))
+  }
+
+  claim every key in before.oldest(kind) {
+    after.patchworks(kind).size >= kind.kept
+      and (every later in after.patchworks(kind) { before.is_later(later, key) })
+  }
+
+  keys = before.patchworks(kind)
+  if keys.size > kind.kept {
+    newest = keys[keys.size - kind.kept..]
+    prove every i in 0..keys.size {
+      every j in 0..i { keys[i] != keys[j] }
+    }
+
+    prove every key in newest { not before.oldest(kind).has(key) }
+    pigeonhole(newest, key => key, after.patchworks(kind))
+  }
 }

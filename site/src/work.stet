@@ -166,6 +166,7 @@ pub fn Work.with_tile(self, spot: Spot, color: Color?) -> Attempt {
   require @level.puzzle.wall.has(spot)
   claim result.is_in_bounds(@level.puzzle) and identical(result.landings, @attempt.landings)
   claim @level.puzzle.given.has(spot) or result.paint.get(spot) == color
+  claim if @level.puzzle.given.has(spot) { identical(result, @attempt) }
   claim every other: Spot {
     other == spot or result.paint.get(other) == @attempt.paint.get(other)
   }
@@ -191,6 +192,8 @@ pub fn Work.with_slot(self, slot: Slot, color: Color?) -> Attempt {
   claim if not @board.places.has(slot.number) {
     result.notes.get(slot) == color and identical(result.paint, @attempt.paint)
   }
+
+  claim every spot, _ in @level.puzzle.given { result.paint.get(spot) == @attempt.paint.get(spot) }
 
   // No other cell loses its note, unless that's what the player is erasing from the wall.
   claim every other, note in @attempt.notes {
