@@ -276,11 +276,6 @@ proof fn the_newest_remain(before: Progress, after: Progress, kind: Kind) {
   keys = before.patchworks(kind)
   if keys.size > kind.kept {
     newest = keys[keys.size - kind.kept..]
-    prove every i in 0..keys.size {
-      every j in 0..i { keys[i] != keys[j] }
-    }
-
-    prove every key in newest { not before.oldest(kind).has(key) }
     pigeonhole(newest, key => key, after.patchworks(kind))
   }
 }
