@@ -168,3 +168,16 @@ test "each wall's number has a line to itself, above its size" {
     expect labels[i].y + labels[i].height >= number.y + number.height + 10.0
   }
 }
+
+test "a patchwork that couldn't be saved is listed, and is saved with a move on another wall" {
+  (first, second) = (open_tab("/?wall=small-5"), open_tab("/?wall=small-6"))
+  first.set_storage_full(true)
+  first.click("Paint red")
+  first.click("Walls")
+  first.click("Wall 1, 4 × 3")
+  expect listed(first) == ["Small patchwork 5 1 tile painted"]
+  first.set_storage_full(false)
+  second.click("Paint red")
+  first.click("Paint red")
+  expect listed(second) == ["Small patchwork 6 1 tile painted", "Small patchwork 5 1 tile painted"]
+}

@@ -53,6 +53,15 @@ pub fn Progress.record(edit self, wall: WallId, attempt: Attempt, is_solved: Boo
     other == wall.key() or @kinds.get(other) == (old @kinds).get(other)
   }
 
+  // A move makes its wall the most recent, and leaves the others in their order.
+  claim every first: Text {
+    every second: Text {
+      if first != wall.key() and @is_later(first, second) {
+        second != wall.key() and (old self).is_later(first, second)
+      }
+    }
+  }
+
   // An unfinished patchwork is dropped only if 50 others are kept, and all are more recent.
   claim every other, _ in old @attempts {
     if other != wall.key() and (old @kinds).get(other) == :unfinished and not @attempts.has(other) {
@@ -174,6 +183,12 @@ fn Progress.tidy(edit self) {
         and (old @kinds).get(key) is some(kind)
         and @patchworks(kind).size >= kind.kept
         and (every later in @patchworks(kind) { (old self).is_later(later, key) }))
+  }
+
+  claim every first: Text {
+    every second: Text {
+      if @is_later(first, second) { (old self).is_later(first, second) }
+    }
   }
 
   spec before = self
