@@ -38,12 +38,15 @@ and opening one isn't a move. Walls lists the unfinished ones, latest first. The
 - Start over clears only the work that the player agreed to clear. If that work changes while the
   question is open, the question closes.
 
-Work that couldn't be saved stays in its tab, whose next move saves it once there's room. If another
-tab has meanwhile saved work on the same wall, that work stands.
+Work that couldn't be saved stays in its tab, even on walls that it has left, and the tab's next move
+saves it all once there's room. If another tab has meanwhile saved work on the same wall, that work
+stands. Each save that fails brings the notice back, even if it was dismissed.
 
 ## Limits
 
 - A browser that crashes can lose the last minute of saves.
+- If two tabs save within a few milliseconds, one save may be lost, since a browser has no lock on
+  this storage.
 - Stet's pages are experimental, and this one is tested in Chromium alone.
 
 ## What was decided where the brief is silent
@@ -59,7 +62,8 @@ tab has meanwhile saved work on the same wall, that work stands.
   tile stay under the paint, and go only if the tile is erased while it's blank.
 - A held key acts once, except for the arrows, N, P, Undo and Redo.
 - If a tab has missed another's work on its wall, its next move isn't made. It shows that work, and
-  says why.
+  says why. Pressing Start over counts as a move for that, so it never asks about work that's gone.
+- A patchwork with only notes or a placed glance is unfinished, and is listed with 0 tiles painted.
 - A patchwork that's dropped stays in a tab that has it open, and its next move saves it again.
 
 ## The rules that it keeps
@@ -75,7 +79,7 @@ These are proved, for calls that return.
 | Each glance shows a color in every cell of its frame, and every tile to be solved is behind one of those. The opening stare doesn't count. | level.stet |
 | The player's board always keeps the true tiles, the start and the given jumps. | work.stet |
 | However far a glance is dragged, it and those that move with it stay on the wall. One that can be moved lands just where it's put, if there's room. | attempt.stet, drag.stet |
-| Painting or erasing one cell keeps every other cell's note, except that erasing a blank tile takes the notes that lie on it. | work.stet |
+| Painting or erasing one cell keeps every other cell's note, except that erasing a blank tile takes the notes that lie on it. It never paints a pinned tile. | work.stet |
 | A board counts as solved just when it has the answer's colors and path. | work.stet |
 | A mixture earns a tick just when its two colors agree with the chart, and a cross just when they don't. A wall that breaks a rule always earns a cross, and work with no mistake earns none. | work.stet |
 | A glance's card earns a tick just when the wall explains it, and the player has won just when every card has. | work.stet |
@@ -83,9 +87,12 @@ These are proved, for calls that return.
 | If a hint says that a glance can tell you a tile, the other tile of that mixture is known. If it says that a glance has only one place where nothing clashes, every other place earns a cross. | hint.stet |
 | Following a hint does what its button offers. It changes no tile or place that was right, and what it does change ends up right or blank. The only note that it takes away is one that it called wrong. | hint.stet |
 | Saving a wall records its work, and a drawn wall's title if it's solved. It keeps the work on the other drawn walls and the list of solved ones, and alters no patchwork that it keeps. Saved work is loaded if it fits its wall, and what's loaded always fits. | progress.stet |
+| Saving a wall makes it the most recent. It drops an unfinished patchwork only if 50 other unfinished ones are kept, and all of those are more recent. Telling which are unfinished is only tested. | progress.stet |
+| When a tab that couldn't save takes in what others have saved, it keeps their work on each drawn wall that they played, its own on the rest, and every title. A patchwork's work is kept the same way or dropped, and which are dropped there is only tested. | progress.stet |
+| The page calls Start over's move only after a question has been agreed to. That rests on Stet's experimental model of a page. That it's the same work as was asked about is only tested. | app.stet |
 
-The proofs stop at those files' answers. None says what the page does with a click or a key, what it
-draws or says, or what the browser stores.
+But for the rule on Start over, the proofs stop at those files' answers. None says what the page does
+with a click or a key, what it draws or says, or what the browser stores.
 
 Two rules are checked at run time, on every call.
 
@@ -113,15 +120,20 @@ These are only tested.
   symbol on tiles, discs, ghosts and notes, and the pins, ticks, crosses, frames and cursor. The
   stare at the end has no symbols, since they'd spoil the illusion.
 - The keys can put the cursor on every tile and every note.
-- Saving, which patchworks are kept, Undo, two tabs at once, the other keys, and fitting a phone.
+- Two tabs match a model as they play at random, while storage fills and empties.
+- The patchworks that are kept match two plain queues, of 50 and 20. Walls lists the unfinished ones
+  with the right counts, including those that an earlier version saved.
+- Start over's question: its focus, the keys, and its closing on Back or another tab's move.
+- The rest of saving, Undo, the other keys, and fitting a phone.
 
 ## The code
 
 The rules are in the table's files, with puzzle.stet, and have no vars or views. The lemmas about
-hints are in site/src/proofs. setter, gallery and catalog make the walls. game.stet has the state.
-The `*_scene` files turn that into lists of marks, which art.stet and faces.stet paint, and
-words.stet has what the page says about it.
+hints are in site/src/proofs. setter, gallery and catalog make the walls. game.stet has the state,
+and store.stet keeps it in the browser. The `*_scene` files turn it into lists of marks, which
+art.stet and faces.stet paint, and words.stet has what the page says about it.
 
 The page uses Stet's look, icons, dialog, toasts, shortcuts and extra/undo. It leaves out
-extra/data_table, since the chart is a fixed picture with nothing to sort or filter, and
-extra/gestures, which pans and zooms, where a frame here snaps from tile to tile.
+extra/data_table, since the chart is a fixed picture and the unfinished patchworks are buttons in
+one order, and extra/gestures, which pans and zooms, where a frame here snaps from tile to tile. It
+draws its own notice of a failed save, since the storage slot's doesn't return once it's dismissed.
