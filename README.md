@@ -38,9 +38,9 @@ and opening one isn't a move. Walls lists the unfinished ones, latest first. The
 - Start over clears only the work that the player agreed to clear. If that work changes while the
   question is open, the question closes.
 
-Work that couldn't be saved stays in its tab, even on walls that it has left, and the tab's next move
-saves it all once there's room. If another tab has meanwhile saved work on the same wall, that work
-stands. Each save that fails brings the notice back, even if it was dismissed.
+Work that couldn't be saved stays in its tab, even on walls that it has left, and the tab's next
+move saves it all once there's room. If another tab has meanwhile saved work on the same wall, that
+work stands. Each save that fails brings the notice back, even if it was dismissed.
 
 ## Limits
 
@@ -91,8 +91,8 @@ These are proved, for calls that return.
 | When a tab that couldn't save takes in what others have saved, it keeps their work on each drawn wall that they played, its own on the rest, and every title. A patchwork's work is kept the same way or dropped, and which are dropped there is only tested. | progress.stet |
 | The page calls Start over's move only after a question has been agreed to. That rests on Stet's experimental model of a page. That it's the same work as was asked about is only tested. | app.stet |
 
-But for the rule on Start over, the proofs stop at those files' answers. None says what the page does
-with a click or a key, what it draws or says, or what the browser stores.
+But for the rule on Start over, the proofs stop at those files' answers. None says what the page
+does with a click or a key, what it draws or says, or what the browser stores.
 
 Two rules are checked at run time, on every call.
 
