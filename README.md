@@ -4,8 +4,9 @@ A puzzle on a 2D canvas. Staring at a tile leaves its opposite color floating ov
 you see. You get several small glances at a tiled wall, each tinted by the ghost of the one before,
 and you work out the wall's true colors and where each glance landed.
 
-There are twelve drawn walls, which get harder, and patchworks without end in three sizes. A solved
-wall replays the eye's journey, and can be seen as a real afterimage.
+There are twelve drawn walls, which get harder, and patchworks without end: small, medium, large and
+hard. A solved wall shows the jumps that were found, replays the eye's journey, and can be seen as a
+real afterimage.
 
     stet run --watch    # serves it at http://127.0.0.1:8080, with Node 22.15 or later
     stet test           # the page tests need Chromium
@@ -24,6 +25,24 @@ wall replays the eye's journey, and can be seen as a real afterimage.
 
 It all works by keyboard too, and "How to play" lists the keys. A wall's address names its puzzle,
 so it can be shared.
+
+## Trials and marks
+
+- **Suppose** (S) begins a trial of the chosen glance's place. Until it ends, that glance and those
+  joined to it stay put, hints are off, and the tiles that it paints look tentative.
+- **Read on** (R) paints what the chart tells from the wall, a tile at a time, from the earliest
+  glance and in reading order. It stops once a card has a cross, or nothing's left.
+- **Keep** (K) makes the trial's work ordinary, and so does solving the wall. **Drop** (D) puts
+  everything back. **Rule out** (X) drops it, lifts the glance and marks its place.
+- A mark shows while its glance, or one joined to it, is chosen. It's only a reminder, though a hint
+  points out one that's on the true place. **Clear marks** (M) works outside a trial.
+
+Each of these is one move, and trials and marks are saved as work. These must always hold.
+
+- Dropping a trial restores exactly the work that it began with, whatever happened in between.
+- Read on paints only what the chart forces from the wall on show, and never consults the answer. If
+  all the work is right, so is all that it paints.
+- Every hard patchwork has one answer, and needs reading on, but never a guess.
 
 ## What's kept
 
