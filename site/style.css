@@ -159,7 +159,17 @@ h2 { margin: 0; font-size: 1.15rem; font-weight: 500; }
 
 .hints { display: grid; margin-top: auto; }
 .hints.is-open p { margin-bottom: 0.6rem; color: var(--lamp); }
+.hints.is-off p { margin-bottom: 0.4rem; font-size: 0.8rem; color: var(--dim); }
 .coach p { margin: 0; line-height: 1.45; }
+
+.trial { display: grid; font-size: 0.875rem; color: var(--lamp); }
+.trial:focus { outline: none; }
+.trial.is-open { gap: 0.4rem; padding: 0.45rem; border: 1px dashed var(--lamp); border-radius: 12px; }
+.orders { display: flex; flex-wrap: wrap; gap: 0.3rem; }
+.orders button { flex: 1 1 auto; padding-inline: 0.4rem; }
+
+/* With nothing to offer, it takes no room. It isn't hidden, since a screen reader is listening. */
+.trial:not(:has(button)) { position: absolute; }
 
 .sum {
   grid-column: 1 / -1;

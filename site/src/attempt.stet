@@ -14,9 +14,19 @@ pub data Attempt {
   paint: Map<Spot, Color> = Map(),
   landings: Map<Int, Spot> = Map(),
   notes: Map<Slot, Color> = Map(),
+  trial: Trial? = none,
+}
+
+// A trial of the place of glance `number`. The rest is the work as it was at Suppose.
+pub data Trial {
+  number: Int,
+  paint: Map<Spot, Color>,
+  landings: Map<Int, Spot>,
+  notes: Map<Slot, Color>,
 }
 
 pub Slot is Json
+pub Trial is Json
 pub Attempt is Json
 
 // The puzzle's clues, with the player's work added.
@@ -52,7 +62,15 @@ fn Attempt.path(self, puzzle: Puzzle) -> Map<Int, Spot> {
   places
 }
 
-// Puts a glance as near to `place` as its whole run can go. The first run can't be moved.
+// The first run can't be moved, and nor can one that's on trial.
+pub fn Attempt.can_move(self, puzzle: Puzzle, number: Int) -> Bool {
+  require 0 <= number < puzzle.glances.size
+
+  run = run_of(puzzle, number)
+  not run.is_fixed() and not (@trial is some(trial) and run.offsets.has(trial.number))
+}
+
+// Puts a glance as near to `place` as its whole run can go, if it can be moved.
 pub fn Attempt.land(edit self, puzzle: Puzzle, number: Int, place: Spot) {
   require 0 <= number < puzzle.glances.size
   spec first = leader(puzzle, number)
@@ -72,8 +90,8 @@ pub fn Attempt.land(edit self, puzzle: Puzzle, number: Int, place: Spot) {
     }
   }
 
+  if not @can_move(puzzle, number) { return }
   run = run_of(puzzle, number)
-  if run.is_fixed() { return }
   room = puzzle.room()
   wanted = place.minus(run.offsets[number])
   offsets = run.offsets.values()
@@ -100,12 +118,30 @@ pub fn Attempt.lift(edit self, puzzle: Puzzle, number: Int) {
   claim @differs_only_in(old self, first) and not @landings.has(first)
   claim if (old self).is_in_bounds(puzzle) { @is_in_bounds(puzzle) }
 
-  @landings.swap_remove(run_of(puzzle, number).first)
+  if @can_move(puzzle, number) { @landings.swap_remove(run_of(puzzle, number).first) }
 }
 
 // Whether this could be work on the puzzle. What's saved may have come from anywhere.
 pub fn Attempt.suits(self, puzzle: Puzzle) -> Bool {
   claim result == @is_in_bounds(puzzle)
+
+  if not @stays_on_wall(puzzle) { return false }
+  trial = @trial else return true
+  if not (0 <= trial.number < puzzle.glances.size) { return false }
+  first = run_of(puzzle, trial.number).first
+  first > 0
+    and @landings.has(first)
+    and @landings.get(first) == trial.landings.get(first)
+    and trial.beginning().stays_on_wall(puzzle)
+}
+
+// The tiles, places and notes that a trial began with.
+fn Trial.beginning(self) -> Attempt {
+  Attempt { paint: @paint, landings: @landings, notes: @notes }
+}
+
+fn Attempt.stays_on_wall(self, puzzle: Puzzle) -> Bool {
+  claim result == @is_on_wall(puzzle)
 
   @paint.all((spot, _) => puzzle.wall.has(spot))
     and @notes.all(
@@ -207,8 +243,22 @@ pub spec fn has_room(puzzle: Puzzle, number: Int, anchor: Spot) -> Bool {
     and 0 <= anchor.y + away.y <= puzzle.wall.height - puzzle.view.height
 }
 
-// No paint, note or glance is off the wall or out of its frame.
+// The work is on the wall, and so is what a trial began with. A run that's on trial is where it
+// was.
 pub spec fn Attempt.is_in_bounds(self, puzzle: Puzzle) -> Bool {
+  @is_on_wall(puzzle)
+    and (if @trial is some(trial) {
+      first = leader(puzzle, trial.number)
+      0 <= trial.number < puzzle.glances.size
+        and first > 0
+        and @landings.has(first)
+        and @landings.get(first) == trial.landings.get(first)
+        and trial.beginning().is_on_wall(puzzle)
+    })
+}
+
+// No paint, note or glance is off the wall or out of its frame.
+pub spec fn Attempt.is_on_wall(self, puzzle: Puzzle) -> Bool {
   (every spot, _ in @paint { puzzle.wall.has(spot) })
     and (every slot, _ in @notes {
       0 < slot.number < puzzle.glances.size and puzzle.view.has(slot.cell)

@@ -36,10 +36,17 @@ pub view Lesson() {
 // One button asks for a hint and then follows it, so it keeps the focus.
 pub view Hints() {
   live wording = game.hint.map(hint => words.describe_hint(hint))
+  live is_off = game.work.attempt.trial is not none
 
-  <div class="hints" class.is-open={@wording is not none}>
-    <p id="hint" role="status">{@wording?.0 else ""}</p>
-    <button on.click={game.take_hint()}>
+  <div class="hints" class.is-open={@wording is not none} class.is-off={@is_off}>
+    <p id="hint" role="status">
+      if @is_off {
+        "Hints are off in a trial, since they'd give its result away."
+      } else {
+        {@wording?.0 else ""}
+      }
+    </p>
+    <button disabled={@is_off} on.click={game.take_hint()}>
       <Icon name={icons.lightbulb}/>{@wording?.1 else "Hint"}
     </button>
   </div>

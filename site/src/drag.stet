@@ -1,5 +1,5 @@
 // A pointer that's down on the wall. It may be carrying a glance.
-import ./attempt { Attempt, has_room_for_run, leader, offset_in_run, run_of }
+import ./attempt { Attempt, has_room_for_run, leader, offset_in_run }
 import ./focus { cell_at }
 import ./grid { Spot }
 import ./puzzle { Puzzle }
@@ -13,7 +13,7 @@ pub data Drag { pointer: Int, number: Int, grip: Spot?, spot: Spot }
 // pressed.
 pub fn Drag.begin(work: Work, number: Int, pointer: Int, spot: Spot) -> Drag {
   view = work.puzzle().view
-  grip = if run_of(work.puzzle(), number).is_fixed() {
+  grip = if not work.attempt.can_move(work.puzzle(), number) {
     none
   } else if work.board.places.has(number) {
     cell_at(work, number, spot)

@@ -12,6 +12,7 @@ import ./focus { Focus, cell_at, first_focus, focus_on }
 import ./grid { Spot }
 import ./hint { Hint, hint_for }
 import ./store { store }
+import ./trial
 import ./work { Work }
 
 live saved = store(on.outside_change: take_outside_work())
@@ -112,7 +113,7 @@ fn change(next: Attempt) {
   cancel_drag()
   if next == @attempt or was_overtaken() { return }
   @history.record(@attempt)
-  @attempt = next
+  @attempt = if next.trial is none { next } else { trial.concluded(Work(@level, next)) }
   save()
 }
 
@@ -133,7 +134,7 @@ pub action ask_to_start_over() {
   if @attempt == (Attempt {}) or was_overtaken() { return }
   has_agreed = await dialog.confirm(
     "Start over on {@wall.label()}?",
-    detail: "This clears your tiles, your notes and the glances that you've placed. Undo brings them back, until you reload or leave this wall.",
+    detail: "This clears your tiles, your notes, any trial and the glances that you've placed. Undo brings them back, until you reload or leave this wall.",
     accept: "Clear my work",
     decline: "Keep my work",
     is_destructive: true,
@@ -203,6 +204,7 @@ pub fn move_glance(move: Spot) {
 
 pub fn lift_glance() {
   number = @focus.number
+  if not @attempt.can_move(@level.puzzle, number) { return }
   var next = copy @attempt
   next.lift(@level.puzzle, number)
   change(next)
@@ -224,14 +226,24 @@ pub fn paint(color: Color?) {
   @chosen = @focus.advanced(@work)
 }
 
+pub fn suppose() {
+  cancel_drag()
+  change(trial.supposed(@work, @focus.number))
+}
+
+pub fn keep_trial() { change(trial.kept(@attempt)) }
+
+pub fn drop_trial() { change(trial.dropped(@attempt)) }
+
 // Asks for a hint, or follows the one that's showing.
 pub fn take_hint() {
   cancel_drag()
+  if @attempt.trial is not none { return }
   if @hint is none { ask_for_hint() } else { follow_hint() }
 }
 
 fn ask_for_hint() {
-  found = hint_for(@work) else panic("a wall that isn't solved always has a hint")
+  found = hint_for(@work) else panic("outside a trial, an unsolved wall always has a hint")
   @chosen = found.focus(@work, @focus)
   @hint = found
 }

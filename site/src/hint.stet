@@ -1,4 +1,5 @@
-// A hint points out a mistake if there is one, and otherwise the easiest step that's left.
+// A hint points out a mistake if there is one, and otherwise the easiest step that's left. There
+// are none in a trial, since they'd say whether it's right.
 import ./attempt {
   Attempt, Slot, has_room, has_room_for_run, leader, offset_in_run, runs_are_rigid,
 }
@@ -29,6 +30,7 @@ pub fn hint_for(work: Work) -> Hint? {
     has_cross_elsewhere(work, number, place)
   }
 
+  if work.attempt.trial is not none { return none }
   if wrong_on_wall(work) is some(hint) { return hint }
   if wrong_note(work) is some(slot) { return :wrong_note(slot) }
   if glance_with_loose_notes(work) is some(number) { return :loose_notes(number) }

@@ -19,6 +19,9 @@ pub type Order =
   | turn(by: Int)
   | copy_notes
   | lift
+  | suppose
+  | keep
+  | drop
   | hint
   | undo
   | redo
@@ -41,6 +44,9 @@ pub const commands: List<Command<Order>> = paint_commands()
     Command { id: :turn(-1), label: "Previous glance", keys: "p" },
     Command { id: :copy_notes, label: "Paint in my notes", keys: "c" },
     Command { id: :lift, label: "Lift the glance off", keys: "l" },
+    Command { id: :suppose, label: "Suppose that the glance belongs here", keys: "s" },
+    Command { id: :keep, label: "Keep the trial", keys: "k" },
+    Command { id: :drop, label: "Drop the trial", keys: "d" },
     Command { id: :hint, label: "Ask for a hint, or follow it", keys: "h" },
   ]
   + history_commands
@@ -88,6 +94,9 @@ pub fn press(event: KeyEvent) {
     :turn(by) => game.turn(by)
     :copy_notes => game.copy_notes()
     :lift => game.lift_glance()
+    :suppose => game.suppose()
+    :keep => game.keep_trial()
+    :drop => game.drop_trial()
     :hint => game.take_hint()
     :undo => game.undo_move()
     :redo => game.redo_move()

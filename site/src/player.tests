@@ -1,5 +1,9 @@
 // What a player does and reads on the page, for the page tests to share.
-import test_tabs { BrowserTab, css }
+import json
+import test_tabs { BrowserTab, css, open_blank_tab }
+import ./catalog { WallId }
+import ./progress { Progress }
+import ./samples { after_hints }
 
 pub fn wall_colors(tab: BrowserTab) -> Text { tab.name_of(css("#wall")).replace("The wall: ", "") }
 
@@ -86,6 +90,55 @@ pub fn paint_all(tab: BrowserTab, colors: Str) {
 pub fn start_over(tab: BrowserTab) {
   tab.click("Start over")
   tab.click("Clear my work")
+}
+
+pub fn press_keys(tab: BrowserTab, keys: Str) {
+  for key in keys.words() { tab.press(key) }
+}
+
+pub fn trial_status(tab: BrowserTab) -> Text { tab.texts(css("#trial")).join("") }
+
+pub fn hint_shown(tab: BrowserTab) -> Text { tab.texts(css("#hint")).join("") }
+
+pub fn choose_glance(tab: BrowserTab, letter: u8) {
+  tab.click(css("#glance-{letter - 'A' + 1} button"))
+}
+
+// Moves a glance by the keys until its top left corner is at this row and column, counted from 1.
+pub fn put_glance(tab: BrowserTab, letter: u8, row: Int, column: Int) {
+  choose_glance(tab, letter)
+  if whereabouts(tab).starts_with("Where") { tab.press("shift+up") }
+  for _ in 0..12 {
+    words =
+      whereabouts(tab).replace(",", "").replace(".", "").words().list().map(word => word.to_int())
+    (some(y), some(x)) = (words[5], words[7]) else panic("the glance has no place")
+    if (y, x) == (row, column) { return }
+    way = if y < row {
+      "down"
+    } else if y > row {
+      "up"
+    } else if x < column {
+      "right"
+    } else {
+      "left"
+    }
+
+    tab.press("shift+{way}")
+  }
+
+  panic("the glance won't go there")
+}
+
+// Opens a wall with the work that following some hints leaves. That's saved as the page would save
+// it, since each hint takes a while in a tab.
+pub fn open_after_hints(address: Str, hints: Int) -> BrowserTab {
+  wall = WallId.from_key(address) else panic("this names no wall")
+  var progress = Progress {}
+  progress.record(wall, after_hints(wall, hints).attempt, false)
+  tab = open_blank_tab()
+  tab.store(:local, "progress", json.encode(progress))
+  tab.visit("/?wall={address}")
+  tab
 }
 
 // Follows hints, two clicks to each, until the wall is solved.

@@ -1,7 +1,9 @@
 // A small puzzle that was worked out by hand, for the tests to share.
 import ./attempt { Attempt, Slot }
+import ./catalog { WallId }
 import ./color { Color }
 import ./grid { Extent, Spot }
+import ./hint { hint_for }
 import ./level { Level }
 import ./mosaic { read_picture }
 import ./puzzle { Board, Glance, Puzzle }
@@ -43,6 +45,23 @@ pub fn painted() -> Attempt { Attempt { paint: sample_answer().tiles } }
 
 pub fn landed(attempt: Attempt, x: Int) -> Attempt {
   Attempt { ..attempt, landings: Map.of_pairs([(2, at(x, 0))]) }
+}
+
+pub fn after_hints(wall: WallId, hints: Int) -> Work {
+  var work = Work(wall.level(), Attempt {})
+  for _ in 0..hints {
+    hint = hint_for(work) else panic("the hints ran out")
+    work = Work(work.level, hint.followed(work))
+  }
+
+  work
+}
+
+// The work with a glance put at this row and column, counted from 1.
+pub fn with_glance_at(work: Work, number: Int, row: Int, column: Int) -> Work {
+  var attempt = copy work.attempt
+  attempt.land(work.puzzle(), number, at(column - 1, row - 1))
+  Work(work.level, attempt)
 }
 
 // A move made at random, which suits any wall.

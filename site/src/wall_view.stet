@@ -1,6 +1,6 @@
 // The wall, and the tools under it.
 import icons { Icon }
-import ./attempt { Attempt, run_of }
+import ./attempt { Attempt }
 import ./canvas { Canvas, point_in }
 import ./color { Color }
 import ./game
@@ -52,7 +52,7 @@ pub view Wall() {
   <Canvas
     scene={@picture}
     id="wall"
-    class.movable={not run_of(game.work.puzzle(), game.focus.number).is_fixed()}
+    class.movable={game.work.attempt.can_move(game.work.puzzle(), game.focus.number)}
     role="img"
     aria-label={words.describe_wall(game.work)}
     on.pointerdown={if event.button == 0 { game.press_wall(event.id, spot_under(event)) }}
@@ -65,7 +65,7 @@ pub view Wall() {
 // Says where the chosen glance is, and has the buttons for one that can be moved.
 pub view Whereabouts() {
   live number = game.focus.number
-  live is_movable = not run_of(game.work.puzzle(), @number).is_fixed()
+  live is_movable = game.work.attempt.can_move(game.work.puzzle(), @number)
 
   <div class="whereabouts">
     <p id="whereabouts" role="status">{words.whereabouts(game.work, @number)}</p>

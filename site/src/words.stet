@@ -56,7 +56,16 @@ pub fn whereabouts(work: Work, number: Int) -> Text {
 
   others = run.offsets.keys().filter(other => other != number).map(glance_letter)
   company = if others.is_empty() { "" } else { " with {others.join(", ")}" }
-  "Glance {letter} is at {describe_spot(place)}. Drag its frame to move it{company}."
+  if work.attempt.can_move(work.puzzle(), number) {
+    "Glance {letter} is at {describe_spot(place)}. Drag its frame to move it{company}."
+  } else {
+    "Glance {letter} is at {describe_spot(place)}. It stays there{company} until the trial ends."
+  }
+}
+
+pub fn describe_trial(work: Work) -> Text? {
+  number = (try work.attempt.trial).number
+  "Supposing {glance_name(number)} at {describe_spot(work.board.places[number])}."
 }
 
 pub fn describe_chart(lit: Lit) -> Text {

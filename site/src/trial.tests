@@ -1,0 +1,64 @@
+// On wall 9, the jump to glance C is unknown, and D is joined to C.
+import json
+import ./hint { hint_for }
+import ./samples {
+  Scribble, after_hints, at, landed, painted, sample_work, scribbled, tiles, with_glance_at,
+}
+
+fn placed_c() -> Work { with_glance_at(after_hints(:exhibit(9), 9), 3, 4, 4) }
+
+fn supposing(work: Work, number: Int) -> Work { Work(work.level, supposed(work, number)) }
+
+test "only a glance that the player has placed can be supposed, and one at a time" {
+  work = with_glance_at(placed_c(), 5, 1, 5)
+  expect work.puzzle().seen_glances().filter(number => can_suppose(placed_c(), number)) == [3, 4]
+  expect can_suppose(work, 5) and not can_suppose(supposing(work, 3), 5)
+  expect supposed(supposing(work, 3), 5) == supposed(work, 3)
+  expect supposed(placed_c(), each(1, 5)) == placed_c().attempt
+}
+
+test "a run that's on trial stays put, and the others move" {
+  work = supposing(placed_c(), each(3, 4))
+  number = each(3, 4)
+  var lifted = copy work.attempt
+  lifted.lift(work.puzzle(), number)
+  expect lifted == work.attempt and with_glance_at(work, number, 4, 5).attempt == work.attempt
+  expect with_glance_at(work, 5, 1, 5).board.places.get(5) == at(4, 0)
+  expect hint_for(work) is none and hint_for(placed_c()) is not none
+}
+
+test "dropping a trial brings back what it began with" (
+  earlier: List<Scribble>,
+  later: List<Scribble>,
+) {
+  var work = placed_c()
+  for scribble in earlier { work = Work(work.level, scribbled(work, scribble)) }
+  begun = copy work.attempt
+  work = supposing(work, 3)
+  for scribble in later { work = Work(work.level, scribbled(work, scribble)) }
+  reloaded = json.decode<Attempt>(json.encode(work.attempt))
+  expect reloaded.trial is not none and json.encode(dropped(reloaded)) == json.encode(begun)
+  expect kept(reloaded).board(work.puzzle()) == work.board and kept(reloaded).trial is none
+}
+
+test "solving the wall keeps the trial" {
+  unsolved = supposing(sample_work(landed(Attempt {}, 1)), 2)
+  expect concluded(unsolved) == unsolved.attempt
+  solved = sample_work(Attempt { ..unsolved.attempt, paint: painted().paint })
+  expect concluded(solved) == landed(painted(), 1)
+}
+
+test "a saved trial that no play could leave doesn't suit its wall" {
+  work = supposing(placed_c(), 3)
+  sound = work.attempt.trial else panic("it was supposed")
+  damaged = each(
+    Trial { ..sound, number: 1 },
+    Trial { ..sound, number: 5 },
+    Trial { ..sound, number: -1 },
+    Trial { ..sound, number: 99 },
+    Trial { ..sound, paint: tiles("rrrrrrrr") },
+    Trial { ..sound, landings: Map.of_pairs([(3, at(4, 3))]) },
+  )
+
+  expect not Attempt { ..work.attempt, trial: damaged }.suits(work.puzzle())
+}

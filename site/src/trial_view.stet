@@ -1,0 +1,21 @@
+// The buttons that begin and end a trial, and the words that say how it stands.
+import ./game
+import ./trial { can_suppose }
+import ./words
+
+// It takes the focus when one of its buttons goes away, so that Tab goes on from here.
+pub view TrialPanel() {
+  live is_open = game.work.attempt.trial is not none
+
+  <div class="trial" class.is-open={@is_open} role="group" aria-label="Trial" tabindex="-1">
+    if @is_open {
+      <div class="orders">
+        <button title="Keep the trial's work" on.click={game.keep_trial()}>"Keep"</button>
+        <button title="Put everything back" on.click={game.drop_trial()}>"Drop"</button>
+      </div>
+    } else if can_suppose(game.work, game.focus.number) {
+      <button title="Begin a trial of this place" on.click={game.suppose()}>"Suppose"</button>
+    }
+    <p id="trial" role="status">{words.describe_trial(game.work) else ""}</p>
+  </div>
+}
