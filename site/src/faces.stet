@@ -33,6 +33,7 @@ pub fn draw_face(pen: Pen, face: Face) {
       draw_tile(pen, color)
       draw_pins(pen)
     }
+    :tentative(color) => draw_tentative(pen, color)
     :note(color) => draw_note(pen, color)
     :ghost(color) => draw_ghost(pen, color)
     :seen(color) => draw_disc(pen, color)
@@ -70,6 +71,17 @@ fn draw_pins(pen: Pen) {
     fill(pen, chalk)
     stroke(pen, "rgb(21 19 28 / 0.7)", 2.0)
   }
+}
+
+// It's smaller than its socket, and only stitched in.
+fn draw_tentative(pen: Pen, color: Color) {
+  draw_socket(pen)
+  trace_square(pen, 33.0, 6.0)
+  fill(pen, hue(color))
+  draw_symbol(pen, color, shade(color))
+  trace_square(pen, 42.0, 8.0)
+  pen.set_line_dash([6.0, 10.1])
+  stroke(pen, hue(color), 4.0)
 }
 
 fn draw_note(pen: Pen, color: Color) {

@@ -1,6 +1,6 @@
 // Reads faces back from the page's pixels, as a player would: what kind, what color, what symbol.
 import test_tabs { BrowserTab, TestColor, css, open_tab }
-import ./player { middle_of }
+import ./player { click_tile, middle_of, press_keys }
 
 with test_tabs
 
@@ -61,6 +61,7 @@ fn read_face(tab: BrowserTab, square: Square) -> Text {
 fn filled_kind(tab: BrowserTab, square: Square, ground: TestColor) -> Text {
   if ground.a < 250 { return "ghost" }
   if square.pixel(tab, 36.0, 36.0).a < 250 { return "disc" }
+  if brightness(square.pixel(tab, 36.5, 0.0)) < brightness(ground) / 2 { return "tentative tile" }
 
   // These points are off the pins' middles, so a pin that's a mere speck doesn't count.
   has_pins = [(-31.5, -33.0), (31.5, -33.0), (-31.5, 33.0), (31.5, 33.0)].all(((across, down)) => {
@@ -151,4 +152,21 @@ test "a true tile has pins, and one that the player painted has none" {
   })
 
   expect top_row == faces("tile", "g") + ["blank"] + faces("pinned tile", "gc")
+}
+
+test "a tile that a trial has painted looks tentative, and keeps its symbol" {
+  set_time_limit(120s)
+  tab = open_tab("/?wall=3")
+  press_keys(tab, "p shift+down s")
+  (x, y) = middle_of(tab, 5, 4, 3)
+  corner = Square { canvas: css("#wall"), x, y, side: x - middle_of(tab, 5, 3, 3).0 }
+  drawn = Color.all.map(color => {
+    click_tile(tab, 5, 4, 3)
+    tab.click("Paint {color.name}")
+    read_face(tab, corner)
+  })
+
+  expect drawn == faces("tentative tile", "-rygcbm")
+  tab.click("Keep")
+  expect [read_face(tab, corner)] == faces("tile", "m")
 }

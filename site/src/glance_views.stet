@@ -10,8 +10,8 @@ import ./glance_scene { ghost_scene, judged_scene, seen_scene, tiles_scene }
 import ./grid { Spot }
 import ./replay
 import ./scene { Scene, patch_lattice }
-import ./words { describe_block, glance_letter, glance_name }
-import ./work { Mixture }
+import ./words { color_name, describe_block, glance_letter, glance_name }
+import ./work { Mixture, slot_for }
 
 // On a narrow screen the row scrolls, so this keeps the chosen glance in its middle.
 task reveal_chosen_glance {
@@ -79,7 +79,7 @@ pub view Bench() {
   <div class="sum">
     <Term
       caption="Under {glance_name(@number - 1)}"
-      colors={describe_mixtures(it => it.before)}
+      colors={describe_tiles(:before)}
       scene={tiles_scene(game.work, game.focus, :before)}
       role={:before}
     />
@@ -93,7 +93,7 @@ pub view Bench() {
     <span aria-hidden="true">"+"</span>
     <Term
       caption="Under {glance_name(@number)}"
-      colors={describe_mixtures(it => it.now)}
+      colors={describe_tiles(:now)}
       scene={tiles_scene(game.work, game.focus, :now)}
       role={:now}
     />
@@ -109,7 +109,15 @@ pub view Bench() {
 
 fn describe_mixtures(part: fn(Mixture) -> Color?) -> Text {
   describe_block(game.work.puzzle().view, cell => {
-    part(game.work.mixture(Slot { number: game.focus.number, cell }))
+    color_name(part(game.work.mixture(Slot { number: game.focus.number, cell })))
+  })
+}
+
+fn describe_tiles(role: Role) -> Text {
+  describe_block(game.work.puzzle().view, cell => {
+    slot = slot_for(Slot { number: game.focus.number, cell }, role)
+    is_tentative = game.work.spot_of(slot) is some(spot) and game.work.is_tentative(spot)
+    color_name(game.work.color_in(slot), is_tentative: is_tentative)
   })
 }
 

@@ -17,7 +17,14 @@ pub fn Area.badge(self, side: F64) -> Area {
 }
 
 // A true tile is a glazed square, a ghost is a glow, and what's seen is a disc.
-pub type Face = blank | tile(Color) | given(Color) | note(Color) | ghost(Color) | seen(Color)
+pub type Face =
+  | blank
+  | tile(Color)
+  | given(Color)
+  | tentative(Color)
+  | note(Color)
+  | ghost(Color)
+  | seen(Color)
 
 // The chosen glance's frame is solid, the one before it is dashed, and those that move with it are
 // thin.

@@ -93,3 +93,14 @@ test "a glance that's only being held isn't supposed" {
   tab.finger_up()
   expect tab.is_visible("Glance E, not placed") and tab.is_disabled("Undo")
 }
+
+test "a screen reader is told of the tiles that a trial has painted, and of no others" {
+  tab = open_tab("/?wall=3")
+  press_keys(tab, "2 6 p shift+down s n 2")
+  expect wall_colors(tab)
+    .ends_with("; blank red red red blue; blank blue tentative red blank blank")
+  expect bench(tab)[2] == "Under glance A: red red red; blue tentative red blank"
+  tab.press("k")
+  expect wall_colors(tab).ends_with("; blank blue red blank blank")
+  expect bench(tab)[2] == "Under glance A: red red red; blue red blank"
+}

@@ -77,5 +77,6 @@ fn add_crosses(edit scene: Scene, work: Work, number: Int) {
 
 pub fn wall_face(work: Work, spot: Spot) -> Face {
   color = work.board.tiles.get(spot) else return :blank
-  if work.puzzle().given.has(spot) { :given(color) } else { :tile(color) }
+  if work.puzzle().given.has(spot) { return :given(color) }
+  if work.is_tentative(spot) { :tentative(color) } else { :tile(color) }
 }

@@ -32,13 +32,21 @@ pub fn describe_jump(jump: Spot?) -> Text {
 }
 
 // Colors in reading order, with a semicolon after each row but the last.
-pub fn describe_block(extent: Extent, color_at: fn(Spot) -> Color?) -> Text {
-  names = extent.spots().map(spot => Text(color_at(spot)?.name else "blank"))
-  names.chunks(extent.width).map(row => row.join(" ")).join("; ")
+pub fn describe_block(extent: Extent, name_at: fn(Spot) -> Text) -> Text {
+  extent.spots().map(name_at).chunks(extent.width).map(row => row.join(" ")).join("; ")
+}
+
+pub fn color_name(color: Color?, is_tentative: Bool = false) -> Text {
+  name = color?.name else "blank"
+  if is_tentative { "tentative {name}" } else { name }
 }
 
 pub fn describe_wall(work: Work) -> Text {
-  "The wall: {describe_block(work.puzzle().wall, spot => work.board.tiles.get(spot))}"
+  tiles = describe_block(work.puzzle().wall, spot => {
+    color_name(work.board.tiles.get(spot), is_tentative: work.is_tentative(spot))
+  })
+
+  "The wall: {tiles}"
 }
 
 pub fn describe_spot(spot: Spot) -> Text { "row {spot.y + 1}, column {spot.x + 1}" }

@@ -139,6 +139,12 @@ pub fn Work.is_pinned(self, slot: Slot) -> Bool {
   @spot_of(slot) is some(spot) and @puzzle().given.has(spot)
 }
 
+// Whether the tile has a color that it didn't have when the trial began.
+pub fn Work.is_tentative(self, spot: Spot) -> Bool {
+  trial = @attempt.trial else return false
+  @attempt.paint.get(spot) is some(color) and trial.paint.get(spot) != color
+}
+
 fn Work.is_painted(self, slot: Slot) -> Bool {
   @spot_of(slot) is some(spot) and @board.tiles.has(spot)
 }
