@@ -168,6 +168,10 @@ h2 { margin: 0; font-size: 1.15rem; font-weight: 500; }
 .orders { display: flex; flex-wrap: wrap; gap: 0.3rem; }
 .orders button { flex: 1 1 auto; padding-inline: 0.4rem; }
 
+@media (min-width: 52.01rem) {
+  #read-on { flex-basis: 100%; }
+}
+
 /* With nothing to offer, it takes no room. It isn't hidden, since a screen reader is listening. */
 .trial:not(:has(button)) { position: absolute; }
 

@@ -142,7 +142,8 @@ fn jump_step(puzzle: Puzzle, board: Board) -> Step? {
   none
 }
 
-fn chart_step(puzzle: Puzzle, board: Board) -> Step? {
+// The first tile that the chart can tell, in the earliest glance that has one.
+pub fn chart_step(puzzle: Puzzle, board: Board) -> Step? {
   claim if result is some(step) { is_forced(puzzle, board, step) and is_new(board, step) }
   claim if result is some(step) {
     step is :read_chart(reading) and is_readable(puzzle, board, reading)

@@ -11,6 +11,7 @@ import ./drag { Drag }
 import ./focus { Focus, cell_at, first_focus, focus_on }
 import ./grid { Spot }
 import ./hint { Hint, hint_for }
+import ./reading
 import ./store { store }
 import ./trial
 import ./work { Work }
@@ -34,6 +35,9 @@ pub var hint: Hint? = none
 
 // What's proved of a hint only holds for the attempt that it was made for.
 tested claim if @hint is some(shown) { hint_for(Work(@level, @attempt)) == shown }
+
+// How many tiles Read on has just painted, and the glances with a cross that stopped it.
+pub var last_reading: (Int, List<Int>)? = none
 
 pub live work = Work(@level, @drag?.dropped(@level.puzzle, @attempt) else @attempt)
 
@@ -96,10 +100,11 @@ fn was_overtaken() -> Bool {
   true
 }
 
-// A drag, a hint or a question is about the attempt as it was.
+// A drag, a hint, a reading or a question is about the attempt as it was.
 fn forget_passing_state() {
   @drag = none
   @hint = none
+  @last_reading = none
   ask_to_start_over.stop()
 }
 
@@ -229,6 +234,18 @@ pub fn paint(color: Color?) {
 pub fn suppose() {
   cancel_drag()
   change(trial.supposed(@work, @focus.number))
+}
+
+// If it paints up to a cross, it turns to that glance.
+pub fn read_on() {
+  cancel_drag()
+  if @attempt.trial is none or was_overtaken() { return }
+  next = reading.read_on(@level.puzzle, @attempt)
+  count = next.paint.size - @attempt.paint.size
+  change(next)
+  crossed = @work.crossed()
+  if count > 0 { choose_glance(crossed.first() else @focus.number) }
+  @last_reading = (count, crossed)
 }
 
 pub fn keep_trial() { change(trial.kept(@attempt)) }

@@ -20,6 +20,7 @@ pub type Order =
   | copy_notes
   | lift
   | suppose
+  | read_on
   | keep
   | drop
   | hint
@@ -45,6 +46,7 @@ pub const commands: List<Command<Order>> = paint_commands()
     Command { id: :copy_notes, label: "Paint in my notes", keys: "c" },
     Command { id: :lift, label: "Lift the glance off", keys: "l" },
     Command { id: :suppose, label: "Suppose that the glance belongs here", keys: "s" },
+    Command { id: :read_on, label: "Read on, in a trial", keys: "r" },
     Command { id: :keep, label: "Keep the trial", keys: "k" },
     Command { id: :drop, label: "Drop the trial", keys: "d" },
     Command { id: :hint, label: "Ask for a hint, or follow it", keys: "h" },
@@ -95,6 +97,7 @@ pub fn press(event: KeyEvent) {
     :copy_notes => game.copy_notes()
     :lift => game.lift_glance()
     :suppose => game.suppose()
+    :read_on => game.read_on()
     :keep => game.keep_trial()
     :drop => game.drop_trial()
     :hint => game.take_hint()

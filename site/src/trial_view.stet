@@ -7,15 +7,33 @@ import ./words
 pub view TrialPanel() {
   live is_open = game.work.attempt.trial is not none
 
+  fn suppose() {
+    game.suppose()
+    Window.focus("read-on")
+  }
+
   <div class="trial" class.is-open={@is_open} role="group" aria-label="Trial" tabindex="-1">
     if @is_open {
       <div class="orders">
+        <button
+          id="read-on"
+          class="primary"
+          title="Paint what the chart tells"
+          on.click={game.read_on()}
+        >
+          "Read on"
+        </button>
         <button title="Keep the trial's work" on.click={game.keep_trial()}>"Keep"</button>
         <button title="Put everything back" on.click={game.drop_trial()}>"Drop"</button>
       </div>
     } else if can_suppose(game.work, game.focus.number) {
-      <button title="Begin a trial of this place" on.click={game.suppose()}>"Suppose"</button>
+      <button title="Begin a trial of this place" on.click={suppose()}>"Suppose"</button>
     }
-    <p id="trial" role="status">{words.describe_trial(game.work) else ""}</p>
+    <p id="trial" role="status">
+      {words.describe_trial(game.work) else ""}
+      if @is_open and game.last_reading is some((count, crossed)) {
+        " {words.describe_reading(count, crossed)}"
+      }
+    </p>
   </div>
 }

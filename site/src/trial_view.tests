@@ -52,6 +52,10 @@ test "a trial holds its glances, has no hints, and is dropped from another tab a
   click_tile(tab, 7, 0, 0)
   tab.click("Paint red")
   expect tab.is_visible("Glance A, has a clash") and tab.is_visible("Glance B, has a clash")
+  crossed = wall_colors(tab)
+  tab.click("Read on")
+  expect wall_colors(tab) == crossed
+  expect trial_status(tab).ends_with("Read on painted nothing. Glances A and B have crosses.")
   click_tile(tab, 7, 0, 1)
   tab.click("Erase")
   choose_glance(tab, 'F')
@@ -103,4 +107,82 @@ test "a screen reader is told of the tiles that a trial has painted, and of no o
   tab.press("k")
   expect wall_colors(tab).ends_with("; blank blue red blank blank")
   expect bench(tab)[2] == "Under glance A: red red red; blue red blank"
+}
+
+// The wall in initials, with capitals for tentative tiles, a dash for gray and a dot for a blank.
+fn sketch(tab: BrowserTab) -> Text {
+  var letters = "", is_tentative = false
+  for word in wall_colors(tab).words() {
+    initial = if word.starts_with("blank") {
+      "."
+    } else if word.starts_with("gray") {
+      "-"
+    } else {
+      word.first_bytes(1)
+    }
+
+    if word != "tentative" {
+      letters.add(if is_tentative { initial.upper_ascii() } else { initial })
+    }
+
+    if word.ends_with(";") { letters.add(" ") }
+    is_tentative = word == "tentative"
+  }
+
+  letters
+}
+
+test "reading on from a wrong place stops at the first cross" {
+  tab = wall_9_with_c_in(5)
+  expect tab.count(css(".is-clashing")) == 0 and not tab.is_visible("Read on")
+  tab.press("r")
+  expect wall_colors(tab) == begun
+  tab.click("Suppose")
+  expect tab.is_focused("Read on")
+  tab.click("Read on")
+  expect sketch(tab) == "cyy.... cyb.... ryy.... ccy.YYY bby.Y.. bbb...."
+  expect trial_status(tab)
+    == "Supposing glance C at row 4, column 5. Read on painted 4 tiles. Glance D has a cross."
+  expect tab.attribute("Glance D, has a clash", "aria-pressed") == "true"
+  stored = tab.stored(:local, "progress")
+  tab.click("Read on")
+  expect tab.stored(:local, "progress") == stored
+  expect trial_status(tab).ends_with("5. Read on painted nothing. Glance D has a cross.")
+}
+
+test "reading on from the right place is one move, and Keep makes its tiles ordinary" {
+  tab = wall_9_with_c_in(4)
+  press_keys(tab, "s r")
+  read = "cyyY... cybY... ryyY... ccyYYY. bbyYYY. bbbBBB."
+  expect sketch(tab) == read
+  expect trial_status(tab).ends_with("Read on painted 12 tiles. Nothing is left to read.")
+  expect tab.count(css(".is-explained")) == 4 and tab.is_visible("Glance E, not placed")
+  tab.click("Undo")
+  expect wall_colors(tab) == begun and trial_status(tab) == "Supposing glance C at row 4, column 4."
+  tab.click("Redo")
+  expect sketch(tab) == read
+  tab.click("Keep")
+  expect sketch(tab) == read.lower_ascii() and trial_status(tab) == ""
+  tab.click("Hint")
+  expect hint_shown(tab) == "Glance E has only one place where nothing clashes."
+}
+
+test "solving the wall ends the trial, and one Undo opens it again" {
+  tab = open_after_hints("3", 12)
+  put_glance(tab, 'E', 3, 1)
+  press_keys(tab, "s r")
+  expect sketch(tab) == "crcrc rmrrr brrrb bbrbb" and tab.is_visible("Heart")
+  tab.click("Undo")
+  expect sketch(tab) == "crcrc rmrrr .rrrb .brbb"
+  expect trial_status(tab) == "Supposing glance E at row 3, column 1."
+}
+
+test "wall 12's first unknown jump is read on for 28 tiles" {
+  tab = open_after_hints("12", 6)
+  put_glance(tab, 'D', 1, 2)
+  press_keys(tab, "s r")
+  expect trial_status(tab).ends_with("Read on painted 28 tiles. Nothing is left to read.")
+  rows = sketch(tab).lower_ascii().words().list().map(row => Text(row))
+  expect rows[2] == "crmymrc" and rows[6] == "......."
+  expect tab.count(css(".is-clashing")) == 0 and tab.is_visible("Glance G, not placed")
 }

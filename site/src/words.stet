@@ -76,6 +76,19 @@ pub fn describe_trial(work: Work) -> Text? {
   "Supposing {glance_name(number)} at {describe_spot(work.board.places[number])}."
 }
 
+// What Read on did, and why it stopped.
+pub fn describe_reading(count: Int, crossed: [Int]) -> Text {
+  tiles = if count == 0 { "nothing" } else { count.with_noun("tile", "tiles") }
+  letters = crossed.map(glance_letter)
+  reason = match letters {
+    [] => "Nothing is left to read."
+    [only] => "Glance {only} has a cross."
+    [.., last] => "Glances {letters[..letters.size - 1].join(", ")} and {last} have crosses."
+  }
+
+  "Read on painted {tiles}. {reason}"
+}
+
 pub fn describe_chart(lit: Lit) -> Text {
   entries = match lit {
     :nothing => return "The mixing chart"

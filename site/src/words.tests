@@ -33,3 +33,9 @@ test "the chart's lit row and column are spoken as they're drawn" {
   expect describe_chart(:column(:red))
     == "The mixing chart, where it's lit: after gray it looks red, after red it looks gray, after yellow it looks magenta, after green it looks cyan, after cyan it looks green, after blue it looks blue, after magenta it looks yellow"
 }
+
+test describe_reading {
+  12, []       => "Read on painted 12 tiles. Nothing is left to read."
+  1, [4]       => "Read on painted 1 tile. Glance D has a cross."
+  0, [1, 2, 5] => "Read on painted nothing. Glances A, B and E have crosses."
+}

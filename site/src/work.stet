@@ -135,6 +135,11 @@ pub fn Work.standing(self, number: Int) -> Standing {
   if is_on_wall { :explained } else { :open }
 }
 
+// The glances whose cards have a cross.
+pub fn Work.crossed(self) -> List<Int> {
+  @puzzle().seen_glances().filter(number => @standing(number) == :clashing)
+}
+
 pub fn Work.is_pinned(self, slot: Slot) -> Bool {
   @spot_of(slot) is some(spot) and @puzzle().given.has(spot)
 }
