@@ -163,7 +163,7 @@ h2 { margin: 0; font-size: 1.15rem; font-weight: 500; }
 .coach p { margin: 0; line-height: 1.45; }
 
 .trial { display: grid; font-size: 0.875rem; color: var(--lamp); }
-.trial:focus { outline: none; }
+.trial:focus, .marks:focus { outline: none; }
 .trial.is-open { gap: 0.4rem; padding: 0.45rem; border: 1px dashed var(--lamp); border-radius: 12px; }
 .orders { display: flex; flex-wrap: wrap; gap: 0.3rem; }
 .orders button { flex: 1 1 auto; padding-inline: 0.4rem; }
@@ -172,8 +172,11 @@ h2 { margin: 0; font-size: 1.15rem; font-weight: 500; }
   #read-on { flex-basis: 100%; }
 }
 
-/* With nothing to offer, it takes no room. It isn't hidden, since a screen reader is listening. */
-.trial:not(:has(button)) { position: absolute; }
+.marks { display: flex; flex-wrap: wrap; align-items: center; gap: 0.3rem; font-size: 0.875rem; }
+.marks p { flex: 1 1 12rem; color: var(--lamp); }
+
+/* With nothing to say, these take no room. They aren't hidden, since a screen reader is listening. */
+.trial:not(:has(button)), .marks:has(p:empty) { position: absolute; }
 
 .sum {
   grid-column: 1 / -1;

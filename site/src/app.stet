@@ -8,7 +8,7 @@ import ./game
 import ./glance_views { Bench, Glances }
 import ./help { Help }
 import ./keys
-import ./trial_view { TrialPanel }
+import ./trial_view { Marks, TrialPanel }
 import ./wall_view { Palette, Toolbar, Wall, Whereabouts }
 
 // No button or key starts over unless the player has just agreed to it.
@@ -47,7 +47,7 @@ view Page() {
         <section class="desk" aria-label="The chosen glance">
           <Bench/>
           <Chart/>
-          <div class="coach"><TrialPanel/><Lesson/><Advice/><Hints/></div>
+          <div class="coach"><TrialPanel/><Marks/><Lesson/><Advice/><Hints/></div>
         </section>
       }
     </main>

@@ -7,6 +7,8 @@ import ./drawing {
 import ./faces { draw_face, hue }
 import ./scene { Area, Line, Mark }
 
+const amber = "#ffc46b"
+
 pub fn draw(pen: Pen, mark: Mark) {
   area = mark.area
   match mark.shape {
@@ -25,6 +27,7 @@ pub fn draw(pen: Pen, mark: Mark) {
     }
     :tick => within(pen, area, () => draw_tick(pen))
     :cross => within(pen, area, () => draw_cross(pen))
+    :ruled_out => within(pen, area, () => draw_ruled_out(pen))
     :frame(line) => draw_frame(pen, area, line)
     :tag(text, line) => draw_tag(pen, area, text, line)
     :caption(text) => write(pen, area, text, "13px", "#aca5bb")
@@ -77,6 +80,19 @@ fn draw_cross(pen: Pen) {
     trace_line(pen, [(-17.0, -17.0 * slope), (17.0, 17.0 * slope)])
     stroke(pen, "#c4231b", 14.0)
   }
+}
+
+// A barred ring in the corner of a frame. It's amber, like all that's about an unknown jump.
+fn draw_ruled_out(pen: Pen) {
+  trace_line(pen, [(-50.0, 75.0), (-50.0, -50.0), (75.0, -50.0)])
+  stroke(pen, ink, 22.0)
+  stroke(pen, amber, 10.0)
+  trace_circle(pen, 0.0, 0.0, 48.0)
+  fill(pen, ink)
+  trace_circle(pen, 0.0, 0.0, 33.0)
+  stroke(pen, amber, 13.0)
+  trace_line(pen, [(-22.0, 22.0), (22.0, -22.0)])
+  stroke(pen, amber, 13.0)
 }
 
 fn draw_frame(pen: Pen, area: Area, line: Line) {

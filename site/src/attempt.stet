@@ -15,9 +15,14 @@ pub data Attempt {
   landings: Map<Int, Spot> = Map(),
   notes: Map<Slot, Color> = Map(),
   trial: Trial? = none,
+  marks: List<Landing> = [],
 }
 
-// A trial of the place of glance `number`. The rest is the work as it was at Suppose.
+// A place for a run, given as that of its first glance. A mark is one that's been ruled out.
+pub data Landing { first: Int, place: Spot }
+
+// A trial of the place of glance `number`. The rest is the work as it was at Suppose, but for the
+// marks, which can't change in a trial.
 pub data Trial {
   number: Int,
   paint: Map<Spot, Color>,
@@ -27,6 +32,7 @@ pub data Trial {
 
 pub Slot is Json
 pub Trial is Json
+pub Landing is Json
 pub Attempt is Json
 
 // The puzzle's clues, with the player's work added.
@@ -125,7 +131,7 @@ pub fn Attempt.lift(edit self, puzzle: Puzzle, number: Int) {
 pub fn Attempt.suits(self, puzzle: Puzzle) -> Bool {
   claim result == @is_in_bounds(puzzle)
 
-  if not @stays_on_wall(puzzle) { return false }
+  if not @stays_on_wall(puzzle) or not @marks.all(mark => mark.suits(puzzle)) { return false }
   trial = @trial else return true
   if not (0 <= trial.number < puzzle.glances.size) { return false }
   first = run_of(puzzle, trial.number).first
@@ -133,6 +139,14 @@ pub fn Attempt.suits(self, puzzle: Puzzle) -> Bool {
     and @landings.has(first)
     and @landings.get(first) == trial.landings.get(first)
     and trial.beginning().stays_on_wall(puzzle)
+}
+
+fn Landing.suits(self, puzzle: Puzzle) -> Bool {
+  claim result == @is_in_bounds(puzzle)
+
+  if not (0 < @first < puzzle.glances.size and puzzle.room().has(@place)) { return false }
+  run = run_of(puzzle, @first)
+  run.first == @first and run.offsets.all((_, away) => puzzle.room().has(@place.plus(away)))
 }
 
 // The tiles, places and notes that a trial began with.
@@ -247,6 +261,7 @@ pub spec fn has_room(puzzle: Puzzle, number: Int, anchor: Spot) -> Bool {
 // was.
 pub spec fn Attempt.is_in_bounds(self, puzzle: Puzzle) -> Bool {
   @is_on_wall(puzzle)
+    and (every mark in @marks { mark.is_in_bounds(puzzle) })
     and (if @trial is some(trial) {
       first = leader(puzzle, trial.number)
       0 <= trial.number < puzzle.glances.size
@@ -255,6 +270,12 @@ pub spec fn Attempt.is_in_bounds(self, puzzle: Puzzle) -> Bool {
         and @landings.get(first) == trial.landings.get(first)
         and trial.beginning().is_on_wall(puzzle)
     })
+}
+
+pub spec fn Landing.is_in_bounds(self, puzzle: Puzzle) -> Bool {
+  0 < @first < puzzle.glances.size
+    and leader(puzzle, @first) == @first
+    and has_room_for_run(puzzle, @first, @place)
 }
 
 // No paint, note or glance is off the wall or out of its frame.

@@ -1,7 +1,10 @@
 import json
 import test_tabs { BrowserTab, css, open_blank_tab, open_tab }
 import ./attempt { Attempt }
-import ./player { click_tile, solve_by_hints, start_over, wall_colors }
+import ./player {
+  choose_glance, click_tile, open_after_hints, press_keys, put_glance, solve_by_hints, start_over,
+  wall_colors,
+}
 import ./progress { Progress }
 import ./samples { tiles }
 
@@ -180,4 +183,27 @@ test "a patchwork that couldn't be saved is listed, and is saved with a move on 
   second.click("Paint red")
   first.click("Paint red")
   expect listed(second) == ["Small patchwork 6 1 tile painted", "Small patchwork 5 1 tile painted"]
+}
+
+test "a trial's tiles are counted, and Start over takes the marks" {
+  tab = open_after_hints("small-7", 6)
+  put_glance(tab, 'E', 1, 2)
+  press_keys(tab, "s r")
+  expect listed(tab) == ["Small patchwork 7 10 tiles painted"]
+  tab.click("Rule out")
+  expect listed(tab) == ["Small patchwork 7 6 tiles painted"] and tab.is_visible("Clear marks")
+  start_over(tab)
+  choose_glance(tab, 'E')
+  expect listed(tab).is_empty() and not tab.is_visible("Clear marks")
+}
+
+test "a mark alone makes a patchwork unfinished, and Start over takes an open trial too" {
+  tab = open_tab("/?wall=small-7")
+  put_glance(tab, 'E', 1, 2)
+  press_keys(tab, "s x")
+  expect listed(tab) == ["Small patchwork 7 0 tiles painted"]
+  press_keys(tab, "shift+down s")
+  expect tab.is_visible("Drop")
+  start_over(tab)
+  expect has_no_work(tab) and not tab.is_visible("Drop")
 }

@@ -139,7 +139,7 @@ pub action ask_to_start_over() {
   if @attempt == (Attempt {}) or was_overtaken() { return }
   has_agreed = await dialog.confirm(
     "Start over on {@wall.label()}?",
-    detail: "This clears your tiles, your notes, any trial and the glances that you've placed. Undo brings them back, until you reload or leave this wall.",
+    detail: "This clears your tiles, your notes, your marks, any trial and the glances that you've placed. Undo brings them back, until you reload or leave this wall.",
     accept: "Clear my work",
     decline: "Keep my work",
     is_destructive: true,
@@ -251,6 +251,19 @@ pub fn read_on() {
 pub fn keep_trial() { change(trial.kept(@attempt)) }
 
 pub fn drop_trial() { change(trial.dropped(@attempt)) }
+
+// It turns to the supposed glance, so that the new mark shows.
+pub fn rule_out() {
+  cancel_drag()
+  number = @attempt.trial?.number else return
+  change(trial.ruled_out(@work))
+  choose_glance(number)
+}
+
+pub fn clear_marks() {
+  cancel_drag()
+  change(trial.unmarked(@work, @focus.number))
+}
 
 // Asks for a hint, or follows the one that's showing.
 pub fn take_hint() {

@@ -1,6 +1,6 @@
 import json
 import test_tabs { css, open_blank_tab, open_tab }
-import ./player { drag_tile, wall_colors }
+import ./player { drag_tile, press_keys, trial_status, wall_colors }
 import ./progress { Progress }
 import ./samples { tiles }
 
@@ -93,6 +93,18 @@ test "no move replaces saved work that the player hasn't seen" {
 
   expect tab.stored(:local, "progress") == theirs
   expect wall_colors(tab).ends_with("; blank blank blank blank blue") and tab.is_disabled("Undo")
+}
+
+test "nor does a trial's command, or clearing marks" {
+  set_time_limit(120s)
+  (earlier, key) = each(("", "s"), ("", "m"), ("s", "r"), ("s", "k"), ("s", "d"), ("s", "x"))
+  tab = open_tab("/?wall=3")
+  press_keys(tab, "p shift+down s x shift+down {earlier}")
+  theirs = `{"attempts":{"3":{"paint":[[{"x":4,"y":3},"blue"]]}}}`
+  tab.store(:local, "progress", theirs, is_heard: false)
+  tab.press(key)
+  expect tab.is_visible("Another tab had changed this wall, so that move wasn't made.")
+  expect tab.stored(:local, "progress") == theirs and trial_status(tab) == ""
 }
 
 test "a hint goes away when another tab changes the wall" {

@@ -23,6 +23,8 @@ pub type Order =
   | read_on
   | keep
   | drop
+  | rule_out
+  | clear_marks
   | hint
   | undo
   | redo
@@ -49,6 +51,8 @@ pub const commands: List<Command<Order>> = paint_commands()
     Command { id: :read_on, label: "Read on, in a trial", keys: "r" },
     Command { id: :keep, label: "Keep the trial", keys: "k" },
     Command { id: :drop, label: "Drop the trial", keys: "d" },
+    Command { id: :rule_out, label: "Rule out the trial's place", keys: "x" },
+    Command { id: :clear_marks, label: "Clear the glance's marks", keys: "m" },
     Command { id: :hint, label: "Ask for a hint, or follow it", keys: "h" },
   ]
   + history_commands
@@ -100,6 +104,8 @@ pub fn press(event: KeyEvent) {
     :read_on => game.read_on()
     :keep => game.keep_trial()
     :drop => game.drop_trial()
+    :rule_out => game.rule_out()
+    :clear_marks => game.clear_marks()
     :hint => game.take_hint()
     :undo => game.undo_move()
     :redo => game.redo_move()

@@ -16,6 +16,9 @@ pub fn Area.badge(self, side: F64) -> Area {
   Area { x: @x + @width - side, y: @y + @height - side, width: side, height: side }
 }
 
+// A small square in the top left corner.
+pub fn Area.corner(self, side: F64) -> Area { Area { ..self, width: side, height: side } }
+
 // A true tile is a glazed square, a ghost is a glow, and what's seen is a disc.
 pub type Face =
   | blank
@@ -39,6 +42,7 @@ pub type Shape =
   | band
   | tick
   | cross
+  | ruled_out
   | frame(Line)
   | tag(Text, Line)
   | caption(Text)

@@ -62,3 +62,38 @@ test "a saved trial that no play could leave doesn't suit its wall" {
 
   expect not Attempt { ..work.attempt, trial: damaged }.suits(work.puzzle())
 }
+
+fn ruling_out(work: Work, number: Int, row: Int, column: Int) -> Work {
+  Work(work.level, ruled_out(supposing(with_glance_at(work, number, row, column), number)))
+}
+
+test "ruling out drops the trial, lifts its run, and marks the place once for the whole run" {
+  begun = after_hints(:exhibit(9), 9)
+  tried = with_glance_at(supposing(with_glance_at(begun, 3, 4, 5), 3), 5, 1, 5)
+  work = Work(begun.level, ruled_out(Work(begun.level, tried.with_tile(at(0, 0), :red))))
+  expect Attempt { ..work.attempt, marks: [] } == begun.attempt
+  expect [2, 3, 4, 5].map(number => marked_places(work, number)) == [[], [at(4, 3)], [at(2, 0)], []]
+  expect ruling_out(work, 4, 1, 3).attempt == work.attempt
+  expect ruled_out(placed_c()) == placed_c().attempt
+}
+
+test "marks are cleared for one run at a time, and never in a trial" {
+  work = ruling_out(ruling_out(ruling_out(placed_c(), 3, 4, 5), 5, 1, 1), 3, 4, 4)
+  expect unmarked(work, each(3, 4)).marks == [Landing { first: 5, place: at(0, 0) }]
+  on_trial = supposing(with_glance_at(work, 5, 1, 5), 5)
+  expect unmarked(on_trial, 3) == on_trial.attempt
+  expect dropped(on_trial.attempt).marks == work.attempt.marks
+}
+
+test "a saved mark that no play could leave doesn't suit its wall" {
+  (first, place) = each(
+    (0, at(0, 0)),
+    (1, at(0, 0)),
+    (4, at(2, 0)),
+    (99, at(0, 0)),
+    (3, at(0, 0)),
+    (3, at(Int.min_value(), 0)),
+  )
+
+  expect not Attempt { marks: [Landing { first, place }] }.suits(placed_c().puzzle())
+}

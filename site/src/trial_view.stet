@@ -25,6 +25,9 @@ pub view TrialPanel() {
         </button>
         <button title="Keep the trial's work" on.click={game.keep_trial()}>"Keep"</button>
         <button title="Put everything back" on.click={game.drop_trial()}>"Drop"</button>
+        <button title="Put everything back, and mark this place" on.click={game.rule_out()}>
+          "Rule out"
+        </button>
       </div>
     } else if can_suppose(game.work, game.focus.number) {
       <button title="Begin a trial of this place" on.click={suppose()}>"Suppose"</button>
@@ -35,5 +38,16 @@ pub view TrialPanel() {
         " {words.describe_reading(count, crossed)}"
       }
     </p>
+  </div>
+}
+
+pub view Marks() {
+  live listed = words.describe_marks(game.work, game.focus.number)
+
+  <div class="marks" tabindex="-1">
+    <p id="marks" role="status">{@listed else ""}</p>
+    if @listed is not none and game.work.attempt.trial is none {
+      <button class="small" on.click={game.clear_marks()}>"Clear marks"</button>
+    }
   </div>
 }

@@ -77,6 +77,7 @@ test "a trial holds its glances, has no hints, and is dropped from another tab a
     expect not bench(either)[2].contains("green")
     choose_glance(either, 'C')
     expect whereabouts(either).starts_with("Glance C is at row 4, column 4. Drag")
+    expect marks_listed(either) == ""
   }
 
   second.click("Undo")
@@ -132,7 +133,20 @@ fn sketch(tab: BrowserTab) -> Text {
   letters
 }
 
-test "reading on from a wrong place stops at the first cross" {
+fn marks_listed(tab: BrowserTab) -> Text { tab.texts(css("#marks")).join("") }
+
+// The rows and columns of wall 9's tiles that have a mark drawn in their top left corner.
+fn marks_drawn(tab: BrowserTab) -> List<(Int, Int)> {
+  scale = tab.bounding_box(css("#wall")).width / 560.0
+  List.filled_by(20, i => (i / 5 + 1, i % 5 + 1)).filter(((row, column)) => {
+    (x, y) = (41.0 + F64(column - 1) * 516.0 / 7.0, 41.0 + F64(row - 1) * 516.0 / 7.0)
+    bar = tab.color_at(css("#wall"), x * scale, y * scale)
+    (bar.r, bar.g, bar.b) == (255, 196, 107)
+  })
+}
+
+test "reading on from a wrong place stops at the first cross, and ruling it out leaves a mark" {
+  set_time_limit(120s)
   tab = wall_9_with_c_in(5)
   expect tab.count(css(".is-clashing")) == 0 and not tab.is_visible("Read on")
   tab.press("r")
@@ -148,6 +162,17 @@ test "reading on from a wrong place stops at the first cross" {
   tab.click("Read on")
   expect tab.stored(:local, "progress") == stored
   expect trial_status(tab).ends_with("5. Read on painted nothing. Glance D has a cross.")
+
+  tab.click("Rule out")
+  expect wall_colors(tab) == begun and tab.is_visible("Glance C, not placed")
+  expect marks_listed(tab) == "Ruled out for glance C: row 4, column 5."
+  expect marks_drawn(tab) == [(4, 5)]
+  choose_glance(tab, 'E')
+  expect marks_listed(tab) == "" and marks_drawn(tab).is_empty()
+  tab.reload()
+  choose_glance(tab, 'D')
+  expect marks_listed(tab) == "Ruled out for glance D: row 1, column 3."
+  expect marks_drawn(tab) == [(1, 3)]
 }
 
 test "reading on from the right place is one move, and Keep makes its tiles ordinary" {
@@ -185,4 +210,19 @@ test "wall 12's first unknown jump is read on for 28 tiles" {
   rows = sketch(tab).lower_ascii().words().list().map(row => Text(row))
   expect rows[2] == "crmymrc" and rows[6] == "......."
   expect tab.count(css(".is-clashing")) == 0 and tab.is_visible("Glance G, not placed")
+}
+
+test "marks are cleared in one move, but not in a trial" {
+  tab = wall_9_with_c_in(5)
+  press_keys(tab, "s x")
+  put_glance(tab, 'C', 4, 3)
+  press_keys(tab, "s m")
+  expect marks_listed(tab).ends_with(": row 4, column 5.") and not tab.is_visible("Clear marks")
+  tab.press("x")
+  both = "Ruled out for glance C: row 4, column 3; row 4, column 5."
+  expect marks_listed(tab) == both
+  if each(true, false) { tab.click("Clear marks") } else { tab.press("m") }
+  expect marks_listed(tab) == ""
+  tab.click("Undo")
+  expect marks_listed(tab) == both
 }

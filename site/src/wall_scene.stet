@@ -3,6 +3,7 @@ import ./attempt { run_of }
 import ./focus { Focus }
 import ./grid { Extent, Spot }
 import ./scene { Area, Face, Lattice, Line, Point, Scene }
+import ./trial { marked_places }
 import ./words { glance_letter }
 import ./work { Work }
 
@@ -43,6 +44,10 @@ pub fn wall_scene(work: Work, focus: Focus) -> Scene {
 
   for (number, line) in frames {
     add_tag(edit scene, frame_of(work, number) else continue, number, line)
+  }
+
+  for place in marked_places(work, focus.number) {
+    scene.add(:ruled_out, wall_lattice(wall).square(place).grown(-5.0).corner(28.0))
   }
 
   for number in moving { add_crosses(edit scene, work, number) }

@@ -7,6 +7,7 @@ import ./focus { Focus }
 import ./grid { Extent, Spot }
 import ./hint { Hint }
 import ./puzzle { Puzzle }
+import ./trial { marked_places }
 import ./work { Mixture, Work }
 
 pub fn glance_letter(number: Int) -> Text {
@@ -74,6 +75,12 @@ pub fn whereabouts(work: Work, number: Int) -> Text {
 pub fn describe_trial(work: Work) -> Text? {
   number = (try work.attempt.trial).number
   "Supposing {glance_name(number)} at {describe_spot(work.board.places[number])}."
+}
+
+pub fn describe_marks(work: Work, number: Int) -> Text? {
+  places = marked_places(work, number).sorted_by(place => (place.y, place.x))
+  if places.is_empty() { return none }
+  "Ruled out for {glance_name(number)}: {places.map(describe_spot).join("; ")}."
 }
 
 // What Read on did, and why it stopped.
