@@ -1,7 +1,7 @@
 // A hint points out a mistake if there is one, and otherwise the easiest step that's left. There
 // are none in a trial, since they'd say whether it's right.
 import ./attempt {
-  Attempt, Slot, has_room, has_room_for_run, leader, offset_in_run, runs_are_rigid,
+  Attempt, Landing, Slot, has_room, has_room_for_run, leader, offset_in_run, runs_are_rigid,
 }
 import ./deduce { Depth, Reading, clashes_elsewhere, is_readable, next_step }
 import ./focus { Focus, focus_on }
@@ -15,6 +15,7 @@ pub type Hint =
   | wrong_place(number: Int)
   | wrong_tile(Spot)
   | wrong_note(Slot)
+  | wrong_mark(Landing)
   | loose_notes(number: Int)
   | reading(Reading)
   | landing(number: Int, place: Spot, depth: Depth)
@@ -33,6 +34,7 @@ pub fn hint_for(work: Work) -> Hint? {
   if work.attempt.trial is not none { return none }
   if wrong_on_wall(work) is some(hint) { return hint }
   if wrong_note(work) is some(slot) { return :wrong_note(slot) }
+  if wrong_mark(work) is some(mark) { return :wrong_mark(mark) }
   if glance_with_loose_notes(work) is some(number) { return :loose_notes(number) }
 
   for depth in Depth.all {
@@ -57,6 +59,8 @@ spec fn is_truthful(hint: Hint, work: Work) -> Bool {
       board.places.has(number) and board.places.get(number) != answer.places.get(number)
     :wrong_tile(spot) => board.tiles.has(spot) and board.tiles.get(spot) != answer.tiles.get(spot)
     :wrong_note(slot) => work.attempt.notes.has(slot) and not work.shows_the_truth(slot)
+    :wrong_mark(mark) =>
+      work.attempt.marks.has(mark) and answer.places.get(mark.first) == mark.place
     :loose_notes(number) => board.places.has(number) and has_no_mistake(work)
     :reading(reading) =>
       not board.tiles.has(reading.spot) and answer.tiles.get(reading.spot) == reading.color
@@ -114,6 +118,11 @@ fn wrong_note(work: Work) -> Slot? {
   })
 }
 
+// A mark is wrong if it rules out the true place.
+fn wrong_mark(work: Work) -> Landing? {
+  work.attempt.marks.first_where(mark => work.level.answer.places.get(mark.first) == mark.place)
+}
+
 fn glance_with_loose_notes(work: Work) -> Int? {
   claim if result is some(number) { work.board.places.has(number) }
 
@@ -124,6 +133,7 @@ fn glance_with_loose_notes(work: Work) -> Int? {
 pub fn Hint.focus(self, work: Work, present: Focus) -> Focus {
   match self {
     :wrong_place(number) | :loose_notes(number) | :landing(number, _, _) => focus_on(work, number)
+    :wrong_mark(mark) => focus_on(work, mark.first)
     :wrong_tile(spot) => present.at_tile(work, spot)
     :wrong_note(slot) => Focus { number: slot.number, cursor: :in_glance(slot.cell, :now) }
     :reading(reading) => Focus {
@@ -148,6 +158,7 @@ pub fn Hint.followed(self, work: Work) -> Attempt {
     :wrong_place(number) => attempt.lift(work.puzzle(), number)
     :wrong_tile(spot) => attempt = work.with_tile(spot, none)
     :wrong_note(slot) => attempt.notes.swap_remove(slot)
+    :wrong_mark(mark) => attempt.marks.retain(other => other != mark)
     :loose_notes(number) => attempt = work.with_notes_copied(number)
     :reading(reading) => attempt = work.with_tile(reading.spot, reading.color)
     :landing(number, place, _) => attempt.land(work.puzzle(), number, place)
@@ -182,6 +193,7 @@ spec fn is_carried_out(hint: Hint, work: Work, attempt: Attempt, next: Board) ->
     :wrong_place(number) => not next.places.has(number)
     :wrong_tile(spot) => not next.tiles.has(spot)
     :wrong_note(slot) => not attempt.notes.has(slot)
+    :wrong_mark(mark) => not attempt.marks.has(mark)
     :loose_notes(number) => every slot, _ in work.attempt.notes {
       if leader(puzzle, slot.number) == leader(puzzle, number) {
         work.spot_of(slot) is some(spot) and next.tiles.has(spot)

@@ -1,5 +1,6 @@
 import ./catalog { ExhibitNumber, WallId }
 import ./samples { Scribble, at, landed, painted, sample_work, scribbled }
+import ./trial { marked_places, ruled_out, supposed }
 
 test "a mistake comes before a step" {
   work = sample_work()
@@ -25,20 +26,42 @@ test "erasing a wrong tile leaves the right note that it hid" {
   expect hint_for(work)?.followed(work) == landed(noted, 1)
 }
 
+test "a mark on the true place comes after the other mistakes, and before any step" {
+  (right, wrong) = (Landing { first: 2, place: at(0, 0) }, Landing { first: 2, place: at(1, 0) })
+  slot = Slot { number: 2, cell: at(1, 0) }
+  work = sample_work(Attempt { marks: [right, wrong] })
+  expect hint_for(sample_work(landed(work.attempt, 0))) == :wrong_place(2)
+  expect hint_for(sample_work(work.with_tile(at(3, 1), :blue))) == :wrong_tile(at(3, 1))
+  expect hint_for(sample_work(work.with_slot(slot, :red))) == :wrong_note(slot)
+  expect hint_for(sample_work(landed(work.with_slot(slot, :green), 1))) == :wrong_mark(wrong)
+  expect hint_for(work)?.followed(work) == Attempt { marks: [right] }
+  expect hint_for(sample_work(Attempt { marks: [right] })) == hint_for(sample_work())
+}
+
 // Whether the cursor is on what the hint speaks of.
 fn points_at(focus: Focus, hint: Hint, work: Work) -> Bool {
   match hint {
     :wrong_place(number) | :loose_notes(number) | :landing(number, _, _) => focus.number == number
+    :wrong_mark(mark) => marked_places(work, focus.number).has(mark.place)
     :wrong_tile(spot) => focus.spot(work) == spot
     :wrong_note(slot) => not focus.painted(work, none).notes.has(slot)
     :reading(reading) => focus.number == reading.number and focus.spot(work) == reading.spot
   }
 }
 
-test "hints finish any wall, from any mess" (wall: WallId, scribbles: List<Scribble>) {
+test "hints finish any wall, from any mess" (
+  wall: WallId,
+  scribbles: List<Scribble>,
+  marked: List<u8>,
+) {
   level = wall.level()
   var work = Work(level, Attempt {})
   for scribble in scribbles { work = Work(level, scribbled(work, scribble)) }
+  for number in marked {
+    work =
+      Work(level, ruled_out(Work(level, supposed(work, Int(number) % level.puzzle.glances.size))))
+  }
+
   expect work.attempt.suits(level.puzzle)
   for _ in 0..300 {
     hint = hint_for(work) else break

@@ -1,4 +1,5 @@
 import test_tabs { BrowserTab, css, open_tab }
+import ./catalog { WallId }
 import ./player {
   bench, choose_glance, click_tile, drag_tile, hint_shown, middle_of, open_after_hints, press_keys,
   put_glance, trial_status, wall_colors, whereabouts,
@@ -225,4 +226,31 @@ test "marks are cleared in one move, but not in a trial" {
   expect marks_listed(tab) == ""
   tab.click("Undo")
   expect marks_listed(tab) == both
+}
+
+test "a hint removes just the mark that's on the true place, which blocks nothing" {
+  set_time_limit(120s)
+  tab = wall_9_with_c_in(5)
+  press_keys(tab, "s x")
+  put_glance(tab, 'C', 4, 4)
+  press_keys(tab, "s x n n h")
+  expect hint_shown(tab) == "The mark for glance C at row 4, column 4 is wrong."
+  tab.click("Remove it")
+  expect marks_drawn(tab) == [(4, 5)] and wall_colors(tab) == begun
+  tab.click("Undo")
+  expect marks_drawn(tab) == [(4, 4), (4, 5)]
+
+  // The wall is finished by hand, with the wrong mark still on it.
+  for (number, place) in WallId.exhibit(9).level().answer.places.into_list()[3..] {
+    put_glance(tab, u8(Int('A') + number - 1), place.y + 1, place.x + 1)
+  }
+
+  for y, row in "yccc yccg yccy yyyy yyyb bbbb".words().list() {
+    for x, initial in row.bytes {
+      click_tile(tab, 7, x + 3, y)
+      tab.press("{("-rygcbm".find(initial) else panic("it's a color")) + 1}")
+    }
+  }
+
+  expect tab.is_visible("Duck")
 }

@@ -161,6 +161,10 @@ pub fn describe_hint(hint: Hint) -> (Text, Text) {
       "The note at {describe_spot(slot.cell)} of {glance_name(slot.number)} is the wrong color.",
       "Erase it",
     )
+    :wrong_mark(mark) => (
+      "The mark for {glance_name(mark.first)} at {describe_spot(mark.place)} is wrong.",
+      "Remove it",
+    )
     :loose_notes(_) => ("Your notes are right, and they're in the right place.", "Paint them in")
     :reading(reading) => (
       "Glance {glance_letter(reading.number)} can tell you the tile at {describe_spot(reading.spot)}.",
