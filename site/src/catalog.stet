@@ -11,6 +11,7 @@ pub table Scale | label: Str {
   small         | "Small"
   medium        | "Medium"
   large         | "Large"
+  hard          | "Hard"
 }
 
 pub type ExhibitNumber = Int where 1 <= it <= exhibits.size
@@ -47,7 +48,7 @@ pub fn WallId.lesson(self) -> Text? {
   if self is :exhibit(number) { exhibits[number - 1].lesson } else { none }
 }
 
-// The next drawn wall, or another patchwork of the same size.
+// The next drawn wall, or another patchwork of the same kind.
 pub fn WallId.next(self) -> WallId? {
   match self {
     :exhibit(number) => :exhibit(try ExhibitNumber.of(number + 1))
@@ -66,15 +67,16 @@ pub fn WallId.level(self) -> Level {
 }
 
 pub table extent_of(scale: Scale) -> Extent {
-  :small  => Extent { width: 4, height: 4 }
-  :medium => Extent { width: 6, height: 5 }
-  :large  => Extent { width: 7, height: 7 }
+  :small          => Extent { width: 4, height: 4 }
+  :medium         => Extent { width: 6, height: 5 }
+  :large or :hard => Extent { width: 7, height: 7 }
 }
 
 table recipe_of(scale: Scale) -> Recipe {
   :small  => Recipe { view: small_view, unknown_jumps: 2, shows_start: true }
   :medium => Recipe { view: wide_view, unknown_jumps: 4, shows_start: true }
   :large  => Recipe { view: large_view, unknown_jumps: 5 }
+  :hard   => Recipe { view: large_view, unknown_jumps: 6, depth: :lookahead, needs_lookahead: true }
 }
 
 // The colors are dealt evenly, so no patchwork is so plain that its glances can't be placed.

@@ -1,6 +1,11 @@
 import codec
 import sha256
+import ./attempt { Attempt }
 import ./grid { Spot }
+import ./hint { hint_for }
+import ./reading { read_on }
+import ./samples { with_glance_at }
+import ./work { Work }
 
 test "every exhibit's one answer is its picture" {
   number = each(1..=exhibits.size)
@@ -14,6 +19,40 @@ test "any seed gives a patchwork with most of its tiles to solve" (scale: Scale,
   level = WallId.patchwork(scale, seed).level()
   expect level.answer.tiles == patchwork(extent_of(scale), seed).tiles
   expect level.puzzle.given.size * 2 < level.answer.tiles.size
+}
+
+// Follows hints to the end, and counts those that say to read on. At each of those, several places
+// have no cross, and Read on finds one in all but the true place.
+fn hints_to_read_on(seed: u32) -> Int {
+  var work = Work(WallId.patchwork(:hard, seed).level(), Attempt {}), count = 0
+  while hint_for(work) is some(hint) {
+    if hint is :landing(number, truth, :lookahead) {
+      count += 1
+      var fitting = Set<Spot>(), lasting = Set<Spot>()
+      for place in work.puzzle().room().spots() {
+        placed = with_glance_at(work, number, place.y + 1, place.x + 1)
+        if not placed.crossed().is_empty() { continue }
+        fitting.add(placed.board.places[number])
+        read = Work(work.level, read_on(work.puzzle(), placed.attempt))
+        if read.crossed().is_empty() { lasting.add(placed.board.places[number]) }
+      }
+
+      expect fitting.size > 1 and lasting == Set.of([truth])
+    }
+
+    work = Work(work.level, hint.followed(work))
+  }
+
+  expect work.is_solved()
+  count
+}
+
+test "hints solve the first and the last hard patchworks, and say to read on" {
+  expect hints_to_read_on(each(List.filled_by(201, i => u32(i)) + [u32(4294967295)])) > 0
+}
+
+test "hints solve any hard patchwork, and say to read on" (seed: u32) {
+  expect hints_to_read_on(seed) > 0
 }
 
 test "a wall's key leads back to it" (id: WallId) { expect WallId.from_key(id.key()) == id }
@@ -37,7 +76,7 @@ fn fingerprint(wall: WallId) -> Int {
 test "a wall's address goes on naming the same puzzle" {
   expect List.filled_by(12, i => fingerprint(:exhibit(ExhibitNumber(i + 1))))
     == [6015, 8790, 4894, 8926, 8095, 6382, 3041, 8492, 292, 5783, 6321, 9284]
-  expect Scale.all.map(scale => fingerprint(:patchwork(scale, 4711))) == [7175, 304, 2]
+  expect Scale.all.map(scale => fingerprint(:patchwork(scale, 4711))) == [7175, 304, 2, 9890]
 }
 
 // All that a player is shown and has to find, in an order that owes nothing to the setter.
@@ -86,6 +125,9 @@ test digest {
   "large-0"          => "ab1bec69cbee"
   "large-4711"       => "46c10e624b02"
   "large-4294967295" => "52dc04416995"
+  "hard-0"           => "6494fc17f73f"
+  "hard-4711"        => "418019ac0031"
+  "hard-4294967295"  => "803b94beae9e"
 }
 
 test "the next wall is the one after, and there's none after the last drawn one" {

@@ -115,7 +115,7 @@ test "notes, pinned tiles and drawn walls aren't counted, and the keys open a pa
   tab.visit("/?wall=12")
   expect listed(tab) == ["Small patchwork 100 0 tiles painted"]
   tab.click("Walls")
-  for key in "tab tab tab tab enter".words() { tab.press(key) }
+  for key in "tab tab tab tab tab enter".words() { tab.press(key) }
   expect tab.address() == "/?wall=small-100" and not has_no_work(tab)
 }
 
@@ -206,4 +206,26 @@ test "a mark alone makes a patchwork unfinished, and Start over takes an open tr
   expect tab.is_visible("Drop")
   start_over(tab)
   expect has_no_work(tab) and not tab.is_visible("Drop")
+}
+
+test "Walls offers hard patchworks, which are listed and lead on like the others" {
+  set_time_limit(120s)
+  tab = open_tab("/")
+  tab.click("Walls")
+  tab.click("Hard, 7 × 7")
+  expect tab.address().starts_with("/?wall=hard-")
+  tab.visit("/?wall=hard-1")
+  tab.click("Paint red")
+  expect listed(tab) == ["Hard patchwork 1 1 tile painted"]
+  solve_by_hints(tab)
+  tab.click("Next wall")
+  expect tab.address() == "/?wall=hard-2" and tab.is_visible("Hard patchwork 2")
+}
+
+test "a large patchwork opens as it did before there were hard ones" {
+  tab = open_tab("/?wall=large-4711")
+  tab.click("Paint red")
+  painted = wall_colors(tab).replace(";", "").words().list().map(word => Text(word))
+  found = List.filled_by(49, i => (i / 7 + 1, i % 7 + 1, painted[i])).filter(it => it.2 != "blank")
+  expect found == [(1, 4, "magenta"), (2, 3, "cyan"), (2, 5, "magenta"), (4, 5, "red")]
 }

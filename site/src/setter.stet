@@ -8,13 +8,15 @@ import ./mosaic { Mosaic }
 import ./puzzle { Glance, Puzzle }
 
 // `extra_glances` come on top of those that it takes to cover the wall. With `shows_start`, all the
-// tiles under the opening stare are given.
+// tiles under the opening stare are given. With `needs_lookahead`, a draft is turned down if it can
+// be solved without reading on.
 pub data Recipe {
   view: Extent,
   unknown_jumps: Size = 0,
   extra_glances: Size = 0,
   depth: Depth = :glance,
   shows_start: Bool = false,
+  needs_lookahead: Bool = false,
 }
 
 const drafts_to_compare = 4
@@ -45,6 +47,7 @@ fn draft(mosaic: Mosaic, recipe: Recipe, edit rng: Rng) -> Level? {
 
   added = try give_enough(edit puzzle, mosaic, recipe.depth, edit rng)
   take_back_spares(edit puzzle, added, recipe.depth)
+  if recipe.needs_lookahead and puzzle.is_filled(deduce(puzzle, :glance)) { return none }
   Level.of(puzzle, recipe.depth)
 }
 
