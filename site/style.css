@@ -72,7 +72,7 @@ h2 { margin: 0; font-size: 1.15rem; font-weight: 500; }
   background: var(--panel);
 }
 
-.glances li { display: flex; align-items: center; flex: 0 1 auto; min-width: 5.85rem; margin: 0; }
+.glances li { display: flex; align-items: center; flex: 0 1 auto; min-width: 5.75rem; margin: 0; }
 
 .glances .start {
   flex: none;
@@ -88,18 +88,21 @@ h2 { margin: 0; font-size: 1.15rem; font-weight: 500; }
   display: grid;
   place-content: center;
   width: 2.4rem;
-  min-width: 1.5rem;
+  min-width: 2rem;
   font-size: 0.85rem;
   line-height: 1.25;
   color: var(--dim);
 }
 
+.jump.found { font-weight: 600; color: var(--lamp); }
+.jump.found span { border-bottom: 1px dotted; }
 .jump.unknown { font: italic 600 1.5rem var(--font-heading); color: var(--lamp); }
 
 .glance {
   display: block;
-  flex: none;
+  flex: 0 1 auto;
   width: auto;
+  min-width: 0;
   padding: 0.3rem 0.3rem 0.1rem;
   border: 2px solid transparent;
   border-radius: 12px;
@@ -113,7 +116,8 @@ h2 { margin: 0; font-size: 1.15rem; font-weight: 500; }
   box-shadow: 0 0 12px rgb(255 244 220 / 0.3);
 }
 
-.glance canvas { width: 3.5rem; }
+/* In a crowded row the cards shrink, so that the jumps keep clear of them. */
+.glance canvas { width: 3.5rem; max-width: 100%; }
 
 .glance > span {
   display: flex;
@@ -430,7 +434,7 @@ dialog.stare::backdrop { background: var(--night); }
   #wall { align-self: center; max-height: max(17rem, 40dvh); }
   .glance canvas { width: 2.75rem; }
   .glances { padding-block: 0.35rem; }
-  .glances li { min-width: 5.2rem; }
+  .glances li { min-width: 5.6rem; }
   .whereabouts { min-height: 3.4rem; }
   .paints { order: 1; justify-content: center; }
   .paints small { font-size: 0.6rem; }

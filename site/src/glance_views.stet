@@ -7,7 +7,6 @@ import ./color { Color, opposite }
 import ./deduce { Role }
 import ./game
 import ./glance_scene { ghost_scene, judged_scene, seen_scene, tiles_scene }
-import ./grid { Spot }
 import ./replay
 import ./scene { Scene, patch_lattice }
 import ./words { color_name, describe_block, glance_letter, glance_name }
@@ -29,16 +28,31 @@ pub view Glances() {
     <li class="start"><Icon name={icons.eye}/><small>"Start"</small></li>
     for number in game.work.puzzle().seen_glances() {
       <li id="glance-{number}">
-        <Jump jump={game.work.puzzle().glances[number].jump}/>
+        <Jump number={number}/>
         <GlanceCard number={number}/>
       </li>
     }
   </ol>
 }
 
-view Jump(jump: Spot?) {
-  <span class="jump" class.unknown={jump is none} role="img" aria-label={words.describe_jump(jump)}>
-    if jump is some(move) {
+// The jump to a glance. One that wasn't given shows once the wall is solved.
+view Jump(number: Int) {
+  live given = game.work.puzzle().glances[number].jump
+  live is_found = @given is none and game.is_solved
+  live jump = if @is_found {
+    game.work.board.places[number].minus(game.work.board.places[number - 1])
+  } else {
+    @given
+  }
+
+  <span
+    class="jump"
+    class.unknown={@jump is none}
+    class.found={@is_found}
+    role="img"
+    aria-label="{words.describe_jump(@jump)}{if @is_found { ", which you found" } else { "" }}"
+  >
+    if @jump is some(move) {
       if move.x != 0 {
         <span>"{if move.x < 0 { "←" } else { "→" }}{move.x.abs()}"</span>
       }

@@ -1,6 +1,6 @@
 // Wall 3 has given jumps in all four directions, and an unknown one.
 import test_tabs { BrowserTab, css, open_tab }
-import ./player { paint_all }
+import ./player { open_after_hints, paint_all, press_keys, put_glance }
 
 with test_tabs
 
@@ -28,4 +28,33 @@ test "a glance's card has a cross for a clash, and a tick once it's explained" {
   expect icon_of(tab, 1) == cross
   paint_all(tab, "red blue red blue")
   expect icon_of(tab, 1) == tick
+}
+
+test "a jump that was found shows, apart from the given ones, just while the wall is solved" {
+  tab = open_after_hints("3", 12)
+  put_glance(tab, 'E', 3, 1)
+  expect tab.texts(css("#glance-5 .jump")) == ["?"]
+  press_keys(tab, "s r")
+  expect tab.texts(css(".jump.found")) == ["↓2"] and tab.count(css(".jump.unknown")) == 0
+  expect tab.name_of(css("#glance-5 .jump")) == "a jump of 2 down, which you found"
+  expect tab.name_of(css("#glance-3 .jump")) == "a jump of 2 down"
+  tab.click("Undo")
+  expect tab.texts(css("#glance-5 .jump")) == ["?"] and tab.count(css(".jump.found")) == 0
+}
+
+test "wall 12's jumps keep clear of its cards, and all twelve fit a laptop" {
+  set_time_limit(120s)
+  tab = open_after_hints("12", each(0, 54))
+  expect tab.count(css(".jump.found, .jump.unknown")) == 6
+  for (width, height) in [(1280, 800), (1366, 660), (900, 800), (390, 700)] {
+    tab.resize(width, height)
+    cards = tab.bounding_boxes(css(".glance"))
+    for label in tab.bounding_boxes(css(".jump span")) {
+      expect cards.all(
+        card => card.x >= label.x + label.width + 3.0 or label.x >= card.x + card.width + 3.0
+      )
+    }
+
+    expect tab.overflows_horizontally(css("#glances")) == (width < 1280)
+  }
 }
