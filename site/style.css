@@ -195,6 +195,20 @@ h2 { margin: 0; font-size: 1.15rem; font-weight: 500; }
 .sum figure { margin: 0; }
 .sum figcaption { margin-top: 0.2rem; font-size: 0.8rem; text-align: center; color: var(--dim); }
 
+/* It keeps its height whether or not anything is lit, so that the buttons under it stay put. */
+#lit-line {
+  display: none;
+  grid-template-columns: 3.3rem repeat(7, minmax(0, 1fr));
+  align-items: center;
+  height: 4rem;
+}
+
+#lit-line canvas { width: 2.4rem; max-width: 100%; margin-inline: auto; }
+#lit-line button { display: block; height: 100%; padding: 0; }
+#lit-line figure { margin: 0; padding-inline-end: 0.3rem; border-inline-end: 1px solid var(--edge); }
+#lit-line figcaption, #lit-line p { margin: 0; text-align: center; color: var(--dim); }
+#lit-line p { grid-column: 1 / -1; font-size: 0.875rem; }
+
 /* The wall */
 
 .easel { display: flex; flex-direction: column; align-items: center; gap: 0.25rem; }
@@ -426,7 +440,7 @@ dialog.stare::backdrop { background: var(--night); }
   .masthead p { order: 1; flex-basis: 100%; margin: 0; }
 }
 
-/* One column, with the bench and the chart as near to the wall as they can be. */
+/* One column, with the chart's lit line and a trial's buttons as near to the wall as they can be. */
 @media (max-width: 52rem) {
   .page { max-width: 34rem; padding-inline: 0.6rem; }
   main { display: flex; flex-direction: column; gap: 0.4rem; }
@@ -439,10 +453,20 @@ dialog.stare::backdrop { background: var(--night); }
   .paints { order: 1; justify-content: center; }
   .paints small { font-size: 0.6rem; }
   .desk { display: flex; flex-direction: column; gap: 0.5rem; padding: 0.6rem; }
+  #lit-line { display: grid; order: -4; }
+  .trial, .marks { order: -3; }
+  .trial.is-open { padding: 0.35rem; }
+  .trial p { line-height: 1.3; }
   .desk .sum { order: -2; }
   .sum > span { font-size: 1rem; }
   .desk figcaption { font-size: 0.7rem; white-space: nowrap; }
   #advice { order: -1; min-height: 4.35em; font-size: 0.875rem; }
   .coach .lesson { order: 1; padding: 0; border: 0; }
   .finale { padding-block: 0.5rem; }
+}
+
+/* A short phone gives up the tagline, so that those are in view with the whole wall. */
+@media (max-width: 52rem) and (max-height: 46rem) {
+  .masthead { min-height: 0; padding-block: 0.25rem; }
+  .masthead p { display: none; }
 }

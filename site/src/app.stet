@@ -1,7 +1,7 @@
 import icons { Icon }
 import widgets/dialog
 import widgets/toasts
-import ./chart_view { Advice, Chart, Hints, Lesson }
+import ./chart_view { Advice, Chart, Hints, Lesson, LitLine }
 import ./finale { Congratulations, SolvedWall }
 import ./gallery_view { Gallery }
 import ./game
@@ -45,6 +45,7 @@ view Page() {
         <Congratulations key={game.wall.key()} on.browse={@shows_gallery = true}/>
       } else {
         <section class="desk" aria-label="The chosen glance">
+          <LitLine/>
           <Bench/>
           <Chart/>
           <div class="coach"><TrialPanel/><Marks/><Lesson/><Advice/><Hints/></div>

@@ -22,6 +22,25 @@ pub fn lit_for(mixture: Mixture, role: Role) -> Lit {
   }
 }
 
+// One of the lit entries: how the mixture would look if the cursor's tile had this color.
+pub data Choice { key tile: Color, seen: Color }
+
+pub fn Lit.choices(self) -> List<Choice> {
+  match self {
+    :nothing => []
+    :row(before) => Color.all.map(tile => Choice { tile, seen: tinted(before, tile) })
+    :column(now) => Color.all.map(tile => Choice { tile, seen: tinted(tile, now) })
+  }
+}
+
+// The entry, and under it the tile from the chart's margin.
+pub fn choice_scene(choice: Choice) -> Scene {
+  var scene = Scene { width: 40.0, height: 64.0 }
+  scene.add(:face(:seen(choice.seen)), Area { x: 0.0, y: 0.0, width: 40.0, height: 40.0 })
+  scene.add(:face(:tile(choice.tile)), Area { x: 8.0, y: 40.0, width: 24.0, height: 24.0 })
+  scene
+}
+
 pub fn chart_scene(lit: Lit) -> Scene {
   var scene = Scene { width: 378.0, height: 356.0 }
   scene.add(:caption("the tile you look at"), Area { x: 94.0, y: 0.0, width: 280.0, height: 20.0 })

@@ -1,21 +1,50 @@
 // The chart, and the words beside it that say how to read it.
 import icons { Icon }
-import ./canvas { Clickable }
-import ./chart_scene { Lit, chart_scene, lit_for, picked_color }
+import ./canvas { Canvas, Clickable }
+import ./chart_scene { Lit, chart_scene, choice_scene, lit_for, picked_color }
 import ./focus { next_glance }
 import ./game
+import ./scene { swatch }
 import ./words
 
-pub view Chart() {
-  live role = game.focus.role()
-  live lit = game.focus.mixture(game.work).map(mixture => lit_for(mixture, @role)) else Lit.nothing
+live role = game.focus.role()
+live mixture = game.focus.mixture(game.work)
+live lit = @mixture.map(it => lit_for(it, @role)) else Lit.nothing
 
+pub view Chart() {
   <div id="chart">
     <Clickable
       scene={chart_scene(@lit)}
       label={words.describe_chart(@lit)}
       on.pick={if picked_color(value, @role) is some(color) { game.paint(color) }}
     />
+  </div>
+}
+
+// The lit row or column by itself, for a screen that has no room for the chart beside the wall.
+pub view LitLine() {
+  <div
+    id="lit-line"
+    role="group"
+    aria-label="The chart's lit {if @role == :now { "row" } else { "column" }}"
+  >
+    if @mixture is some(shown) and @lit != :nothing {
+      <figure>
+        <Canvas scene={swatch(:seen(shown.seen))} role="img" aria-label={shown.seen.name}/>
+        <figcaption>"You saw"</figcaption>
+      </figure>
+      for choice in @lit.choices() {
+        <button
+          class="plain"
+          aria-label="Pick {choice.seen.name}, which paints {choice.tile.name}"
+          on.click={game.paint(choice.tile)}
+        >
+          <Canvas scene={choice_scene(choice)} aria-hidden="true"/>
+        </button>
+      }
+    } else {
+      <p>"The chart's lit row or column shows here, once the mixture's other tile is known."</p>
+    }
   </div>
 }
 

@@ -1,5 +1,5 @@
 import test_tabs { css, open_tab }
-import ./player { advice, click_chart, click_tile, drawn_color, wall_colors }
+import ./player { advice, click_chart, click_tile, drawn_color, is_on_phone_screen, wall_colors }
 
 with test_tabs
 
@@ -75,4 +75,33 @@ test "a clash with a pinned tile puts the cursor on the tile that can change" {
   expect wall_colors(tab).starts_with("red blank green cyan;")
   click_tile(tab, 4, 2, 0)
   expect advice(tab).starts_with("This tile is pinned.")
+}
+
+test "a phone shows the lit row or column with the whole wall, and a pick from it paints" {
+  tab = open_tab("/")
+  expect not tab.is_visible(css("#lit-line"))
+  tab.resize(390, 700)
+  expect tab.name_of(css("#lit-line figure canvas")) == "cyan"
+  entries = List.filled_by(7, i => css("#lit-line button:nth-of-type({i + 1}) canvas"))
+  expect entries.map(entry => drawn_color(tab, entry, 0.76, 0.29)).join(" ")
+    == "magenta cyan red gray blue green yellow"
+  expect entries.map(entry => drawn_color(tab, entry, 0.68, 0.9)).join(" ")
+    == "gray red yellow green cyan blue magenta"
+  tab.click("Pick cyan, which paints red")
+  expect wall_colors(tab).starts_with("red blank green cyan;")
+
+  tab.visit("/?wall={each("12", "9", "small-7", "hard-4294967295")}")
+  expect tab.count(css("#lit-line button")) == 7
+  expect is_on_phone_screen(tab, css("#wall")) and is_on_phone_screen(tab, css("#lit-line"))
+}
+
+test "a phone's lit column reads backward" {
+  tab = open_tab("/?wall=12")
+  tab.resize(390, 700)
+  expect tab.name_of(css("#lit-line")) == "The chart's lit column"
+  tab.click("Pick blue, which paints cyan")
+  expect wall_colors(tab).contains("; blank blank cyan blank")
+    and tab.count(css(".is-clashing")) == 0
+  tab.click("Glance L, not placed")
+  expect tab.count(css("#lit-line button")) == 0
 }

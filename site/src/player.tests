@@ -92,6 +92,12 @@ pub fn start_over(tab: BrowserTab) {
   tab.click("Clear my work")
 }
 
+// Whether all of the target is on a phone's screen, 390 by 700, as it's scrolled now.
+pub fn is_on_phone_screen(tab: BrowserTab, target: Str) -> Bool {
+  box = tab.bounding_box(target)
+  box.x >= 0.0 and box.y >= 0.0 and box.x + box.width <= 390.0 and box.y + box.height <= 700.0
+}
+
 pub fn press_keys(tab: BrowserTab, keys: Str) {
   for key in keys.words() { tab.press(key) }
 }

@@ -1,8 +1,8 @@
 import test_tabs { BrowserTab, css, open_tab }
 import ./catalog { WallId }
 import ./player {
-  bench, choose_glance, click_tile, drag_tile, hint_shown, middle_of, open_after_hints, press_keys,
-  put_glance, trial_status, wall_colors, whereabouts,
+  bench, choose_glance, click_tile, drag_tile, hint_shown, is_on_phone_screen, middle_of,
+  open_after_hints, press_keys, put_glance, trial_status, wall_colors, whereabouts,
 }
 
 with test_tabs
@@ -140,7 +140,7 @@ fn marks_listed(tab: BrowserTab) -> Text { tab.texts(css("#marks")).join("") }
 fn marks_drawn(tab: BrowserTab) -> List<(Int, Int)> {
   scale = tab.bounding_box(css("#wall")).width / 560.0
   List.filled_by(20, i => (i / 5 + 1, i % 5 + 1)).filter(((row, column)) => {
-    (x, y) = (41.0 + F64(column - 1) * 516.0 / 7.0, 41.0 + F64(row - 1) * 516.0 / 7.0)
+    (x, y) = (37.0 + F64(column - 1) * 516.0 / 7.0, 37.0 + F64(row - 1) * 516.0 / 7.0)
     bar = tab.color_at(css("#wall"), x * scale, y * scale)
     (bar.r, bar.g, bar.b) == (255, 196, 107)
   })
@@ -205,12 +205,33 @@ test "solving the wall ends the trial, and one Undo opens it again" {
 
 test "wall 12's first unknown jump is read on for 28 tiles" {
   tab = open_after_hints("12", 6)
+  tab.resize(390, 700)
   put_glance(tab, 'D', 1, 2)
-  press_keys(tab, "s r")
+  tab.click("Suppose")
+  tab.click("Read on")
+  expect is_on_phone_screen(tab, css("#wall"))
   expect trial_status(tab).ends_with("Read on painted 28 tiles. Nothing is left to read.")
   rows = sketch(tab).lower_ascii().words().list().map(row => Text(row))
   expect rows[2] == "crmymrc" and rows[6] == "......."
   expect tab.count(css(".is-clashing")) == 0 and tab.is_visible("Glance G, not placed")
+  tab.click("Drop")
+  expect is_on_phone_screen(tab, css("#wall")) and trial_status(tab) == ""
+}
+
+test "a phone shows the whole wall with a trial's buttons and words, and needs no scrolling" {
+  set_time_limit(120s)
+  (address, letter) = each(("12", u8('D')), ("9", u8('C')), ("hard-4294967295", u8('I')))
+  tab = open_tab("/?wall={address}")
+  tab.resize(390, 700)
+  choose_glance(tab, letter)
+  press_keys(tab, "shift+down s x shift+down s r")
+  for target in [
+    css("#wall"), css("#lit-line"), "Read on", "Keep", "Drop", "Rule out", css("#trial"),
+  ] {
+    expect is_on_phone_screen(tab, target)
+  }
+
+  expect not tab.overflows_horizontally(css("html"))
 }
 
 test "marks are cleared in one move, but not in a trial" {
