@@ -68,7 +68,7 @@ pub const exhibits: List<Exhibit> = [
     picture: "cyyyccc cybyccg ryyyccy ccyyyyy bbyyyyb bbbbbbb",
     recipe: Recipe { view: large_view, unknown_jumps: 3, shows_start: true, depth: :lookahead },
     seed: 5,
-    lesson: "A place with no clash may still be wrong. If two places fit, read on from each until one fails.",
+    lesson: "If two places fit, Suppose one and Read on. Rule it out if a cross appears. Keep it once no other place is left.",
   },
   Exhibit {
     title: "Butterfly",

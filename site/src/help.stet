@@ -39,6 +39,14 @@ pub view Help(on.close) {
         " Until you place that glance, its colors are kept as notes. Press the wall where they fit, drag the frame if need be, and paint the notes in."
       </li>
       <li>
+        <b>"If several places fit, try one."</b>
+        " Put the glance there and press Suppose. Read on then paints what the chart tells, in tentative tiles, until a card has a cross or nothing's left. Keep makes that work ordinary, and Drop puts everything back."
+      </li>
+      <li>
+        <b>"Rule out a place that leads to a cross."</b>
+        " That drops the trial, lifts the glance, and marks where its top left corner was. A mark is only a reminder. A place with no cross may still be wrong, so try the others too."
+      </li>
+      <li>
         <b>"Two shortcuts."</b>
         " Seeing gray means that the two tiles are alike. The symbols of opposite colors have the same shape, one solid and one hollow."
       </li>

@@ -43,7 +43,7 @@ test "a key in the middle of a drag ends the drag, and doesn't put the glance do
   tab.click("Glance E, not placed")
   point_at_tile(tab, 5, 1, 0)
   tab.pointer_down()
-  tab.press(each("2", "c", "l", "n", "h", "ctrl+z"))
+  tab.press(each("2", "c", "l", "n", "h", "ctrl+z", "s"))
   tab.pointer_up()
   expect tab.is_visible("Glance E, not placed")
 }

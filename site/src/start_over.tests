@@ -40,7 +40,7 @@ test "keeping the work changes nothing, whatever keys were pressed meanwhile" {
   (shown, stored) = (tab.screen(), tab.stored(:local, "progress"))
   tab.click("Start over")
   expect tab.is_visible("Start over on Wall 3?") and tab.is_focused("Keep my work")
-  for key in "4 backspace right o n p shift+right c l h ctrl+z ctrl+z ctrl+shift+z".words() {
+  for key in "4 backspace right o n p shift+right s r x c l h ctrl+z ctrl+z ctrl+shift+z".words() {
     tab.press(key)
   }
 

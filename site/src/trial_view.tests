@@ -1,4 +1,4 @@
-import test_tabs { BrowserTab, css, open_tab }
+import test_tabs { BrowserTab, css, open_tab, role }
 import ./catalog { WallId }
 import ./player {
   bench, choose_glance, click_tile, drag_tile, hint_shown, is_on_phone_screen, middle_of,
@@ -149,7 +149,7 @@ fn marks_drawn(tab: BrowserTab) -> List<(Int, Int)> {
 test "reading on from a wrong place stops at the first cross, and ruling it out leaves a mark" {
   set_time_limit(120s)
   tab = wall_9_with_c_in(5)
-  expect tab.count(css(".is-clashing")) == 0 and not tab.is_visible("Read on")
+  expect tab.count(css(".is-clashing")) == 0 and not tab.is_visible(role(:button, "Read on"))
   tab.press("r")
   expect wall_colors(tab) == begun
   tab.click("Suppose")
@@ -274,4 +274,32 @@ test "a hint removes just the mark that's on the true place, which blocks nothin
   }
 
   expect tab.is_visible("Duck")
+}
+
+test "wall 9 and the help teach trials, and the help lists their keys" {
+  tab = open_tab("/?wall=9")
+  expect tab.has_text(css(".lesson"), "Suppose one and Read on")
+  tab.click("How to play")
+  for command in ["Suppose", "Read on", "Keep", "Drop", "Rule out"] {
+    expect tab.has_text(css(".help ul"), command)
+  }
+
+  tab.click("Keys")
+  for command in [
+    "Suppose",
+    "Read on",
+    "Keep the",
+    "Drop the",
+    "Rule out",
+    "Clear the glance's marks",
+  ] {
+    expect tab.has_text(css(".help details"), command)
+  }
+}
+
+test "Drop's key puts back what the trial began with, through Undo and Redo" {
+  tab = wall_9_with_c_in(4)
+  before = tab.stored(:local, "progress")
+  press_keys(tab, "s r k ctrl+z 2 backspace ctrl+z ctrl+shift+z d")
+  expect tab.stored(:local, "progress") == before
 }
