@@ -71,9 +71,16 @@ fn Attempt.path(self, puzzle: Puzzle) -> Map<Int, Spot> {
 // The first run can't be moved, and nor can one that's on trial.
 pub fn Attempt.can_move(self, puzzle: Puzzle, number: Int) -> Bool {
   require 0 <= number < puzzle.glances.size
+  claim result == (leader(puzzle, number) > 0 and not @is_on_trial(puzzle, number))
 
-  run = run_of(puzzle, number)
-  not run.is_fixed() and not (@trial is some(trial) and run.offsets.has(trial.number))
+  not run_of(puzzle, number).is_fixed() and not @is_held(puzzle, number)
+}
+
+fn Attempt.is_held(self, puzzle: Puzzle, number: Int) -> Bool {
+  require 0 <= number < puzzle.glances.size
+  claim result == @is_on_trial(puzzle, number)
+
+  @trial is some(trial) and run_of(puzzle, number).offsets.has(trial.number)
 }
 
 // Puts a glance as near to `place` as its whole run can go, if it can be moved.
@@ -81,14 +88,15 @@ pub fn Attempt.land(edit self, puzzle: Puzzle, number: Int, place: Spot) {
   require 0 <= number < puzzle.glances.size
   spec first = leader(puzzle, number)
   claim @differs_only_in(old self, first)
-  claim if first == 0 { identical(self, old self) } else { @landings.has(first) }
+  spec stays = first == 0 or (old self).is_on_trial(puzzle, number)
+  claim if stays { identical(self, old self) } else { @landings.has(first) }
 
   // However far a glance is dragged, its whole run stays on the wall.
   claim if (old self).is_in_bounds(puzzle) { @is_in_bounds(puzzle) }
 
   // It lands exactly at `place` if there's room for that.
   claim every anchor: Spot {
-    if first > 0
+    if not stays
         and anchor.x + offset_in_run(puzzle, number).x == place.x
         and anchor.y + offset_in_run(puzzle, number).y == place.y
         and has_room_for_run(puzzle, first, anchor) {
@@ -121,10 +129,16 @@ fn nearest_fit(wanted: Int, offsets: [Int], room: Int) -> Int {
 pub fn Attempt.lift(edit self, puzzle: Puzzle, number: Int) {
   require 0 <= number < puzzle.glances.size
   spec first = leader(puzzle, number)
-  claim @differs_only_in(old self, first) and not @landings.has(first)
+  claim @differs_only_in(old self, first)
+  claim if (old self).is_on_trial(puzzle, number) {
+    identical(self, old self)
+  } else {
+    not @landings.has(first)
+  }
+
   claim if (old self).is_in_bounds(puzzle) { @is_in_bounds(puzzle) }
 
-  if @can_move(puzzle, number) { @landings.swap_remove(run_of(puzzle, number).first) }
+  if not @is_held(puzzle, number) { @landings.swap_remove(run_of(puzzle, number).first) }
 }
 
 // Whether this could be work on the puzzle. What's saved may have come from anywhere.
@@ -296,10 +310,21 @@ pub spec fn has_room_for_run(puzzle: Puzzle, first: Int, anchor: Spot) -> Bool {
   }
 }
 
+// Whether this is the supposed glance, or is joined to it.
+pub spec fn Attempt.is_on_trial(self, puzzle: Puzzle, number: Int) -> Bool {
+  @trial is some(trial) and leader(puzzle, trial.number) == leader(puzzle, number)
+}
+
+// These are all that Drop goes by, so every move that can be made in a trial has to keep them.
+pub spec fn Attempt.has_trial_and_marks_of(self, other: Attempt) -> Bool {
+  identical(@trial, other.trial) and identical(@marks, other.marks)
+}
+
 // The two attempts are the same, but for where one run is.
 pub spec fn Attempt.differs_only_in(self, other: Attempt, first: Int) -> Bool {
   identical(@paint, other.paint)
     and identical(@notes, other.notes)
+    and @has_trial_and_marks_of(other)
     and (every number: Int {
       number == first or @landings.get(number) == other.landings.get(number)
     })

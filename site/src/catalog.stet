@@ -5,7 +5,7 @@ import ./gallery { exhibits, large_view, small_view, wide_view }
 import ./grid { Extent }
 import ./level { Level }
 import ./mosaic { Mosaic, read_picture }
-import ./setter { Recipe, set_level }
+import ./setter { Recipe, needs_reading_on, set_level }
 
 pub table Scale | label: Str {
   small         | "Small"
@@ -57,6 +57,8 @@ pub fn WallId.next(self) -> WallId? {
 }
 
 pub fn WallId.level(self) -> Level {
+  claim if self is :patchwork(:hard, _) { needs_reading_on(result.puzzle) }
+
   match self {
     :exhibit(number) => {
       exhibit = exhibits[number - 1]

@@ -1,6 +1,6 @@
 // Solves a puzzle as a person would, one forced step at a time. The setter uses it to make sure of
 // a single answer, and the hints are its steps.
-import ./color { Color, tile_before, tile_now }
+import ./color { Color, tile_before, tile_now, tinted }
 import ./grid { Spot }
 import ./puzzle { Board, Puzzle, a_clash_stays, explains, fits_clues, keeps_jumps }
 
@@ -55,6 +55,30 @@ pub spec fn is_readable(puzzle: Puzzle, board: Board, reading: Reading) -> Bool 
   glance.seen.has(reading.cell)
     and reading.spot == own.plus(reading.cell)
     and board.tiles.has(other.plus(reading.cell))
+}
+
+// With the reading's color on its tile, its mixture looks as it was seen.
+pub spec fn follows_chart(puzzle: Puzzle, board: Board, reading: Reading) -> Bool {
+  seen = puzzle.glances.get(reading.number)?.seen.get(reading.cell) else return false
+  other = if reading.role == :now { reading.number - 1 } else { reading.number }
+  place = board.places.get(other) else return false
+  known = board.tiles.get(place.plus(reading.cell)) else return false
+  seen
+    == (if reading.role == :now {
+      tinted(known, reading.color)
+    } else {
+      tinted(reading.color, known)
+    })
+}
+
+// No mixture of this glance has just one of its tiles on the wall.
+pub spec fn is_read_out(puzzle: Puzzle, board: Board, number: Int) -> Bool {
+  glance = puzzle.glances.get(number) else return true
+  previous = board.places.get(number - 1) else return true
+  place = board.places.get(number) else return true
+  every cell, _ in glance.seen {
+    board.tiles.has(previous.plus(cell)) == board.tiles.has(place.plus(cell))
+  }
 }
 
 // With the glance at `place`, and its run where the jumps say, what the board already has clashes.
@@ -149,6 +173,14 @@ pub fn chart_step(puzzle: Puzzle, board: Board) -> Step? {
     step is :read_chart(reading) and is_readable(puzzle, board, reading)
   }
 
+  claim if result is some(:read_chart(reading)) {
+    reading.number > 0 and follows_chart(puzzle, board, reading)
+  }
+
+  claim if result is none {
+    every number in 1..puzzle.glances.size { is_read_out(puzzle, board, number) }
+  }
+
   for number in 1..puzzle.glances.size {
     if read_glance(puzzle, board, number) is some(step) { return step }
   }
@@ -163,6 +195,12 @@ fn read_glance(puzzle: Puzzle, board: Board, number: Int) -> Step? {
   claim if result is some(step) {
     step is :read_chart(reading) and is_readable(puzzle, board, reading)
   }
+
+  claim if result is some(:read_chart(reading)) {
+    reading.number == number and follows_chart(puzzle, board, reading)
+  }
+
+  claim if result is none { is_read_out(puzzle, board, number) }
 
   previous = try board.places.get(number - 1)
   place = try board.places.get(number)

@@ -28,12 +28,14 @@ pub fn Drag.begin(work: Work, number: Int, pointer: Int, spot: Spot) -> Drag {
 pub fn Drag.dropped(self, puzzle: Puzzle, take attempt: Attempt) -> Attempt {
   claim if (old attempt).is_in_bounds(puzzle) { result.is_in_bounds(puzzle) }
   claim result.differs_only_in(old attempt, leader(puzzle, @number))
+  claim if (old attempt).is_on_trial(puzzle, @number) { identical(result, old attempt) }
 
   // The cell that's held lands on the tile under the pointer, if there's room for that.
   claim every anchor: Spot {
     first = leader(puzzle, @number)
     away = offset_in_run(puzzle, @number)
     if first > 0
+        and not (old attempt).is_on_trial(puzzle, @number)
         and @grip is some(grip)
         and anchor.x + away.x + grip.x == @spot.x
         and anchor.y + away.y + grip.y == @spot.y

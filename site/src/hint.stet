@@ -21,7 +21,13 @@ pub type Hint =
   | landing(number: Int, place: Spot, depth: Depth)
 
 pub fn hint_for(work: Work) -> Hint? {
-  claim if result is some(hint) { is_truthful(hint, work) }
+  claim if result is some(hint) { is_truthful(hint, work) and work.attempt.trial is none }
+
+  // A mark on the true place comes after the other mistakes, and before any step.
+  claim if result is some(:wrong_mark(_)) { has_no_mistake(work) }
+  claim if result is some(:loose_notes(_) | :reading(_) | :landing(_, _, _)) {
+    every mark in work.attempt.marks { work.level.answer.places.get(mark.first) != mark.place }
+  }
 
   // "Glance A can tell you this tile."
   claim if result is some(:reading(reading)) { is_readable(work.level.puzzle, work.board, reading) }
@@ -145,12 +151,22 @@ pub fn Hint.focus(self, work: Work, present: Focus) -> Focus {
 
 // The attempt once the hint has been followed.
 pub fn Hint.followed(self, work: Work) -> Attempt {
+  require work.attempt.trial is none
   claim if is_truthful(self, work) { is_sound(self, work, result) }
   claim every slot, note in result.notes { work.attempt.notes.get(slot) == note }
 
   // The only note that a hint takes away is one that it has called wrong.
   claim every slot, _ in work.attempt.notes {
     if is_truthful(self, work) { result.notes.has(slot) or self == :wrong_note(slot) }
+  }
+
+  // The same goes for marks, and removing one changes nothing else.
+  claim every mark: Landing {
+    result.marks.has(mark) == (work.attempt.marks.has(mark) and self != :wrong_mark(mark))
+  }
+
+  claim if self is :wrong_mark(_) {
+    identical(result, Attempt { ..work.attempt, marks: result.marks })
   }
 
   var attempt = copy work.attempt

@@ -24,6 +24,8 @@ const drafts_to_compare = 4
 // The same arguments always give the same level. Of a few drafts, it's the one that gives away the
 // fewest tiles.
 pub fn set_level(mosaic: Mosaic, recipe: Recipe, seed: Int) -> Level {
+  claim if recipe.needs_lookahead { needs_reading_on(result.puzzle) }
+
   var rng = random.new(seed), drafts = List<Level>()
   for _ in 0..1000 {
     if draft(mosaic, recipe, edit rng) is some(level) { drafts.push(level) }
@@ -34,6 +36,8 @@ pub fn set_level(mosaic: Mosaic, recipe: Recipe, seed: Int) -> Level {
 }
 
 fn draft(mosaic: Mosaic, recipe: Recipe, edit rng: Rng) -> Level? {
+  claim if recipe.needs_lookahead and result is some(level) { needs_reading_on(level.puzzle) }
+
   path = wander(mosaic.extent, recipe, edit rng)
   var puzzle = observe(mosaic, recipe.view, path)
 
@@ -47,9 +51,12 @@ fn draft(mosaic: Mosaic, recipe: Recipe, edit rng: Rng) -> Level? {
 
   added = try give_enough(edit puzzle, mosaic, recipe.depth, edit rng)
   take_back_spares(edit puzzle, added, recipe.depth)
-  if recipe.needs_lookahead and puzzle.is_filled(deduce(puzzle, :glance)) { return none }
+  if recipe.needs_lookahead and not needs_reading_on(puzzle) { return none }
   Level.of(puzzle, recipe.depth)
 }
+
+// Whether a player who never reads on from a supposed place gets stuck.
+pub fn needs_reading_on(puzzle: Puzzle) -> Bool { not puzzle.is_filled(deduce(puzzle, :glance)) }
 
 // A start, and then glances that cover the wall between them. No two are in the same place, except
 // that the eye may come back to its start.

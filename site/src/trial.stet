@@ -1,7 +1,8 @@
 // Supposing that a glance is in the right place, the ways for such a trial to end, and the marks
 // that it can leave.
-import ./attempt { Attempt, Landing, Trial, run_of }
+import ./attempt { Attempt, Landing, Trial, leader, run_of }
 import ./grid { Spot }
+import ./puzzle { Puzzle }
 import ./work { Work }
 
 // There's one trial at a time, and it's of a glance that the player has placed.
@@ -12,6 +13,14 @@ pub fn can_suppose(work: Work, number: Int) -> Bool {
 }
 
 pub fn supposed(work: Work, number: Int) -> Attempt {
+  require 0 <= number < work.level.puzzle.glances.size
+  claim result.is_in_bounds(work.level.puzzle) and identical(kept(result), kept(work.attempt))
+  claim if can_suppose(work, number) {
+    result.trial is some(trial) and trial.number == number
+  } else {
+    identical(result, work.attempt)
+  }
+
   attempt = work.attempt
   if not can_suppose(work, number) { return attempt }
   Attempt {
@@ -20,9 +29,19 @@ pub fn supposed(work: Work, number: Int) -> Attempt {
   }
 }
 
-pub fn kept(attempt: Attempt) -> Attempt { Attempt { ..attempt, trial: none } }
+pub fn kept(attempt: Attempt) -> Attempt {
+  claim every puzzle: Puzzle {
+    if attempt.is_in_bounds(puzzle) { result.is_in_bounds(puzzle) }
+  }
+
+  Attempt { ..attempt, trial: none }
+}
 
 pub fn dropped(attempt: Attempt) -> Attempt {
+  claim every puzzle: Puzzle {
+    if attempt.is_in_bounds(puzzle) { result.is_in_bounds(puzzle) }
+  }
+
   trial = attempt.trial else return attempt
   Attempt {
     paint: trial.paint,
@@ -33,8 +52,27 @@ pub fn dropped(attempt: Attempt) -> Attempt {
   }
 }
 
+// Whatever has become of the tiles, notes and places, Drop gives back just the work at Suppose.
+pub proof fn dropping_restores_the_work(work: Work, number: Int, later: Attempt) {
+  require 0 <= number < work.level.puzzle.glances.size and can_suppose(work, number)
+  require later.has_trial_and_marks_of(supposed(work, number))
+  claim identical(dropped(later), work.attempt)
+}
+
 // Drops the trial, lifts its glance and marks the place.
 pub fn ruled_out(work: Work) -> Attempt {
+  claim result.is_in_bounds(work.level.puzzle)
+  claim if work.attempt.trial is some(open) {
+    lifted = leader(work.level.puzzle, open.number)
+    Attempt { ..result, marks: work.attempt.marks }.differs_only_in(dropped(work.attempt), lifted)
+      and not result.landings.has(lifted)
+      and (every other: Landing {
+        result.marks.has(other)
+          == (work.attempt.marks.has(other)
+            or (other.first == lifted and work.board.places.get(lifted) == other.place))
+      })
+  }
+
   trial = work.attempt.trial else return work.attempt
   first = run_of(work.puzzle(), trial.number).first
   mark = Landing { first, place: trial.landings[first] }
@@ -46,6 +84,8 @@ pub fn ruled_out(work: Work) -> Attempt {
 
 // What a move leaves. One that solves the wall also keeps the trial.
 pub fn concluded(work: Work) -> Attempt {
+  claim result.is_in_bounds(work.level.puzzle)
+
   if work.is_solved() { kept(work.attempt) } else { work.attempt }
 }
 
@@ -58,7 +98,26 @@ pub fn marked_places(work: Work, number: Int) -> List<Spot> {
 
 // Clears the marks of this glance's run, unless there's a trial.
 pub fn unmarked(work: Work, number: Int) -> Attempt {
+  require 0 <= number < work.level.puzzle.glances.size
+  claim result.is_in_bounds(work.level.puzzle)
+  claim identical(result, Attempt { ..work.attempt, marks: result.marks })
+  claim if work.attempt.trial is not none {
+    identical(result, work.attempt)
+  } else {
+    every mark: Landing {
+      result.marks.has(mark)
+        == (work.attempt.marks.has(mark) and mark.first != leader(work.level.puzzle, number))
+    }
+  }
+
   if work.attempt.trial is not none { return work.attempt }
   first = run_of(work.puzzle(), number).first
   Attempt { ..work.attempt, marks: work.attempt.marks.filter(mark => mark.first != first) }
+}
+
+// Marks make no difference to a cross, a tick or a win.
+pub proof fn marks_decide_nothing(work: Work, marked: Work, number: Int) {
+  require identical(marked.level, work.level) and 1 <= number < work.level.puzzle.glances.size
+  require identical(marked.attempt, Attempt { ..work.attempt, marks: marked.attempt.marks })
+  claim marked.standing(number) == work.standing(number) and marked.is_solved() == work.is_solved()
 }

@@ -176,6 +176,7 @@ pub fn Work.can_copy_notes(self, number: Int) -> Bool {
 pub fn Work.with_tile(self, spot: Spot, color: Color?) -> Attempt {
   require @level.puzzle.wall.has(spot)
   claim result.is_in_bounds(@level.puzzle) and identical(result.landings, @attempt.landings)
+  claim result.has_trial_and_marks_of(@attempt)
   claim @level.puzzle.given.has(spot) or result.paint.get(spot) == color
   claim if @level.puzzle.given.has(spot) { identical(result, @attempt) }
   claim every other: Spot {
@@ -200,6 +201,7 @@ pub fn Work.with_tile(self, spot: Spot, color: Color?) -> Attempt {
 pub fn Work.with_slot(self, slot: Slot, color: Color?) -> Attempt {
   require 0 <= slot.number < @level.puzzle.glances.size and @level.puzzle.view.has(slot.cell)
   claim result.is_in_bounds(@level.puzzle) and identical(result.landings, @attempt.landings)
+  claim result.has_trial_and_marks_of(@attempt)
   claim if not @board.places.has(slot.number) {
     result.notes.get(slot) == color and identical(result.paint, @attempt.paint)
   }
@@ -232,6 +234,7 @@ pub fn Work.with_notes_copied(self, number: Int) -> Attempt {
   require 0 <= number < @level.puzzle.glances.size
   claim result.is_in_bounds(@level.puzzle)
   claim identical(result.landings, @attempt.landings) and identical(result.notes, @attempt.notes)
+  claim result.has_trial_and_marks_of(@attempt)
   claim @board.places.has(number) or identical(result, @attempt)
   claim every spot: Spot {
     result.paint.get(spot) == @attempt.paint.get(spot)
