@@ -87,7 +87,15 @@ pub fn Progress.record(edit self, wall: WallId, attempt: Attempt, is_solved: Boo
 
   if is_solved and wall is :exhibit(_) and not @solved.has(key) { @solved.push(key) }
 
+  // No wall is later than this one, so it isn't dropped.
+  prove every other: Text { not @is_later(other, wall.key()) }
+  spec recorded = self
   @tidy()
+  prove @attempts.has(wall.key()) == recorded.attempts.has(wall.key()) by {
+    if recorded.kinds.get(wall.key()) is some(kind) and @patchworks(kind).size > 0 {
+      prove not recorded.is_later(@patchworks(kind)[0], wall.key())
+    }
+  }
 }
 
 // For a tab that has work which it couldn't save. Storage has gone from `was` to `now` since this
