@@ -74,11 +74,12 @@ pub table extent_of(scale: Scale) -> Extent {
   :large or :hard => Extent { width: 7, height: 7 }
 }
 
+// A draft that looks ahead is slow to make, so a hard patchwork compares fewer.
 table recipe_of(scale: Scale) -> Recipe {
   :small  => Recipe { view: small_view, unknown_jumps: 2, shows_start: true }
   :medium => Recipe { view: wide_view, unknown_jumps: 4, shows_start: true }
   :large  => Recipe { view: large_view, unknown_jumps: 5 }
-  :hard   => Recipe { view: large_view, unknown_jumps: 6, depth: :lookahead, needs_lookahead: true }
+  :hard   => Recipe { view: large_view, unknown_jumps: 6, depth: :lookahead, needs_lookahead: true, drafts_to_compare: 2 }
 }
 
 // The colors are dealt evenly, so no patchwork is so plain that its glances can't be placed.

@@ -125,9 +125,9 @@ test digest {
   "large-0"          => "ab1bec69cbee"
   "large-4711"       => "46c10e624b02"
   "large-4294967295" => "52dc04416995"
-  "hard-0"           => "6494fc17f73f"
+  "hard-0"           => "e367a02289f4"
   "hard-4711"        => "418019ac0031"
-  "hard-4294967295"  => "803b94beae9e"
+  "hard-4294967295"  => "bcb3e25798bd"
 }
 
 test "the next wall is the one after, and there's none after the last drawn one" {

@@ -17,9 +17,8 @@ pub data Recipe {
   depth: Depth = :glance,
   shows_start: Bool = false,
   needs_lookahead: Bool = false,
+  drafts_to_compare: Size = 4,
 }
-
-const drafts_to_compare = 4
 
 // The same arguments always give the same level. Of a few drafts, it's the one that gives away the
 // fewest tiles.
@@ -29,7 +28,7 @@ pub fn set_level(mosaic: Mosaic, recipe: Recipe, seed: Int) -> Level {
   var rng = random.new(seed), drafts = List<Level>()
   for _ in 0..1000 {
     if draft(mosaic, recipe, edit rng) is some(level) { drafts.push(level) }
-    if drafts.size == drafts_to_compare { break }
+    if drafts.size == recipe.drafts_to_compare { break }
   }
 
   drafts.min_by(level => level.puzzle.given.size) else panic("this wall doesn't suit its recipe")
