@@ -18,7 +18,8 @@ real afterimage.
 - Choose a glance. The bench shows it as a sum: the tiles you'd just left, their ghost, the tiles
   you landed on, and what you saw.
 - Where one tile of a mixture is known, the chart lights its row or column. Pick the color that you
-  saw there, and the other tile is painted. Pinned tiles are true.
+  saw there, and the other tile is painted. Pinned tiles are true. A narrow screen repeats the lit
+  row or column just under the wall.
 - A "?" is an unknown jump. That glance's colors are notes until it has a place. Press the wall
   where they fit, drag the frame if need be, and paint the notes in.
 - A hint points out a mistake, or else says where to look. Press it again to have the step made.
@@ -82,8 +83,17 @@ work stands. Each save that fails brings the notice back, even if it was dismiss
 - A held key acts once, except for the arrows, N, P, Undo and Redo.
 - If a tab has missed another's work on its wall, its next move isn't made. It shows that work, and
   says why. Pressing Start over counts as a move for that, so it never asks about work that's gone.
-- A patchwork with only notes or a placed glance is unfinished, and is listed with 0 tiles painted.
+- A patchwork with only notes, marks or a placed glance is unfinished, and is listed with 0 tiles
+  painted.
 - A patchwork that's dropped stays in a tab that has it open, and its next move saves it again.
+- A tile is tentative if its color isn't the one that it had at Suppose. So one that's erased and
+  painted the same again looks ordinary, since Drop would leave it so.
+- A cross that comes from a note stops Read on too, as it's on a card. When Read on paints up to a
+  cross it turns to that glance, and Rule out turns to the supposed one.
+- A mark belongs to all the glances that are joined. Clear marks clears it for them all, ruling a
+  place out twice leaves one mark, and a hint names it by the first of them.
+- A hard patchwork has 3 × 3 glances and six unknown jumps.
+- A phone that's under 736 pixels high leaves out the tagline, to fit the wall with its buttons.
 
 ## The rules that it keeps
 
@@ -97,11 +107,15 @@ These are proved, for calls that return.
 | It has no other solution. In particular, the true tiles rule out a wholesale shift of colors. | level.stet |
 | Each glance shows a color in every cell of its frame, and every tile to be solved is behind one of those. The opening stare doesn't count. | level.stet |
 | The player's board always keeps the true tiles, the start and the given jumps. | work.stet |
-| However far a glance is dragged, it and those that move with it stay on the wall. One that can be moved lands just where it's put, if there's room. | attempt.stet, drag.stet |
+| However far a glance is dragged, it and those that move with it stay on the wall. One that can be moved lands just where it's put, if there's room, and one that's on trial stays put. | attempt.stet, drag.stet |
 | Painting or erasing one cell keeps every other cell's note, except that erasing a blank tile takes the notes that lie on it. It never paints a pinned tile. | work.stet |
 | A board counts as solved just when it has the answer's colors and path. | work.stet |
 | A mixture earns a tick just when its two colors agree with the chart, and a cross just when they don't. A wall that breaks a rule always earns a cross, and work with no mistake earns none. | work.stet |
 | A glance's card earns a tick just when the wall explains it, and the player has won just when every card has. | work.stet |
+| Drop gives back exactly the work that there was at Suppose, so long as the trial's record and the marks are unchanged. Painting, erasing, noting, moving, lifting, Read on and Clear marks change neither in a trial. | trial.stet, attempt.stet, work.stet, reading.stet |
+| Rule out is Drop, with the supposed glances lifted and just that place marked. Clear marks takes just the marks of the chosen glance and those joined to it. Marks make no difference to a cross, a tick or a win. | trial.stet |
+| Read on changes nothing but blank tiles. Any other colors on those tiles would clash, given the wall on show, and if that wall is right, so are they. It paints nothing if a card has a cross, and otherwise goes on until one has or nothing's left. It isn't passed the answer. Its order, and stopping at the very first cross, are only tested. | reading.stet |
+| There's no hint in a trial. A mark is only called wrong if it's on the true place, after every other mistake and before any step. Following that hint removes that mark alone, and no other hint removes one. | hint.stet |
 | A hint never gives a wrong color or place, and never calls a right tile, place or note wrong. If it says that the notes are right, all that show are. One that a painted tile hides isn't judged. | hint.stet |
 | If a hint says that a glance can tell you a tile, the other tile of that mixture is known. If it says that a glance has only one place where nothing clashes, every other place earns a cross. | hint.stet |
 | Following a hint does what its button offers. It changes no tile or place that was right, and what it does change ends up right or blank. The only note that it takes away is one that it called wrong. | hint.stet |
@@ -113,11 +127,13 @@ These are proved, for calls that return.
 But for the rule on Start over, the proofs stop at those files' answers. None says what the page
 does with a click or a key, what it draws or says, or what the browser stores.
 
-Two rules are checked at run time, on every call.
+Three rules are checked at run time, on every call.
 
 - The setter isn't proved. It drafts puzzles, and `Level.of` checks each one, by deducing it and
   seeing that its glances are whole and cover its tiles. What's proved is that a puzzle which passes
   has the properties above. The page can hold no other kind.
+- The setter turns down a hard draft that its deduction can finish without reading on, and it's
+  proved that no hard patchwork skips that check. That the hints then say to read on is only tested.
 - `Work.new` checks that the player's work fits the wall, and panics if it doesn't. Each move is
   proved to keep it so, but not that the page makes only those moves.
 
@@ -125,25 +141,34 @@ These are only tested.
 
 - The setter finds a puzzle for each drawn wall and for generated seeds, and its answer is the
   picture that it was set from.
-- An address goes on naming the same puzzle, colors and all, for each drawn wall and nine recorded
+- An address goes on naming the same puzzle, colors and all, for each drawn wall and twelve recorded
   patchworks. Work in today's saved form goes on loading.
 - The chart's 49 entries match a table that was worked out by hand.
-- There's always a hint until the wall is solved, and following hints finishes it from any mess. A
-  hint puts the cursor on what it speaks of, and names each mistake in words of its own. On a wall
-  with no notes, it only says to read on if several places have no cross.
+- Outside a trial, there's always a hint until the wall is solved, and following hints finishes it
+  from any mess. A hint puts the cursor on what it speaks of, and names each mistake in words of its
+  own. On a wall with no notes, it only says to read on if several places have no cross.
 - The hint on show is the one for the present board, and a cursor that's in no glance is on a tile
   that none covers. Those are `tested claim`s in game.stet, which are checked after every event in
   the page tests.
+- Hints solve hard-0 to hard-200, the last hard patchwork and generated ones, and say to read on at
+  least once. Each time, several places have no cross, and Read on finds one in all but the true
+  one.
+- Read on matches a slow model of its rule. Each trial command is one move, through Undo, a reload
+  and a second tab, and solving the wall ends a trial.
+- On a 390 × 700 screen, the whole wall is in view with the lit row or column and a trial's buttons.
 - An interrupted drag changes nothing.
 - The words, the jumps' arrows, and what's drawn. Tests read back from the canvases each color's
-  symbol on tiles, discs, ghosts and notes, and the pins, ticks, crosses, frames and cursor. The
-  stare at the end has no symbols, since they'd spoil the illusion.
+  symbol on tiles, tentative tiles, discs, ghosts and notes, and the pins, ticks, crosses, marks,
+  frames and cursor. The stare at the end has no symbols, since they'd spoil the illusion.
 - The keys can put the cursor on every tile and every note.
 - Two tabs match a model as they play at random, while storage fills and empties.
 - The patchworks that are kept match two plain queues, of 50 and 20. Walls lists the unfinished ones
   with the right counts, including those that an earlier version saved.
 - Start over's question: its focus, the keys, and its closing on Back or another tab's move.
 - The rest of saving, Undo, the other keys, and fitting a phone.
+
+How fast a hard patchwork opens was measured by hand, in Chromium: about 0.15 s, as a large one
+does, and 0.3 s at worst for hard-0 to hard-200.
 
 ## The code
 
