@@ -197,6 +197,20 @@ test "work that an earlier visit saved on a patchwork still solves it" {
   expect tab.is_visible("Every glance is explained")
 }
 
+test "work that was saved before there were trials opens, and can be put on trial" {
+  stored =
+    `{"attempts":{"small-7":{"paint":[[{"x":2,"y":0},"blue"]],"landings":[[5,{"x":1,"y":0}]],`
+      + `"notes":[]}},"solved":[],"latest":"small-7","kinds":{"small-7":"unfinished"},"cleared":""}`
+
+  tab = open_blank_tab()
+  tab.store(:local, "progress", stored)
+  tab.visit("/")
+  expect wall_colors(tab).starts_with("blank blank blue blank;")
+  tab.click(css("#glance-5 button"))
+  tab.click("Suppose")
+  expect trial_status(tab) == "Supposing glance E at row 1, column 2."
+}
+
 test "saved work that's damaged, or is off the wall, gives a fresh start" {
   tab = open_blank_tab()
   stray = `{"attempts":{"1":{"paint":[[{"x":0,"y":0},"red"],[{"x":9,"y":0},"red"]]}}}`

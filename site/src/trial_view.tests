@@ -303,3 +303,23 @@ test "Drop's key puts back what the trial began with, through Undo and Redo" {
   press_keys(tab, "s r k ctrl+z 2 backspace ctrl+z ctrl+shift+z d")
   expect tab.stored(:local, "progress") == before
 }
+
+test "each command is one move, which another tab sees and Undo takes back" {
+  set_time_limit(120s)
+  tab = wall_9_with_c_in(4)
+  other = open_tab("/?wall=9")
+  var saves: List<Text?> = [tab.stored(:local, "progress")]
+  for key in "s r d s x m shift+down s k".words() {
+    tab.press(key)
+    expect tab.stored(:local, "progress") != saves[saves.size - 1]
+    saves.push(tab.stored(:local, "progress"))
+    expect wall_colors(other) == wall_colors(tab)
+      and trial_status(tab).starts_with(trial_status(other))
+    expect (trial_status(other) == "") == (trial_status(tab) == "")
+  }
+
+  for save in reverse saves[..saves.size - 1] {
+    tab.press("ctrl+z")
+    expect tab.stored(:local, "progress") == save
+  }
+}
