@@ -9,7 +9,7 @@ pub view TrialPanel() {
 
   fn suppose() {
     game.suppose()
-    Window.focus("read-on")
+    if @is_open { Window.focus("read-on") }
   }
 
   <div class="trial" class.is-open={@is_open} role="group" aria-label="Trial" tabindex="-1">
