@@ -35,6 +35,8 @@ so it can be shared.
   glance and in reading order. It stops once a card has a cross, or nothing's left.
 - **Keep** (K) makes the trial's work ordinary, and so does solving the wall. **Drop** (D) puts
   everything back. **Rule out** (X) drops it, lifts the glance and marks its place.
+- **Mark place** (B) marks where the chosen glance is, if it's placed and can be moved, and leaves
+  it there. On a place that has a mark it's **Unmark place**, and removes just that one.
 - A mark shows while its glance, or one joined to it, is chosen. It's only a reminder, though a hint
   points out one that's on the true place. **Clear marks** (M) works outside a trial.
 
@@ -44,6 +46,9 @@ Each of these is one move, and trials and marks are saved as work. These must al
 - Read on paints only what the chart forces from the wall on show, and never consults the answer. If
   all the work is right, so is all that it paints.
 - Every hard patchwork has one answer, and needs reading on, but never a guess.
+- Mark place and Unmark place add or remove that one mark, and change no tile, note, place or other
+  mark.
+- Marking gives nothing away. The page responds in the same way on the true place as on a false one.
 
 ## What's kept
 
@@ -92,6 +97,11 @@ work stands. Each save that fails brings the notice back, even if it was dismiss
   cross it turns to that glance, and Rule out turns to the supposed one.
 - A mark belongs to all the glances that are joined. Clear marks clears it for them all, ruling a
   place out twice leaves one mark, and a hint names it by the first of them.
+- In a trial, a glance that isn't on trial can be moved, so its place can be marked or unmarked.
+  That's part of the trial's work: Keep keeps it, and Drop and Rule out put the marks back as they
+  were at Suppose.
+- In the middle of a drag, Mark place and Unmark place are about the place that the glance goes back
+  to, since a press ends the drag.
 - A hard patchwork has 3 × 3 glances and six unknown jumps.
 - A phone that's under 736 pixels high leaves out the tagline, to fit the wall with its buttons.
 
