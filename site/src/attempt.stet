@@ -21,13 +21,14 @@ pub data Attempt {
 // A place for a run, given as that of its first glance. A mark is one that's been ruled out.
 pub data Landing { first: Int, place: Spot }
 
-// A trial of the place of glance `number`. The rest is the work as it was at Suppose, but for the
-// marks, which can't change in a trial.
+// A trial of the place of glance `number`. The rest is the work as it was at Suppose. The marks are
+// only recorded when the trial first changes them, so none means that they're as they were.
 pub data Trial {
   number: Int,
   paint: Map<Spot, Color>,
   landings: Map<Int, Spot>,
   notes: Map<Slot, Color>,
+  marks: List<Landing>? = none,
 }
 
 pub Slot is Json
@@ -153,6 +154,7 @@ pub fn Attempt.suits(self, puzzle: Puzzle) -> Bool {
     and @landings.has(first)
     and @landings.get(first) == trial.landings.get(first)
     and trial.beginning().stays_on_wall(puzzle)
+    and (trial.marks else []).all(mark => mark.suits(puzzle))
 }
 
 fn Landing.suits(self, puzzle: Puzzle) -> Bool {
@@ -283,6 +285,7 @@ pub spec fn Attempt.is_in_bounds(self, puzzle: Puzzle) -> Bool {
         and @landings.has(first)
         and @landings.get(first) == trial.landings.get(first)
         and trial.beginning().is_on_wall(puzzle)
+        and (every mark in (trial.marks else []) { mark.is_in_bounds(puzzle) })
     })
 }
 
@@ -315,7 +318,8 @@ pub spec fn Attempt.is_on_trial(self, puzzle: Puzzle, number: Int) -> Bool {
   @trial is some(trial) and leader(puzzle, trial.number) == leader(puzzle, number)
 }
 
-// These are all that Drop goes by, so every move that can be made in a trial has to keep them.
+// These are all that Drop goes by, so every move that can be made in a trial has to keep them, but
+// for marking a place, which has a claim of its own.
 pub spec fn Attempt.has_trial_and_marks_of(self, other: Attempt) -> Bool {
   identical(@trial, other.trial) and identical(@marks, other.marks)
 }

@@ -1,5 +1,5 @@
 // Supposing that a glance is in the right place, the ways for such a trial to end, and the marks
-// that it can leave.
+// that rule a place out.
 import ./attempt { Attempt, Landing, Trial, leader, run_of }
 import ./grid { Spot }
 import ./puzzle { Puzzle }
@@ -48,7 +48,7 @@ pub fn dropped(attempt: Attempt) -> Attempt {
     landings: trial.landings,
     notes: trial.notes,
     trial: none,
-    marks: attempt.marks,
+    marks: trial.marks else attempt.marks,
   }
 }
 
@@ -64,11 +64,12 @@ pub fn ruled_out(work: Work) -> Attempt {
   claim result.is_in_bounds(work.level.puzzle)
   claim if work.attempt.trial is some(open) {
     lifted = leader(work.level.puzzle, open.number)
-    Attempt { ..result, marks: work.attempt.marks }.differs_only_in(dropped(work.attempt), lifted)
+    begun = dropped(work.attempt)
+    Attempt { ..result, marks: begun.marks }.differs_only_in(begun, lifted)
       and not result.landings.has(lifted)
       and (every other: Landing {
         result.marks.has(other)
-          == (work.attempt.marks.has(other)
+          == (begun.marks.has(other)
             or (other.first == lifted and work.board.places.get(lifted) == other.place))
       })
   }
@@ -94,6 +95,32 @@ pub fn marked_places(work: Work, number: Int) -> List<Spot> {
   run = run_of(work.puzzle(), number)
   marks = work.attempt.marks.filter(mark => mark.first == run.first)
   marks.map(mark => mark.place.plus(run.offsets[number]))
+}
+
+// The mark that would rule out where this glance is, if it's placed and can be moved.
+pub fn mark_here(puzzle: Puzzle, attempt: Attempt, number: Int) -> Landing? {
+  require 0 <= number < puzzle.glances.size
+
+  if not attempt.can_move(puzzle, number) { return none }
+  first = run_of(puzzle, number).first
+  Landing { first, place: try attempt.landings.get(first) }
+}
+
+// Adds that mark, or removes it if it's there. This isn't passed the answer, so it can't tell the
+// true place from a false one.
+pub fn mark_toggled(puzzle: Puzzle, attempt: Attempt, number: Int) -> Attempt {
+  require 0 <= number < puzzle.glances.size
+
+  mark = mark_here(puzzle, attempt, number) else return attempt
+  var next = copy attempt
+  if edit next.trial is some(trial) and trial.marks is none { trial.marks = attempt.marks }
+  if attempt.marks.has(mark) {
+    next.marks.retain(other => other != mark)
+  } else {
+    next.marks.push(mark)
+  }
+
+  next
 }
 
 // Clears the marks of this glance's run, unless there's a trial.

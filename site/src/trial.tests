@@ -58,6 +58,7 @@ test "a saved trial that no play could leave doesn't suit its wall" {
     Trial { ..sound, number: 99 },
     Trial { ..sound, paint: tiles("rrrrrrrr") },
     Trial { ..sound, landings: Map.of_pairs([(3, at(4, 3))]) },
+    Trial { ..sound, marks: some([Landing { first: 3, place: at(0, 0) }]) },
   )
 
   expect not Attempt { ..work.attempt, trial: damaged }.suits(work.puzzle())
@@ -96,4 +97,53 @@ test "a saved mark that no play could leave doesn't suit its wall" {
   )
 
   expect not Attempt { marks: [Landing { first, place }] }.suits(placed_c().puzzle())
+}
+
+fn toggling(work: Work, number: Int) -> Work {
+  Work(work.level, mark_toggled(work.puzzle(), work.attempt, number))
+}
+
+test "a press marks a run's place from any of its glances, and another unmarks it" {
+  work = with_glance_at(ruling_out(placed_c(), 3, 4, 5), 3, 4, 3)
+  marked = toggling(work, each(3, 4))
+  expect marked_places(marked, 3) == [at(4, 3), at(2, 3)]
+  expect marked_places(marked, 4) == [at(2, 0), at(0, 0)]
+  expect Attempt { ..marked.attempt, marks: work.attempt.marks } == work.attempt
+  expect toggling(marked, each(3, 4)).attempt == work.attempt
+}
+
+test "a glance that's fixed, unplaced or on trial can't be marked" {
+  (work, number) = each((placed_c(), 1), (placed_c(), 5), (supposing(placed_c(), 3), 4))
+  expect mark_here(work.puzzle(), work.attempt, number) is none
+  expect toggling(work, number).attempt == work.attempt
+}
+
+test "a trial's marks stay if it's kept, and go if it's dropped or ruled out" {
+  begun = toggling(with_glance_at(placed_c(), 5, 1, 1), 5)
+  unmarked_e = toggling(supposing(begun, 3), 5)
+  expect unmarked_e.attempt.marks.is_empty()
+  work = toggling(with_glance_at(unmarked_e, 5, 1, 5), 5)
+  expect kept(work.attempt).marks == [Landing { first: 5, place: at(4, 0) }]
+  expect dropped(work.attempt) == begun.attempt
+  expect ruled_out(work).marks
+    == [Landing { first: 5, place: at(0, 0) }, Landing { first: 3, place: at(3, 3) }]
+}
+
+// Each step is a move, and then a press on one of the seven glances.
+fn marking_about(take work: Work, steps: [(Scribble, u8)]) -> Work {
+  for (scribble, choice) in steps {
+    work = toggling(Work(work.level, scribbled(work, scribble)), Int(choice) % 7 + 1)
+  }
+
+  work
+}
+
+test "dropping a trial brings back its marks too, through a reload" (
+  earlier: List<(Scribble, u8)>,
+  later: List<(Scribble, u8)>,
+) {
+  begun = marking_about(with_glance_at(placed_c(), 5, 1, 1), earlier)
+  work = marking_about(supposing(begun, 3), later)
+  reloaded = json.decode<Attempt>(json.encode(work.attempt))
+  expect reloaded.trial is not none and json.encode(dropped(reloaded)) == json.encode(begun.attempt)
 }
