@@ -227,7 +227,15 @@ h2 { margin: 0; font-size: 1.15rem; font-weight: 500; }
 }
 
 .whereabouts p { margin: 0; font-size: 0.875rem; line-height: 1.3; color: var(--dim); }
-.whereabouts button { flex: none; }
+.moves { flex: none; display: flex; justify-content: end; gap: 0.25rem; }
+
+/* It's as wide with either label, so that a press moves nothing. */
+#mark-place { min-width: 6.75rem; }
+
+/* Three buttons in a row would leave no room for the words. */
+@media (max-width: 76rem) {
+  .moves { flex-wrap: wrap; max-width: 11.5rem; }
+}
 
 .paints { display: grid; grid-template-columns: repeat(8, minmax(0, 3.4rem)); gap: 0.25rem; }
 
@@ -430,6 +438,7 @@ dialog.stare::backdrop { background: var(--night); }
   }
 
   #wall { max-height: max(17rem, 100dvh - 19rem); }
+  .whereabouts p { font-size: 0.8rem; line-height: 1.15; }
 }
 
 /* Narrow screens */

@@ -2,8 +2,8 @@ import json
 import test_tabs { BrowserTab, css, open_blank_tab, open_tab }
 import ./attempt { Attempt }
 import ./player {
-  choose_glance, click_tile, open_after_hints, press_keys, put_glance, solve_by_hints, start_over,
-  wall_colors,
+  choose_glance, click_tile, marks_listed, open_after_hints, press_keys, put_glance, solve_by_hints,
+  start_over, wall_colors,
 }
 import ./progress { Progress }
 import ./samples { tiles }
@@ -206,6 +206,23 @@ test "a mark alone makes a patchwork unfinished, and Start over takes an open tr
   expect tab.is_visible("Drop")
   start_over(tab)
   expect has_no_work(tab) and not tab.is_visible("Drop")
+}
+
+test "a place that's marked with one press is shared, saved and listed, until it's unmarked" {
+  set_time_limit(120s)
+  (first, second) = (open_tab("/?wall=small-7"), open_tab("/?wall=small-7"))
+  put_glance(first, 'E', 1, 2)
+  press_keys(first, "b l")
+  first.reload()
+  for tab in [second, first] {
+    choose_glance(tab, 'E')
+    expect marks_listed(tab) == "Ruled out for glance E: row 1, column 2."
+    expect listed(tab) == ["Small patchwork 7 0 tiles painted"]
+  }
+
+  put_glance(first, 'E', 1, 2)
+  press_keys(first, "b l")
+  for tab in [first, second] { expect listed(tab).is_empty() and marks_listed(tab) == "" }
 }
 
 test "Walls offers hard patchworks, which are listed and lead on like the others" {

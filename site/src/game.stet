@@ -260,6 +260,16 @@ pub fn rule_out() {
   choose_glance(number)
 }
 
+// Whether the chosen glance's place has a mark, if it can be marked. A press ends a drag, so this
+// is about where the glance was put down, and not where it's being held.
+pub live is_marked =
+  trial.mark_here(@level.puzzle, @attempt, @focus.number).map(mark => @attempt.marks.has(mark))
+
+pub fn toggle_mark() {
+  cancel_drag()
+  change(trial.mark_toggled(@level.puzzle, @attempt, @focus.number))
+}
+
 pub fn clear_marks() {
   cancel_drag()
   change(trial.unmarked(@work, @focus.number))

@@ -95,9 +95,10 @@ test "no move replaces saved work that the player hasn't seen" {
   expect wall_colors(tab).ends_with("; blank blank blank blank blue") and tab.is_disabled("Undo")
 }
 
-test "nor does a trial's command, or clearing marks" {
+test "nor does a trial's command, or a change to the marks" {
   set_time_limit(120s)
-  (earlier, key) = each(("", "s"), ("", "m"), ("s", "r"), ("s", "k"), ("s", "d"), ("s", "x"))
+  (earlier, key) =
+    each(("", "s"), ("", "m"), ("", "b"), ("s", "r"), ("s", "k"), ("s", "d"), ("s", "x"))
   tab = open_tab("/?wall=3")
   press_keys(tab, "p shift+down s x shift+down {earlier}")
   theirs = `{"attempts":{"3":{"paint":[[{"x":4,"y":3},"blue"]]}}}`

@@ -24,6 +24,7 @@ pub type Order =
   | keep
   | drop
   | rule_out
+  | toggle_mark
   | clear_marks
   | hint
   | undo
@@ -52,6 +53,7 @@ pub const commands: List<Command<Order>> = paint_commands()
     Command { id: :keep, label: "Keep the trial", keys: "k" },
     Command { id: :drop, label: "Drop the trial", keys: "d" },
     Command { id: :rule_out, label: "Rule out the trial's place", keys: "x" },
+    Command { id: :toggle_mark, label: "Mark or unmark the glance's place", keys: "b" },
     Command { id: :clear_marks, label: "Clear the glance's marks", keys: "m" },
     Command { id: :hint, label: "Ask for a hint, or follow it", keys: "h" },
   ]
@@ -105,6 +107,7 @@ pub fn press(event: KeyEvent) {
     :keep => game.keep_trial()
     :drop => game.drop_trial()
     :rule_out => game.rule_out()
+    :toggle_mark => game.toggle_mark()
     :clear_marks => game.clear_marks()
     :hint => game.take_hint()
     :undo => game.undo_move()

@@ -1,5 +1,5 @@
-import test_tabs { BrowserTab, css, open_tab }
-import ./player { advice, bench, point_at_tile, wall_colors, whereabouts }
+import test_tabs { css, open_tab }
+import ./player { advice, bench, hold, point_at_tile, wall_colors, whereabouts }
 
 with test_tabs
 
@@ -43,7 +43,7 @@ test "a key in the middle of a drag ends the drag, and doesn't put the glance do
   tab.click("Glance E, not placed")
   point_at_tile(tab, 5, 1, 0)
   tab.pointer_down()
-  tab.press(each("2", "c", "l", "n", "h", "ctrl+z", "s"))
+  tab.press(each("2", "c", "l", "n", "h", "ctrl+z", "s", "b"))
   tab.pointer_up()
   expect tab.is_visible("Glance E, not placed")
 }
@@ -78,12 +78,6 @@ test "the keys get back to a note whose ghost isn't known" {
   expect advice(tab).starts_with("This tile's ghost made a red tile look cyan.")
   for key in "o backspace".words() { tab.press(key) }
   expect bench(tab)[2] == "Under glance E: blank blank blank; blank blank blank"
-}
-
-fn hold(tab: BrowserTab, key: Str, repeats: Int) {
-  tab.key_down(key)
-  for _ in 0..repeats { tab.key_repeat(key) }
-  tab.key_up(key)
 }
 
 test "holding the hint's key doesn't give the wall away" {

@@ -102,6 +102,24 @@ pub fn press_keys(tab: BrowserTab, keys: Str) {
   for key in keys.words() { tab.press(key) }
 }
 
+pub fn hold(tab: BrowserTab, key: Str, repeats: Int) {
+  tab.key_down(key)
+  for _ in 0..repeats { tab.key_repeat(key) }
+  tab.key_up(key)
+}
+
+pub fn marks_listed(tab: BrowserTab) -> Text { tab.texts(css("#marks")).join("") }
+
+// The rows and columns of wall 9's tiles that have a mark drawn in their top left corner.
+pub fn marks_drawn(tab: BrowserTab) -> List<(Int, Int)> {
+  scale = tab.bounding_box(css("#wall")).width / 560.0
+  List.filled_by(20, i => (i / 5 + 1, i % 5 + 1)).filter(((row, column)) => {
+    (x, y) = (37.0 + F64(column - 1) * 516.0 / 7.0, 37.0 + F64(row - 1) * 516.0 / 7.0)
+    bar = tab.color_at(css("#wall"), x * scale, y * scale)
+    (bar.r, bar.g, bar.b) == (255, 196, 107)
+  })
+}
+
 pub fn trial_status(tab: BrowserTab) -> Text { tab.texts(css("#trial")).join("") }
 
 pub fn hint_shown(tab: BrowserTab) -> Text { tab.texts(css("#hint")).join("") }
@@ -144,6 +162,13 @@ pub fn open_after_hints(address: Str, hints: Int) -> BrowserTab {
   tab = open_blank_tab()
   tab.store(:local, "progress", json.encode(progress))
   tab.visit("/?wall={address}")
+  tab
+}
+
+// Wall 9 after nine hints, with glance C at row 4 and in this column.
+pub fn wall_9_with_c_in(column: Int) -> BrowserTab {
+  tab = open_after_hints("9", 9)
+  put_glance(tab, 'C', 4, column)
   tab
 }
 

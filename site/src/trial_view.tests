@@ -1,18 +1,12 @@
 import test_tabs { BrowserTab, css, open_tab, role }
 import ./catalog { WallId }
 import ./player {
-  bench, choose_glance, click_tile, drag_tile, hint_shown, is_on_phone_screen, middle_of,
-  open_after_hints, press_keys, put_glance, trial_status, wall_colors, whereabouts,
+  bench, choose_glance, click_tile, drag_tile, hint_shown, is_on_phone_screen, marks_drawn,
+  marks_listed, middle_of, open_after_hints, press_keys, put_glance, trial_status, wall_9_with_c_in,
+  wall_colors, whereabouts,
 }
 
 with test_tabs
-
-// Wall 9 after nine hints, with glance C at row 4 and in this column.
-fn wall_9_with_c_in(column: Int) -> BrowserTab {
-  tab = open_after_hints("9", 9)
-  put_glance(tab, 'C', 4, column)
-  tab
-}
 
 const begun =
   "cyan yellow yellow blank blank blank blank; cyan yellow blue blank blank blank blank; "
@@ -132,18 +126,6 @@ fn sketch(tab: BrowserTab) -> Text {
   }
 
   letters
-}
-
-fn marks_listed(tab: BrowserTab) -> Text { tab.texts(css("#marks")).join("") }
-
-// The rows and columns of wall 9's tiles that have a mark drawn in their top left corner.
-fn marks_drawn(tab: BrowserTab) -> List<(Int, Int)> {
-  scale = tab.bounding_box(css("#wall")).width / 560.0
-  List.filled_by(20, i => (i / 5 + 1, i % 5 + 1)).filter(((row, column)) => {
-    (x, y) = (37.0 + F64(column - 1) * 516.0 / 7.0, 37.0 + F64(row - 1) * 516.0 / 7.0)
-    bar = tab.color_at(css("#wall"), x * scale, y * scale)
-    (bar.r, bar.g, bar.b) == (255, 196, 107)
-  })
 }
 
 test "reading on from a wrong place stops at the first cross, and ruling it out leaves a mark" {

@@ -70,10 +70,18 @@ pub view Whereabouts() {
   <div class="whereabouts">
     <p id="whereabouts" role="status">{words.whereabouts(game.work, @number)}</p>
     if @is_movable and game.work.board.places.has(@number) {
-      if game.work.can_copy_notes(@number) {
-        <button class="small primary" on.click={game.copy_notes()}>"Paint in my notes"</button>
-      }
-      <button class="small" on.click={game.lift_glance()}>"Lift off"</button>
+      <div class="moves">
+        if game.work.can_copy_notes(@number) {
+          <button class="small primary" on.click={game.copy_notes()}>"Paint in my notes"</button>
+        }
+        // One button marks and unmarks, so it keeps the focus.
+        if game.is_marked is some(is_marked) {
+          <button id="mark-place" class="small" on.click={game.toggle_mark()}>
+            if is_marked { "Unmark place" } else { "Mark place" }
+          </button>
+        }
+        <button class="small" on.click={game.lift_glance()}>"Lift off"</button>
+      </div>
     }
   </div>
 }

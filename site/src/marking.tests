@@ -1,0 +1,120 @@
+// Marking and unmarking one place, on the page.
+import test_tabs { BrowserTab, css, open_tab }
+import ./player {
+  choose_glance, hint_shown, hold, is_on_phone_screen, marks_drawn, marks_listed, press_keys,
+  put_glance, wall_9_with_c_in, wall_colors, whereabouts,
+}
+
+with test_tabs
+
+fn on_offer(tab: BrowserTab) -> Text { tab.texts(css("#mark-place")).join("") }
+
+test "Mark place leaves the glance where it is, and B takes back just one mark" {
+  set_time_limit(120s)
+  tab = wall_9_with_c_in(3)
+  (tiles, place) = (wall_colors(tab), whereabouts(tab))
+  expect place.starts_with("Glance C is at row 4, column 3.")
+  expect tab.is_visible("Glance D, has a clash")
+  tab.click("Mark place")
+  expect whereabouts(tab) == place and wall_colors(tab) == tiles
+  expect tab.is_visible("Glance D, has a clash") and tab.is_focused("Unmark place")
+  expect marks_listed(tab) == "Ruled out for glance C: row 4, column 3."
+  expect marks_drawn(tab) == [(4, 3)]
+  choose_glance(tab, 'D')
+  expect marks_drawn(tab) == [(1, 1)] and on_offer(tab) == "Unmark place"
+  choose_glance(tab, 'C')
+  tab.click("Undo")
+  expect marks_listed(tab) == "" and whereabouts(tab) == place and on_offer(tab) == "Mark place"
+  tab.click("Redo")
+  expect marks_drawn(tab) == [(4, 3)]
+
+  put_glance(tab, 'C', 4, 5)
+  expect on_offer(tab) == "Mark place"
+  choose_glance(tab, 'D')
+  tab.press("b")
+  expect whereabouts(tab).starts_with("Glance D is at row 1, column 3.")
+  choose_glance(tab, 'C')
+  expect marks_drawn(tab) == [(4, 3), (4, 5)]
+  tab.press("b")
+  expect marks_drawn(tab) == [(4, 3)]
+  tab.click("Clear marks")
+  expect marks_drawn(tab).is_empty()
+}
+
+test "Unmark place removes a mark that Rule out made, and no other" {
+  set_time_limit(120s)
+  tab = wall_9_with_c_in(3)
+  for _ in 0..2 {
+    press_keys(tab, "s x")
+    put_glance(tab, 'C', 4, 5)
+  }
+
+  tab.click("Unmark place")
+  expect marks_listed(tab) == "Ruled out for glance C: row 4, column 3."
+  expect tab.is_focused("Mark place")
+}
+
+test "the true place can be marked, and only a hint says that it's wrong" {
+  tab = wall_9_with_c_in(4)
+  tab.press("b")
+  expect marks_listed(tab) == "Ruled out for glance C: row 4, column 4."
+  expect tab.count(css(".is-clashing")) == 0
+  tab.click("Hint")
+  expect hint_shown(tab) == "The mark for glance C at row 4, column 4 is wrong."
+  tab.click("Remove it")
+  expect marks_listed(tab) == "" and on_offer(tab) == "Mark place"
+  expect whereabouts(tab).starts_with("Glance C is at row 4, column 4.")
+}
+
+// Column 4 is the true place, 5 is false with no cross, and 3 has a cross.
+test "on a true place or a false one, a press changes only the button and the list of marks" {
+  set_time_limit(120s)
+  column = each(3, 4, 5)
+  tab = wall_9_with_c_in(column)
+  before = tab.screen()
+  tab.press("b")
+  listed = "Ruled out for glance C: row 4, column {column}.\n[Clear marks]"
+  expect tab.screen()
+    == before.replace("[Mark place]", "[Unmark place]").replace("[Suppose]", "[Suppose]\n{listed}")
+  tab.press("b")
+  expect tab.screen() == before
+}
+
+test "a glance that's fixed or has no place can't be marked" {
+  set_time_limit(120s)
+  tab = open_tab("/?wall=3")
+  for letter in "ABCDE".bytes {
+    choose_glance(tab, letter)
+    tab.press("b")
+    expect on_offer(tab) == "" and marks_listed(tab) == "" and tab.is_disabled("Undo")
+  }
+
+  tab.press("shift+down")
+  expect on_offer(tab) == "Mark place"
+}
+
+test "a phone shows the button with the whole wall, and a held key marks once" {
+  set_time_limit(120s)
+  tab = open_tab("/?wall=12")
+  tab.resize(390, 700)
+  put_glance(tab, 'D', 2, 2)
+  for target in [css("#wall"), "Suppose", "Mark place"] { expect is_on_phone_screen(tab, target) }
+  box = tab.bounding_box("Mark place")
+  key = each("b", "enter")
+  if key == "enter" { tab.focus("Mark place") }
+  hold(tab, key, each(1, 2))
+  expect marks_listed(tab) == "Ruled out for glance D: row 2, column 2."
+  expect is_on_phone_screen(tab, css("#wall")) and tab.bounding_box("Unmark place") == box
+  tab.click("Undo")
+  expect marks_listed(tab) == "" and whereabouts(tab).starts_with("Glance D is at row 2, column 2.")
+}
+
+test "three buttons under the wall leave the paints in view on a small laptop" {
+  tab = open_tab("/?wall=9")
+  tab.resize(each(860, 1366), 660)
+  choose_glance(tab, 'C')
+  press_keys(tab, "right 1 shift+down")
+  expect tab.is_visible("Paint in my notes") and on_offer(tab) == "Mark place"
+  paint = tab.bounding_box(css(".paints button:first-child canvas"))
+  expect paint.y + paint.height <= 660.0
+}
