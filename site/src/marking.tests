@@ -1,8 +1,8 @@
 // Marking and unmarking one place, on the page.
-import test_tabs { BrowserTab, css, open_tab }
+import test_tabs { BrowserTab, css, open_blank_tab, open_tab }
 import ./player {
-  choose_glance, hint_shown, hold, is_on_phone_screen, marks_drawn, marks_listed, press_keys,
-  put_glance, wall_9_with_c_in, wall_colors, whereabouts,
+  choose_glance, hint_shown, hold, is_on_phone_screen, marks_drawn, marks_listed, point_at_tile,
+  press_keys, put_glance, trial_status, wall_9_with_c_in, wall_colors, whereabouts,
 }
 
 with test_tabs
@@ -117,4 +117,79 @@ test "three buttons under the wall leave the paints in view on a small laptop" {
   expect tab.is_visible("Paint in my notes") and on_offer(tab) == "Mark place"
   paint = tab.bounding_box(css(".paints button:first-child canvas"))
   expect paint.y + paint.height <= 660.0
+}
+
+test "in a trial, only the other glances can be marked, and only Keep keeps that" {
+  set_time_limit(120s)
+  tab = open_tab("/?wall=9")
+  put_glance(tab, 'E', 1, 1)
+  tab.press("b")
+  put_glance(tab, 'C', 4, 3)
+  tab.press("s")
+  supposed = tab.stored(:local, "progress")
+  for letter in "CD".bytes {
+    choose_glance(tab, letter)
+    tab.press("b")
+    expect on_offer(tab) == "" and tab.stored(:local, "progress") == supposed
+  }
+
+  choose_glance(tab, 'E')
+  tab.click("Unmark place")
+  tab.press("shift+right")
+  tab.click("Mark place")
+  tab.reload()
+  (ending, column) = each(("Keep", 2), ("Drop", 1), ("Rule out", 1))
+  tab.click(ending)
+  choose_glance(tab, 'E')
+  expect marks_listed(tab) == "Ruled out for glance E: row 1, column {column}."
+  tab.click("Undo")
+  expect marks_listed(tab) == "Ruled out for glance E: row 1, column 2."
+  expect trial_status(tab) == "Supposing glance C at row 4, column 3."
+}
+
+test "a trial that was saved before one press could mark keeps its marks when it's dropped" {
+  set_time_limit(120s)
+  work = `"paint":[],"landings":[[3,{"x":2,"y":3}],[5,{"x":0,"y":0}]],"notes":[]`
+  stored = `{"attempts":{"9":{`
+    + work
+    + `,"trial":{"number":3,`
+    + work
+    + `},`
+    + `"marks":[{"first":5,"place":{"x":0,"y":0}}]}},"solved":[],"latest":"9","kinds":{},"cleared":""}`
+
+  tab = open_blank_tab()
+  tab.store(:local, "progress", stored)
+  tab.visit("/")
+  choose_glance(tab, 'E')
+  if each(false, true) { tab.click("Unmark place") }
+  tab.click("Drop")
+  expect marks_listed(tab) == "Ruled out for glance E: row 1, column 1."
+}
+
+test "a phone shows the button with the whole wall in a trial, with notes to paint in" {
+  set_time_limit(120s)
+  tab = open_tab("/?wall=12")
+  tab.resize(390, 700)
+  choose_glance(tab, 'D')
+  press_keys(tab, "shift+down s n n n 2 shift+down b r")
+  for target in [
+    css("#wall"), "Unmark place", "Paint in my notes", css("#lit-line"), "Drop", css("#trial"),
+  ] {
+    expect is_on_phone_screen(tab, target)
+  }
+
+  expect not tab.overflows_horizontally(css("html"))
+}
+
+test "in the middle of a drag, B does what's on offer, at the place that the glance goes back to" {
+  tab = open_tab("/?wall=3")
+  press_keys(tab, "p shift+down b")
+  point_at_tile(tab, 5, 0, 0)
+  tab.pointer_down()
+  point_at_tile(tab, 5, 1, 0)
+  expect whereabouts(tab).starts_with("Glance E is at row 1, column 2.")
+  expect on_offer(tab) == "Unmark place"
+  tab.press("b")
+  tab.pointer_up()
+  expect whereabouts(tab).starts_with("Glance E is at row 1, column 1.") and marks_listed(tab) == ""
 }

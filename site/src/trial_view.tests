@@ -291,7 +291,7 @@ test "each command is one move, which another tab sees and Undo takes back" {
   tab = wall_9_with_c_in(4)
   other = open_tab("/?wall=9")
   var saves: List<Text?> = [tab.stored(:local, "progress")]
-  for key in "s r d s x m shift+down s k".words() {
+  for key in "s r d s x m shift+down b b s k".words() {
     tab.press(key)
     expect tab.stored(:local, "progress") != saves[saves.size - 1]
     saves.push(tab.stored(:local, "progress"))
