@@ -47,6 +47,10 @@ pub view Help(on.close) {
         " That drops the trial, lifts the glance, and marks where its top left corner was. A mark is only a reminder. A place with no cross may still be wrong, so try the others too."
       </li>
       <li>
+        <b>"If you can see that a place is wrong, press Mark place."</b>
+        " The glance stays where it is. Put it on any of its marks, and Unmark place takes back just that one."
+      </li>
+      <li>
         <b>"Two shortcuts."</b>
         " Seeing gray means that the two tiles are alike. The symbols of opposite colors have the same shape, one solid and one hollow."
       </li>

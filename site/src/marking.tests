@@ -193,3 +193,11 @@ test "in the middle of a drag, B does what's on offer, at the place that the gla
   tab.pointer_up()
   expect whereabouts(tab).starts_with("Glance E is at row 1, column 1.") and marks_listed(tab) == ""
 }
+
+test "the help teaches marking, and lists its key" {
+  tab = open_tab("/")
+  tab.click("How to play")
+  for label in ["Mark place", "Unmark place"] { expect tab.has_text(css(".help ul"), label) }
+  tab.click("Keys")
+  expect tab.has_text(css(".help details"), "Mark or unmark the glance's place")
+}
