@@ -59,6 +59,12 @@ pub proof fn dropping_restores_the_work(work: Work, number: Int, later: Attempt)
   claim identical(dropped(later), work.attempt)
 }
 
+// The same goes for moves that come after a place has been marked or unmarked in the trial.
+pub proof fn moves_leave_drop_alone(earlier: Attempt, later: Attempt) {
+  require earlier.trial is not none and later.has_trial_and_marks_of(earlier)
+  claim identical(dropped(later), dropped(earlier))
+}
+
 // Drops the trial, lifts its glance and marks the place.
 pub fn ruled_out(work: Work) -> Attempt {
   claim result.is_in_bounds(work.level.puzzle)
@@ -100,6 +106,12 @@ pub fn marked_places(work: Work, number: Int) -> List<Spot> {
 // The mark that would rule out where this glance is, if it's placed and can be moved.
 pub fn mark_here(puzzle: Puzzle, attempt: Attempt, number: Int) -> Landing? {
   require 0 <= number < puzzle.glances.size
+  spec run = leader(puzzle, number)
+  claim (result is not none)
+    == (run > 0 and attempt.landings.has(run) and not attempt.is_on_trial(puzzle, number))
+  claim if result is some(mark) {
+    mark.first == run and attempt.landings.get(run) == mark.place
+  }
 
   if not attempt.can_move(puzzle, number) { return none }
   first = run_of(puzzle, number).first
@@ -110,6 +122,21 @@ pub fn mark_here(puzzle: Puzzle, attempt: Attempt, number: Int) -> Landing? {
 // true place from a false one.
 pub fn mark_toggled(puzzle: Puzzle, attempt: Attempt, number: Int) -> Attempt {
   require 0 <= number < puzzle.glances.size
+  claim if attempt.is_in_bounds(puzzle) { result.is_in_bounds(puzzle) }
+  claim if mark_here(puzzle, attempt, number) is some(here) {
+    every other: Landing {
+      result.marks.has(other) == (attempt.marks.has(other) != (other == here))
+    }
+  } else {
+    identical(result, attempt)
+  }
+
+  // No tile, note or place changes, and no trial begins or ends.
+  claim identical(result, Attempt { ..attempt, marks: result.marks, trial: result.trial })
+  claim result.trial?.number == attempt.trial?.number
+
+  // In a trial, it makes no difference to what Drop gives back.
+  claim if attempt.trial is not none { identical(dropped(result), dropped(attempt)) }
 
   mark = mark_here(puzzle, attempt, number) else return attempt
   var next = copy attempt
