@@ -122,8 +122,9 @@ These are proved, for calls that return.
 | A board counts as solved just when it has the answer's colors and path. | work.stet |
 | A mixture earns a tick just when its two colors agree with the chart, and a cross just when they don't. A wall that breaks a rule always earns a cross, and work with no mistake earns none. | work.stet |
 | A glance's card earns a tick just when the wall explains it, and the player has won just when every card has. | work.stet |
-| Drop gives back exactly the work that there was at Suppose, so long as the trial's record and the marks are unchanged. Painting, erasing, noting, moving, lifting, Read on and Clear marks change neither in a trial. | trial.stet, attempt.stet, work.stet, reading.stet |
+| Drop gives back exactly the work that there was at Suppose, so long as the trial's record and the marks are unchanged. Painting, erasing, noting, moving, lifting, Read on and Clear marks change neither in a trial. Marking or unmarking a place changes both, but not what Drop gives back. | trial.stet, attempt.stet, work.stet, reading.stet |
 | Rule out is Drop, with the supposed glances lifted and just that place marked. Clear marks takes just the marks of the chosen glance and those joined to it. Marks make no difference to a cross, a tick or a win. | trial.stet |
+| A glance can be marked just when it's placed and can be moved. A press then adds the mark at its place, or removes it if it's there, and changes no tile, note, place or other mark. Otherwise it changes nothing. It isn't passed the answer. That the page responds alike on a true place and a false one is only tested. | trial.stet |
 | Read on changes nothing but blank tiles. Any other colors on those tiles would clash, given the wall on show, and if that wall is right, so are they. It paints nothing if a card has a cross, and otherwise goes on until one has or nothing's left. It isn't passed the answer. Its order, and stopping at the very first cross, are only tested. | reading.stet |
 | There's no hint in a trial. A mark is only called wrong if it's on the true place, after every other mistake and before any step. Following that hint removes that mark alone, and no other hint removes one. | hint.stet |
 | A hint never gives a wrong color or place, and never calls a right tile, place or note wrong. If it says that the notes are right, all that show are. One that a painted tile hides isn't judged. | hint.stet |
@@ -165,7 +166,9 @@ These are only tested.
   one.
 - Read on matches a slow model of its rule. Each trial command is one move, through Undo, a reload
   and a second tab, and solving the wall ends a trial.
-- On a 390 × 700 screen, the whole wall is in view with the lit row or column and a trial's buttons.
+- Marking or unmarking is one move too, its button keeps the focus, and a held B acts once.
+- On a 390 × 700 screen, the whole wall is in view with the lit row or column, Mark place and a
+  trial's buttons.
 - An interrupted drag changes nothing.
 - The words, the jumps' arrows, and what's drawn. Tests read back from the canvases each color's
   symbol on tiles, tentative tiles, discs, ghosts and notes, and the pins, ticks, crosses, marks,
