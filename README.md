@@ -107,7 +107,7 @@ work stands. Each save that fails brings the notice back, even if it was dismiss
 
 ## The rules that it keeps
 
-These are proved, for calls that return.
+These are proved, for calls that don't panic or run forever.
 
 | Rule | Where, in site/src |
 |-|-|
@@ -122,18 +122,18 @@ These are proved, for calls that return.
 | A board counts as solved just when it has the answer's colors and path. | work.stet |
 | A mixture earns a tick just when its two colors agree with the chart, and a cross just when they don't. A wall that breaks a rule always earns a cross, and work with no mistake earns none. | work.stet |
 | A glance's card earns a tick just when the wall explains it, and the player has won just when every card has. | work.stet |
-| Drop gives back exactly the work that there was at Suppose, so long as the trial's record and the marks are unchanged. Painting, erasing, noting, moving, lifting, Read on and Clear marks change neither in a trial. Marking or unmarking a place changes both, but not what Drop gives back. | trial.stet, attempt.stet, work.stet, reading.stet |
+| Drop gives back exactly the work that there was at Suppose, after any painting, erasing, noting, moving, lifting, marking or Read on. Each of those moves is followed by a check that keeps the trial if the wall is solved, and that check is only tested. | trial.stet, attempt.stet, work.stet, reading.stet |
 | Rule out is Drop, with the supposed glances lifted and just that place marked. Clear marks takes just the marks of the chosen glance and those joined to it. Marks make no difference to a cross, a tick or a win. | trial.stet |
-| A glance can be marked just when it's placed and can be moved. A press then adds the mark at its place, or removes it if it's there, and changes no tile, note, place or other mark. Otherwise it changes nothing. It isn't passed the answer. That the page responds alike on a true place and a false one is only tested. | trial.stet |
-| Read on changes nothing but blank tiles. Any other colors on those tiles would clash, given the wall on show, and if that wall is right, so are they. It paints nothing if a card has a cross, and otherwise goes on until one has or nothing's left. It isn't passed the answer. Its order, and stopping at the very first cross, are only tested. | reading.stet |
+| A glance's place can be marked just when the glance is placed and can be moved. A press adds that mark, or removes it if it's there, and changes no tile, note, place or other mark. For any other glance it does nothing. Marking can't see the answer, but that the page responds alike on a true place and a false one is only tested. | trial.stet |
+| Read on only paints blank tiles, and can't see the answer. Any other colors there would clash with the wall on show, and if that wall is right, so is all that it paints. It paints nothing if a card has a cross, and otherwise goes on until one has or nothing's left. Its order, and stopping at the very first cross, are only tested. | reading.stet |
 | There's no hint in a trial. A mark is only called wrong if it's on the true place, after every other mistake and before any step. Following that hint removes that mark alone, and no other hint removes one. | hint.stet |
-| A hint never gives a wrong color or place, and never calls a right tile, place or note wrong. If it says that the notes are right, all that show are. One that a painted tile hides isn't judged. | hint.stet |
+| A hint never gives a wrong color or place, and never calls a right tile, place or note wrong. If it says that the notes are right, they are. For notes, that's proved just of those that show. One that a painted tile hides isn't judged, which is only tested. | hint.stet |
 | If a hint says that a glance can tell you a tile, the other tile of that mixture is known. If it says that a glance has only one place where nothing clashes, every other place earns a cross. | hint.stet |
 | Following a hint does what its button offers. It changes no tile or place that was right, and what it does change ends up right or blank. The only note that it takes away is one that it called wrong. | hint.stet |
-| Saving a wall records its work, and a drawn wall's title if it's solved. It keeps the work on the other drawn walls and the list of solved ones, and alters no patchwork that it keeps. Saved work is loaded if it fits its wall, and what's loaded always fits. | progress.stet |
-| Saving a wall makes it the most recent. It drops an unfinished patchwork only if 50 other unfinished ones are kept, and all of those are more recent. Telling which are unfinished is only tested. | progress.stet |
-| When a tab that couldn't save takes in what others have saved, it keeps their work on each drawn wall that they played, its own on the rest, and every title. A patchwork's work is kept the same way or dropped, and which are dropped there is only tested. | progress.stet |
-| The page calls Start over's move only after a question has been agreed to. That rests on Stet's experimental model of a page. That it's the same work as was asked about is only tested. | app.stet |
+| Saving a wall records its work, and a drawn wall's title if it's solved. It keeps the work on the other drawn walls and the list of solved ones. It may drop an old patchwork, but alters none. Saved work is loaded if it fits its wall, and what's loaded always fits. | progress.stet |
+| Saving a wall makes it the most recent. It drops an unfinished patchwork only if the tab has 50 more recent unfinished ones, counting any that it couldn't save. Telling which are unfinished is only tested. | progress.stet |
+| A tab that couldn't save keeps what other tabs have since saved on drawn walls, its own work on the drawn walls that they left alone, and every title. That it follows another tab's Start over is only tested. Patchworks follow the same rule unless they're dropped. Which are dropped isn't proved, and one can go too soon (REVIEWS.md, bug 2). | progress.stet |
+| Start over only clears work after the player has agreed to a question. That rests on Stet's experimental model of a page. That it's the same work as was asked about is only tested. | app.stet |
 
 But for the rule on Start over, the proofs stop at those files' answers. None says what the page
 does with a click or a key, what it draws or says, or what the browser stores.
@@ -144,7 +144,8 @@ Three rules are checked at run time, on every call.
   seeing that its glances are whole and cover its tiles. What's proved is that a puzzle which passes
   has the properties above. The page can hold no other kind.
 - The setter turns down a hard draft that its deduction can finish without reading on, and it's
-  proved that no hard patchwork skips that check. That the hints then say to read on is only tested.
+  proved that no hard patchwork skips that check. But the deduction takes no notes, and a player who
+  does can solve about two in five without reading on (REVIEWS.md, bug 1).
 - `Work.new` checks that the player's work fits the wall, and panics if it doesn't. Each move is
   proved to keep it so, but not that the page makes only those moves.
 
@@ -161,9 +162,9 @@ These are only tested.
 - The hint on show is the one for the present board, and a cursor that's in no glance is on a tile
   that none covers. Those are `tested claim`s in game.stet, which are checked after every event in
   the page tests.
-- Hints solve hard-0 to hard-200, the last hard patchwork and generated ones, and say to read on at
-  least once. Each time, several places have no cross, and Read on finds one in all but the true
-  one.
+- From a fresh start, hints solve hard-0 to hard-200, the last hard patchwork and generated ones,
+  and say to read on at least once. Each time, several places have no cross, and Read on finds a
+  cross in all but the true place.
 - Read on matches a slow model of its rule. Each trial command is one move, through Undo, a reload
   and a second tab, and solving the wall ends a trial.
 - Marking or unmarking is one move too, its button keeps the focus, and a held B acts once.
