@@ -55,3 +55,58 @@ Each of these follows README.md or lies outside its rules, but could hurt a play
 - **A tab from before Mark place changes what Drop gives back.** On wall 9, mark a place for E,
   Suppose C, and unmark E's place. Paint on wall 1 in a tab that still runs 25c1206. Drop then
   doesn't bring E's mark back.
+
+## 2027-01-09, a second review, of d71a8f2
+
+The code is the same, so I looked where the review above didn't, in the released site in Chromium.
+
+- A solver of my own read the 12 drawn walls and 88 patchworks from the page, taking the glances
+  from their pixels, and searched every path. Each had one answer. Entering it won at the last tile
+  and no sooner, with the right jumps and tally.
+- I tried 13 screens from 320 × 568 to 1920 × 1080, high contrast, other keyboard layouts, keys
+  behind dialogs, the stare, leaving a wall in mid-replay, and a restart of the browser's graphics.
+- I tried a page that Back restores, a save that's cut short, and closing a tab that couldn't save.
+  With 69 well-filled patchworks saved, a move takes about 0.05 s. Two tabs then lost a save when
+  they moved 20 ms apart, and none at 50 ms.
+
+There were no panics, and two more bugs. Neither loses painted work. Bugs 1 and 2 are still open.
+
+### Bug 3: the pictures go blank when the browser's graphics restart, and some stay blank
+
+A browser restarts its graphics after a driver reset, and a phone may do so to free memory.
+
+- **Input.** Open wall 9, and follow two hints. Restart Chromium's graphics process, as the DevTools
+  command `Browser.crashGpuProcess` does. Wait five seconds, and follow two more hints.
+- **Right answer.** The page is drawn again once the browser restores its canvases, which it did.
+  SPEC.md has the player work from the glances and a displayed chart.
+- **What it did.** The wall, the chart, the bench, all seven glances' cards and all seven paints went
+  blank, with no message. Moves brought back the wall, the chart and the bench. The cards stayed
+  blank until another wall was opened, and the paints stayed blank even then, until a reload.
+
+### Bug 4: a page that missed Start over on a patchwork brings the cleared work back
+
+- **Input.** In one tab, open `?wall=small-7` and follow three hints. Enter the address
+  `?wall=small-8`. From Walls, choose Small patchwork 7, and Start over and agree. Go Back to
+  small-8, paint red, and Undo. Go Back again, to small-7, and follow a hint.
+- **Right answer.** small-7 is clear, so the hint leaves 1 tile painted. That's what happens without
+  the paint and Undo on small-8, and on wall 3 in place of small-7. README.md says that a tab which
+  has missed another's work shows that work and doesn't make its move, and that Start over "never
+  asks about work that's gone".
+- **What it did.** Back showed the three cleared tiles, and pressing Start over asked about them.
+  The hint saved them again without a word, and Walls listed 4 tiles painted. Starting over on
+  small-8, in place of the Undo, has the same result. So does a second tab that's frozen meanwhile.
+
+### For the owner to decide
+
+I saw each of these.
+
+- **A large patchwork gives away the hard one with its number.** large-4711 and hard-4711 have the
+  same 49 colors, as did all 22 pairs that I tried. Five pairs had the same path too.
+- **A damaged save is set aside without a word.** Solve wall 1, cut five characters off `progress`
+  in storage, and reload. Every wall is fresh, and no notice says why. The old text is kept as
+  `progress.unread`, but the page has no way back to it.
+- **The letter keys do nothing on a Russian keyboard layout.** I tried H, N, O and B. Ctrl+Z works.
+- **On a phone, the notice of a failed save covers a trial's buttons.** On wall 12 at 390 × 700,
+  Dismiss lies over Rule out until the page is scrolled, and each failed save brings it back.
+- **On a small phone, the stare's dot jumps just as the colors go.** On wall 1 at 360 × 640 it moves
+  13 pixels, while the player is told to keep their eyes on it. At 390 × 700 it moves 3.
