@@ -2,8 +2,8 @@ import test_tabs { BrowserTab, css, open_tab, role }
 import ./catalog { WallId }
 import ./player {
   bench, choose_glance, click_tile, drag_tile, hint_shown, is_on_phone_screen, marks_drawn,
-  marks_listed, middle_of, open_after_hints, press_keys, put_glance, trial_status, wall_9_with_c_in,
-  wall_colors, whereabouts,
+  marks_listed, middle_of, open_after_hints, paint_all, press_keys, put_glance, trial_status,
+  wall_9_with_c_in, wall_colors, whereabouts,
 }
 
 with test_tabs
@@ -304,4 +304,19 @@ test "each command is one move, which another tab sees and Undo takes back" {
     tab.press("ctrl+z")
     expect tab.stored(:local, "progress") == save
   }
+}
+
+test "a hint counts the player's notes before it says to read on" {
+  set_time_limit(120s)
+  tab = open_after_hints("9", 9)
+  tab.click("Hint")
+  expect hint_shown(tab)
+    == "Glance C has only one place left. The others clash once you read on from them."
+  paint_all(tab, "yellow yellow yellow yellow yellow yellow blue blue blue")
+  expect bench(tab)[2]
+    == "Under glance C: yellow yellow yellow; yellow yellow yellow; blue blue blue"
+  tab.click("Hint")
+  expect hint_shown(tab) == "Glance C has only one place where nothing clashes."
+  tab.click("Show me")
+  expect whereabouts(tab).starts_with("Glance C is at row 4, column 4.")
 }
