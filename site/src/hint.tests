@@ -1,3 +1,4 @@
+import random
 import ./catalog { ExhibitNumber, WallId }
 import ./samples { Scribble, at, landed, painted, sample_work, scribbled }
 import ./trial { marked_places, ruled_out, supposed }
@@ -109,4 +110,49 @@ test "a hint asks the player to read on just when several places have no cross" 
   }
 
   expect work.is_solved() and needs_lookahead == (number is 9 | 11 | 12)
+}
+
+// Notes the true color of about this many cells in four, in the glances that have no place.
+fn with_true_notes(work: Work, quarters: Int, seed: Int) -> Work {
+  answer = work.level.answer
+  var rng = random.new(seed), attempt = copy work.attempt
+  for number in work.puzzle().seen_glances().filter(number => not work.board.places.has(number)) {
+    for slot in work.slots(number) {
+      if rng.below(4) < quarters {
+        attempt.notes[slot] = answer.tiles[answer.places[number].plus(slot.cell)]
+      }
+    }
+  }
+
+  Work(work.level, attempt)
+}
+
+fn expect_fair_landings(wall: WallId, quarters: Int, seed: Int) {
+  var work = with_true_notes(Work(wall.level(), Attempt {}), quarters, seed)
+  while hint_for(work) is some(hint) {
+    if hint is :landing(named, _, depth) {
+      cornered = work.puzzle().seen_glances().filter(number => {
+        not work.board.places.has(number) and places_with_no_cross(work, number).size == 1
+      })
+
+      expect if depth == :glance { cornered.has(named) } else { cornered.is_empty() }
+    }
+
+    work = Work(work.level, hint.followed(work))
+  }
+
+  expect work.is_solved()
+}
+
+test "whatever notes there are, a hint names a glance that's down to one place, if any is" (
+  wall: WallId,
+  quarters: u8,
+  seed: u32,
+) {
+  expect_fair_landings(wall, quarters % 5, seed)
+}
+
+test "the same goes for the walls where hints say to read on" {
+  wall = each(WallId.exhibit(9), :exhibit(11), :exhibit(12), :patchwork(:hard, 2))
+  expect_fair_landings(wall, each(0..=4), 1)
 }
