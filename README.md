@@ -23,6 +23,8 @@ real afterimage.
 - A "?" is an unknown jump. That glance's colors are notes until it has a place. Press the wall
   where they fit, drag the frame if need be, and paint the notes in.
 - A hint points out a mistake, or else says where to look. Press it again to have the step made.
+  If a glance is down to one place with no cross, counting your notes, a hint that places a glance
+  names such a one.
 
 It all works by keyboard too, and "How to play" lists the keys. A wall's address names its puzzle,
 so it can be shared.
@@ -128,7 +130,7 @@ These are proved, for calls that don't panic or run forever.
 | Read on only paints blank tiles, and can't see the answer. Any other colors there would clash with the wall on show, and if that wall is right, so is all that it paints. It paints nothing if a card has a cross, and otherwise goes on until one has or nothing's left. Its order, and stopping at the very first cross, are only tested. | reading.stet |
 | There's no hint in a trial. A mark is only called wrong if it's on the true place, after every other mistake and before any step. Following that hint removes that mark alone, and no other hint removes one. | hint.stet |
 | A hint never gives a wrong color or place, and never calls a right tile, place or note wrong. If it says that the notes are right, they are. For notes, that's proved just of those that show. One that a painted tile hides isn't judged, which is only tested. | hint.stet |
-| If a hint says that a glance can tell you a tile, the other tile of that mixture is known. If it says that a glance has only one place where nothing clashes, every other place earns a cross. | hint.stet |
+| If a hint says that a glance can tell you a tile, the other tile of that mixture is known. If it says that a glance has only one place where nothing clashes, putting it in any other earns a cross, counting the player's notes. It only says to read on if that's so of no glance. | hint.stet, noting.stet |
 | Following a hint does what its button offers. It changes no tile or place that was right, and what it does change ends up right or blank. The only note that it takes away is one that it called wrong. | hint.stet |
 | Saving a wall records its work, and a drawn wall's title if it's solved. It keeps the work on the other drawn walls and the list of solved ones. It may drop an old patchwork, but alters none. Saved work is loaded if it fits its wall, and what's loaded always fits. | progress.stet |
 | Saving a wall makes it the most recent. It drops an unfinished patchwork only if the tab has 50 more recent unfinished ones, counting any that it couldn't save. Telling which are unfinished is only tested. | progress.stet |
@@ -158,7 +160,7 @@ These are only tested.
 - The chart's 49 entries match a table that was worked out by hand.
 - Outside a trial, there's always a hint until the wall is solved, and following hints finishes it
   from any mess. A hint puts the cursor on what it speaks of, and names each mistake in words of its
-  own. On a wall with no notes, it only says to read on if several places have no cross.
+  own.
 - The hint on show is the one for the present board, and a cursor that's in no glance is on a tile
   that none covers. Those are `tested claim`s in game.stet, which are checked after every event in
   the page tests.

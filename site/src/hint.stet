@@ -6,6 +6,7 @@ import ./attempt {
 import ./deduce { Depth, Reading, clashes_elsewhere, is_readable, next_step }
 import ./focus { Focus, focus_on }
 import ./grid { Spot }
+import ./noting { cornered_glance, has_cross_elsewhere, is_cornered }
 import ./puzzle { Board }
 import ./work { Work, a_clash_shows_a_cross }
 
@@ -37,6 +38,11 @@ pub fn hint_for(work: Work) -> Hint? {
     has_cross_elsewhere(work, number, place)
   }
 
+  // It only says to read on if that's true of no glance.
+  claim if result is some(:landing(_, _, :lookahead)) {
+    every number in 1..work.level.puzzle.glances.size { not is_cornered(work, number) }
+  }
+
   if work.attempt.trial is not none { return none }
   if wrong_on_wall(work) is some(hint) { return hint }
   if wrong_note(work) is some(slot) { return :wrong_note(slot) }
@@ -44,6 +50,10 @@ pub fn hint_for(work: Work) -> Hint? {
   if glance_with_loose_notes(work) is some(number) { return :loose_notes(number) }
 
   for depth in Depth.all {
+    if depth == :lookahead and cornered_glance(work) is some(number) {
+      return :landing(number, work.level.answer.places[number], :glance)
+    }
+
     match next_step(work.level.puzzle, work.board, depth) else continue {
       :read_chart(reading) => return :reading(reading)
       :only_fit(number, place) | :follow_jump(number, place) => {
@@ -72,18 +82,6 @@ spec fn is_truthful(hint: Hint, work: Work) -> Bool {
       not board.tiles.has(reading.spot) and answer.tiles.get(reading.spot) == reading.color
     :landing(number, place, _) =>
       not board.places.has(number) and answer.places.get(number) == place
-  }
-}
-
-// Wherever else the player puts the glance, some card shows a cross.
-spec fn has_cross_elsewhere(work: Work, number: Int, place: Spot) -> Bool {
-  every moved: Work {
-    if identical(moved.level, work.level)
-        and moved.board.includes(work.board)
-        and moved.board.places.get(number) is some(other)
-        and other != place {
-      any crossed in 1..moved.level.puzzle.glances.size { moved.has_cross(crossed) }
-    }
   }
 }
 

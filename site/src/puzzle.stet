@@ -26,7 +26,11 @@ pub data Board { tiles: Map<Spot, Color> = Map(), places: Map<Int, Spot> = Map()
 pub fn Puzzle.room(self) -> Extent { @wall.room_for(@view) }
 
 // The numbers of the glances that the player is shown, which is all but the opening stare.
-pub fn Puzzle.seen_glances(self) -> List<Int> { List.filled_by(@glances.size - 1, i => i + 1) }
+pub fn Puzzle.seen_glances(self) -> List<Int> {
+  claim every number: Int { result.has(number) == (1 <= number < @glances.size) }
+
+  List.filled_by(@glances.size - 1, i => i + 1)
+}
 
 // What's known before any thinking.
 pub fn Puzzle.opening(self) -> Board {

@@ -137,6 +137,10 @@ pub fn Work.standing(self, number: Int) -> Standing {
 
 // The glances whose cards have a cross.
 pub fn Work.crossed(self) -> List<Int> {
+  claim every number in 1..@level.puzzle.glances.size { result.has(number) == @has_cross(number) }
+
+  claim every number in result { 1 <= number < @level.puzzle.glances.size }
+
   @puzzle().seen_glances().filter(number => @standing(number) == :clashing)
 }
 
