@@ -236,7 +236,47 @@ test "Walls offers hard patchworks, which are listed and lead on like the others
   expect listed(tab) == ["Hard patchwork 1 1 tile painted"]
   solve_by_hints(tab)
   tab.click("Next wall")
-  expect tab.address() == "/?wall=hard-2" and tab.is_visible("Hard patchwork 2")
+  expect tab.address() == "/?wall=hard-6" and tab.is_visible("Hard patchwork 6")
+}
+
+test "Next wall passes over the hard patchworks that notes alone can solve" {
+  set_time_limit(120s)
+  (from, to) = each(
+    ("hard-6", "hard-9"),
+    ("hard-9", "hard-10"),
+    ("hard-10", "hard-12"),
+    ("hard-4294967295", "hard-1"),
+    ("small-7", "small-8"),
+  )
+
+  wall = WallId.from_key(from) else panic("this names a wall")
+  var progress = Progress {}
+  progress.record(wall, answer_to(wall), true)
+  tab = open_blank_tab()
+  tab.store(:local, "progress", json.encode(progress))
+  tab.visit("/?wall={from}")
+  tab.click("Next wall")
+  expect tab.address() == "/?wall={to}"
+}
+
+// This text and these clues were recorded from the page, when it still dealt hard-0.
+test "a hard patchwork that's no longer dealt is still listed, and opens with its work" {
+  set_time_limit(120s)
+  stored = `{"attempts":{"hard-0":{"paint":[[{"x":2,"y":3},"red"]],"landings":[],"notes":[],`
+    + `"marks":[]}},"solved":[],"latest":"hard-0","kinds":{"hard-0":"unfinished"},"cleared":""}`
+
+  tab = open_blank_tab()
+  tab.store(:local, "progress", stored)
+  tab.visit("/?wall=1")
+  tab.click("Walls")
+  tab.click("Hard patchwork 0, 1 tile painted")
+  expect wall_colors(tab).replace("blank", ".")
+    == ". gray . . . cyan .; . . . . . cyan .; . . . . blue . .; . . red . . . .; "
+      + ". red . . . . magenta; red . . . . . .; . . . . . . ."
+  expect tab.texts(css(".jump")) == ["→4 ↓1", "←3 ↑4", "?", "?", "?", "?", "?", "←3", "?"]
+  solve_by_hints(tab)
+  tab.click("Next wall")
+  expect tab.address() == "/?wall=hard-1"
 }
 
 test "a large patchwork opens as it did before there were hard ones" {
