@@ -4,7 +4,7 @@ import ./attempt { Attempt }
 import ./grid { Spot }
 import ./hint { hint_for }
 import ./reading { read_on }
-import ./samples { with_glance_at }
+import ./samples { is_solved_with_notes, with_glance_at }
 import ./work { Work }
 
 test "every exhibit's one answer is its picture" {
@@ -133,4 +133,18 @@ test digest {
 test "the next wall is the one after, and there's none after the last drawn one" {
   expect WallId.exhibit(7).next() == :exhibit(8) and WallId.exhibit(12).next() is none
   expect WallId.patchwork(:large, 9).next() == :patchwork(:large, 10)
+}
+
+test "after a hard patchwork comes the very next one that stops a player who takes notes" (
+  seed: u32,
+) {
+  var later = seed +% 1
+  while is_solved_with_notes(:patchwork(:hard, later)) { later = later +% 1 }
+  expect WallId.patchwork(:hard, seed).next() == :patchwork(:hard, later)
+}
+
+// The ticket counted these by a script of its own.
+test "notes alone solve 78 of hard-0 to hard-200" {
+  set_time_limit(300s)
+  expect List.filled_by(201, i => WallId.patchwork(:hard, u32(i))).count(is_solved_with_notes) == 78
 }

@@ -6,7 +6,7 @@ import ./player {
   start_over, wall_colors,
 }
 import ./progress { Progress }
-import ./samples { tiles }
+import ./samples { is_solved_with_notes, tiles }
 
 with test_tabs
 
@@ -237,6 +237,21 @@ test "Walls offers hard patchworks, which are listed and lead on like the others
   solve_by_hints(tab)
   tab.click("Next wall")
   expect tab.address() == "/?wall=hard-6" and tab.is_visible("Hard patchwork 6")
+}
+
+test "each hard patchwork that Walls deals stops a player who takes notes" {
+  set_time_limit(120s)
+  tab = open_tab("/")
+  var dealt = Set<Text>()
+  for _ in 0..10 {
+    tab.click("Walls")
+    tab.click("Hard, 7 × 7")
+    key = tab.address().replace("/?wall=", "")
+    expect WallId.from_key(key) is some(wall) and not is_solved_with_notes(wall)
+    dealt.add(key)
+  }
+
+  expect dealt.size == 10 and dealt.all(key => key.starts_with("hard-"))
 }
 
 test "Next wall passes over the hard patchworks that notes alone can solve" {

@@ -1,6 +1,6 @@
 import random
 import ./catalog { ExhibitNumber, WallId }
-import ./samples { Scribble, at, landed, painted, sample_work, scribbled }
+import ./samples { Scribble, at, landed, painted, places_with_no_cross, sample_work, scribbled }
 import ./trial { marked_places, ruled_out, supposed }
 
 test "a mistake comes before a step" {
@@ -81,17 +81,6 @@ test "following a hint makes its step, and no other" {
   expect Hint.landing(2, at(1, 0), :glance).followed(sample_work(painted())) == landed(painted(), 1)
   expect hint_for(sample_work())?.followed(sample_work())
     == sample_work().with_tile(at(2, 0), :green)
-}
-
-// The places where the player could drop this glance and see no cross on any card.
-fn places_with_no_cross(work: Work, number: Int) -> List<Spot> {
-  work.puzzle().room().spots().filter(place => {
-    var attempt = copy work.attempt
-    attempt.land(work.puzzle(), number, place)
-    moved = Work(work.level, attempt)
-    moved.board.places[number] == place
-      and work.puzzle().seen_glances().all(other => moved.standing(other) != :clashing)
-  })
 }
 
 test "a hint asks the player to read on just when several places have no cross" {
