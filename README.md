@@ -29,6 +29,11 @@ real afterimage.
 It all works by keyboard too, and "How to play" lists the keys. A wall's address names its puzzle,
 so it can be shared.
 
+About two hard patchworks in five can be solved by notes alone, so they aren't dealt. Hard, in
+Walls, passes over them, and Next wall goes to the next higher number that needs reading on, going
+round to 0 after the last. The easier ones still open by address and from the unfinished list, with
+their work.
+
 ## Trials and marks
 
 - **Suppose** (S) begins a trial of the chosen glance's place. Until it ends, that glance and those
@@ -47,7 +52,8 @@ Each of these is one move, and trials and marks are saved as work. These must al
 - Dropping a trial restores exactly the work that it began with, whatever happened in between.
 - Read on paints only what the chart forces from the wall on show, and never consults the answer. If
   all the work is right, so is all that it paints.
-- Every hard patchwork has one answer, and needs reading on, but never a guess.
+- Every hard patchwork that Walls or Next wall deals has one answer, and needs reading on even with
+  every note taken, but never a guess.
 - Mark place and Unmark place add or remove that one mark, and change no tile, note, place or other
   mark.
 - Marking gives nothing away. The page responds in the same way on the true place as on a false one.
@@ -145,9 +151,9 @@ Three rules are checked at run time, on every call.
 - The setter isn't proved. It drafts puzzles, and `Level.of` checks each one, by deducing it and
   seeing that its glances are whole and cover its tiles. What's proved is that a puzzle which passes
   has the properties above. The page can hold no other kind.
-- The setter turns down a hard draft that its deduction can finish without reading on, and it's
-  proved that no hard patchwork skips that check. But the deduction takes no notes, and a player who
-  does can solve about two in five without reading on (REVIEWS.md, bug 1).
+- Before a hard patchwork is dealt, the page plays it with every note taken and no reading on, and
+  passes over it if that solves it. It's proved that `deal` and `WallId.next` give none that skips
+  this check. That the check plays as a player would, and that Walls uses it, are only tested.
 - `Work.new` checks that the player's work fits the wall, and panics if it doesn't. Each move is
   proved to keep it so, but not that the page makes only those moves.
 
@@ -167,6 +173,8 @@ These are only tested.
 - From a fresh start, hints solve hard-0 to hard-200, the last hard patchwork and generated ones,
   and say to read on at least once. Each time, several places have no cross, and Read on finds a
   cross in all but the true place.
+- A slow model of a player who takes notes is stopped by the hard patchworks that Walls and Next wall
+  deal, and solves those that Next wall passes over.
 - Read on matches a slow model of its rule. Each trial command is one move, through Undo, a reload
   and a second tab, and solving the wall ends a trial.
 - Marking or unmarking is one move too, its button keeps the focus, and a held B acts once.
@@ -184,7 +192,8 @@ These are only tested.
 - The rest of saving, Undo, the other keys, and fitting a phone.
 
 How fast a hard patchwork opens was measured by hand, in Chromium: about 0.15 s, as a large one
-does, and 0.3 s at worst for hard-0 to hard-200.
+does, and 0.3 s at worst for hard-0 to hard-200. Dealing one takes about twice as long, since it may
+have to try several, and the slowest of 60 took 0.8 s.
 
 ## The code
 

@@ -5,6 +5,7 @@ import ./gallery { exhibits, large_view, small_view, wide_view }
 import ./grid { Extent }
 import ./level { Level }
 import ./mosaic { Mosaic, read_picture }
+import ./noting { stops_a_note_taker }
 import ./setter { Recipe, needs_reading_on, set_level }
 
 pub table Scale | label: Str {
@@ -48,13 +49,33 @@ pub fn WallId.lesson(self) -> Text? {
   if self is :exhibit(number) { exhibits[number - 1].lesson } else { none }
 }
 
-// The next drawn wall, or another patchwork of the same kind.
+pub fn WallId.has_next(self) -> Bool { self != :exhibit(exhibits.size) }
+
+// The next drawn wall, or another patchwork of the same kind. Finding a hard one takes a moment.
 pub fn WallId.next(self) -> WallId? {
+  claim (result is not none) == @has_next()
+  claim if result is some(:patchwork(:hard, seed)) { is_hard_enough(seed) }
+
   match self {
     :exhibit(number) => :exhibit(try ExhibitNumber.of(number + 1))
-    :patchwork(scale, seed) => :patchwork(scale, seed +% 1)
+    :patchwork(scale, seed) => deal(scale, seed +% 1)
   }
 }
+
+// The first patchwork from this number on that's fit to be dealt, going round after the last. An
+// address has to go on naming its puzzle, so the easier hard ones are passed over, and not set
+// anew.
+pub fn deal(scale: Scale, from: u32) -> WallId {
+  claim result is :patchwork(dealt, seed)
+    and dealt == scale
+    and (if scale == :hard { is_hard_enough(seed) } else { seed == from })
+
+  var seed = from
+  while scale == :hard and not is_hard_enough(seed) { seed = seed +% 1 }
+  :patchwork(scale, seed)
+}
+
+fn is_hard_enough(seed: u32) -> Bool { stops_a_note_taker(WallId.patchwork(:hard, seed).level()) }
 
 pub fn WallId.level(self) -> Level {
   claim if self is :patchwork(:hard, _) { needs_reading_on(result.puzzle) }

@@ -26,8 +26,8 @@ pub view Congratulations(on.browse) {
     <h2>{game.wall.title()}</h2>
     <p id="tally">{words.tally(@puzzle)}</p>
     <div class="row">
-      if game.wall.next() is some(next) {
-        <button class="primary" autofocus on.click={game.go_to(next)}>
+      if game.wall.has_next() {
+        <button class="primary" autofocus on.click={game.go_to(game.wall.next() else return)}>
           "Next wall" <Icon name={icons.arrow_right}/>
         </button>
       } else {

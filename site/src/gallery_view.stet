@@ -1,6 +1,6 @@
 // The dialog for choosing a wall.
 import ./canvas { Canvas }
-import ./catalog { ExhibitNumber, Scale, WallId, extent_of }
+import ./catalog { ExhibitNumber, Scale, WallId, deal, extent_of }
 import ./gallery { exhibits }
 import ./game
 import ./mosaic { read_picture }
@@ -27,7 +27,7 @@ pub view Gallery(on.close) {
     <div class="row">
       for scale in Scale.all {
         extent = extent_of(scale)
-        <button on.click={play(:patchwork(scale, u32(Random.below(1_000_000))))}>
+        <button on.click={play(deal(scale, u32(Random.below(1_000_000))))}>
           "{scale.label}, {extent.width} × {extent.height}"
         </button>
       }

@@ -1,9 +1,43 @@
 // What a player can tell with notes, which the deduction doesn't take.
-import ./attempt { has_room_for_run, leader, offset_in_run }
+import ./attempt { Attempt, has_room_for_run, leader, offset_in_run }
+import ./color { tile_before, tile_now }
+import ./deduce { Role }
 import ./grid { Spot }
-import ./work { Work }
+import ./level { Level }
+import ./work { Work, slot_for }
 
 part proofs/noting
+
+// Whether a player gets stuck who takes every note, and places each glance that's down to one
+// place, but never reads on from a supposed one.
+pub fn stops_a_note_taker(level: Level) -> Bool {
+  var work = with_chart_read(level, Attempt {})
+  while cornered_glance(work) is some(number) {
+    var attempt = copy work.attempt
+    attempt.land(level.puzzle, number, level.answer.places[number])
+    work = with_chart_read(level, Work(level, attempt).with_notes_copied(number))
+  }
+
+  not work.is_solved()
+}
+
+// Fills in every tile and note that the chart gives.
+fn with_chart_read(level: Level, begun: Attempt) -> Work {
+  var work = Work(level, begun)
+  slots = work.puzzle().seen_glances().flat_map(number => work.slots(number))
+  while slots.first_where(slot => work.mixture(slot).verdict() == :readable) is some(slot) {
+    mixture = work.mixture(slot)
+    (role, color) = match (mixture.before, mixture.now) {
+      (some(before), _) => (Role.now, tile_now(before, mixture.seen))
+      (_, some(now)) => (Role.before, tile_before(now, mixture.seen))
+      else => panic("a readable mixture has a tile that's known")
+    }
+
+    work = Work(level, work.with_slot(slot_for(slot, role), color))
+  }
+
+  work
+}
 
 // The first glance with no place that would earn a cross anywhere but in its true one.
 pub fn cornered_glance(work: Work) -> Int? {

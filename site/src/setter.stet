@@ -9,7 +9,7 @@ import ./puzzle { Glance, Puzzle }
 
 // `extra_glances` come on top of those that it takes to cover the wall. With `shows_start`, all the
 // tiles under the opening stare are given. With `needs_lookahead`, a draft is turned down if it can
-// be solved without reading on.
+// be solved with no notes and no reading on.
 pub data Recipe {
   view: Extent,
   unknown_jumps: Size = 0,
@@ -54,7 +54,8 @@ fn draft(mosaic: Mosaic, recipe: Recipe, edit rng: Rng) -> Level? {
   Level.of(puzzle, recipe.depth)
 }
 
-// Whether a player who never reads on from a supposed place gets stuck.
+// Whether a player gets stuck who takes no notes, and never reads on from a supposed place. The
+// puzzles behind the addresses depend on this, so notes are left to `catalog.deal`.
 pub fn needs_reading_on(puzzle: Puzzle) -> Bool { not puzzle.is_filled(deduce(puzzle, :glance)) }
 
 // A start, and then glances that cover the wall between them. No two are in the same place, except
