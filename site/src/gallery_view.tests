@@ -185,6 +185,57 @@ test "a patchwork that couldn't be saved is listed, and is saved with a move on 
   expect listed(second) == ["Small patchwork 6 1 tile painted", "Small patchwork 5 1 tile painted"]
 }
 
+// Paints red on small-1 and small-50. Those between are saved as the page would, which is quicker.
+fn with_fifty_unfinished() -> BrowserTab {
+  tab = open_tab("/?wall=small-1")
+  tab.click("Paint red")
+  var progress = stored_progress(tab)
+  for seed in 2..50 {
+    progress.record(:patchwork(:small, u32(seed)), Attempt { paint: tiles("r") }, false)
+  }
+
+  tab.store(:local, "progress", json.encode(progress))
+  tab.visit("/?wall=small-50")
+  tab.click("Paint red")
+  tab
+}
+
+fn seeds_listed(tab: BrowserTab) -> List<Int> {
+  listed(tab).filter_map(row => row.words().list()[2].to_int())
+}
+
+test "a save that failed on a fifty-first patchwork doesn't cost the oldest its work" {
+  set_time_limit(120s)
+  second = with_fifty_unfinished()
+  first = open_tab("/?wall=small-51")
+  first.set_storage_full(true)
+  first.click("Paint red")
+  expect seeds_listed(first) == List.filled_by(50, i => 51 - i)
+  first.set_storage_full(false)
+  if each("solve", "start over") == "solve" { solve_by_hints(second) } else { start_over(second) }
+  first.click("Paint cyan")
+  for tab in [first, second] {
+    expect seeds_listed(tab) == [51] + List.filled_by(49, i => 49 - i)
+  }
+
+  second.visit("/?wall=small-1")
+  expect wall_colors(second).words().list()[1] == "red"
+}
+
+test "nor does it in one tab, if the player takes the move back" {
+  set_time_limit(120s)
+  tab = with_fifty_unfinished()
+  tab.visit("/?wall=small-1")
+  painted = wall_colors(tab)
+  tab.visit("/?wall=small-51")
+  tab.set_storage_full(true)
+  tab.click("Paint red")
+  tab.set_storage_full(false)
+  tab.click("Undo")
+  tab.visit("/?wall=small-1")
+  expect wall_colors(tab) == painted
+}
+
 test "a trial's tiles are counted, and Start over takes the marks" {
   tab = open_after_hints("small-7", 6)
   put_glance(tab, 'E', 1, 2)
