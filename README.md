@@ -73,7 +73,8 @@ and opening one isn't a move. Walls lists the unfinished ones, latest first. The
 
 Work that couldn't be saved stays in its tab, even on walls that it has left, and the tab's next
 move saves it all once there's room. If another tab has meanwhile saved work on the same wall, that
-work stands. Each save that fails brings the notice back, even if it was dismissed.
+work stands. A save that fails drops no patchwork, though Walls lists only the latest 50. Each one
+brings the notice back, even if it was dismissed.
 
 ## Limits
 
@@ -138,9 +139,9 @@ These are proved, for calls that don't panic or run forever.
 | A hint never gives a wrong color or place, and never calls a right tile, place or note wrong. If it says that the notes are right, they are. For notes, that's proved just of those that show. One that a painted tile hides isn't judged, which is only tested. | hint.stet |
 | If a hint says that a glance can tell you a tile, the other tile of that mixture is known. If it says that a glance has only one place where nothing clashes, putting it in any other earns a cross, counting the player's notes. It only says to read on if that's so of no glance. | hint.stet, noting.stet |
 | Following a hint does what its button offers. It changes no tile or place that was right, and what it does change ends up right or blank. The only note that it takes away is one that it called wrong. | hint.stet |
-| Saving a wall records its work, and a drawn wall's title if it's solved. It keeps the work on the other drawn walls and the list of solved ones. It may drop an old patchwork, but alters none. Saved work is loaded if it fits its wall, and what's loaded always fits. | progress.stet |
-| Saving a wall makes it the most recent. It drops an unfinished patchwork only if the tab has 50 more recent unfinished ones, counting any that it couldn't save. Telling which are unfinished is only tested. | progress.stet |
-| A tab that couldn't save keeps what other tabs have since saved on drawn walls, its own work on the drawn walls that they left alone, and every title. That it follows another tab's Start over is only tested. Patchworks follow the same rule unless they're dropped. Which are dropped isn't proved, and one can go too soon (REVIEWS.md, bug 2). | progress.stet |
+| A move records its wall's work, and a drawn wall's title if it's solved, and makes that wall the most recent. It keeps the work on every other wall, and the list of solved ones. Saved work is loaded if it fits its wall, and what's loaded always fits. | progress.stet |
+| Making room for a save alters no work, and drops none from a drawn wall. It drops an unfinished patchwork only if it keeps 50 more recent unfinished ones. Telling which are unfinished, and that nothing's dropped unless the save succeeds, are only tested. | progress.stet |
+| A tab that couldn't save keeps what other tabs have since saved, its own work on the walls that they left alone, and every title. That it follows another tab's Start over, and which patchworks it then takes for the more recent, are only tested. | progress.stet |
 | Start over only clears work after the player has agreed to a question. That rests on Stet's experimental model of a page. That it's the same work as was asked about is only tested. | app.stet |
 
 But for the rule on Start over, the proofs stop at those files' answers. None says what the page
@@ -186,6 +187,7 @@ These are only tested.
   frames and cursor. The stare at the end has no symbols, since they'd spoil the illusion.
 - The keys can put the cursor on every tile and every note.
 - Two tabs match a model as they play at random, while storage fills and empties.
+- With a full list, failed saves and frozen tabs, no patchwork is dropped until 50 are more recent.
 - The patchworks that are kept match two plain queues, of 50 and 20. Walls lists the unfinished ones
   with the right counts, including those that an earlier version saved.
 - Start over's question: its focus, the keys, and its closing on Back or another tab's move.

@@ -156,6 +156,7 @@ test "another tab changes what's on a wall only by playing that wall" {
     theirs.record(:patchwork(:small, u32(seed)), Attempt { paint: tiles("r") }, false)
   }
 
+  theirs.tidy()
   tab.store(:local, "progress", json.encode(theirs), is_heard: each(true, false))
   if then_clears {
     theirs.record(WallId.from_key(address) else panic("this names a wall"), Attempt {}, false)

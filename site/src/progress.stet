@@ -32,14 +32,9 @@ pub fn Progress.record(edit self, wall: WallId, attempt: Attempt, is_solved: Boo
   claim (@attempts.get(wall.key()) else Attempt {}) == attempt and @latest == wall.key()
   claim if is_solved and wall is :exhibit(_) { @solved.has(wall.key()) }
 
-  // No other wall's work is altered, though an old patchwork's may be dropped.
-  claim every other, kept in @attempts { other == wall.key() or (old @attempts).get(other) == kept }
-
-  // Playing one wall never loses the work on another drawn wall, or any drawn wall's title.
-  claim every other, kept in old @attempts {
-    if other != wall.key() and WallId.from_key(other) is some(:exhibit(_)) {
-      @attempts.get(other) == kept
-    }
+  // Playing one wall never alters or loses the work on another, or any drawn wall's title.
+  claim every other: Text {
+    other == wall.key() or @attempts.get(other) == (old @attempts).get(other)
   }
 
   claim every other in old @solved { @solved.has(other) }
@@ -62,16 +57,6 @@ pub fn Progress.record(edit self, wall: WallId, attempt: Attempt, is_solved: Boo
     }
   }
 
-  // An unfinished patchwork is dropped only if 50 others are kept, and all are more recent.
-  claim every other, _ in old @attempts {
-    if other != wall.key() and (old @kinds).get(other) == :unfinished and not @attempts.has(other) {
-      @patchworks(:unfinished).size >= 50
-        and (every later in @patchworks(:unfinished) {
-          later == wall.key() or (old self).is_later(later, other)
-        })
-    }
-  }
-
   // A title is only given away once its wall is solved.
   claim every other in @solved {
     (old @solved).has(other) or (is_solved and other == wall.key())
@@ -86,40 +71,27 @@ pub fn Progress.record(edit self, wall: WallId, attempt: Attempt, is_solved: Boo
   }
 
   if is_solved and wall is :exhibit(_) and not @solved.has(key) { @solved.push(key) }
-
-  // No wall is later than this one, so it isn't dropped.
-  prove every other: Text { not @is_later(other, wall.key()) }
-  spec recorded = self
-  @tidy()
-  prove @attempts.has(wall.key()) == recorded.attempts.has(wall.key()) by {
-    if recorded.kinds.get(wall.key()) is some(kind) and @patchworks(kind).size > 0 {
-      prove not recorded.is_later(@patchworks(kind)[0], wall.key())
-    }
-  }
 }
 
 // For a tab that has work which it couldn't save. Storage has gone from `was` to `now` since this
 // tab's last move, so what the other tabs did there is the later, and stands.
 pub fn Progress.take_in(edit self, was: Progress, now: Progress) {
-  // What another tab saved stands. Only a patchwork may then be dropped, as too old.
+  // What another tab saved stands.
   claim every key, theirs in now.attempts {
-    if was.attempts.get(key) != theirs {
-      @attempts.get(key) == theirs or (is_patchwork(key) and not @attempts.has(key))
-    }
+    if was.attempts.get(key) != theirs { @attempts.get(key) == theirs }
   }
 
   // So does this tab's work on any wall that the others left alone.
   claim every key, own in old @attempts {
-    if was.attempts.get(key) == now.attempts.get(key) {
-      @attempts.get(key) == own or (is_patchwork(key) and not @attempts.has(key))
-    }
+    if was.attempts.get(key) == now.attempts.get(key) { @attempts.get(key) == own }
   }
 
   claim every key: Text {
     @solved.has(key) == ((old @solved).has(key) or now.solved.has(key))
   }
 
-  for key, earlier in was.attempts {
+  played_here = @played_since(was)
+  for key, _ in was.attempts {
     invariant identical(@solved, old @solved)
     invariant every other: Text {
       was.attempts.get(other) != now.attempts.get(other)
@@ -127,10 +99,11 @@ pub fn Progress.take_in(edit self, was: Progress, now: Progress) {
     }
 
     if now.attempts.has(key) { continue }
-    is_only_here = now.has_forgotten(key) and @attempts.get(key) != earlier
+    is_only_here = now.has_forgotten(key) and played_here.has(key)
     if not is_only_here { @put(key, none) }
   }
 
+  played_there = now.played_since(was)
   for key, theirs in now.attempts {
     invariant identical(@solved, old @solved)
     invariant every other: Text {
@@ -144,9 +117,12 @@ pub fn Progress.take_in(edit self, was: Progress, now: Progress) {
         or identical(@attempts.get(other), now.attempts.get(other))
     }
 
-    if was.attempts.get(key) == theirs { continue }
-    @put(key, theirs)
-    if now.kinds.get(key) is some(kind) { @kinds[key] = kind }
+    if was.attempts.get(key) != theirs {
+      @put(key, theirs)
+      if now.kinds.get(key) is some(kind) { @kinds[key] = kind }
+    } else if played_there.has(key) {
+      @put(key, copy @attempts.get(key))
+    }
   }
 
   for key in now.solved {
@@ -154,7 +130,20 @@ pub fn Progress.take_in(edit self, was: Progress, now: Progress) {
   }
 
   if now.cleared != was.cleared { @cleared = now.cleared }
-  @tidy()
+}
+
+// The walls with work that have been moved on since `was`. A move that was undone leaves the same
+// work, and only shows in their order.
+fn Progress.played_since(self, was: Progress) -> List<Text> {
+  var previous = -1
+  keys = @attempts.keys()
+  for i, key in keys {
+    position = was.attempts.position(key) else return keys[i..]
+    if position < previous or was.attempts[key] != @attempts[key] { return keys[i..] }
+    previous = position
+  }
+
+  []
 }
 
 // Replaces a wall's work, which is then the most recent.
@@ -177,8 +166,17 @@ fn Progress.put(edit self, key: Str, take attempt: Attempt?) {
   if attempt is some(work) { @attempts[key] = work }
 }
 
-// Drops the patchworks that are too old, and what's noted about walls that no longer need it.
-fn Progress.tidy(edit self) {
+// Drops the patchworks that are too old, and what's noted about walls that no longer need it. It's
+// only for a copy that's about to be saved, since a move that isn't saved mustn't cost any work.
+pub fn Progress.tidy(edit self) {
+  // An unfinished patchwork is dropped only if 50 others are kept, and all are more recent.
+  claim every key, _ in old @attempts {
+    if (old @kinds).get(key) == :unfinished and not @attempts.has(key) {
+      @patchworks(:unfinished).size >= 50
+        and (every later in @patchworks(:unfinished) { (old self).is_later(later, key) })
+    }
+  }
+
   claim identical(@solved, old @solved) and @latest == old @latest
   claim every key, _ in @attempts {
     identical(@attempts.get(key), (old @attempts).get(key))
@@ -228,9 +226,11 @@ fn Progress.patchworks(self, kind: Kind) -> List<Text> {
 
 pub data Unfinished { wall: WallId, tiles_painted: Size }
 
-// The latest comes first. No move paints a pinned tile, so all of the paint is the player's.
+// Those that a save would keep, latest first. No move paints a pinned tile, so all of the paint is
+// the player's.
 pub fn Progress.unfinished(self) -> List<Unfinished> {
-  @patchworks(:unfinished).reversed().map(key => Unfinished {
+  keys = @patchworks(:unfinished).reversed()
+  keys[..min(keys.size, Kind.unfinished.kept)].map(key => Unfinished {
     wall: WallId.from_key(key) else panic("a patchwork's key names it"),
     tiles_painted: @attempts[key].paint.size,
   })

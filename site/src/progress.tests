@@ -12,6 +12,7 @@ test "solved patchworks are forgotten after twenty, and push out nothing else" {
   progress.record(:exhibit(2), painted(), true)
   progress.record(:patchwork(:large, 1), painted(), false)
   for seed in 1..=25 { progress.record(small(seed), painted(), true) }
+  progress.tidy()
   expect progress.attempts.keys() == ["2", "large-1"] + small_keys(6, 25)
   expect progress.solved == ["2"]
 }
@@ -23,6 +24,7 @@ test "unfinished patchworks are forgotten after fifty, and push out nothing else
   for seed in 1..=50 { progress.record(small(seed), painted(), false) }
   progress.record(small(1), drawn("b"), false)
   progress.record(small(51), painted(), false)
+  progress.tidy()
   expect progress.attempts.keys() == ["2", "large-1"] + small_keys(3, 50) + ["small-1", "small-51"]
 }
 
@@ -40,6 +42,7 @@ test "the patchworks that are kept match two plain queues" (moves: List<(Seed, M
       if move == :clear { Attempt {} } else { drawn("r") },
       move == :solve,
     )
+    progress.tidy()
     key = "small-{seed}"
     unfinished.retain(other => other != key)
     solved.retain(other => other != key)
@@ -103,5 +106,6 @@ test "a patchwork that couldn't be saved is older than those that another tab ha
   mine.record(small(0), painted(), false)
   for seed in 1..=others { now.record(small(seed), painted(), false) }
   mine.take_in(Progress {}, now)
+  mine.tidy()
   expect mine.patchworks(:unfinished) == small_keys(others - 49, others)
 }

@@ -78,6 +78,7 @@ fn World.record(edit self, turn: Turn, work: Attempt, is_solved: Bool) {
   tab.unsaved[wall.key()] = (@time, if work == (Attempt {}) { none } else { work })
   tab.has_failed = turn.is_full
   if turn.is_full { return }
+  tab.progress.tidy()
   earlier = replace(edit @stored, tab.progress)
   tab.catch_up(@stored)
   @expect_no_loss(earlier, replace(edit tab.unsaved, Map()))
@@ -87,7 +88,8 @@ fn World.record(edit self, turn: Turn, work: Attempt, is_solved: Bool) {
 // unfinished patchwork that it takes from storage has 50 that are more recent.
 fn World.expect_no_loss(edit self, earlier: Progress, moves: Map<Text, (Int, Attempt?)>) {
   for key, (time, work) in moves {
-    if time < (@saved_at.get(key) else 0) { continue }
+    is_overtaken = time < (@saved_at.get(key) else 0)
+    if is_overtaken and @stored.attempts.get(key) == earlier.attempts.get(key) { continue }
     @saved_at[key] = @time
     expect @stored.attempts.get(key) == work
   }

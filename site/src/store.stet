@@ -35,7 +35,10 @@ pub helper store(on.outside_change) {
   pub fn change(make_change: fn(edit Progress)) {
     catch_up()
     make_change(edit @progress)
-    @writer.set(@progress)
+    var kept = copy @progress
+    kept.tidy()
+    @writer.set(kept)
+    if not @writer.has_failed { @progress = kept }
     @shows_warning = @writer.has_failed
     catch_up()
   }
