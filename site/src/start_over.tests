@@ -1,6 +1,6 @@
-// The question that Start over asks.
-import test_tabs { BrowserTab, css, open_tab }
-import ./player { middle_of, wall_colors }
+// The question that Start over asks, and how other pages follow it.
+import test_tabs { BrowserTab, css, open_blank_tab, open_tab }
+import ./player { middle_of, open_after_hints, press_keys, start_over, wall_colors }
 
 with test_tabs
 
@@ -111,4 +111,56 @@ test "there's nothing to ask about a glance that's only being held" {
   tab.click("Start over")
   tab.finger_up()
   expect tab.count(css("dialog")) == 0 and tab.is_visible("Glance E, not placed")
+}
+
+// A frozen page misses what the others save. Their moves are made here in a browser of their own,
+// and the page's storage is then given what they left.
+fn while_frozen(page: BrowserTab, address: Str, play: fn(BrowserTab)) {
+  other = open_blank_tab(browser: "elsewhere")
+  other.store(:local, "progress", page.stored(:local, "progress"))
+  other.visit(address)
+  play(other)
+  page.store(:local, "progress", other.stored(:local, "progress"), is_heard: false)
+}
+
+const fresh_small_7 = "blank blank blank blank; blank blank blank blank; blank blank green red; blank blank magenta yellow"
+
+test "a page that Back restores follows Start over, though another patchwork was cleared since" {
+  set_time_limit(120s)
+  page = open_after_hints("small-7", 3)
+  while_frozen(page, "/?wall=small-8", tab => {
+    tab.click("Walls")
+    tab.click("Small patchwork 7, 3 tiles painted")
+    start_over(tab)
+    tab.back()
+    tab.click("Paint red")
+    tab.click("Undo")
+  })
+
+  press_keys(page, "h h")
+  expect page.is_visible("Another tab had changed this wall, so that move wasn't made.")
+  expect wall_colors(page) == fresh_small_7
+  press_keys(page, "h h")
+  expect wall_colors(page).strip_prefix("blank blank blue")
+    == fresh_small_7.strip_prefix("blank blank blank")
+  page.click("Walls")
+  expect page.texts(css(".unfinished button")) == ["Small patchwork 7 1 tile painted"]
+}
+
+test "so does a frozen tab, after five more were cleared" {
+  set_time_limit(120s)
+  page = open_after_hints("small-7", 3)
+  while_frozen(page, "/?wall=small-7", tab => {
+    start_over(tab)
+    for seed in 8..=12 {
+      tab.visit("/?wall=small-{seed}")
+      tab.click("Paint red")
+      start_over(tab)
+    }
+  })
+
+  page.click("Paint red")
+  expect wall_colors(page) == fresh_small_7
+  page.click("Walls")
+  expect page.is_visible("A new patchwork") and not page.is_visible("Unfinished patchworks")
 }
