@@ -1,7 +1,8 @@
 // Tabs play patchworks at random, with the list full, while storage fills up and tabs are frozen.
-// They take the steps of store.stet without a page, so that thousands of games can be tried.
+// They take the steps of store.stet and game.stet without a page, so that many games can be tried.
 import ./attempt { Attempt }
 import ./catalog { WallId }
+import ./grid { Spot }
 import ./progress { Progress }
 import ./samples { at }
 
@@ -16,34 +17,32 @@ table Patchwork | seed: u32 {
 
 fn Patchwork.wall(self) -> WallId { :patchwork(:small, @seed) }
 
-type Move = paint | paint_and_undo | solve | start_over
+type Move = paint | paint_and_undo | solve | start_over | wait_for_fifty_others
 type Player = ann | bo
 data Turn { player: Player, patchwork: Patchwork, move: Move, is_full: Bool, is_heard: Bool }
 
-// `unsaved` has the time and the result of each move that's waiting to be saved.
+// A move that's waiting to be saved, with the tiles that Start over has cleared on the way to it.
+data Unsaved { time: Int, work: Attempt, cleared: List<Spot> }
+
+// `shown` is the work on the wall that's open, and `looked_at` is when the tab last read storage.
 data Tab {
   seen: Progress,
   progress: Progress,
   has_failed: Bool = false,
-  unsaved: Map<Text, (Int, Attempt?)> = Map(),
+  open: Text = "",
+  shown: Attempt = Attempt {},
+  looked_at: Int = 0,
+  unsaved: Map<Text, Unsaved> = Map(),
 }
 
-fn Tab.catch_up(edit self, stored: Progress) {
-  if @has_failed { @progress.take_in(@seen, stored) } else { @progress = stored }
-  @seen = stored
-}
-
-// `saved_at` has the time when a move on each wall last reached storage.
-data World { stored: Progress, tabs: List<Tab>, saved_at: Map<Text, Int>, time: Int }
-
-fn with_a_full_list() -> World {
-  var stored = Progress {}, saved_at = Map<Text, Int>()
-  for seed in 1..=50 {
-    stored.record(:patchwork(:small, u32(seed)), painted_on(Attempt {}, seed), false)
-    saved_at["small-{seed}"] = seed
-  }
-
-  World { stored, tabs: List.filled(2, Tab { seen: stored, progress: stored }), saved_at, time: 50 }
+// The maps have the time when a move, or one that left no work, last reached storage.
+data World {
+  stored: Progress = Progress {},
+  tabs: List<Tab> = [],
+  time: Int = 0,
+  saved_at: Map<Text, Int> = Map(),
+  cleared_at: Map<Text, Int> = Map(),
+  cleared_tiles: Set<Spot> = Set(),
 }
 
 // Each move paints a tile of its own, so no two leave the same work.
@@ -52,13 +51,45 @@ fn painted_on(take work: Attempt, time: Int) -> Attempt {
   work
 }
 
+// A third tab paints on fifty patchworks.
+fn World.play_fifty(edit self, first: Int) {
+  for seed in first..first + 50 {
+    @time += 1
+    @stored.record(:patchwork(:small, u32(seed)), painted_on(Attempt {}, @time), false)
+    @saved_at["small-{seed}"] = @time
+  }
+
+  @stored.tidy()
+}
+
+// The work on the open wall only goes if someone has cleared it.
+fn World.catch_up(edit self, me: Int) {
+  edit tab = @tabs[me]
+  if tab.has_failed { tab.progress.take_in(tab.seen, @stored) } else { tab.progress = @stored }
+  if not tab.progress.has_forgotten(tab.open) {
+    theirs = tab.progress.attempts.get(tab.open) else Attempt {}
+    if theirs == (Attempt {}) and tab.shown != theirs {
+      expect (@cleared_at.get(tab.open) else 0) >= tab.looked_at
+    }
+
+    tab.shown = theirs
+  }
+
+  tab.seen = @stored
+  tab.looked_at = @time
+}
+
 fn World.play(edit self, turn: Turn) {
   @time += 1
-  key = turn.patchwork.wall().key()
-  edit tab = @tabs[Int(turn.player)]
-  tab.catch_up(@stored)
-  shown = copy (tab.progress.attempts.get(key) else Attempt {})
-  was_solved = tab.progress.kinds.get(key) == :solved
+  (me, key) = (Int(turn.player), turn.patchwork.wall().key())
+  if @tabs[me].open != key {
+    @tabs[me].open = key
+    @tabs[me].shown = @tabs[me].progress.attempts.get(key) else Attempt {}
+  }
+
+  @catch_up(me)
+  shown = copy @tabs[me].shown
+  was_solved = @tabs[me].progress.kinds.get(key) == :solved
   match turn.move {
     :paint | :solve => @record(turn, painted_on(shown, @time), turn.move == :solve)
     :start_over => if shown != (Attempt {}) { @record(turn, Attempt {}, false) }
@@ -66,45 +97,59 @@ fn World.play(edit self, turn: Turn) {
       @record(turn, painted_on(shown, @time), false)
       @record(turn, shown, was_solved)
     }
+    :wait_for_fifty_others => @play_fifty(100)
   }
 
-  if turn.is_heard { @tabs[1 - Int(turn.player)].catch_up(@stored) }
+  if turn.is_heard { @catch_up(1 - me) }
 }
 
 fn World.record(edit self, turn: Turn, work: Attempt, is_solved: Bool) {
-  wall = turn.patchwork.wall()
-  edit tab = @tabs[Int(turn.player)]
+  (me, wall) = (Int(turn.player), turn.patchwork.wall())
+  edit tab = @tabs[me]
+  var cleared: List<Spot> = tab.unsaved.get(wall.key())?.cleared else []
+  if turn.move == :start_over { cleared.extend(tab.shown.paint.keys()) }
+  tab.unsaved[wall.key()] = Unsaved { time: @time, work, cleared }
+  tab.shown = work
   tab.progress.record(wall, work, is_solved)
-  tab.unsaved[wall.key()] = (@time, if work == (Attempt {}) { none } else { work })
   tab.has_failed = turn.is_full
   if turn.is_full { return }
   tab.progress.tidy()
   earlier = replace(edit @stored, tab.progress)
-  tab.catch_up(@stored)
-  @expect_no_loss(earlier, replace(edit tab.unsaved, Map()))
+  moves = replace(edit tab.unsaved, Map())
+  @expect_a_fair_save(earlier, moves)
+  @catch_up(me)
 }
 
 // A save keeps its tab's moves, unless another tab has played the same wall since. Any other
-// unfinished patchwork that it takes from storage has 50 that are more recent.
-fn World.expect_no_loss(edit self, earlier: Progress, moves: Map<Text, (Int, Attempt?)>) {
-  for key, (time, work) in moves {
-    is_overtaken = time < (@saved_at.get(key) else 0)
+// unfinished patchwork that it leaves out has 50 that are more recent, and no cleared tile is back.
+fn World.expect_a_fair_save(edit self, earlier: Progress, moves: Map<Text, Unsaved>) {
+  for key, move in moves {
+    if move.work == (Attempt {}) or not move.cleared.is_empty() { @cleared_at[key] = @time }
+    is_overtaken = move.time < (@saved_at.get(key) else 0)
     if is_overtaken and @stored.attempts.get(key) == earlier.attempts.get(key) { continue }
     @saved_at[key] = @time
-    expect @stored.attempts.get(key) == work
+    for tile in move.cleared { @cleared_tiles.add(tile) }
+    is_too_old = move.time < (@saved_at.get("small-100") else 0) and not @stored.attempts.has(key)
+    expect is_too_old or (@stored.attempts.get(key) else Attempt {}) == move.work
   }
 
   kept = @stored.unfinished().map(it => @saved_at[it.wall.key()])
   expect kept.size == @stored.kinds.count((_, kind) => kind == :unfinished)
   for key, _ in earlier.attempts {
-    if @stored.attempts.has(key) or moves.get(key) is some((_, none)) { continue }
+    if @stored.attempts.has(key) or moves.has(key) { continue }
     expect kept.count(time => time > @saved_at[key]) == 50
+  }
+
+  for _, work in @stored.attempts {
+    expect work.paint.all((tile, _) => not @cleared_tiles.has(tile))
   }
 }
 
-test "a patchwork is only dropped for fifty that are more recent, whichever saves fail" (
+test "work only goes for fifty more recent or for Start over, and what's cleared stays so" (
   turns: List<Turn>,
 ) {
-  var world = with_a_full_list()
+  var world = World {}
+  world.play_fifty(1)
+  world.tabs = List.filled(2, Tab { seen: world.stored, progress: world.stored })
   for turn in turns { world.play(turn) }
 }
