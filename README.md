@@ -70,6 +70,8 @@ and opening one isn't a move. Walls lists the unfinished ones, latest first. The
   hasn't seen.
 - Start over clears only the work that the player agreed to clear. If that work changes while the
   question is open, the question closes.
+- What Start over cleared comes back only by Undo. A page that missed it, in a frozen tab or behind
+  Back, follows it by its next move at the latest.
 
 Work that couldn't be saved stays in its tab, even on walls that it has left, and the tab's next
 move saves it all once there's room. If another tab has meanwhile saved work on the same wall, that
@@ -81,6 +83,12 @@ brings the notice back, even if it was dismissed.
 - A browser that crashes can lose the last minute of saves.
 - If two tabs save within a few milliseconds, one save may be lost, since a browser has no lock on
   this storage.
+- Storage lists the last 100 times that a patchwork was cleared, by Start over or by any move that
+  left it with no work. A page that has missed more than 100 can't tell whether a patchwork that has
+  gone from storage was cleared or dropped, and counts its work as cleared. It keeps unsaved work on
+  a patchwork that wasn't in storage when it last looked.
+- Emptying storage loses that list, and so does a save in a tab that still runs a version from
+  before it. A page that missed Start over before then may not follow it.
 - Stet's pages are experimental, and this one is tested in Chromium alone.
 
 ## What was decided where the brief is silent
@@ -141,7 +149,8 @@ These are proved, for calls that don't panic or run forever.
 | Following a hint does what its button offers. It changes no tile or place that was right, and what it does change ends up right or blank. The only note that it takes away is one that it called wrong. | hint.stet |
 | A move records its wall's work, and a drawn wall's title if it's solved, and makes that wall the most recent. It keeps the work on every other wall, and the list of solved ones. Saved work is loaded if it fits its wall, and what's loaded always fits. | progress.stet |
 | Making room for a save alters no work, and drops none from a drawn wall. It drops an unfinished patchwork only if it keeps 50 more recent unfinished ones. Telling which are unfinished, and that nothing's dropped unless the save succeeds, are only tested. | progress.stet |
-| A tab that couldn't save keeps what other tabs have since saved, its own work on the walls that they left alone, and every title. That it follows another tab's Start over, and which patchworks it then takes for the more recent, are only tested. | progress.stet |
+| A tab that couldn't save keeps what other tabs have since saved, its own work on the walls that they left alone, and every title. It gives up work that they've cleared, or that has gone when it can't tell why. Which patchworks it then takes for the more recent is only tested. | progress.stet |
+| A move that clears a patchwork is listed, so that no page which missed it takes that patchwork for a dropped one. Later clearings don't hide it, and cutting the list short misleads no page, and leaves in doubt only one that has missed over 100. That a page acts on the list, and that a clearing which couldn't be saved is listed later, are only tested. | clearings.stet, progress.stet |
 | Start over only clears work after the player has agreed to a question. That rests on Stet's experimental model of a page. That it's the same work as was asked about is only tested. | app.stet |
 
 But for the rule on Start over, the proofs stop at those files' answers. None says what the page
@@ -187,7 +196,8 @@ These are only tested.
   frames and cursor. The stare at the end has no symbols, since they'd spoil the illusion.
 - The keys can put the cursor on every tile and every note.
 - Two tabs match a model as they play at random, while storage fills and empties.
-- With a full list, failed saves and frozen tabs, no patchwork is dropped until 50 are more recent.
+- With a full list, failed saves and frozen tabs, no patchwork is dropped until 50 are more recent,
+  a dropped one stays on screen, and no cleared tile is saved again.
 - The patchworks that are kept match two plain queues, of 50 and 20. Walls lists the unfinished ones
   with the right counts, including those that an earlier version saved.
 - Start over's question: its focus, the keys, and its closing on Back or another tab's move.

@@ -236,6 +236,20 @@ test "nor does it in one tab, if the player takes the move back" {
   expect wall_colors(tab) == painted
 }
 
+test "a frozen tab counts another's move on the oldest as recent, though it was undone" {
+  set_time_limit(120s)
+  tab = with_fifty_unfinished()
+  tab.set_storage_full(each(false, true))
+  tab.click("Paint cyan")
+  tab.set_storage_full(false)
+  var theirs = stored_progress(tab)
+  theirs.record(:patchwork(:small, 1), copy theirs.attempts["small-1"], false)
+  theirs.latest = "small-50"
+  tab.store(:local, "progress", json.encode(theirs), is_heard: false)
+  tab.click("Paint blue")
+  expect seeds_listed(tab)[..3] == [50, 1, 49]
+}
+
 test "a trial's tiles are counted, and Start over takes the marks" {
   tab = open_after_hints("small-7", 6)
   put_glance(tab, 'E', 1, 2)

@@ -11,12 +11,13 @@ import ./drag { Drag }
 import ./focus { Focus, cell_at, first_focus, focus_on }
 import ./grid { Spot }
 import ./hint { Hint, hint_for }
+import ./progress { Progress }
 import ./reading
 import ./store { store }
 import ./trial
 import ./work { Work }
 
-live saved = store(on.outside_change: take_outside_work())
+live saved = store(on.outside_change: take_outside_work(value))
 pub live progress = @saved.progress
 pub live shows_save_warning = @saved.shows_warning
 
@@ -82,9 +83,9 @@ fn open(next: WallId) {
 }
 
 // Another tab has saved. If it was on this wall, Undo would now erase its work.
-fn take_outside_work() {
+fn take_outside_work(was: Progress) {
   theirs = @progress.attempt_at(@wall, @level)
-  if theirs == @attempt or @progress.has_forgotten(@wall.key()) { return }
+  if theirs == @attempt or @progress.has_forgotten(@wall.key(), was) { return }
   forget_passing_state()
   @attempt = theirs
   @history.clear()

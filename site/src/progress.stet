@@ -2,6 +2,7 @@
 import json { Json }
 import ./attempt { Attempt, has_room, leader, runs_are_rigid }
 import ./catalog { WallId }
+import ./clearings { Clearings }
 import ./level { Level }
 import ./work { Work }
 
@@ -14,14 +15,16 @@ pub table Kind | kept: Size {
 pub Kind is Json
 
 // Walls are known by their keys, and `attempts` ends with the latest. A drawn wall stays in
-// `solved` even if it's played again. `cleared` is the last patchwork that a move left with no
-// work, until it has some again. Each patchwork's kind is saved, since setting its puzzle is slow.
+// `solved` even if it's played again. Each patchwork's kind is saved, since setting its puzzle is
+// slow. `cleared` is the last patchwork that a move left with no work, until it has some again. A
+// tab that runs an earlier version of the page has only that, and not `clearings`.
 pub data Progress {
   attempts: Map<Text, Attempt> = Map(),
   solved: List<Text> = [],
   latest: Text = "",
   kinds: Map<Text, Kind> = Map(),
   cleared: Text = "",
+  clearings: Clearings = Clearings {},
 }
 
 pub Progress is Json
@@ -57,6 +60,13 @@ pub fn Progress.record(edit self, wall: WallId, attempt: Attempt, is_solved: Boo
     }
   }
 
+  // No page that misses this move takes a patchwork that it cleared for one that was dropped.
+  claim every was: Progress {
+    if attempt == (Attempt {}) and was.clearings.count <= old @clearings.count {
+      not @has_forgotten(wall.key(), was)
+    }
+  }
+
   // A title is only given away once its wall is solved.
   claim every other in @solved {
     (old @solved).has(other) or (is_solved and other == wall.key())
@@ -67,7 +77,7 @@ pub fn Progress.record(edit self, wall: WallId, attempt: Attempt, is_solved: Boo
   @put(key, if attempt == (Attempt {}) { none } else { attempt })
   if wall is :patchwork(_, _) {
     @kinds[key] = if is_solved { :solved } else { :unfinished }
-    if attempt == (Attempt {}) { @cleared = key }
+    if attempt == (Attempt {}) { @note_clearing(key) }
   }
 
   if is_solved and wall is :exhibit(_) and not @solved.has(key) { @solved.push(key) }
@@ -83,32 +93,32 @@ pub fn Progress.take_in(edit self, was: Progress, now: Progress) {
 
   // So does this tab's work on any wall that the others left alone.
   claim every key, own in old @attempts {
-    if was.attempts.get(key) == now.attempts.get(key) { @attempts.get(key) == own }
+    if was.attempts.get(key) == now.attempts.get(key) and not now.has_cleared(key, was) {
+      @attempts.get(key) == own
+    }
+  }
+
+  // What another tab cleared is gone.
+  claim every key: Text {
+    if now.has_cleared(key, was) { not @attempts.has(key) }
   }
 
   claim every key: Text {
     @solved.has(key) == ((old @solved).has(key) or now.solved.has(key))
   }
 
-  played_here = @played_since(was)
-  for key, _ in was.attempts {
-    invariant identical(@solved, old @solved)
-    invariant every other: Text {
-      was.attempts.get(other) != now.attempts.get(other)
-        or identical(@attempts.get(other), (old @attempts).get(other))
-    }
+  (played_here, order) = (@played_since(was), @order_with(was, now))
+  @attempts.retain((key, _) => {
+    is_dropped = was.attempts.has(key) and not now.attempts.has(key) and not played_here.has(key)
+    not is_dropped and not now.has_cleared(key, was)
+  })
 
-    if now.attempts.has(key) { continue }
-    is_only_here = now.has_forgotten(key) and played_here.has(key)
-    if not is_only_here { @put(key, none) }
-  }
-
-  played_there = now.played_since(was)
+  spec left = @attempts
   for key, theirs in now.attempts {
     invariant identical(@solved, old @solved)
     invariant every other: Text {
-      was.attempts.get(other) != now.attempts.get(other)
-        or identical(@attempts.get(other), (old @attempts).get(other))
+      (now.attempts.has(other) and was.attempts.get(other) != now.attempts.get(other))
+        or identical(@attempts.get(other), left.get(other))
     }
 
     invariant every other, work in now.attempts {
@@ -117,33 +127,72 @@ pub fn Progress.take_in(edit self, was: Progress, now: Progress) {
         or identical(@attempts.get(other), now.attempts.get(other))
     }
 
-    if was.attempts.get(key) != theirs {
-      @put(key, theirs)
-      if now.kinds.get(key) is some(kind) { @kinds[key] = kind }
-    } else if played_there.has(key) {
-      @put(key, copy @attempts.get(key))
-    }
+    if was.attempts.get(key) == theirs { continue }
+    @put(key, theirs)
+    if now.kinds.get(key) is some(kind) { @kinds[key] = kind }
+  }
+
+  spec merged = @attempts
+  for key in order {
+    invariant identical(@solved, old @solved)
+    invariant every other: Text { identical(@attempts.get(other), merged.get(other)) }
+
+    @put(key, copy @attempts.get(key))
   }
 
   for key in now.solved {
     if not @solved.has(key) { @solved.push(key) }
   }
 
-  if now.cleared != was.cleared { @cleared = now.cleared }
+  // This tab's own clearings come after storage's, unless another tab has had the last word.
+  unsaved = @clearings.since(was.clearings.count) else @clearings.latest
+  @cleared = now.cleared
+  @clearings = now.clearings
+  for key in unsaved {
+    is_overtaken = match now.attempts.get(key) {
+      some(theirs) => was.attempts.get(key) != theirs
+      none => now.lists_as_cleared(key, was) == true
+    }
+
+    if not is_overtaken { @note_clearing(key) }
+  }
+}
+
+fn Progress.note_clearing(edit self, key: Str) {
+  @cleared = key
+  @clearings.add(key)
+}
+
+// The walls in storage's order, with those that were played here in their places among the ones
+// that nobody has played. A wall that's listed twice belongs in its later place.
+fn Progress.order_with(self, was: Progress, now: Progress) -> List<Text> {
+  (played_here, played_there) = (@played_since(was), now.played_since(was))
+  var order = List<Text>(), rest = now.attempts.keys()
+  for key, _ in @attempts {
+    if played_here.has(key) {
+      order.push(key)
+    } else if not played_there.has(key) and rest.find(key) is some(at) {
+      order.extend(rest[..at + 1])
+      rest.remove_range(0, at + 1)
+    }
+  }
+
+  order + rest
 }
 
 // The walls with work that have been moved on since `was`. A move that was undone leaves the same
 // work, and only shows in their order.
 fn Progress.played_since(self, was: Progress) -> List<Text> {
-  var previous = -1
-  keys = @attempts.keys()
-  for i, key in keys {
-    position = was.attempts.position(key) else return keys[i..]
-    if position < previous or was.attempts[key] != @attempts[key] { return keys[i..] }
-    previous = position
+  var played = List<Text>(), furthest = 0
+  for key, work in @attempts {
+    if was.attempts.get(key) == work and was.attempts.position(key) is some(at) and at >= furthest {
+      furthest = at
+    } else {
+      played.push(key)
+    }
   }
 
-  []
+  played
 }
 
 // Replaces a wall's work, which is then the most recent.
@@ -202,6 +251,7 @@ pub fn Progress.tidy(edit self) {
   too_old = @oldest(:unfinished) + @oldest(:solved)
   @attempts.retain((key, _) => not too_old.has(key))
   @kinds.retain((key, _) => @attempts.has(key))
+  @clearings.forget_oldest()
   proof the_newest_remain(before, self, :unfinished)
   proof the_newest_remain(before, self, :solved)
 }
@@ -256,9 +306,26 @@ pub fn Progress.with_kinds(self) -> Progress {
   progress
 }
 
-// Whether this patchwork may have been dropped to make room, and not started over.
-pub fn Progress.has_forgotten(self, key: Str) -> Bool {
-  is_patchwork(key) and not @attempts.has(key) and @cleared != key
+// Whether this is a patchwork that has no work here, though it's known that no move has cleared it
+// since `was`. So any work that a page has on it was dropped as too old.
+pub fn Progress.has_forgotten(self, key: Str, was: Progress) -> Bool {
+  is_patchwork(key) and not @attempts.has(key) and @lists_as_cleared(key, was) == false
+}
+
+// Whether a wall counts as cleared since `was`. Work that has gone does, unless it's known to have
+// been dropped.
+fn Progress.has_cleared(self, key: Str, was: Progress) -> Bool {
+  if was.attempts.has(key) {
+    not @attempts.has(key) and not @has_forgotten(key, was)
+  } else {
+    not @attempts.has(key) and @lists_as_cleared(key, was) == true
+  }
+}
+
+// It's none if too much has happened since `was` to tell.
+fn Progress.lists_as_cleared(self, key: Str, was: Progress) -> Bool? {
+  if @cleared == key and was.cleared != key { return true }
+  (try @clearings.since(was.clearings.count)).has(key)
 }
 
 // The saved work on a wall, or a fresh start if there's none that suits it.

@@ -109,3 +109,17 @@ test "a patchwork that couldn't be saved is older than those that another tab ha
   mine.tidy()
   expect mine.patchworks(:unfinished) == small_keys(others - 49, others)
 }
+
+test "a tab that has missed too much gives up the work that was stored, and keeps the rest" {
+  var was = Progress {}
+  was.record(small(1), drawn("r"), false)
+  var mine = copy was, now = copy was
+  for seed in 1..=2 { mine.record(small(seed), drawn("ry"), false) }
+  for seed in 1..=102 {
+    if seed != 2 { now.record(small(seed), Attempt {}, false) }
+  }
+
+  now.tidy()
+  mine.take_in(was, now)
+  expect mine.attempts.keys() == ["small-2"]
+}

@@ -21,7 +21,8 @@ type Move = paint | paint_and_undo | solve | start_over | wait_for_fifty_others
 type Player = ann | bo
 data Turn { player: Player, patchwork: Patchwork, move: Move, is_full: Bool, is_heard: Bool }
 
-// A move that's waiting to be saved, with the tiles that Start over has cleared on the way to it.
+// A move that's yet to be saved, with the tiles that Start over or Undo has cleared on the way to
+// it.
 data Unsaved { time: Int, work: Attempt, cleared: List<Spot> }
 
 // `shown` is the work on the wall that's open, and `looked_at` is when the tab last read storage.
@@ -35,11 +36,13 @@ data Tab {
   unsaved: Map<Text, Unsaved> = Map(),
 }
 
-// The maps have the time when a move, or one that left no work, last reached storage.
+// For each wall, the maps have when its last saved move was made, when that reached storage, and
+// when a move that left no work last did.
 data World {
   stored: Progress = Progress {},
   tabs: List<Tab> = [],
   time: Int = 0,
+  moved_at: Map<Text, Int> = Map(),
   saved_at: Map<Text, Int> = Map(),
   cleared_at: Map<Text, Int> = Map(),
   cleared_tiles: Set<Spot> = Set(),
@@ -56,6 +59,7 @@ fn World.play_fifty(edit self, first: Int) {
   for seed in first..first + 50 {
     @time += 1
     @stored.record(:patchwork(:small, u32(seed)), painted_on(Attempt {}, @time), false)
+    @moved_at["small-{seed}"] = @time
     @saved_at["small-{seed}"] = @time
   }
 
@@ -65,15 +69,19 @@ fn World.play_fifty(edit self, first: Int) {
 // The work on the open wall only goes if someone has cleared it.
 fn World.catch_up(edit self, me: Int) {
   edit tab = @tabs[me]
+  cleared = @cleared_at.filter((_, time) => time > tab.looked_at)
   if tab.has_failed { tab.progress.take_in(tab.seen, @stored) } else { tab.progress = @stored }
-  if not tab.progress.has_forgotten(tab.open) {
+  if not tab.progress.has_forgotten(tab.open, tab.seen) {
     theirs = tab.progress.attempts.get(tab.open) else Attempt {}
-    if theirs == (Attempt {}) and tab.shown != theirs {
-      expect (@cleared_at.get(tab.open) else 0) >= tab.looked_at
-    }
-
+    if theirs == (Attempt {}) and tab.shown != theirs { expect cleared.has(tab.open) }
     tab.shown = theirs
   }
+
+  // What another tab has saved on a wall stands, even over a Start over that couldn't be saved.
+  tab.unsaved.retain((key, _) => match @stored.attempts.get(key) {
+    some(work) => tab.seen.attempts.get(key) == work
+    none => not cleared.has(key)
+  })
 
   tab.seen = @stored
   tab.looked_at = @time
@@ -107,7 +115,7 @@ fn World.record(edit self, turn: Turn, work: Attempt, is_solved: Bool) {
   (me, wall) = (Int(turn.player), turn.patchwork.wall())
   edit tab = @tabs[me]
   var cleared: List<Spot> = tab.unsaved.get(wall.key())?.cleared else []
-  if turn.move == :start_over { cleared.extend(tab.shown.paint.keys()) }
+  if work == (Attempt {}) { cleared.extend(tab.shown.paint.keys()) }
   tab.unsaved[wall.key()] = Unsaved { time: @time, work, cleared }
   tab.shown = work
   tab.progress.record(wall, work, is_solved)
@@ -120,13 +128,12 @@ fn World.record(edit self, turn: Turn, work: Attempt, is_solved: Bool) {
   @catch_up(me)
 }
 
-// A save keeps its tab's moves, unless another tab has played the same wall since. Any other
-// unfinished patchwork that it leaves out has 50 that are more recent, and no cleared tile is back.
+// A save keeps its tab's moves, unless fifty others have been played since. Any other patchwork
+// that it leaves out has 50 that are more recent, and no cleared tile is back.
 fn World.expect_a_fair_save(edit self, earlier: Progress, moves: Map<Text, Unsaved>) {
   for key, move in moves {
-    if move.work == (Attempt {}) or not move.cleared.is_empty() { @cleared_at[key] = @time }
-    is_overtaken = move.time < (@saved_at.get(key) else 0)
-    if is_overtaken and @stored.attempts.get(key) == earlier.attempts.get(key) { continue }
+    if not move.cleared.is_empty() { @cleared_at[key] = @time }
+    @moved_at[key] = move.time
     @saved_at[key] = @time
     for tile in move.cleared { @cleared_tiles.add(tile) }
     is_too_old = move.time < (@saved_at.get("small-100") else 0) and not @stored.attempts.has(key)
@@ -137,7 +144,7 @@ fn World.expect_a_fair_save(edit self, earlier: Progress, moves: Map<Text, Unsav
   expect kept.size == @stored.kinds.count((_, kind) => kind == :unfinished)
   for key, _ in earlier.attempts {
     if @stored.attempts.has(key) or moves.has(key) { continue }
-    expect kept.count(time => time > @saved_at[key]) == 50
+    expect kept.count(time => time > @moved_at[key]) == 50
   }
 
   for _, work in @stored.attempts {

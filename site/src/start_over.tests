@@ -1,6 +1,10 @@
 // The question that Start over asks, and how other pages follow it.
+import json
 import test_tabs { BrowserTab, css, open_blank_tab, open_tab }
+import ./attempt { Attempt }
 import ./player { middle_of, open_after_hints, press_keys, start_over, wall_colors }
+import ./progress { Progress }
+import ./samples { tiles }
 
 with test_tabs
 
@@ -163,4 +167,59 @@ test "so does a frozen tab, after five more were cleared" {
   expect wall_colors(page) == fresh_small_7
   page.click("Walls")
   expect page.is_visible("A new patchwork") and not page.is_visible("Unfinished patchworks")
+}
+
+// The other tab is played here, by saving as the page does.
+test "a dropped patchwork stays unless it was cleared, or its page missed over 100 clearings" {
+  set_time_limit(120s)
+  (clearings, was_cleared, stays) = each((100, false, true), (101, false, false), (0, true, false))
+  page = open_after_hints("small-7", 3)
+  painted = wall_colors(page)
+  var theirs = json.decode<Progress>(page.stored(:local, "progress") else panic("it was saved"))
+  if was_cleared {
+    theirs.record(:patchwork(:small, 7), Attempt {}, false)
+    theirs.record(:patchwork(:small, 7), Attempt { paint: tiles("r") }, false)
+  }
+
+  for seed in 0..50 {
+    theirs.record(:patchwork(:medium, u32(seed)), Attempt { paint: tiles("r") }, false)
+  }
+
+  for seed in 0..clearings {
+    theirs.record(:patchwork(:large, u32(seed)), Attempt {}, false)
+  }
+
+  theirs.tidy()
+  expect not theirs.attempts.has("small-7") and theirs.clearings.latest.size <= 100
+  page.store(:local, "progress", json.encode(theirs))
+  expect wall_colors(page) == (if stays { painted } else { fresh_small_7 })
+}
+
+test "a page follows Start over in a tab that runs an earlier version" {
+  page = open_after_hints("small-7", 3)
+  theirs = `{"attempts":{},"solved":[],"latest":"small-7","kinds":{},"cleared":"small-7"}`
+  page.store(:local, "progress", theirs)
+  expect wall_colors(page) == fresh_small_7
+}
+
+test "emptying storage doesn't clear the patchwork that's open" {
+  page = open_tab("/?wall=small-7")
+  press_keys(page, "2 ctrl+z 2")
+  painted = wall_colors(page)
+  page.store(:local, "progress", none)
+  expect wall_colors(page) == painted and painted != fresh_small_7
+}
+
+test "a Start over that couldn't be saved reaches the other tab with the next save" {
+  set_time_limit(120s)
+  (first, second) = (open_after_hints("small-7", 3), open_tab("/?wall=small-7"))
+  first.set_storage_full(true)
+  start_over(first)
+  first.click("Walls")
+  first.click("Small, 4 × 4")
+  press_keys(first, "2 ctrl+z")
+  expect wall_colors(second) != fresh_small_7
+  first.set_storage_full(false)
+  first.press("2")
+  expect wall_colors(second) == fresh_small_7
 }

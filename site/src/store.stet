@@ -4,7 +4,8 @@ import ./progress { Progress }
 
 const storage_key = "progress"
 
-pub helper store(on.outside_change) {
+// `on.outside_change` is told what storage held when this tab last looked.
+pub helper store(on.outside_change: Progress) {
   // A slot whose save has failed stops hearing other tabs. So one slot only reads, and one writes.
   live reader = storage.slot(storage_key, Progress {}, on.outside_change: take_in())
   live writer = storage.slot(storage_key, Progress {}, shows_notice: false)
@@ -21,15 +22,12 @@ pub helper store(on.outside_change) {
 
   fn take_in() {
     now = copy @stored
-    if not @writer.has_failed {
-      @progress = now
-    } else if @reader.found is not none {
-      // Storage that's been emptied to make room holds nobody's move.
-      @progress.take_in(@seen, now)
-    }
 
+    // Storage that's been emptied to make room holds nobody's move.
+    was = copy (if @reader.found is none { now } else { @seen })
+    if @writer.has_failed { @progress.take_in(was, now) } else { @progress = now }
     @seen = now
-    on.outside_change()
+    on.outside_change(was)
   }
 
   pub fn change(make_change: fn(edit Progress)) {
