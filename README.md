@@ -9,7 +9,7 @@ hard. A solved wall shows the jumps that were found, replays the eye's journey, 
 real afterimage.
 
     stet run --watch    # serves it at http://127.0.0.1:8080, with Node 22.15 or later
-    stet test           # the page tests need Chromium
+    stet test --scripts # the page tests and the script need Chromium
     stet prove
     stet release        # writes the site to site/dist
 
@@ -194,6 +194,8 @@ These are only tested.
 - The words, the jumps' arrows, and what's drawn. Tests read back from the canvases each color's
   symbol on tiles, tentative tiles, discs, ghosts and notes, and the pins, ticks, crosses, marks,
   frames and cursor. The stare at the end has no symbols, since they'd spoil the illusion.
+- Every picture comes back without a move when the browser's graphics restart, in a dialog too.
+  test/graphics_restart.mjs restarts Chromium's.
 - The keys can put the cursor on every tile and every note.
 - Two tabs match a model as they play at random, while storage fills and empties.
 - With a full list, failed saves and frozen tabs, no patchwork is dropped until 50 are more recent,

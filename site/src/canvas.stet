@@ -1,4 +1,4 @@
-// A canvas that shows a scene, and is painted again whenever that changes.
+// A canvas that shows a scene, and is painted again whenever that changes or is lost.
 import browser
 import ./art
 import ./scene { Point, Scene }
@@ -9,8 +9,16 @@ const density = 2.0
 pub view Canvas(scene: Scene, ...canvas) {
   var surface: HTMLCanvasElement? = none
 
+  // When a browser restarts its graphics, it gives each canvas back blank.
+  var restorations = 0
+
+  fn adopt(canvas: HTMLCanvasElement) {
+    @surface = canvas
+    canvas.on_contextrestored(_ => @restorations += 1)
+  }
+
   task repaint {
-    restart on scene, @surface is none
+    restart on scene, @surface is none, @restorations
 
     canvas = @surface else return
     canvas.width = (scene.width * density).to_int_clamped(1, 4096)
@@ -20,7 +28,7 @@ pub view Canvas(scene: Scene, ...canvas) {
     for mark in scene.marks { art.draw(pen, mark) }
   }
 
-  <canvas on.mount={@surface = element} ...></canvas>
+  <canvas on.mount={adopt(element)} ...></canvas>
 }
 
 // A canvas that says where it was clicked. The page has keys for whatever a click on one can do.
