@@ -1,8 +1,9 @@
-import ./attempt { Attempt, Slot }
+import ./attempt { Attempt, Landing, Slot }
 import ./catalog { WallId }
+import ./color { Color }
 import ./focus { focus_on }
-import ./scene { Shape }
-import ./samples { at, landed, painted, sample_work }
+import ./scene { Mark, Shape }
+import ./samples { Scribble, at, landed, painted, sample_work, scribbled }
 
 // The tiles on which this shape's marks begin.
 fn tiles_marked(scene: Scene, shape: Shape) -> List<Spot> {
@@ -49,4 +50,48 @@ test "the rest of a run is framed too, and shows its crosses" {
   expect tiles_marked(scene, :frame(:solid)) == [at(2, 1)]
   expect tiles_marked(scene, :frame(:thin)) == [at(2, 2)]
   expect tiles_marked(scene, :cross) == [at(3, 3)]
+}
+
+// All that a sign's ink can reach. A mark's corner reaches beyond its ring.
+fn inked(sign: Mark) -> Area {
+  area = sign.area
+  if sign.shape != :ruled_out { return area }
+  (x, y, side) = (area.x - 0.11 * area.width, area.y - 0.11 * area.width, 1.47 * area.width)
+  Area { x, y, width: side, height: side }
+}
+
+fn are_apart(a: Area, b: Area) -> Bool {
+  a.x + a.width <= b.x or b.x + b.width <= a.x or a.y + a.height <= b.y or b.y + b.height <= a.y
+}
+
+// Every place is marked, and a wall that's all red has crosses nearly everywhere.
+test "no letter, mark or cross covers another or leaves the picture, wherever the glances are" (
+  wall: WallId,
+  scribbles: List<Scribble>,
+) {
+  level = wall.level()
+  puzzle = level.puzzle
+  var attempt = Attempt { paint: Map.of(puzzle.wall.spots(), spot => (spot, Color.red)) }
+  for number in puzzle.seen_glances() {
+    for place in puzzle.room().spots() + [level.answer.places[number]] {
+      attempt.land(puzzle, number, place)
+      mark = Landing { first: number, place: attempt.landings.get(number) else continue }
+      if not attempt.marks.has(mark) { attempt.marks.push(mark) }
+    }
+  }
+
+  var work = Work(level, attempt)
+  for scribble in scribbles { work = Work(level, scribbled(work, scribble)) }
+  for number in puzzle.seen_glances() {
+    scene = wall_scene(work, focus_on(work, number))
+    signs = scene.marks.filter(mark => mark.shape is :tag(_, _) | :ruled_out | :cross)
+    for i, sign in signs {
+      area = inked(sign)
+      expect 0.0 <= area.x <= scene.width - area.width
+        and 0.0 <= area.y <= scene.height - area.height
+
+      // A tile that clashes in two glances gets the same cross twice.
+      for other in signs[..i] { expect other == sign or are_apart(inked(other), area) }
+    }
+  }
 }
