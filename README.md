@@ -194,6 +194,7 @@ These are only tested.
 - The words, the jumps' arrows, and what's drawn. Tests read back from the canvases each color's
   symbol on tiles, tentative tiles, discs, ghosts and notes, and the pins, ticks, crosses, marks,
   frames and cursor. The stare at the end has no symbols, since they'd spoil the illusion.
+- No frame's letter, mark or cross covers another, wherever the glances are.
 - Every picture comes back without a move when the browser's graphics restart, in a dialog too.
   test/graphics_restart.mjs restarts Chromium's.
 - The keys can put the cursor on every tile and every note.

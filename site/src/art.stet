@@ -115,9 +115,12 @@ fn draw_frame(pen: Pen, area: Area, line: Line) {
 }
 
 fn draw_tag(pen: Pen, area: Area, text: Str, line: Line) {
-  draw_slab(pen, area, 8.0, if line == :solid { chalk } else { ink })
+  draw_slab(pen, area, 6.0, if line == :solid { chalk } else { ink })
   stroke(pen, if line == :solid { ink } else { "#d5cde6" }, 1.5)
-  write(pen, area, text, "600 17px", if line == :solid { ink } else { chalk })
+
+  // The writing is a little high, since in some fonts a J hangs below the line.
+  raised = Area { ..area, y: area.y - 0.5 }
+  write(pen, raised, text, "600 16px", if line == :solid { ink } else { chalk })
 }
 
 fn write(pen: Pen, area: Area, text: Str, font: Str, style: Str) {

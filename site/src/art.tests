@@ -64,7 +64,7 @@ test "the chosen glance's frame is solid, and the one before it is dashed" {
 // The start is only named by this tag, which is chalk on ink.
 test "a frame's tag has writing on it" {
   tab = open_tab("/")
-  across = List.filled_by(30, i => wall().pixel(tab, 474.0 + 1.5 * F64(i), 18.0))
+  across = List.filled_by(30, i => wall().pixel(tab, 474.0 + 1.5 * F64(i), 30.0))
   expect across.any(is_chalk) and across.any(is_ink)
 }
 

@@ -58,17 +58,18 @@ fn frame_of(work: Work, number: Int) -> Area? {
   wall_lattice(work.puzzle().wall).block(try work.board.places.get(number), work.puzzle().view)
 }
 
-// Each kind of frame has its tag in a different place, so that they all show when frames meet.
+// Any tile may have a mark in its top left corner, and a cross in its bottom right. Each kind of
+// frame has its tag in a different place between those, so that they all show when frames meet.
 fn add_tag(edit scene: Scene, frame: Area, number: Int, line: Line) {
   name = glance_letter(number)
-  width = 16.0 + 11.0 * F64(name.size)
+  width = (if line == :thin { 8.0 } else { 16.0 }) + 11.0 * F64(name.size)
   (x, y) = match line {
-    :solid => (frame.x + 6.0, frame.y - 19.0)
-    :dashed => (frame.x + frame.width - width - 6.0, frame.y - 19.0)
-    :thin => (frame.x - 17.0, frame.y + 24.0)
+    :solid => (frame.x + 6.0, frame.y - 21.0)
+    :dashed => (frame.x + frame.width - width - 6.0, frame.y - 1.0)
+    :thin => (frame.x - 21.0, frame.y + 20.0)
   }
 
-  scene.add(:tag(name, line), Area { x, y, width, height: 26.0 })
+  scene.add(:tag(name, line), Area { x, y, width, height: 19.0 })
 }
 
 fn add_crosses(edit scene: Scene, work: Work, number: Int) {
