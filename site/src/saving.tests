@@ -126,3 +126,13 @@ test "saved text that can't be read is set aside, and saving goes on" {
   expect wall_colors(tab).starts_with("red blank green cyan;")
   expect tab.stored(:local, "progress.unread") == "nonsense"
 }
+
+test "emptying storage doesn't make an old clearing count against work that's waiting to be saved" {
+  (first, second) = (open_tab("/?wall=1"), open_tab("/?wall=small-7"))
+  for label in ["Paint red", "Undo"] { second.click(label) }
+  for tab in [first, second] { paint_with_storage_full(tab, "red") }
+  painted = wall_colors(second)
+  for tab in [first, second] { tab.store(:local, "progress", none) }
+  first.click("Paint yellow")
+  expect wall_colors(second) == painted
+}

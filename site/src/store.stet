@@ -24,10 +24,12 @@ pub helper store(on.outside_change: Progress) {
     now = copy @stored
 
     // Storage that's been emptied to make room holds nobody's move.
-    was = copy (if @reader.found is none { now } else { @seen })
+    is_emptied = @reader.found is none
+    if is_emptied { @seen = Progress { clearings: @seen.clearings } }
+    was = copy @seen
     if @writer.has_failed { @progress.take_in(was, now) } else { @progress = now }
     @seen = now
-    on.outside_change(was)
+    on.outside_change(if is_emptied { now } else { was })
   }
 
   pub fn change(make_change: fn(edit Progress)) {
