@@ -8,10 +8,10 @@ There are twelve drawn walls, which get harder, and patchworks without end: smal
 hard. A solved wall shows the jumps that were found, replays the eye's journey, and can be seen as a
 real afterimage.
 
-    stet run --watch    # serves it at http://127.0.0.1:8080, with Node 22.15 or later
-    stet test --scripts # the page tests and the script need Chromium
+    stet run --watch     # serves it at http://127.0.0.1:8080, with Node 22.15 or later
+    stet test --scripts  # the page tests and the script need Chromium
     stet prove
-    stet release        # writes the site to site/dist
+    stet release         # writes the site to site/dist
 
 ## How to play
 
@@ -75,8 +75,8 @@ and opening one isn't a move. Walls lists the unfinished ones, latest first. The
 
 Work that couldn't be saved stays in its tab, even on walls that it has left, and the tab's next
 move saves it all once there's room. If another tab has meanwhile saved work on the same wall, that
-work stands. A save that fails drops no patchwork, though Walls lists only the latest 50. Each one
-brings the notice back, even if it was dismissed.
+work stands. Each save that fails brings the notice back, even if it was dismissed. It drops no
+patchwork, though Walls lists only the latest 50.
 
 ## Limits
 
@@ -150,7 +150,7 @@ These are proved, for calls that don't panic or run forever.
 | A move records its wall's work, and a drawn wall's title if it's solved, and makes that wall the most recent. It keeps the work on every other wall, and the list of solved ones. Saved work is loaded if it fits its wall, and what's loaded always fits. | progress.stet |
 | Making room for a save alters no work, and drops none from a drawn wall. It drops an unfinished patchwork only if it keeps 50 more recent unfinished ones. Telling which are unfinished, and that nothing's dropped unless the save succeeds, are only tested. | progress.stet |
 | A tab that couldn't save keeps what other tabs have since saved, its own work on the walls that they left alone, and every title. It gives up work that they've cleared, or that has gone when it can't tell why. Which patchworks it then takes for the more recent is only tested. | progress.stet |
-| A move that clears a patchwork is listed, so that no page which missed it takes that patchwork for a dropped one. Later clearings don't hide it, and cutting the list short misleads no page, and leaves in doubt only one that has missed over 100. That a page acts on the list, and that a clearing which couldn't be saved is listed later, are only tested. | clearings.stet, progress.stet |
+| A move that clears a patchwork is listed, so that no page which missed it takes that patchwork for a dropped one. Adding to the list hides nothing on it. Cutting it short misleads no page, and leaves in doubt only one that has missed over 100. That nothing else alters the list, that a page acts on it, and that a clearing which couldn't be saved is listed later, are only tested. | clearings.stet, progress.stet |
 | Start over only clears work after the player has agreed to a question. That rests on Stet's experimental model of a page. That it's the same work as was asked about is only tested. | app.stet |
 
 But for the rule on Start over, the proofs stop at those files' answers. None says what the page
@@ -163,7 +163,8 @@ Three rules are checked at run time, on every call.
   has the properties above. The page can hold no other kind.
 - Before a hard patchwork is dealt, the page plays it with every note taken and no reading on, and
   passes over it if that solves it. It's proved that `deal` and `WallId.next` give none that skips
-  this check. That the check plays as a player would, and that Walls uses it, are only tested.
+  this check. That the check plays as a player would, that no harder one is passed over, and that
+  the buttons use it, are only tested.
 - `Work.new` checks that the player's work fits the wall, and panics if it doesn't. Each move is
   proved to keep it so, but not that the page makes only those moves.
 
@@ -183,8 +184,8 @@ These are only tested.
 - From a fresh start, hints solve hard-0 to hard-200, the last hard patchwork and generated ones,
   and say to read on at least once. Each time, several places have no cross, and Read on finds a
   cross in all but the true place.
-- A slow model of a player who takes notes is stopped by the hard patchworks that Walls and Next wall
-  deal, and solves those that Next wall passes over.
+- A slow model of a player who takes notes is stopped by the hard patchworks that Walls and Next
+  wall deal, and solves those that Next wall passes over.
 - Read on matches a slow model of its rule. Each trial command is one move, through Undo, a reload
   and a second tab, and solving the wall ends a trial.
 - Marking or unmarking is one move too, its button keeps the focus, and a held B acts once.
@@ -213,9 +214,9 @@ have to try several, and the slowest of 60 took 0.8 s.
 ## The code
 
 The rules are in the table's files, with puzzle.stet, and have no vars or views. The lemmas about
-hints are in site/src/proofs. setter, gallery and catalog make the walls. game.stet has the state,
-and store.stet keeps it in the browser. The `*_scene` files turn it into lists of marks, which
-art.stet and faces.stet paint, and words.stet has what the page says about it.
+hints and notes are in site/src/proofs. setter, gallery and catalog make the walls. game.stet has
+the state, and store.stet keeps it in the browser. The `*_scene` files turn it into lists of marks,
+which art.stet and faces.stet paint, and words.stet has what the page says about it.
 
 The page uses Stet's look, icons, dialog, toasts, shortcuts and extra/undo. It leaves out
 extra/data_table, since the chart is a fixed picture and the unfinished patchworks are buttons in

@@ -127,7 +127,8 @@ fn while_frozen(page: BrowserTab, address: Str, play: fn(BrowserTab)) {
   page.store(:local, "progress", other.stored(:local, "progress"), is_heard: false)
 }
 
-const fresh_small_7 = "blank blank blank blank; blank blank blank blank; blank blank green red; blank blank magenta yellow"
+const fresh_small_7 = "blank blank blank blank; blank blank blank blank; "
+  + "blank blank green red; blank blank magenta yellow"
 
 test "a page that Back restores follows Start over, though another patchwork was cleared since" {
   set_time_limit(120s)
