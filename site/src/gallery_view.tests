@@ -1,12 +1,14 @@
-import json
 import test_tabs { BrowserTab, css, open_blank_tab, open_tab }
 import ./attempt { Attempt }
 import ./player {
-  choose_glance, click_tile, marks_listed, open_after_hints, press_keys, put_glance, solve_by_hints,
-  start_over, wall_colors,
+  choose_glance, click_tile, marks_listed, press_keys, put_glance, solve_by_hints, start_over,
+  wall_colors,
 }
 import ./progress { Progress }
 import ./samples { is_solved_with_notes, tiles }
+import ./stored {
+  open_after_hints, open_with_progress, open_with_text, store_progress, stored_progress,
+}
 
 with test_tabs
 
@@ -34,10 +36,6 @@ fn answer_to(wall: WallId) -> Attempt {
   }
 }
 
-fn stored_progress(tab: BrowserTab) -> Progress {
-  json.decode<Progress>(tab.stored(:local, "progress") else panic("nothing is saved"))
-}
-
 test "a large patchwork outlasts twenty-one small ones that are solved" {
   set_time_limit(120s)
   tab = open_tab("/?wall=large-4711")
@@ -52,7 +50,7 @@ test "a large patchwork outlasts twenty-one small ones that are solved" {
     progress.record(wall, answer_to(wall), true)
   }
 
-  tab.store(:local, "progress", json.encode(progress))
+  store_progress(tab, progress)
   tab.visit("/?wall=small-21")
   solve_by_hints(tab)
   expect listed(tab) == ["Large patchwork 4711 1 tile painted"]
@@ -130,9 +128,7 @@ test "fifty large patchworks fit a phone, and the last can be reached" {
     )
   }
 
-  tab = open_blank_tab()
-  tab.store(:local, "progress", json.encode(progress))
-  tab.visit("/?wall=1")
+  tab = open_with_progress("/?wall=1", progress)
   tab.resize(320, 640)
   tab.click("Walls")
   expect not tab.overflows_horizontally(css("html, dialog, .unfinished button"))
@@ -151,9 +147,7 @@ test "a patchwork that an earlier version saved as solved isn't listed" {
     + `"medium-9":{"paint":[[{"x":0,"y":1},"red"]],"landings":[],"notes":[]}},`
     + `"solved":[],"latest":"medium-9"}`
 
-  tab = open_blank_tab()
-  tab.store(:local, "progress", stored)
-  tab.visit("/?wall=1")
+  tab = open_with_text("/?wall=1", stored)
   expect listed(tab) == ["Medium patchwork 9 1 tile painted"]
   tab.click("Paint red")
   tab.visit("/?wall=small-7")
@@ -194,7 +188,7 @@ fn with_fifty_unfinished() -> BrowserTab {
     progress.record(:patchwork(:small, u32(seed)), Attempt { paint: tiles("r") }, false)
   }
 
-  tab.store(:local, "progress", json.encode(progress))
+  store_progress(tab, progress)
   tab.visit("/?wall=small-50")
   tab.click("Paint red")
   tab
@@ -245,7 +239,7 @@ test "a frozen tab counts another's move on the oldest as recent, though it was 
   var theirs = stored_progress(tab)
   theirs.record(:patchwork(:small, 1), copy theirs.attempts["small-1"], false)
   theirs.latest = "small-50"
-  tab.store(:local, "progress", json.encode(theirs), is_heard: false)
+  store_progress(tab, theirs, is_heard: false)
   tab.click("Paint blue")
   expect seeds_listed(tab)[..3] == [50, 1, 49]
 }
@@ -332,9 +326,7 @@ test "Next wall passes over the hard patchworks that notes alone can solve" {
   wall = WallId.from_key(from) else panic("this names a wall")
   var progress = Progress {}
   progress.record(wall, answer_to(wall), true)
-  tab = open_blank_tab()
-  tab.store(:local, "progress", json.encode(progress))
-  tab.visit("/?wall={from}")
+  tab = open_with_progress("/?wall={from}", progress)
   tab.click("Next wall")
   expect tab.address() == "/?wall={to}"
 }
@@ -345,9 +337,7 @@ test "a hard patchwork that's no longer dealt is still listed, and opens with it
   stored = `{"attempts":{"hard-0":{"paint":[[{"x":2,"y":3},"red"]],"landings":[],"notes":[],`
     + `"marks":[]}},"solved":[],"latest":"hard-0","kinds":{"hard-0":"unfinished"},"cleared":""}`
 
-  tab = open_blank_tab()
-  tab.store(:local, "progress", stored)
-  tab.visit("/?wall=1")
+  tab = open_with_text("/?wall=1", stored)
   tab.click("Walls")
   tab.click("Hard patchwork 0, 1 tile painted")
   expect wall_colors(tab).replace("blank", ".")

@@ -1,8 +1,7 @@
-import json
-import test_tabs { css, open_blank_tab, open_tab }
+import test_tabs { css, open_tab }
 import ./player { drag_tile, press_keys, trial_status, wall_colors }
-import ./progress { Progress }
 import ./samples { tiles }
+import ./stored { open_with_text, store_progress, store_text, stored_progress, stored_text }
 
 with test_tabs
 
@@ -70,7 +69,7 @@ test "two tabs on one wall share their work, and neither can undo the other's" {
 test "a tab that was frozen doesn't paint over what another saved meanwhile" {
   tab = open_tab("/?wall=1")
   theirs = `{"attempts":{"1":{"paint":[[{"x":0,"y":2},"green"],[{"x":1,"y":2},"cyan"]]}}}`
-  tab.store(:local, "progress", theirs, is_heard: false)
+  store_text(tab, theirs, is_heard: false)
   tab.click("Paint red")
   expect tab.is_visible("Another tab had changed this wall, so that move wasn't made.")
   tab.reload()
@@ -84,14 +83,14 @@ test "no move replaces saved work that the player hasn't seen" {
   // After these, every kind of move has something to change, and a hint is waiting to be followed.
   for key in "2 p left 3 shift+down shift+right ctrl+z h".words() { tab.press(key) }
   theirs = `{"attempts":{"3":{"paint":[[{"x":4,"y":3},"blue"]]}}}`
-  tab.store(:local, "progress", theirs, is_heard: false)
+  store_text(tab, theirs, is_heard: false)
   match each("2", "shift+right", "c", "l", "h", "ctrl+z", "ctrl+shift+z", "drag", "start over") {
     "drag" => drag_tile(tab, 5, (1, 0), (2, 0))
     "start over" => tab.click("Start over")
     key => tab.press(key)
   }
 
-  expect tab.stored(:local, "progress") == theirs
+  expect stored_text(tab) == theirs
   expect wall_colors(tab).ends_with("; blank blank blank blank blue") and tab.is_disabled("Undo")
 }
 
@@ -102,10 +101,10 @@ test "nor does a trial's command, or a change to the marks" {
   tab = open_tab("/?wall=3")
   press_keys(tab, "p shift+down s x shift+down {earlier}")
   theirs = `{"attempts":{"3":{"paint":[[{"x":4,"y":3},"blue"]]}}}`
-  tab.store(:local, "progress", theirs, is_heard: false)
+  store_text(tab, theirs, is_heard: false)
   tab.press(key)
   expect tab.is_visible("Another tab had changed this wall, so that move wasn't made.")
-  expect tab.stored(:local, "progress") == theirs and trial_status(tab) == ""
+  expect stored_text(tab) == theirs and trial_status(tab) == ""
 }
 
 test "a hint goes away when another tab changes the wall" {
@@ -151,20 +150,20 @@ test "another tab changes what's on a wall only by playing that wall" {
   blank = wall_colors(tab)
   tab.click("Paint red")
   painted = wall_colors(tab)
-  var theirs = json.decode<Progress>(tab.stored(:local, "progress") else panic("it was saved"))
+  var theirs = stored_progress(tab)
   for seed in 0..others {
     theirs.record(:patchwork(:small, u32(seed)), Attempt { paint: tiles("r") }, false)
   }
 
   theirs.tidy()
-  tab.store(:local, "progress", json.encode(theirs), is_heard: each(true, false))
+  store_progress(tab, theirs, is_heard: each(true, false))
   if then_clears {
     theirs.record(WallId.from_key(address) else panic("this names a wall"), Attempt {}, false)
   }
 
   // It ends by opening this wall, or another.
   theirs.latest = each(address, "5")
-  tab.store(:local, "progress", json.encode(theirs))
+  store_progress(tab, theirs)
   expect painted != blank and wall_colors(tab) == (if then_clears { blank } else { painted })
 }
 
@@ -172,7 +171,7 @@ test "a patchwork that's been dropped stays on screen when another tab opens it"
   tab = open_tab("/?wall=small-100")
   tab.click("Paint red")
   painted = wall_colors(tab)
-  tab.store(:local, "progress", `{"latest":"small-1"}`)
+  store_text(tab, `{"latest":"small-1"}`)
   other = open_tab("/?wall=small-100")
   other.click("Walls")
   other.click("Wall 1, 4 × 3")
@@ -191,9 +190,7 @@ test "work that an earlier visit saved on a patchwork still solves it" {
     + `],"landings":[[3,{"x":0,"y":2}],[4,{"x":2,"y":1}]],`
     + `"notes":[[{"number":5,"cell":{"x":1,"y":1}},"green"]]}}}`
 
-  tab = open_blank_tab()
-  tab.store(:local, "progress", stored)
-  tab.visit("/")
+  tab = open_with_text("/", stored)
   tab.click("Glance E, open")
   tab.click("Paint in my notes")
   expect tab.is_visible("Every glance is explained")
@@ -204,9 +201,7 @@ test "work that was saved before there were trials opens, and can be put on tria
     `{"attempts":{"small-7":{"paint":[[{"x":2,"y":0},"blue"]],"landings":[[5,{"x":1,"y":0}]],`
       + `"notes":[]}},"solved":[],"latest":"small-7","kinds":{"small-7":"unfinished"},"cleared":""}`
 
-  tab = open_blank_tab()
-  tab.store(:local, "progress", stored)
-  tab.visit("/")
+  tab = open_with_text("/", stored)
   expect wall_colors(tab).starts_with("blank blank blue blank;")
   tab.click(css("#glance-5 button"))
   tab.click("Suppose")
@@ -214,10 +209,8 @@ test "work that was saved before there were trials opens, and can be put on tria
 }
 
 test "saved work that's damaged, or is off the wall, gives a fresh start" {
-  tab = open_blank_tab()
   stray = `{"attempts":{"1":{"paint":[[{"x":0,"y":0},"red"],[{"x":9,"y":0},"red"]]}}}`
-  tab.store(:local, "progress", each("nonsense", stray))
-  tab.visit("/")
+  tab = open_with_text("/", each("nonsense", stray))
   expect wall_colors(tab).starts_with("blank blank green cyan;")
 }
 

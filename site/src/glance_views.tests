@@ -1,6 +1,7 @@
 // Wall 3 has given jumps in all four directions, and an unknown one.
 import test_tabs { BrowserTab, css, open_tab }
-import ./player { open_after_hints, paint_all, press_keys, put_glance }
+import ./player { paint_all, press_keys, put_glance }
+import ./stored { open_after_hints }
 
 with test_tabs
 

@@ -1,12 +1,13 @@
 // Marking and unmarking one place, on the page.
-import test_tabs { BrowserTab, TestColor, css, open_blank_tab, open_tab }
+import test_tabs { BrowserTab, TestColor, css, open_tab }
 import ./focus { focus_on }
 import ./player {
-  choose_glance, hint_shown, hold, is_on_phone_screen, marks_drawn, marks_listed, open_after_hints,
-  point_at_tile, press_keys, put_glance, trial_status, wall_9_with_c_in, wall_colors, whereabouts,
+  choose_glance, hint_shown, hold, is_on_phone_screen, marks_drawn, marks_listed, point_at_tile,
+  press_keys, put_glance, trial_status, wall_9_with_c_in, wall_colors, whereabouts,
 }
 import ./samples { after_hints, with_glance_at }
 import ./scene { Area }
+import ./stored { open_after_hints, open_with_text, stored_text }
 import ./wall_scene { wall_scene }
 
 with test_tabs
@@ -130,11 +131,11 @@ test "in a trial, only the other glances can be marked, and only Keep keeps that
   tab.press("b")
   put_glance(tab, 'C', 4, 3)
   tab.press("s")
-  supposed = tab.stored(:local, "progress")
+  supposed = stored_text(tab)
   for letter in "CD".bytes {
     choose_glance(tab, letter)
     tab.press("b")
-    expect on_offer(tab) == "" and tab.stored(:local, "progress") == supposed
+    expect on_offer(tab) == "" and stored_text(tab) == supposed
   }
 
   choose_glance(tab, 'E')
@@ -161,9 +162,7 @@ test "a trial that was saved before one press could mark keeps its marks when it
     + `},`
     + `"marks":[{"first":5,"place":{"x":0,"y":0}}]}},"solved":[],"latest":"9","kinds":{},"cleared":""}`
 
-  tab = open_blank_tab()
-  tab.store(:local, "progress", stored)
-  tab.visit("/")
+  tab = open_with_text("/", stored)
   choose_glance(tab, 'E')
   if each(false, true) { tab.click("Unmark place") }
   tab.click("Drop")

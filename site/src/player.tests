@@ -1,9 +1,6 @@
 // What a player does and reads on the page, for the page tests to share.
-import json
-import test_tabs { BrowserTab, css, open_blank_tab }
-import ./catalog { WallId }
-import ./progress { Progress }
-import ./samples { after_hints }
+import test_tabs { BrowserTab, css }
+import ./stored { open_after_hints }
 
 pub fn wall_colors(tab: BrowserTab) -> Text { tab.name_of(css("#wall")).replace("The wall: ", "") }
 
@@ -151,18 +148,6 @@ pub fn put_glance(tab: BrowserTab, letter: u8, row: Int, column: Int) {
   }
 
   panic("the glance won't go there")
-}
-
-// Opens a wall with the work that following some hints leaves. That's saved as the page would save
-// it, since each hint takes a while in a tab.
-pub fn open_after_hints(address: Str, hints: Int) -> BrowserTab {
-  wall = WallId.from_key(address) else panic("this names no wall")
-  var progress = Progress {}
-  progress.record(wall, after_hints(wall, hints).attempt, false)
-  tab = open_blank_tab()
-  tab.store(:local, "progress", json.encode(progress))
-  tab.visit("/?wall={address}")
-  tab
 }
 
 // Wall 9 after nine hints, with glance C at row 4 and in this column.

@@ -2,6 +2,7 @@
 import random
 import test_tabs { BrowserTab, css, open_tab }
 import ./player { wall_colors }
+import ./stored { store_text }
 
 with test_tabs
 
@@ -99,7 +100,7 @@ test "a frozen tab whose work couldn't be saved doesn't paint over another's" {
   tab = open_tab("/?wall=1")
   paint_with_storage_full(tab, "red")
   theirs = `{"attempts":{"1":{"paint":[[{"x":0,"y":0},"blue"]]}}}`
-  tab.store(:local, "progress", theirs, is_heard: false)
+  store_text(tab, theirs, is_heard: false)
   tab.click("Paint yellow")
   expect tab.is_visible("Another tab had changed this wall, so that move wasn't made.")
   expect wall_colors(tab).starts_with("blue blank green cyan;")
@@ -112,7 +113,7 @@ test "emptying storage to make room doesn't take the work that's waiting to be s
   tab = open_tab("/?wall=1")
   tab.click("Paint red")
   paint_with_storage_full(tab, "yellow")
-  tab.store(:local, "progress", none)
+  store_text(tab, none)
   tab.click("Paint yellow")
   tab.reload()
   expect wall_colors(tab).starts_with("red yellow green cyan; yellow blank")
@@ -120,7 +121,7 @@ test "emptying storage to make room doesn't take the work that's waiting to be s
 
 test "saved text that can't be read is set aside, and saving goes on" {
   tab = open_tab("/?wall=1")
-  tab.store(:local, "progress", "nonsense")
+  store_text(tab, "nonsense")
   tab.click("Paint red")
   tab.reload()
   expect wall_colors(tab).starts_with("red blank green cyan;")
@@ -132,7 +133,7 @@ test "emptying storage doesn't make an old clearing count against work that's wa
   for label in ["Paint red", "Undo"] { second.click(label) }
   for tab in [first, second] { paint_with_storage_full(tab, "red") }
   painted = wall_colors(second)
-  for tab in [first, second] { tab.store(:local, "progress", none) }
+  for tab in [first, second] { store_text(tab, none) }
   first.click("Paint yellow")
   expect wall_colors(second) == painted
 }

@@ -1,10 +1,11 @@
 // The question that Start over asks, and how other pages follow it.
-import json
-import test_tabs { BrowserTab, css, open_blank_tab, open_tab }
+import test_tabs { BrowserTab, css, open_tab }
 import ./attempt { Attempt }
-import ./player { middle_of, open_after_hints, press_keys, start_over, wall_colors }
-import ./progress { Progress }
+import ./player { middle_of, press_keys, start_over, wall_colors }
 import ./samples { tiles }
+import ./stored {
+  open_after_hints, store_progress, store_text, stored_progress, stored_text, while_frozen,
+}
 
 with test_tabs
 
@@ -41,7 +42,7 @@ test "keeping the work changes nothing, whatever keys were pressed meanwhile" {
   set_time_limit(120s)
   tab = open_tab("/?wall=3")
   for key in "2 p left 3 shift+down shift+right ctrl+z h".words() { tab.press(key) }
-  (shown, stored) = (tab.screen(), tab.stored(:local, "progress"))
+  (shown, stored) = (tab.screen(), stored_text(tab))
   tab.click("Start over")
   expect tab.is_visible("Start over on Wall 3?") and tab.is_focused("Keep my work")
   for key in "4 backspace right o n p shift+right s r x c l h ctrl+z ctrl+z ctrl+shift+z".words() {
@@ -53,7 +54,7 @@ test "keeping the work changes nothing, whatever keys were pressed meanwhile" {
     key => tab.press(key)
   }
 
-  expect tab.screen() == shown and tab.stored(:local, "progress") == stored
+  expect tab.screen() == shown and stored_text(tab) == stored
   expect tab.is_focused("Start over")
 }
 
@@ -85,11 +86,11 @@ test "agreeing clears nothing in a tab that has missed another's move" {
   ask_after_painting_red(tab)
   tab.set_storage_full(false)
   theirs = `{"attempts":{"1":{"paint":[[{"x":0,"y":0},"red"],[{"x":1,"y":0},"yellow"]]}}}`
-  tab.store(:local, "progress", theirs, is_heard: false)
+  store_text(tab, theirs, is_heard: false)
   tab.click("Clear my work")
   expect tab.is_visible("Another tab had changed this wall, so that move wasn't made.")
   expect wall_colors(tab).starts_with("red yellow green cyan;")
-  expect tab.stored(:local, "progress") == theirs
+  expect stored_text(tab) == theirs
 }
 
 test "Back closes the question, and clears neither wall" {
@@ -115,16 +116,6 @@ test "there's nothing to ask about a glance that's only being held" {
   tab.click("Start over")
   tab.finger_up()
   expect tab.count(css("dialog")) == 0 and tab.is_visible("Glance E, not placed")
-}
-
-// A frozen page misses what the others save. Their moves are made here in a browser of their own,
-// and the page's storage is then given what they left.
-fn while_frozen(page: BrowserTab, address: Str, play: fn(BrowserTab)) {
-  other = open_blank_tab(browser: "elsewhere")
-  other.store(:local, "progress", page.stored(:local, "progress"))
-  other.visit(address)
-  play(other)
-  page.store(:local, "progress", other.stored(:local, "progress"), is_heard: false)
 }
 
 const fresh_small_7 = "blank blank blank blank; blank blank blank blank; "
@@ -176,7 +167,7 @@ test "a dropped patchwork stays unless it was cleared, or its page missed over 1
   (clearings, was_cleared, stays) = each((100, false, true), (101, false, false), (0, true, false))
   page = open_after_hints("small-7", 3)
   painted = wall_colors(page)
-  var theirs = json.decode<Progress>(page.stored(:local, "progress") else panic("it was saved"))
+  var theirs = stored_progress(page)
   if was_cleared {
     theirs.record(:patchwork(:small, 7), Attempt {}, false)
     theirs.record(:patchwork(:small, 7), Attempt { paint: tiles("r") }, false)
@@ -192,14 +183,14 @@ test "a dropped patchwork stays unless it was cleared, or its page missed over 1
 
   theirs.tidy()
   expect not theirs.attempts.has("small-7") and theirs.clearings.latest.size <= 100
-  page.store(:local, "progress", json.encode(theirs))
+  store_progress(page, theirs)
   expect wall_colors(page) == (if stays { painted } else { fresh_small_7 })
 }
 
 test "a page follows Start over in a tab that runs an earlier version" {
   page = open_after_hints("small-7", 3)
   theirs = `{"attempts":{},"solved":[],"latest":"small-7","kinds":{},"cleared":"small-7"}`
-  page.store(:local, "progress", theirs)
+  store_text(page, theirs)
   expect wall_colors(page) == fresh_small_7
 }
 
@@ -207,7 +198,7 @@ test "emptying storage doesn't clear the patchwork that's open" {
   page = open_tab("/?wall=small-7")
   press_keys(page, "2 ctrl+z 2")
   painted = wall_colors(page)
-  page.store(:local, "progress", none)
+  store_text(page, none)
   expect wall_colors(page) == painted and painted != fresh_small_7
 }
 

@@ -2,9 +2,10 @@ import test_tabs { BrowserTab, css, open_tab, role }
 import ./catalog { WallId }
 import ./player {
   bench, choose_glance, click_tile, drag_tile, hint_shown, is_on_phone_screen, marks_drawn,
-  marks_listed, middle_of, open_after_hints, paint_all, press_keys, put_glance, trial_status,
-  wall_9_with_c_in, wall_colors, whereabouts,
+  marks_listed, middle_of, paint_all, press_keys, put_glance, trial_status, wall_9_with_c_in,
+  wall_colors, whereabouts,
 }
+import ./stored { open_after_hints, stored_text }
 
 with test_tabs
 
@@ -32,12 +33,12 @@ test "a trial holds its glances, has no hints, and is dropped from another tab a
   set_time_limit(120s)
   tab = wall_9_with_c_in(4)
   tab.click("Suppose")
-  supposed = tab.stored(:local, "progress")
+  supposed = stored_text(tab)
   for (letter, x, y) in [(u8('C'), 4, 4), (u8('D'), 2, 1)] {
     choose_glance(tab, letter)
     drag_tile(tab, 7, (x, y), (x + 1, y))
     press_keys(tab, "shift+right shift+left l h h")
-    expect not tab.is_visible("Lift off") and tab.stored(:local, "progress") == supposed
+    expect not tab.is_visible("Lift off") and stored_text(tab) == supposed
   }
 
   expect whereabouts(tab)
@@ -141,9 +142,9 @@ test "reading on from a wrong place stops at the first cross, and ruling it out 
   expect trial_status(tab)
     == "Supposing glance C at row 4, column 5. Read on painted 4 tiles. Glance D has a cross."
   expect tab.attribute("Glance D, has a clash", "aria-pressed") == "true"
-  stored = tab.stored(:local, "progress")
+  stored = stored_text(tab)
   tab.click("Read on")
-  expect tab.stored(:local, "progress") == stored
+  expect stored_text(tab) == stored
   expect trial_status(tab).ends_with("5. Read on painted nothing. Glance D has a cross.")
 
   tab.click("Rule out")
@@ -281,20 +282,20 @@ test "wall 9 and the help teach trials, and the help lists their keys" {
 
 test "Drop's key puts back what the trial began with, through Undo and Redo" {
   tab = wall_9_with_c_in(4)
-  before = tab.stored(:local, "progress")
+  before = stored_text(tab)
   press_keys(tab, "s r k ctrl+z 2 backspace ctrl+z ctrl+shift+z d")
-  expect tab.stored(:local, "progress") == before
+  expect stored_text(tab) == before
 }
 
 test "each command is one move, which another tab sees and Undo takes back" {
   set_time_limit(120s)
   tab = wall_9_with_c_in(4)
   other = open_tab("/?wall=9")
-  var saves: List<Text?> = [tab.stored(:local, "progress")]
+  var saves: List<Text?> = [stored_text(tab)]
   for key in "s r d s x m shift+down b b s k".words() {
     tab.press(key)
-    expect tab.stored(:local, "progress") != saves[saves.size - 1]
-    saves.push(tab.stored(:local, "progress"))
+    expect stored_text(tab) != saves[saves.size - 1]
+    saves.push(stored_text(tab))
     expect wall_colors(other) == wall_colors(tab)
       and trial_status(tab).starts_with(trial_status(other))
     expect (trial_status(other) == "") == (trial_status(tab) == "")
@@ -302,7 +303,7 @@ test "each command is one move, which another tab sees and Undo takes back" {
 
   for save in reverse saves[..saves.size - 1] {
     tab.press("ctrl+z")
-    expect tab.stored(:local, "progress") == save
+    expect stored_text(tab) == save
   }
 }
 
