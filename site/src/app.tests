@@ -1,7 +1,8 @@
 // Wall 1 is "rygc ygcb gcbm". The eye starts on its top right four tiles, and jumps to the top
 // left.
 import test_tabs { css, open_tab }
-import ./player { bench, click_tile, drawn_block, drawn_color, wall_colors }
+import ./pixels { drawn_block }
+import ./player { bench, click_tile, wall_colors }
 
 with test_tabs
 
@@ -80,21 +81,6 @@ test "the largest wall fits a phone, and its row follows the chosen glance" {
 test "random use never breaks the page" {
   set_time_limit(120s)
   open_tab(each("/?wall=4", "/?wall=small-1")).run_random_steps(60)
-}
-
-// Each symbol is sampled at its middle, its top, its lower left and its lowest point.
-test "each color is drawn with its own symbol" {
-  tab = open_tab("/")
-  symbols = List.filled_by(7, i => {
-    paint = css(".paints button:nth-of-type({i + 1}) canvas")
-    [(0.5, 0.5), (0.5, 0.34), (0.31, 0.64), (0.5, 0.72)]
-      .map(((across, down)) => {
-        if drawn_color(tab, paint, across, down) == "blank" { "#" } else { "." }
-      })
-      .join("")
-  })
-
-  expect symbols == ["#...", "##..", "###.", "##.#", ".#..", ".##.", ".#.#"]
 }
 
 test "the whole chart is in view on a small laptop" {

@@ -1,21 +1,13 @@
 // Reads the marks back from the page's pixels. Positions are in their scene's units.
 import test_tabs { BrowserTab, TestColor, css, open_tab }
+import ./pixels { Picture, chart_picture, picture, wall_picture }
 import ./player { paint_all }
 
 with test_tabs
 
-data Picture { canvas: Text, width: F64 }
-
-fn wall() -> Picture { Picture { canvas: css("#wall"), width: 560.0 } }
-fn chart() -> Picture { Picture { canvas: css("#chart canvas"), width: 378.0 } }
-
-fn term(number: Int) -> Picture {
-  Picture { canvas: css(".sum figure:nth-of-type({number}) canvas"), width: 88.0 }
-}
-
-fn Picture.pixel(self, tab: BrowserTab, x: F64, y: F64) -> TestColor {
-  scale = tab.bounding_box(@canvas).width / @width
-  tab.color_at(@canvas, x * scale, y * scale)
+// One of the bench's four terms, on wall 1.
+fn term(tab: BrowserTab, number: Int) -> Picture {
+  picture(tab, css(".sum figure:nth-of-type({number}) canvas"), 88.0)
 }
 
 fn is_chalk(pixel: TestColor) -> Bool {
@@ -35,23 +27,26 @@ fn one_right_and_one_wrong() -> BrowserTab {
 
 test "a match is drawn as a green tick on black, and a clash as a red cross on white" {
   tab = one_right_and_one_wrong()
-  expect is_green(term(4).pixel(tab, 34.5, 38.6)) and is_ink(term(4).pixel(tab, 35.5, 30.0))
-  expect is_red(term(4).pixel(tab, 77.5, 33.5)) and is_chalk(term(4).pixel(tab, 77.5, 27.0))
-  expect is_red(wall().pixel(tab, 260.0, 131.0)) and not is_red(wall().pixel(tab, 131.0, 131.0))
+  (seen, wall) = (term(tab, 4), wall_picture(tab))
+  expect is_green(seen.pixel(34.5, 38.6)) and is_ink(seen.pixel(35.5, 30.0))
+  expect is_red(seen.pixel(77.5, 33.5)) and is_chalk(seen.pixel(77.5, 27.0))
+  expect is_red(wall.pixel(260.0, 131.0)) and not is_red(wall.pixel(131.0, 131.0))
 }
 
 test "the cursor is drawn on its tile, and an outline on the rest of its mixture" {
   tab = one_right_and_one_wrong()
-  expect is_chalk(wall().pixel(tab, 166.0, 50.0)) and not is_chalk(wall().pixel(tab, 37.0, 50.0))
+  wall = wall_picture(tab)
+  expect is_chalk(wall.pixel(166.0, 50.0)) and not is_chalk(wall.pixel(37.0, 50.0))
   for number in [1, 2, 4] {
-    expect is_chalk(term(number).pixel(tab, 60.0, 0.9))
-    expect not is_chalk(term(number).pixel(tab, 16.0, 0.9))
+    expect is_chalk(term(tab, number).pixel(60.0, 0.9))
+    expect not is_chalk(term(tab, number).pixel(16.0, 0.9))
   }
 }
 
 // How many of 16 points in a row, down the wall from `y`, are on a frame's line.
 fn points_on_line(tab: BrowserTab, x: F64, y: F64) -> Int {
-  List.filled_by(16, i => wall().pixel(tab, x, y + 2.0 * F64(i))).count(is_chalk)
+  wall = wall_picture(tab)
+  List.filled_by(16, i => wall.pixel(x, y + 2.0 * F64(i))).count(is_chalk)
 }
 
 test "the chosen glance's frame is solid, and the one before it is dashed" {
@@ -63,15 +58,14 @@ test "the chosen glance's frame is solid, and the one before it is dashed" {
 
 // The start is only named by this tag, which is chalk on ink.
 test "a frame's tag has writing on it" {
-  tab = open_tab("/")
-  across = List.filled_by(30, i => wall().pixel(tab, 474.0 + 1.5 * F64(i), 30.0))
+  wall = wall_picture(open_tab("/"))
+  across = List.filled_by(30, i => wall.pixel(474.0 + 1.5 * F64(i), 30.0))
   expect across.any(is_chalk) and across.any(is_ink)
 }
 
 // The green tile's row is lit. Its gray entry is in the fourth column, and red's is in the second.
 test "the chart's lit row is outlined, and the other rows are faded" {
-  tab = open_tab("/")
-  expect is_chalk(chart().pixel(tab, 214.0, 191.0))
-    and not is_chalk(chart().pixel(tab, 214.0, 111.0))
-  expect chart().pixel(tab, 234.0, 203.0).r > 150 and chart().pixel(tab, 154.0, 123.0).r < 120
+  chart = chart_picture(open_tab("/"))
+  expect is_chalk(chart.pixel(214.0, 191.0)) and not is_chalk(chart.pixel(214.0, 111.0))
+  expect chart.pixel(234.0, 203.0).r > 150 and chart.pixel(154.0, 123.0).r < 120
 }

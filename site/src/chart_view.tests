@@ -1,5 +1,6 @@
 import test_tabs { css, open_tab }
-import ./player { advice, click_chart, click_tile, drawn_color, is_on_phone_screen, wall_colors }
+import ./pixels { drawn_color }
+import ./player { advice, click_chart, click_tile, is_on_phone_screen, wall_colors }
 
 with test_tabs
 

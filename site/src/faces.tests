@@ -1,71 +1,78 @@
 // Reads faces back from the page's pixels, as a player would: what kind, what color, what symbol.
 import test_tabs { BrowserTab, TestColor, css, open_tab }
-import ./player { click_tile, middle_of, press_keys }
+import ./pixels { Picture, chart_picture, color_of, picture, tile_area, wall_picture }
+import ./player { click_tile, press_keys }
 
 with test_tabs
 
-// Where a face is drawn, in pixels from its canvas's corner.
-data Square { canvas: Text, x: F64, y: F64, side: F64 }
+// Where a face's middle is and how wide it is, in its picture's units.
+data Square { picture: Picture, x: F64, y: F64, side: F64 }
 
 // `across` and `down` go from -50 to 50.
-fn Square.pixel(self, tab: BrowserTab, across: F64, down: F64) -> TestColor {
-  tab.color_at(@canvas, @x + across * @side / 100.0, @y + down * @side / 100.0)
+fn Square.pixel(self, across: F64, down: F64) -> TestColor {
+  @picture.pixel(@x + across * @side / 100.0, @y + down * @side / 100.0)
+}
+
+// The squares of a canvas that's just a block of faces, in reading order.
+fn block_squares(tab: BrowserTab, canvas: Str, columns: Int, rows: Int) -> List<Square> {
+  block = picture(tab, canvas, F64(columns))
+  List.filled_by(columns * rows, i => {
+    Square { picture: block, x: F64(i % columns) + 0.5, y: F64(i / columns) + 0.5, side: 1.0 }
+  })
+}
+
+fn wall_square(tab: BrowserTab, columns: Int, x: Int, y: Int) -> Square {
+  tile = tile_area(columns, x, y)
+  Square { picture: wall_picture(tab), x: tile.middle().x, y: tile.middle().y, side: tile.width }
 }
 
 fn brightness(pixel: TestColor) -> Int { max(pixel.r, max(pixel.g, pixel.b)) }
 
-// The channels are compared with the brightest, so that a faded face reads the same.
-fn hue_name(pixel: TestColor) -> Text {
-  least = brightness(pixel) * 78 / 100
-  match (pixel.r > least, pixel.g > least, pixel.b > least) {
-    (true, false, false) => "red"
-    (true, true, false) => "yellow"
-    (false, true, false) => "green"
-    (false, true, true) => "cyan"
-    (false, false, true) => "blue"
-    (true, false, true) => "magenta"
-    else => "gray"
+// A symbol is sampled at its middle, its top, its lower left and its lowest point.
+fn symbol_samples(square: Square) -> List<TestColor> {
+  points = [(0.0, 0.0), (0.0, -16.0), (-18.0, 13.5), (0.0, 21.5)]
+  points.map(((across, down)) => square.pixel(across, down))
+}
+
+fn read_symbol(samples: [TestColor], is_inked: fn(TestColor) -> Bool) -> Text {
+  match samples.map(pixel => if is_inked(pixel) { "#" } else { "." }).join("") {
+    "#..." => "dash"
+    "##.." => "solid circle"
+    "###." => "solid triangle"
+    "##.#" => "solid diamond"
+    ".#.." => "hollow circle"
+    ".##." => "hollow triangle"
+    ".#.#" => "hollow diamond"
+    else => "no symbol"
   }
 }
 
-// A symbol is sampled at its middle, its top, its lower left and its lowest point.
-const symbol_points = [(0.0, 0.0), (0.0, -16.0), (-18.0, 13.5), (0.0, 21.5)]
-
-table symbol_name(inked: Str) -> Str {
-  "#..." => "dash"
-  "##.." => "solid circle"
-  "###." => "solid triangle"
-  "##.#" => "solid diamond"
-  ".#.." => "hollow circle"
-  ".##." => "hollow triangle"
-  ".#.#" => "hollow diamond"
-  else   => "no symbol"
-}
-
 // Gives words such as "red disc, solid circle".
-fn read_face(tab: BrowserTab, square: Square) -> Text {
-  ground = square.pixel(tab, 26.0, -4.0)
-  samples = symbol_points.map(((across, down)) => square.pixel(tab, across, down))
+fn read_face(square: Square) -> Text {
+  (ground, samples) = (square.pixel(26.0, -4.0), symbol_samples(square))
   brightest = samples.max_by(brightness) else panic("there are samples")
   if brightness(ground) < 40 and brightness(brightest) < 40 { return "blank" }
 
-  inked = samples.map(pixel => {
-    if (brightness(pixel) - brightness(ground)).abs() > 35 { "#" } else { "." }
-  })
-
+  symbol = read_symbol(samples, pixel => (brightness(pixel) - brightness(ground)).abs() > 35)
   is_note = brightness(brightest) > 2 * brightness(ground)
-  kind = if is_note { "note" } else { filled_kind(tab, square, ground) }
-  "{hue_name(if is_note { brightest } else { ground })} {kind}, {symbol_name(inked.join(""))}"
+  (kind, colored) = if is_note {
+    ("note", brightest)
+  } else {
+    (filled_kind(square, ground), ground)
+  }
+
+  // The channels are compared with the brightest, so that a faded face reads the same.
+  "{color_of(colored, dim: brightness(colored) * 78 / 100)} {kind}, {symbol}"
 }
 
-fn filled_kind(tab: BrowserTab, square: Square, ground: TestColor) -> Text {
+fn filled_kind(square: Square, ground: TestColor) -> Str {
   if ground.a < 250 { return "ghost" }
-  if square.pixel(tab, 36.0, 36.0).a < 250 { return "disc" }
-  if brightness(square.pixel(tab, 36.5, 0.0)) < brightness(ground) / 2 { return "tentative tile" }
+  if square.pixel(36.0, 36.0).a < 250 { return "disc" }
+  if brightness(square.pixel(36.5, 0.0)) < brightness(ground) / 2 { return "tentative tile" }
 
   // These points are off the pins' middles, so a pin that's a mere speck doesn't count.
   has_pins = [(-31.5, -33.0), (31.5, -33.0), (-31.5, 33.0), (31.5, 33.0)].all(((across, down)) => {
-    pixel = square.pixel(tab, across, down)
+    pixel = square.pixel(across, down)
     min(pixel.r, min(pixel.g, pixel.b)) > 220
   })
 
@@ -81,18 +88,12 @@ fn faces(kind: Str, initials: Str) -> List<Text> {
 }
 
 fn read_block(tab: BrowserTab, canvas: Str, columns: Int, rows: Int) -> List<Text> {
-  side = tab.bounding_box(canvas).width / F64(columns)
-  List.filled_by(columns * rows, i => {
-    (x, y) = (F64(i % columns) + 0.5, F64(i / columns) + 0.5)
-    read_face(tab, Square { canvas, x: x * side, y: y * side, side })
-  })
+  block_squares(tab, canvas, columns, rows).map(read_face)
 }
 
 // `x` and `y` are the face's middle, in the chart's own units.
 fn read_chart(tab: BrowserTab, x: Int, y: Int) -> Text {
-  canvas = css("#chart canvas")
-  scale = tab.bounding_box(canvas).width / 378.0
-  read_face(tab, Square { canvas, x: F64(x) * scale, y: F64(y) * scale, side: 37.0 * scale })
+  read_face(Square { picture: chart_picture(tab), x: F64(x), y: F64(y), side: 37.0 })
 }
 
 // The green row is lit, and the rest are faded.
@@ -132,11 +133,10 @@ test "the help's example is drawn as its captions say" {
 test "a note has its own color's symbol" {
   tab = open_tab("/?wall=3")
   tab.click("Glance E, not placed")
-  canvas = css(".sum figure:nth-of-type(3) canvas")
-  side = tab.bounding_box(canvas).width / 3.0
+  last_cell = block_squares(tab, css(".sum figure:nth-of-type(3) canvas"), 3, 2)[5]
   notes = Color.all.map(color => {
     tab.click("Paint {color.name}")
-    read_face(tab, Square { canvas, x: 2.5 * side, y: 1.5 * side, side })
+    read_face(last_cell)
   })
 
   expect notes == faces("note", "-rygcbm")
@@ -145,12 +145,7 @@ test "a note has its own color's symbol" {
 test "a true tile has pins, and one that the player painted has none" {
   tab = open_tab("/")
   tab.click("Paint green")
-  side = middle_of(tab, 4, 1, 0).0 - middle_of(tab, 4, 0, 0).0
-  top_row = List.filled_by(4, column => {
-    (x, y) = middle_of(tab, 4, column, 0)
-    read_face(tab, Square { canvas: css("#wall"), x, y, side })
-  })
-
+  top_row = List.filled_by(4, column => read_face(wall_square(tab, 4, column, 0)))
   expect top_row == faces("tile", "g") + ["blank"] + faces("pinned tile", "gc")
 }
 
@@ -158,15 +153,27 @@ test "a tile that a trial has painted looks tentative, and keeps its symbol" {
   set_time_limit(120s)
   tab = open_tab("/?wall=3")
   press_keys(tab, "p shift+down s")
-  (x, y) = middle_of(tab, 5, 4, 3)
-  corner = Square { canvas: css("#wall"), x, y, side: x - middle_of(tab, 5, 3, 3).0 }
+  corner = wall_square(tab, 5, 4, 3)
   drawn = Color.all.map(color => {
     click_tile(tab, 5, 4, 3)
     tab.click("Paint {color.name}")
-    read_face(tab, corner)
+    read_face(corner)
   })
 
   expect drawn == faces("tentative tile", "-rygcbm")
   tab.click("Keep")
-  expect [read_face(tab, corner)] == faces("tile", "m")
+  expect [read_face(corner)] == faces("tile", "m")
+}
+
+test "each paint is drawn with its own symbol, in a dark ink" {
+  tab = open_tab("/")
+  symbols = List.filled_by(7, i => {
+    paint = block_squares(tab, css(".paints button:nth-of-type({i + 1}) canvas"), 1, 1)[0]
+    read_symbol(symbol_samples(paint), pixel => color_of(pixel) == "blank")
+  })
+
+  expect symbols == [
+    "dash", "solid circle", "solid triangle", "solid diamond", "hollow circle", "hollow triangle",
+    "hollow diamond",
+  ]
 }

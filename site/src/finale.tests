@@ -1,5 +1,6 @@
 import test_tabs { BrowserTab, css, open_tab, wait }
-import ./player { drawn_color, paint_all, point_at_tile, solve_by_hints, start_over }
+import ./pixels { drawn_color }
+import ./player { paint_all, point_at_tile, solve_by_hints, start_over }
 
 with test_tabs
 

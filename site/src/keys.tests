@@ -1,4 +1,4 @@
-import test_tabs { css, open_tab }
+import test_tabs { open_tab }
 import ./player { advice, bench, hold, point_at_tile, wall_colors, whereabouts }
 
 with test_tabs

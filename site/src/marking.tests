@@ -1,12 +1,12 @@
 // Marking and unmarking one place, on the page.
-import test_tabs { BrowserTab, TestColor, css, open_tab }
+import test_tabs { BrowserTab, css, open_tab }
 import ./focus { focus_on }
+import ./pixels { marks_drawn, tile_area, wall_picture }
 import ./player {
-  choose_glance, hint_shown, hold, is_on_phone_screen, marks_drawn, marks_listed, point_at_tile,
-  press_keys, put_glance, trial_status, wall_9_with_c_in, wall_colors, whereabouts,
+  choose_glance, hint_shown, hold, is_on_phone_screen, marks_listed, point_at_tile, press_keys,
+  put_glance, trial_status, wall_9_with_c_in, wall_colors, whereabouts,
 }
 import ./samples { after_hints, with_glance_at }
-import ./scene { Area }
 import ./stored { open_after_hints, open_with_text, stored_text }
 import ./wall_scene { wall_scene }
 
@@ -205,15 +205,6 @@ test "the help teaches marking, and lists its key" {
   expect tab.has_text(css(".help details"), "Mark or unmark the glance's place")
 }
 
-// Pixels from all over an area of the wall, which is given in its scene's units.
-fn pixels_in(tab: BrowserTab, area: Area) -> List<TestColor> {
-  scale = tab.bounding_box(css("#wall")).width / 560.0
-  List.filled_by(49, i => {
-    (x, y) = (area.x + area.width * F64(i % 7) / 6.0, area.y + area.height * F64(i / 7) / 6.0)
-    tab.color_at(css("#wall"), x * scale, y * scale)
-  })
-}
-
 test "a mark leaves its glance's letter whole, and the letter leaves the mark whole" {
   set_time_limit(120s)
   (row, (width, height)) = (each(2, 1), each((1280, 800), (390, 700)))
@@ -224,15 +215,14 @@ test "a mark leaves its glance's letter whole, and the letter leaves the mark wh
   tab = open_after_hints("9", 9)
   tab.resize(width, height)
   put_glance(tab, 'E', row, 4)
-  letter = pixels_in(tab, tag.area.grown(-1.0))
+  letter = wall_picture(tab).pixels_in(tag.area.grown(-1.0))
   expect letter.any(pixel => pixel.r < 100) and letter.any(pixel => pixel.r > 200)
   tab.press("b")
-  expect pixels_in(tab, tag.area.grown(-1.0)) == letter
+  expect wall_picture(tab).pixels_in(tag.area.grown(-1.0)) == letter
 
   // The mark's ring looks just as it does once the glance and its letter have been lifted off.
-  pitch = 516.0 / 7.0
-  ring = Area { x: 29.0 + 3.0 * pitch, y: 29.0 + F64(row - 1) * pitch, width: 16.0, height: 16.0 }
-  mark = pixels_in(tab, ring)
+  ring = tile_area(7, 3, row - 1).grown(-7.0).corner(16.0)
+  mark = wall_picture(tab).pixels_in(ring)
   tab.press("l")
-  expect marks_drawn(tab) == [(row, 4)] and pixels_in(tab, ring) == mark
+  expect marks_drawn(tab) == [(row, 4)] and wall_picture(tab).pixels_in(ring) == mark
 }

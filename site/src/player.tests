@@ -1,5 +1,6 @@
 // What a player does and reads on the page, for the page tests to share.
 import test_tabs { BrowserTab, css }
+import ./pixels { chart_picture, middle_of }
 import ./stored { open_after_hints }
 
 pub fn wall_colors(tab: BrowserTab) -> Text { tab.name_of(css("#wall")).replace("The wall: ", "") }
@@ -7,13 +8,6 @@ pub fn wall_colors(tab: BrowserTab) -> Text { tab.name_of(css("#wall")).replace(
 // The bench's four terms, from the earlier tiles to what was seen.
 pub fn bench(tab: BrowserTab) -> List<Text> {
   List.filled_by(4, i => tab.name_of(css(".sum figure:nth-of-type({i + 1}) canvas")))
-}
-
-// The middle of a tile, in pixels from the wall's corner.
-pub fn middle_of(tab: BrowserTab, columns: Int, x: Int, y: Int) -> (F64, F64) {
-  scale = tab.bounding_box(css("#wall")).width / 560.0
-  pitch = 516.0 / F64(columns)
-  ((22.0 + (F64(x) + 0.5) * pitch) * scale, (22.0 + (F64(y) + 0.5) * pitch) * scale)
 }
 
 pub fn point_at_tile(tab: BrowserTab, columns: Int, x: Int, y: Int) {
@@ -34,46 +28,13 @@ pub fn drag_tile(tab: BrowserTab, columns: Int, from: (Int, Int), to: (Int, Int)
   tab.pointer_up()
 }
 
-// Names the color that's drawn `across` and `down` the canvas, as fractions of its size. The
-// channels that are bright tell the hues apart, whatever their exact shades.
-pub fn drawn_color(tab: BrowserTab, canvas: Str, across: F64, down: F64) -> Text {
-  box = tab.bounding_box(canvas)
-  pixel = tab.color_at(canvas, box.width * across, box.height * down)
-  match (pixel.r > 150, pixel.g > 150, pixel.b > 150) {
-    (true, true, true) => "gray"
-    (true, false, false) => "red"
-    (true, true, false) => "yellow"
-    (false, true, false) => "green"
-    (false, true, true) => "cyan"
-    (false, false, true) => "blue"
-    (true, false, true) => "magenta"
-    (false, false, false) => "blank"
-  }
-}
-
-// The colors of a canvas that's just a block of faces, sampled beside each one's symbol.
-pub fn drawn_block(tab: BrowserTab, canvas: Str, columns: Int, rows: Int) -> Text {
-  List
-    .filled_by(rows, y => {
-      List
-        .filled_by(columns, x => {
-          drawn_color(tab, canvas, (F64(x) + 0.76) / F64(columns), (F64(y) + 0.46) / F64(rows))
-        })
-        .join(" ")
-    })
-    .join("; ")
-}
-
 pub fn advice(tab: BrowserTab) -> Text { tab.texts(css("#advice")).join("") }
 
 // Rows and columns are counted from 0, in the order gray, red, yellow, green, cyan, blue, magenta.
 pub fn click_chart(tab: BrowserTab, row: Int, column: Int) {
-  scale = tab.bounding_box(css("#chart canvas")).width / 378.0
-  tab.point_at(
-    css("#chart canvas"),
-    (114.0 + 40.0 * F64(column)) * scale,
-    (92.0 + 40.0 * F64(row)) * scale,
-  )
+  chart = chart_picture(tab)
+  (left, top) = chart.locate(114.0 + 40.0 * F64(column), 92.0 + 40.0 * F64(row))
+  tab.point_at(chart.canvas, left, top)
   tab.pointer_down()
   tab.pointer_up()
 }
@@ -106,16 +67,6 @@ pub fn hold(tab: BrowserTab, key: Str, repeats: Int) {
 }
 
 pub fn marks_listed(tab: BrowserTab) -> Text { tab.texts(css("#marks")).join("") }
-
-// The rows and columns of wall 9's tiles that have a mark drawn in their top left corner.
-pub fn marks_drawn(tab: BrowserTab) -> List<(Int, Int)> {
-  scale = tab.bounding_box(css("#wall")).width / 560.0
-  List.filled_by(20, i => (i / 5 + 1, i % 5 + 1)).filter(((row, column)) => {
-    (x, y) = (37.0 + F64(column - 1) * 516.0 / 7.0, 37.0 + F64(row - 1) * 516.0 / 7.0)
-    bar = tab.color_at(css("#wall"), x * scale, y * scale)
-    (bar.r, bar.g, bar.b) == (255, 196, 107)
-  })
-}
 
 pub fn trial_status(tab: BrowserTab) -> Text { tab.texts(css("#trial")).join("") }
 

@@ -1,7 +1,8 @@
 // The question that Start over asks, and how other pages follow it.
 import test_tabs { BrowserTab, css, open_tab }
 import ./attempt { Attempt }
-import ./player { middle_of, press_keys, start_over, wall_colors }
+import ./pixels { middle_of }
+import ./player { press_keys, start_over, wall_colors }
 import ./samples { tiles }
 import ./stored {
   open_after_hints, store_progress, store_text, stored_progress, stored_text, while_frozen,

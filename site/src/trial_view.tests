@@ -1,9 +1,9 @@
 import test_tabs { BrowserTab, css, open_tab, role }
 import ./catalog { WallId }
+import ./pixels { marks_drawn, middle_of }
 import ./player {
-  bench, choose_glance, click_tile, drag_tile, hint_shown, is_on_phone_screen, marks_drawn,
-  marks_listed, middle_of, paint_all, press_keys, put_glance, trial_status, wall_9_with_c_in,
-  wall_colors, whereabouts,
+  bench, choose_glance, click_tile, drag_tile, hint_shown, is_on_phone_screen, marks_listed,
+  paint_all, press_keys, put_glance, trial_status, wall_9_with_c_in, wall_colors, whereabouts,
 }
 import ./stored { open_after_hints, stored_text }
 

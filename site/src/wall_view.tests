@@ -1,10 +1,8 @@
 // Wall 3 is "crcrc rmrrr brrrb bbrbb". Its last glance, E, makes an unknown jump to row 3,
 // column 1.
 import test_tabs { BrowserTab, css, open_tab }
-import ./player {
-  advice, bench, click_tile, drawn_color, middle_of, paint_all, point_at_tile, wall_colors,
-  whereabouts,
-}
+import ./pixels { drawn_color, middle_of }
+import ./player { advice, bench, click_tile, paint_all, point_at_tile, wall_colors, whereabouts }
 
 with test_tabs
 
