@@ -2,7 +2,7 @@
 // left.
 import test_tabs { css, open_tab }
 import ./pixels { drawn_block }
-import ./player { bench, click_tile, wall_colors }
+import ./player { bench, click_tile, paint_all, wall_colors }
 
 with test_tabs
 
@@ -45,7 +45,7 @@ test "a wrong color is a clash, and the cursor waits on it" {
   tab = open_tab("/")
   tab.click("Paint blue")
   expect tab.is_visible("Glance A, has a clash")
-  for color in ["red", "yellow", "yellow", "green"] { tab.click("Paint {color}") }
+  paint_all(tab, "red yellow yellow green")
   expect tab.is_visible("Glance A, explained")
 }
 

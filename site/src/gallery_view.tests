@@ -113,7 +113,7 @@ test "notes, pinned tiles and drawn walls aren't counted, and the keys open a pa
   tab.visit("/?wall=12")
   expect listed(tab) == ["Small patchwork 100 0 tiles painted"]
   tab.click("Walls")
-  for key in "tab tab tab tab tab enter".words() { tab.press(key) }
+  press_keys(tab, "tab tab tab tab tab enter")
   expect tab.address() == "/?wall=small-100" and not has_no_work(tab)
 }
 

@@ -81,7 +81,7 @@ test "no move replaces saved work that the player hasn't seen" {
   tab = open_tab("/?wall=3")
 
   // After these, every kind of move has something to change, and a hint is waiting to be followed.
-  for key in "2 p left 3 shift+down shift+right ctrl+z h".words() { tab.press(key) }
+  press_keys(tab, "2 p left 3 shift+down shift+right ctrl+z h")
   theirs = `{"attempts":{"3":{"paint":[[{"x":4,"y":3},"blue"]]}}}`
   store_text(tab, theirs, is_heard: false)
   match each("2", "shift+right", "c", "l", "h", "ctrl+z", "ctrl+shift+z", "drag", "start over") {

@@ -1,13 +1,13 @@
 import test_tabs { open_tab }
-import ./player { advice, bench, hold, point_at_tile, wall_colors, whereabouts }
+import ./player { advice, bench, hold, point_at_tile, press_keys, wall_colors, whereabouts }
 
 with test_tabs
 
 test "a wall is solved by the keys alone, and then they can't spoil it" {
   tab = open_tab("/")
-  for key in "2 3 3 4 n n 6 7 n 4 5".words() { tab.press(key) }
+  press_keys(tab, "2 3 3 4 n n 6 7 n 4 5")
   expect tab.is_visible("Ribbon")
-  for key in ["1", "backspace", "h"] { tab.press(key) }
+  press_keys(tab, "1 backspace h")
   expect tab.is_visible("Ribbon")
   tab.press("ctrl+z")
   expect wall_colors(tab).ends_with("; green blank blue magenta")
@@ -15,16 +15,15 @@ test "a wall is solved by the keys alone, and then they can't spoil it" {
 
 test "the arrows move the cursor, and a true tile takes no paint" {
   tab = open_tab("/")
-  for key in "right right 2 down down 6".words() { tab.press(key) }
+  press_keys(tab, "right right 2 down down 6")
   expect wall_colors(tab) == "blank blank green cyan; blank blank cyan blue; blank blank blue blank"
 }
 
 test "a glance is placed, moved and lifted by the keys" {
   tab = open_tab("/?wall=3")
-  tab.press("p")
-  tab.press("shift+down")
+  press_keys(tab, "p shift+down")
   expect whereabouts(tab).starts_with("Glance E is at row 1, column 1.")
-  for key in "shift+down shift+down shift+down shift+right".words() { tab.press(key) }
+  press_keys(tab, "shift+down shift+down shift+down shift+right")
   expect whereabouts(tab).starts_with("Glance E is at row 3, column 2.")
   tab.press("l")
   expect tab.is_visible("Glance E, not placed")
@@ -33,8 +32,7 @@ test "a glance is placed, moved and lifted by the keys" {
 test "keys don't reach the wall from a dialog" {
   tab = open_tab("/")
   tab.click("Walls")
-  tab.press("2")
-  tab.press("escape")
+  press_keys(tab, "2 escape")
   expect tab.is_disabled("Undo")
 }
 
@@ -50,23 +48,23 @@ test "a key in the middle of a drag ends the drag, and doesn't put the glance do
 
 test "the left and up arrows move the cursor back" {
   tab = open_tab("/")
-  for key in "down down right right left up 7".words() { tab.press(key) }
+  press_keys(tab, "down down right right left up 7")
   expect wall_colors(tab)
     == "blank blank green cyan; blank magenta cyan blue; blank blank blank blank"
 }
 
 test "the keys erase, undo and redo, and what's redone is saved" {
   tab = open_tab("/")
-  for key in "6 backspace".words() { tab.press(key) }
+  press_keys(tab, "6 backspace")
   expect wall_colors(tab).starts_with("blank blank green cyan;")
-  for key in "ctrl+z ctrl+z ctrl+shift+z".words() { tab.press(key) }
+  press_keys(tab, "ctrl+z ctrl+z ctrl+shift+z")
   tab.reload()
   expect wall_colors(tab).starts_with("blue blank green cyan;")
 }
 
 test "a key paints in a glance's notes" {
   tab = open_tab("/?wall=3")
-  for key in "p 2 shift+down shift+down shift+down".words() { tab.press(key) }
+  press_keys(tab, "p 2 shift+down shift+down shift+down")
   expect wall_colors(tab).ends_with("; blank blank blank blank blank")
   tab.press("c")
   expect wall_colors(tab).ends_with("; blank blank red blank blank")
@@ -74,9 +72,9 @@ test "a key paints in a glance's notes" {
 
 test "the keys get back to a note whose ghost isn't known" {
   tab = open_tab("/?wall=3")
-  for key in "p left 2 n p".words() { tab.press(key) }
+  press_keys(tab, "p left 2 n p")
   expect advice(tab).starts_with("This tile's ghost made a red tile look cyan.")
-  for key in "o backspace".words() { tab.press(key) }
+  press_keys(tab, "o backspace")
   expect bench(tab)[2] == "Under glance E: blank blank blank; blank blank blank"
 }
 

@@ -21,10 +21,9 @@ fn ask_after_painting_red(tab: BrowserTab) {
 test "Start over clears nothing until it's agreed to, and is then one move" {
   tab = open_tab("/?wall=1")
   ask_after_painting_red(tab)
-  for key in ["3", "escape"] { tab.press(key) }
+  press_keys(tab, "3 escape")
   expect not is_asking(tab) and wall_colors(tab).starts_with("red blank green cyan;")
-  tab.click("Start over")
-  tab.click("Clear my work")
+  start_over(tab)
   expect not is_asking(tab) and wall_colors(tab).starts_with("blank blank green cyan;")
   tab.press("ctrl+z")
   expect wall_colors(tab).starts_with("red blank green cyan;")
@@ -42,13 +41,11 @@ test "agreeing is saved, and puts the cursor back at the start" {
 test "keeping the work changes nothing, whatever keys were pressed meanwhile" {
   set_time_limit(120s)
   tab = open_tab("/?wall=3")
-  for key in "2 p left 3 shift+down shift+right ctrl+z h".words() { tab.press(key) }
+  press_keys(tab, "2 p left 3 shift+down shift+right ctrl+z h")
   (shown, stored) = (tab.screen(), stored_text(tab))
   tab.click("Start over")
   expect tab.is_visible("Start over on Wall 3?") and tab.is_focused("Keep my work")
-  for key in "4 backspace right o n p shift+right s r x c l h ctrl+z ctrl+z ctrl+shift+z".words() {
-    tab.press(key)
-  }
+  press_keys(tab, "4 backspace right o n p shift+right s r x c l h ctrl+z ctrl+z ctrl+shift+z")
 
   match each("escape", "enter", "click") {
     "click" => tab.click("Keep my work")

@@ -2,7 +2,10 @@
 // column 1.
 import test_tabs { BrowserTab, css, open_tab }
 import ./pixels { drawn_color, middle_of }
-import ./player { advice, bench, click_tile, paint_all, point_at_tile, wall_colors, whereabouts }
+import ./player {
+  advice, bench, choose_glance, click_tile, hint_shown, paint_all, point_at_tile, wall_colors,
+  whereabouts,
+}
 
 with test_tabs
 
@@ -115,7 +118,7 @@ test "a hint that's asked for during a drag doesn't call the glance's right plac
   tab.finger_move(css("#wall"), x, y)
   tab.finger_up()
   expect whereabouts(tab).starts_with("Glance E is at row 3, column 1.")
-  expect tab.texts(css("#hint")) == ["Glance E can tell you the tile at row 3, column 1."]
+  expect hint_shown(tab) == "Glance E can tell you the tile at row 3, column 1."
 }
 
 test "a button in the middle of a drag doesn't put the glance down" {
@@ -133,7 +136,7 @@ test "a button in the middle of a drag doesn't put the glance down" {
   )
   if each(true, false) { tab.cancel_touch() } else { tab.finger_up() }
   if tab.is_visible("Keep my work") { tab.click("Keep my work") }
-  tab.click(css("#glance-5 button"))
+  choose_glance(tab, 'E')
   expect whereabouts(tab).starts_with("Where did glance E land?")
 }
 
