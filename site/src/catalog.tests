@@ -3,8 +3,9 @@ import sha256
 import ./attempt { Attempt }
 import ./grid { Spot }
 import ./hint { hint_for }
+import ./note_taker { is_solved_with_notes }
+import ./positions { with_glance_at }
 import ./reading { read_on }
-import ./samples { is_solved_with_notes, with_glance_at }
 import ./work { Work }
 
 test "every exhibit's one answer is its picture" {

@@ -1,6 +1,7 @@
 import ./catalog { WallId }
 import ./keys { Order, commands }
-import ./samples { Scribble, at, landed, painted, sample_work, scribbled }
+import ./samples { at, landed, painted, sample_work, tiles }
+import ./scribbles { Scribble, scribbled }
 
 test "the cursor begins on a tile that can be read, and goes on only after a match" {
   focus = first_focus(sample_work())

@@ -1,11 +1,13 @@
 import test_tabs { BrowserTab, css, open_blank_tab, open_tab }
 import ./attempt { Attempt }
+import ./note_taker { is_solved_with_notes }
 import ./player {
   choose_glance, click_tile, marks_listed, press_keys, put_glance, solve_by_hints, start_over,
   wall_colors,
 }
+import ./positions { answer_to }
 import ./progress { Progress }
-import ./samples { is_solved_with_notes, tiles }
+import ./samples { painted, tiles }
 import ./stored {
   open_after_hints, open_with_progress, open_with_text, store_progress, stored_progress,
 }
@@ -25,16 +27,6 @@ fn listed(tab: BrowserTab) -> List<Text> {
 fn has_no_work(tab: BrowserTab) -> Bool { tab.is_disabled("Start over") }
 
 fn is_solved(tab: BrowserTab) -> Bool { tab.count(css(".finale")) == 1 }
-
-fn answer_to(wall: WallId) -> Attempt {
-  (puzzle, answer) = (wall.level().puzzle, wall.level().answer)
-  Attempt {
-    paint: answer.tiles.filter((spot, _) => not puzzle.given.has(spot)),
-    landings: answer.places.filter(
-      (number, _) => number > 0 and puzzle.glances[number].jump is none
-    ),
-  }
-}
 
 test "a large patchwork outlasts twenty-one small ones that are solved" {
   set_time_limit(120s)

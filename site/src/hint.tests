@@ -1,6 +1,8 @@
 import random
 import ./catalog { ExhibitNumber, WallId }
-import ./samples { Scribble, at, landed, painted, places_with_no_cross, sample_work, scribbled }
+import ./note_taker { places_with_no_cross }
+import ./samples { at, landed, painted, sample_work }
+import ./scribbles { Scribble, scribbled }
 import ./trial { marked_places, ruled_out, supposed }
 
 test "a mistake comes before a step" {

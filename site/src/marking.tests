@@ -6,7 +6,7 @@ import ./player {
   choose_glance, hint_shown, hold, is_on_phone_screen, marks_listed, point_at_tile, press_keys,
   put_glance, trial_status, wall_9_with_c_in, wall_colors, whereabouts,
 }
-import ./samples { after_hints, with_glance_at }
+import ./positions { after_hints, with_glance_at }
 import ./stored { open_after_hints, open_with_text, stored_text }
 import ./wall_scene { wall_scene }
 

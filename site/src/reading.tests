@@ -1,9 +1,9 @@
 import ./catalog { WallId }
 import ./grid { Spot }
 import ./hint { hint_for }
-import ./samples {
-  Scribble, after_hints, at, landed, sample, sample_work, scribbled, with_glance_at,
-}
+import ./positions { after_hints, with_glance_at }
+import ./samples { at, landed, sample, sample_work }
+import ./scribbles { Scribble, scribbled }
 import ./work { Work }
 
 // The ticket's rule, done slowly. It tries each color in the chart, and looks at the cards.

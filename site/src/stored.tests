@@ -2,8 +2,8 @@
 import json
 import test_tabs { BrowserTab, open_blank_tab }
 import ./catalog { WallId }
+import ./positions { after_hints }
 import ./progress { Progress }
-import ./samples { after_hints }
 
 const key = "progress"
 

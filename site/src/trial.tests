@@ -1,9 +1,9 @@
 // On wall 9, the jump to glance C is unknown, and D is joined to C.
 import json
 import ./hint { hint_for }
-import ./samples {
-  Scribble, after_hints, at, landed, painted, sample_work, scribbled, tiles, with_glance_at,
-}
+import ./positions { after_hints, with_glance_at }
+import ./samples { at, landed, painted, sample_work, tiles }
+import ./scribbles { Scribble, scribbled }
 
 fn placed_c() -> Work { with_glance_at(after_hints(:exhibit(9), 9), 3, 4, 4) }
 

@@ -2,8 +2,9 @@ import ./attempt { Attempt, Landing, Slot }
 import ./catalog { WallId }
 import ./color { Color }
 import ./focus { focus_on }
+import ./samples { at, landed, painted, sample_work }
 import ./scene { Mark, Shape }
-import ./samples { Scribble, at, landed, painted, sample_work, scribbled }
+import ./scribbles { Scribble, scribbled }
 
 // The tiles on which this shape's marks begin.
 fn tiles_marked(scene: Scene, shape: Shape) -> List<Spot> {
