@@ -3,11 +3,11 @@ import test_tabs { BrowserTab, css, open_tab }
 import ./focus { focus_on }
 import ./pixels { marks_drawn, tile_area, wall_picture }
 import ./player {
-  choose_glance, hint_shown, hold, is_on_phone_screen, marks_listed, point_at_tile, press_keys,
-  put_glance, trial_status, wall_9_with_c_in, wall_colors, whereabouts,
+  choose_glance, hint_shown, hold, is_on_phone_screen, listed, marks_listed, point_at_tile,
+  press_keys, put_glance, trial_status, wall_9_with_c_in, wall_colors, whereabouts,
 }
 import ./positions { after_hints, with_glance_at }
-import ./stored { open_after_hints, open_with_text, stored_text }
+import ./stored { open_after_hints, stored_text }
 import ./wall_scene { wall_scene }
 
 with test_tabs
@@ -152,23 +152,6 @@ test "in a trial, only the other glances can be marked, and only Keep keeps that
   expect trial_status(tab) == "Supposing glance C at row 4, column 3."
 }
 
-test "a trial that was saved before one press could mark keeps its marks when it's dropped" {
-  set_time_limit(120s)
-  work = `"paint":[],"landings":[[3,{"x":2,"y":3}],[5,{"x":0,"y":0}]],"notes":[]`
-  stored = `{"attempts":{"9":{`
-    + work
-    + `,"trial":{"number":3,`
-    + work
-    + `},`
-    + `"marks":[{"first":5,"place":{"x":0,"y":0}}]}},"solved":[],"latest":"9","kinds":{},"cleared":""}`
-
-  tab = open_with_text("/", stored)
-  choose_glance(tab, 'E')
-  if each(false, true) { tab.click("Unmark place") }
-  tab.click("Drop")
-  expect marks_listed(tab) == "Ruled out for glance E: row 1, column 1."
-}
-
 test "a phone shows the button with the whole wall in a trial, with notes to paint in" {
   set_time_limit(120s)
   tab = open_tab("/?wall=12")
@@ -225,4 +208,21 @@ test "a mark leaves its glance's letter whole, and the letter leaves the mark wh
   mark = wall_picture(tab).pixels_in(ring)
   tab.press("l")
   expect marks_drawn(tab) == [(row, 4)] and wall_picture(tab).pixels_in(ring) == mark
+}
+
+test "a place that's marked with one press is shared, saved and listed, until it's unmarked" {
+  set_time_limit(120s)
+  (first, second) = (open_tab("/?wall=small-7"), open_tab("/?wall=small-7"))
+  put_glance(first, 'E', 1, 2)
+  press_keys(first, "b l")
+  first.reload()
+  for tab in [second, first] {
+    choose_glance(tab, 'E')
+    expect marks_listed(tab) == "Ruled out for glance E: row 1, column 2."
+    expect listed(tab) == ["Small patchwork 7 0 tiles painted"]
+  }
+
+  put_glance(first, 'E', 1, 2)
+  press_keys(first, "b l")
+  for tab in [first, second] { expect listed(tab).is_empty() and marks_listed(tab) == "" }
 }

@@ -111,9 +111,23 @@ pub fn wall_9_with_c_in(column: Int) -> BrowserTab {
 // Follows hints, two clicks to each, until the wall is solved.
 pub fn solve_by_hints(tab: BrowserTab) {
   for _ in 0..400 {
-    if tab.count(css(".finale")) == 1 { return }
+    if is_solved(tab) { return }
     tab.click(css(".hints button"))
   }
 
   panic("the hints never ended")
 }
+
+// What Walls lists as unfinished.
+pub fn listed(tab: BrowserTab) -> List<Text> {
+  tab.click("Walls")
+  rows = tab.texts(css(".unfinished button"))
+  expect tab.is_visible("Unfinished patchworks") == not rows.is_empty()
+  expect tab.is_visible("The latest 50 are kept.") == not rows.is_empty()
+  tab.press("escape")
+  rows
+}
+
+pub fn has_no_work(tab: BrowserTab) -> Bool { tab.is_disabled("Start over") }
+
+pub fn is_solved(tab: BrowserTab) -> Bool { tab.count(css(".finale")) == 1 }

@@ -1,10 +1,10 @@
 // Tabs play patchworks at random, with the list full, while storage fills up and tabs are frozen.
 // They take the steps of store.stet and game.stet without a page, so that many games can be tried.
-import ./attempt { Attempt }
-import ./catalog { WallId }
-import ./grid { Spot }
-import ./progress { Progress }
-import ./samples { at }
+import ../attempt { Attempt }
+import ../catalog { WallId }
+import ../grid { Spot }
+import ../progress { Progress }
+import ../samples { at }
 
 // The two oldest, the latest, and two that are new.
 table Patchwork | seed: u32 {

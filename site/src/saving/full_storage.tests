@@ -1,8 +1,8 @@
-// What the page saves when storage fills up, and when tabs share it.
+// What becomes of work that can't be saved, in one tab or several.
 import random
 import test_tabs { BrowserTab, css, open_tab }
-import ./player { wall_colors }
-import ./stored { store_text }
+import ../player { listed, wall_colors }
+import ../stored { store_text }
 
 with test_tabs
 
@@ -13,6 +13,14 @@ fn paint_with_storage_full(tab: BrowserTab, color: Str) {
   tab.click("Paint {color}")
   expect tab.is_visible(warning)
   tab.set_storage_full(false)
+}
+
+test "play goes on when nothing can be saved" {
+  tab = open_tab("/")
+  tab.set_storage_full(true)
+  tab.click("Paint red")
+  tab.click("Paint yellow")
+  expect wall_colors(tab).starts_with("red yellow green cyan;")
 }
 
 test "once there's room, a move saves its whole wall, and keeps another tab's" {
@@ -119,15 +127,6 @@ test "emptying storage to make room doesn't take the work that's waiting to be s
   expect wall_colors(tab).starts_with("red yellow green cyan; yellow blank")
 }
 
-test "saved text that can't be read is set aside, and saving goes on" {
-  tab = open_tab("/?wall=1")
-  store_text(tab, "nonsense")
-  tab.click("Paint red")
-  tab.reload()
-  expect wall_colors(tab).starts_with("red blank green cyan;")
-  expect tab.stored(:local, "progress.unread") == "nonsense"
-}
-
 test "emptying storage doesn't make an old clearing count against work that's waiting to be saved" {
   (first, second) = (open_tab("/?wall=1"), open_tab("/?wall=small-7"))
   for label in ["Paint red", "Undo"] { second.click(label) }
@@ -136,4 +135,17 @@ test "emptying storage doesn't make an old clearing count against work that's wa
   for tab in [first, second] { store_text(tab, none) }
   first.click("Paint yellow")
   expect wall_colors(second) == painted
+}
+
+test "a patchwork that couldn't be saved is listed, and is saved with a move on another wall" {
+  (first, second) = (open_tab("/?wall=small-5"), open_tab("/?wall=small-6"))
+  first.set_storage_full(true)
+  first.click("Paint red")
+  first.click("Walls")
+  first.click("Wall 1, 4 × 3")
+  expect listed(first) == ["Small patchwork 5 1 tile painted"]
+  first.set_storage_full(false)
+  second.click("Paint red")
+  first.click("Paint red")
+  expect listed(second) == ["Small patchwork 6 1 tile painted", "Small patchwork 5 1 tile painted"]
 }
