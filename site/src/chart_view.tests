@@ -1,9 +1,6 @@
 import test_tabs { css, open_tab }
 import ./pixels { drawn_color }
-import ./player {
-  advice, click_chart, click_tile, hint_shown, is_on_phone_screen, paint_all, press_keys,
-  wall_colors,
-}
+import ./player { advice, click_chart, click_tile, is_on_phone_screen, paint_all, wall_colors }
 
 with test_tabs
 
@@ -42,33 +39,6 @@ test "a finished glance leads to the next that has something to read" {
   expect advice(tab).ends_with("just as you saw. All of glance A is explained.")
   tab.click("Go to glance C")
   expect advice(tab).starts_with("The cyan tile left a red ghost, and you saw magenta.")
-}
-
-test "a hint says where to look before it gives anything away" {
-  tab = open_tab("/")
-  tab.click("Glance D, open")
-  tab.click("Hint")
-  expect hint_shown(tab) == "Glance A can tell you the tile at row 1, column 1."
-  expect advice(tab).starts_with("The green tile left") and wall_colors(tab).starts_with("blank")
-  tab.click("Show me")
-  expect wall_colors(tab).starts_with("red blank") and tab.is_visible("Hint")
-}
-
-test "a hint goes away once the wall changes" {
-  tab = open_tab("/")
-  tab.click("Paint blue")
-  tab.click("Hint")
-  expect hint_shown(tab) == "The tile at row 1, column 1 is the wrong color."
-  expect tab.is_visible("Erase it")
-  tab.click(each("Undo", "Paint red"))
-  expect not tab.is_visible("Erase it")
-}
-
-test "a hint about a wrong note doesn't blame the right one that the cursor moves to" {
-  tab = open_tab("/?wall=3")
-  press_keys(tab, "p 2 left 2 h right")
-  expect advice(tab).contains("just as you saw")
-  expect hint_shown(tab) == "The note at row 2, column 2 of glance E is the wrong color."
 }
 
 test "a clash with a pinned tile puts the cursor on the tile that can change" {

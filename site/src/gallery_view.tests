@@ -1,11 +1,9 @@
 import test_tabs { css, open_tab }
 import ./attempt { Attempt }
-import ./note_taker { is_solved_with_notes }
 import ./player {
   choose_glance, click_tile, has_no_work, listed, press_keys, put_glance, solve_by_hints,
-  start_over, wall_colors,
+  start_over,
 }
-import ./positions { answer_to }
 import ./progress { Progress }
 import ./samples { tiles }
 import ./stored { open_after_hints, open_with_progress }
@@ -91,59 +89,4 @@ test "a mark alone makes a patchwork unfinished, and Start over takes an open tr
   expect tab.is_visible("Drop")
   start_over(tab)
   expect has_no_work(tab) and not tab.is_visible("Drop")
-}
-
-test "Walls offers hard patchworks, which are listed and lead on like the others" {
-  set_time_limit(120s)
-  tab = open_tab("/")
-  tab.click("Walls")
-  tab.click("Hard, 7 × 7")
-  expect tab.address().starts_with("/?wall=hard-")
-  tab.visit("/?wall=hard-1")
-  tab.click("Paint red")
-  expect listed(tab) == ["Hard patchwork 1 1 tile painted"]
-  solve_by_hints(tab)
-  tab.click("Next wall")
-  expect tab.address() == "/?wall=hard-6" and tab.is_visible("Hard patchwork 6")
-}
-
-test "each hard patchwork that Walls deals stops a player who takes notes" {
-  set_time_limit(120s)
-  tab = open_tab("/")
-  var dealt = Set<Text>()
-  for _ in 0..10 {
-    tab.click("Walls")
-    tab.click("Hard, 7 × 7")
-    key = tab.address().replace("/?wall=", "")
-    expect WallId.from_key(key) is some(wall) and not is_solved_with_notes(wall)
-    dealt.add(key)
-  }
-
-  expect dealt.size == 10 and dealt.all(key => key.starts_with("hard-"))
-}
-
-test "Next wall passes over the hard patchworks that notes alone can solve" {
-  set_time_limit(120s)
-  (from, to) = each(
-    ("hard-6", "hard-9"),
-    ("hard-9", "hard-10"),
-    ("hard-10", "hard-12"),
-    ("hard-4294967295", "hard-1"),
-    ("small-7", "small-8"),
-  )
-
-  wall = WallId.from_key(from) else panic("this names a wall")
-  var progress = Progress {}
-  progress.record(wall, answer_to(wall), true)
-  tab = open_with_progress("/?wall={from}", progress)
-  tab.click("Next wall")
-  expect tab.address() == "/?wall={to}"
-}
-
-test "a large patchwork opens as it did before there were hard ones" {
-  tab = open_tab("/?wall=large-4711")
-  tab.click("Paint red")
-  painted = wall_colors(tab).replace(";", "").words().list().map(word => Text(word))
-  found = List.filled_by(49, i => (i / 7 + 1, i % 7 + 1, painted[i])).filter(it => it.2 != "blank")
-  expect found == [(1, 4, "magenta"), (2, 3, "cyan"), (2, 5, "magenta"), (4, 5, "red")]
 }

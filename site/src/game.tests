@@ -1,4 +1,6 @@
+// The wall that an address opens.
 import test_tabs { open_tab }
+import ./player { wall_colors }
 
 with test_tabs
 
@@ -15,4 +17,12 @@ test "an address that names no wall says so" {
   tab = open_tab("/?wall=99")
   expect tab.is_visible("That address names no wall, so here's Wall 1.")
   expect tab.address() == "/?wall=1"
+}
+
+test "a large patchwork opens as it did before there were hard ones" {
+  tab = open_tab("/?wall=large-4711")
+  tab.click("Paint red")
+  painted = wall_colors(tab).replace(";", "").words().list().map(word => Text(word))
+  found = List.filled_by(49, i => (i / 7 + 1, i % 7 + 1, painted[i])).filter(it => it.2 != "blank")
+  expect found == [(1, 4, "magenta"), (2, 3, "cyan"), (2, 5, "magenta"), (4, 5, "red")]
 }

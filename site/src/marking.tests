@@ -1,10 +1,12 @@
-// Marking and unmarking one place, on the page.
+// Marking and unmarking a place, and clearing the marks, on the page.
 import test_tabs { BrowserTab, css, open_tab }
+import ./catalog { WallId }
 import ./focus { focus_on }
 import ./pixels { marks_drawn, tile_area, wall_picture }
 import ./player {
-  choose_glance, hint_shown, hold, is_on_phone_screen, listed, marks_listed, point_at_tile,
-  press_keys, put_glance, trial_status, wall_9_with_c_in, wall_colors, whereabouts,
+  choose_glance, click_tile, hint_shown, hold, is_on_phone_screen, listed, marks_listed,
+  point_at_tile, press_keys, put_glance, trial_status, wall_9_begun, wall_9_with_c_in, wall_colors,
+  whereabouts,
 }
 import ./positions { after_hints, with_glance_at }
 import ./stored { open_after_hints, stored_text }
@@ -225,4 +227,46 @@ test "a place that's marked with one press is shared, saved and listed, until it
   put_glance(first, 'E', 1, 2)
   press_keys(first, "b l")
   for tab in [first, second] { expect listed(tab).is_empty() and marks_listed(tab) == "" }
+}
+
+test "marks are cleared in one move, but not in a trial" {
+  tab = wall_9_with_c_in(5)
+  press_keys(tab, "s x")
+  put_glance(tab, 'C', 4, 3)
+  press_keys(tab, "s m")
+  expect marks_listed(tab).ends_with(": row 4, column 5.") and not tab.is_visible("Clear marks")
+  tab.press("x")
+  both = "Ruled out for glance C: row 4, column 3; row 4, column 5."
+  expect marks_listed(tab) == both
+  if each(true, false) { tab.click("Clear marks") } else { tab.press("m") }
+  expect marks_listed(tab) == ""
+  tab.click("Undo")
+  expect marks_listed(tab) == both
+}
+
+test "a hint removes just the mark that's on the true place, which blocks nothing" {
+  set_time_limit(120s)
+  tab = wall_9_with_c_in(5)
+  press_keys(tab, "s x")
+  put_glance(tab, 'C', 4, 4)
+  press_keys(tab, "s x n n h")
+  expect hint_shown(tab) == "The mark for glance C at row 4, column 4 is wrong."
+  tab.click("Remove it")
+  expect marks_drawn(tab) == [(4, 5)] and wall_colors(tab) == wall_9_begun
+  tab.click("Undo")
+  expect marks_drawn(tab) == [(4, 4), (4, 5)]
+
+  // The wall is finished by hand, with the wrong mark still on it.
+  for (number, place) in WallId.exhibit(9).level().answer.places.into_list()[3..] {
+    put_glance(tab, u8(Int('A') + number - 1), place.y + 1, place.x + 1)
+  }
+
+  for y, row in "yccc yccg yccy yyyy yyyb bbbb".words().list() {
+    for x, initial in row.bytes {
+      click_tile(tab, 7, x + 3, y)
+      tab.press("{("-rygcbm".find(initial) else panic("it's a color")) + 1}")
+    }
+  }
+
+  expect tab.is_visible("Duck")
 }

@@ -131,3 +131,9 @@ pub fn listed(tab: BrowserTab) -> List<Text> {
 pub fn has_no_work(tab: BrowserTab) -> Bool { tab.is_disabled("Start over") }
 
 pub fn is_solved(tab: BrowserTab) -> Bool { tab.count(css(".finale")) == 1 }
+
+// Wall 9's colors after nine hints.
+pub const wall_9_begun =
+  "cyan yellow yellow blank blank blank blank; cyan yellow blue blank blank blank blank; "
+    + "red yellow yellow blank blank blank blank; cyan cyan yellow blank blank blank blank; "
+    + "blue blue yellow blank blank blank blank; blue blue blue blank blank blank blank"

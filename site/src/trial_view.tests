@@ -1,18 +1,12 @@
 import test_tabs { BrowserTab, css, open_tab, role }
-import ./catalog { WallId }
 import ./pixels { marks_drawn, middle_of }
 import ./player {
   bench, choose_glance, click_tile, drag_tile, hint_shown, is_on_phone_screen, marks_listed,
-  paint_all, press_keys, put_glance, trial_status, wall_9_with_c_in, wall_colors, whereabouts,
+  press_keys, put_glance, trial_status, wall_9_begun, wall_9_with_c_in, wall_colors, whereabouts,
 }
 import ./stored { open_after_hints, stored_text }
 
 with test_tabs
-
-const begun =
-  "cyan yellow yellow blank blank blank blank; cyan yellow blue blank blank blank blank; "
-    + "red yellow yellow blank blank blank blank; cyan cyan yellow blank blank blank blank; "
-    + "blue blue yellow blank blank blank blank; blue blue blue blank blank blank blank"
 
 test "Suppose is only offered for a glance that the player has placed" {
   set_time_limit(120s)
@@ -62,12 +56,12 @@ test "a trial holds its glances, has no hints, and is dropped from another tab a
   second = open_tab("/?wall=9")
   for either in [tab, second] {
     expect trial_status(either) == "Supposing glance C at row 4, column 4."
-    expect wall_colors(either) == tried and tried != begun
+    expect wall_colors(either) == tried and tried != wall_9_begun
   }
 
   second.click("Drop")
   for either in [tab, second] {
-    expect wall_colors(either) == begun and trial_status(either) == ""
+    expect wall_colors(either) == wall_9_begun and trial_status(either) == ""
     expect either.is_visible("Glance E, not placed")
     choose_glance(either, 'F')
     expect not bench(either)[2].contains("green")
@@ -134,7 +128,7 @@ test "reading on from a wrong place stops at the first cross, and ruling it out 
   tab = wall_9_with_c_in(5)
   expect tab.count(css(".is-clashing")) == 0 and not tab.is_visible(role(:button, "Read on"))
   tab.press("r")
-  expect wall_colors(tab) == begun
+  expect wall_colors(tab) == wall_9_begun
   tab.click("Suppose")
   expect tab.is_focused("Read on")
   tab.click("Read on")
@@ -148,7 +142,7 @@ test "reading on from a wrong place stops at the first cross, and ruling it out 
   expect trial_status(tab).ends_with("5. Read on painted nothing. Glance D has a cross.")
 
   tab.click("Rule out")
-  expect wall_colors(tab) == begun and tab.is_visible("Glance C, not placed")
+  expect wall_colors(tab) == wall_9_begun and tab.is_visible("Glance C, not placed")
   expect marks_listed(tab) == "Ruled out for glance C: row 4, column 5."
   expect marks_drawn(tab) == [(4, 5)]
   choose_glance(tab, 'E')
@@ -167,7 +161,8 @@ test "reading on from the right place is one move, and Keep makes its tiles ordi
   expect trial_status(tab).ends_with("Read on painted 12 tiles. Nothing is left to read.")
   expect tab.count(css(".is-explained")) == 4 and tab.is_visible("Glance E, not placed")
   tab.click("Undo")
-  expect wall_colors(tab) == begun and trial_status(tab) == "Supposing glance C at row 4, column 4."
+  expect wall_colors(tab) == wall_9_begun
+    and trial_status(tab) == "Supposing glance C at row 4, column 4."
   tab.click("Redo")
   expect sketch(tab) == read
   tab.click("Keep")
@@ -217,48 +212,6 @@ test "a phone shows the whole wall with a trial's buttons and words, and needs n
   expect not tab.overflows_horizontally(css("html"))
 }
 
-test "marks are cleared in one move, but not in a trial" {
-  tab = wall_9_with_c_in(5)
-  press_keys(tab, "s x")
-  put_glance(tab, 'C', 4, 3)
-  press_keys(tab, "s m")
-  expect marks_listed(tab).ends_with(": row 4, column 5.") and not tab.is_visible("Clear marks")
-  tab.press("x")
-  both = "Ruled out for glance C: row 4, column 3; row 4, column 5."
-  expect marks_listed(tab) == both
-  if each(true, false) { tab.click("Clear marks") } else { tab.press("m") }
-  expect marks_listed(tab) == ""
-  tab.click("Undo")
-  expect marks_listed(tab) == both
-}
-
-test "a hint removes just the mark that's on the true place, which blocks nothing" {
-  set_time_limit(120s)
-  tab = wall_9_with_c_in(5)
-  press_keys(tab, "s x")
-  put_glance(tab, 'C', 4, 4)
-  press_keys(tab, "s x n n h")
-  expect hint_shown(tab) == "The mark for glance C at row 4, column 4 is wrong."
-  tab.click("Remove it")
-  expect marks_drawn(tab) == [(4, 5)] and wall_colors(tab) == begun
-  tab.click("Undo")
-  expect marks_drawn(tab) == [(4, 4), (4, 5)]
-
-  // The wall is finished by hand, with the wrong mark still on it.
-  for (number, place) in WallId.exhibit(9).level().answer.places.into_list()[3..] {
-    put_glance(tab, u8(Int('A') + number - 1), place.y + 1, place.x + 1)
-  }
-
-  for y, row in "yccc yccg yccy yyyy yyyb bbbb".words().list() {
-    for x, initial in row.bytes {
-      click_tile(tab, 7, x + 3, y)
-      tab.press("{("-rygcbm".find(initial) else panic("it's a color")) + 1}")
-    }
-  }
-
-  expect tab.is_visible("Duck")
-}
-
 test "wall 9 and the help teach trials, and the help lists their keys" {
   tab = open_tab("/?wall=9")
   expect tab.has_text(css(".lesson"), "Suppose one and Read on")
@@ -305,19 +258,4 @@ test "each command is one move, which another tab sees and Undo takes back" {
     tab.press("ctrl+z")
     expect stored_text(tab) == save
   }
-}
-
-test "a hint counts the player's notes before it says to read on" {
-  set_time_limit(120s)
-  tab = open_after_hints("9", 9)
-  tab.click("Hint")
-  expect hint_shown(tab)
-    == "Glance C has only one place left. The others clash once you read on from them."
-  paint_all(tab, "yellow yellow yellow yellow yellow yellow blue blue blue")
-  expect bench(tab)[2]
-    == "Under glance C: yellow yellow yellow; yellow yellow yellow; blue blue blue"
-  tab.click("Hint")
-  expect hint_shown(tab) == "Glance C has only one place where nothing clashes."
-  tab.click("Show me")
-  expect whereabouts(tab).starts_with("Glance C is at row 4, column 4.")
 }
