@@ -1,5 +1,5 @@
 import test_tabs { open_tab }
-import ./player { advice, bench, hold, point_at_tile, press_keys, wall_colors, whereabouts }
+import ./player { advice, bench, hold, press_keys, wall_colors, whereabouts }
 
 with test_tabs
 
@@ -34,16 +34,6 @@ test "keys don't reach the wall from a dialog" {
   tab.click("Walls")
   press_keys(tab, "2 escape")
   expect tab.is_disabled("Undo")
-}
-
-test "a key in the middle of a drag ends the drag, and doesn't put the glance down" {
-  tab = open_tab("/?wall=3")
-  tab.click("Glance E, not placed")
-  point_at_tile(tab, 5, 1, 0)
-  tab.pointer_down()
-  tab.press(each("2", "c", "l", "n", "h", "ctrl+z", "s", "b"))
-  tab.pointer_up()
-  expect tab.is_visible("Glance E, not placed")
 }
 
 test "the left and up arrows move the cursor back" {

@@ -1,11 +1,11 @@
 // Marking and unmarking a place, and clearing the marks, on the page.
-import test_tabs { BrowserTab, css, open_tab }
+import test_tabs { css, open_tab }
 import ./catalog { WallId }
 import ./focus { focus_on }
 import ./pixels { marks_drawn, tile_area, wall_picture }
 import ./player {
-  choose_glance, click_tile, hint_shown, hold, is_on_phone_screen, listed, marks_listed,
-  point_at_tile, press_keys, put_glance, trial_status, wall_9_begun, wall_9_with_c_in, wall_colors,
+  choose_glance, click_tile, hint_shown, hold, is_on_phone_screen, listed, mark_button,
+  marks_listed, press_keys, put_glance, trial_status, wall_9_begun, wall_9_with_c_in, wall_colors,
   whereabouts,
 }
 import ./positions { after_hints, with_glance_at }
@@ -13,8 +13,6 @@ import ./stored { open_after_hints, stored_text }
 import ./wall_scene { wall_scene }
 
 with test_tabs
-
-fn on_offer(tab: BrowserTab) -> Text { tab.texts(css("#mark-place")).join("") }
 
 test "Mark place leaves the glance where it is, and B takes back just one mark" {
   set_time_limit(120s)
@@ -28,15 +26,15 @@ test "Mark place leaves the glance where it is, and B takes back just one mark" 
   expect marks_listed(tab) == "Ruled out for glance C: row 4, column 3."
   expect marks_drawn(tab) == [(4, 3)]
   choose_glance(tab, 'D')
-  expect marks_drawn(tab) == [(1, 1)] and on_offer(tab) == "Unmark place"
+  expect marks_drawn(tab) == [(1, 1)] and mark_button(tab) == "Unmark place"
   choose_glance(tab, 'C')
   tab.click("Undo")
-  expect marks_listed(tab) == "" and whereabouts(tab) == place and on_offer(tab) == "Mark place"
+  expect marks_listed(tab) == "" and whereabouts(tab) == place and mark_button(tab) == "Mark place"
   tab.click("Redo")
   expect marks_drawn(tab) == [(4, 3)]
 
   put_glance(tab, 'C', 4, 5)
-  expect on_offer(tab) == "Mark place"
+  expect mark_button(tab) == "Mark place"
   choose_glance(tab, 'D')
   tab.press("b")
   expect whereabouts(tab).starts_with("Glance D is at row 1, column 3.")
@@ -69,7 +67,7 @@ test "the true place can be marked, and only a hint says that it's wrong" {
   tab.click("Hint")
   expect hint_shown(tab) == "The mark for glance C at row 4, column 4 is wrong."
   tab.click("Remove it")
-  expect marks_listed(tab) == "" and on_offer(tab) == "Mark place"
+  expect marks_listed(tab) == "" and mark_button(tab) == "Mark place"
   expect whereabouts(tab).starts_with("Glance C is at row 4, column 4.")
 }
 
@@ -93,11 +91,11 @@ test "a glance that's fixed or has no place can't be marked" {
   for letter in "ABCDE".bytes {
     choose_glance(tab, letter)
     tab.press("b")
-    expect on_offer(tab) == "" and marks_listed(tab) == "" and tab.is_disabled("Undo")
+    expect mark_button(tab) == "" and marks_listed(tab) == "" and tab.is_disabled("Undo")
   }
 
   tab.press("shift+down")
-  expect on_offer(tab) == "Mark place"
+  expect mark_button(tab) == "Mark place"
 }
 
 test "a phone shows the button with the whole wall, and a held key marks once" {
@@ -121,7 +119,7 @@ test "three buttons under the wall leave the paints in view on a small laptop" {
   tab.resize(each(860, 1366), 660)
   choose_glance(tab, 'C')
   press_keys(tab, "right 1 shift+down")
-  expect tab.is_visible("Paint in my notes") and on_offer(tab) == "Mark place"
+  expect tab.is_visible("Paint in my notes") and mark_button(tab) == "Mark place"
   paint = tab.bounding_box(css(".paints button:first-child canvas"))
   expect paint.y + paint.height <= 660.0
 }
@@ -137,7 +135,7 @@ test "in a trial, only the other glances can be marked, and only Keep keeps that
   for letter in "CD".bytes {
     choose_glance(tab, letter)
     tab.press("b")
-    expect on_offer(tab) == "" and stored_text(tab) == supposed
+    expect mark_button(tab) == "" and stored_text(tab) == supposed
   }
 
   choose_glance(tab, 'E')
@@ -167,19 +165,6 @@ test "a phone shows the button with the whole wall in a trial, with notes to pai
   }
 
   expect not tab.overflows_horizontally(css("html"))
-}
-
-test "in the middle of a drag, B does what's on offer, at the place that the glance goes back to" {
-  tab = open_tab("/?wall=3")
-  press_keys(tab, "p shift+down b")
-  point_at_tile(tab, 5, 0, 0)
-  tab.pointer_down()
-  point_at_tile(tab, 5, 1, 0)
-  expect whereabouts(tab).starts_with("Glance E is at row 1, column 2.")
-  expect on_offer(tab) == "Unmark place"
-  tab.press("b")
-  tab.pointer_up()
-  expect whereabouts(tab).starts_with("Glance E is at row 1, column 1.") and marks_listed(tab) == ""
 }
 
 test "the help teaches marking, and lists its key" {

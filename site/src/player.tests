@@ -1,5 +1,5 @@
 // What a player does and reads on the page, for the page tests to share.
-import test_tabs { BrowserTab, css }
+import test_tabs { BrowserTab, css, open_tab }
 import ./pixels { chart_picture, middle_of }
 import ./stored { open_after_hints }
 
@@ -19,6 +19,17 @@ pub fn click_tile(tab: BrowserTab, columns: Int, x: Int, y: Int) {
   point_at_tile(tab, columns, x, y)
   tab.pointer_down()
   tab.pointer_up()
+}
+
+// Puts a finger on a tile and keeps it there, which leaves the mouse free.
+pub fn touch_tile(tab: BrowserTab, columns: Int, x: Int, y: Int) {
+  (left, top) = middle_of(tab, columns, x, y)
+  tab.finger_down(css("#wall"), left, top)
+}
+
+pub fn slide_to_tile(tab: BrowserTab, columns: Int, x: Int, y: Int) {
+  (left, top) = middle_of(tab, columns, x, y)
+  tab.finger_move(css("#wall"), left, top)
 }
 
 pub fn drag_tile(tab: BrowserTab, columns: Int, from: (Int, Int), to: (Int, Int)) {
@@ -65,6 +76,9 @@ pub fn hold(tab: BrowserTab, key: Str, repeats: Int) {
   for _ in 0..repeats { tab.key_repeat(key) }
   tab.key_up(key)
 }
+
+// The label of the button that marks or unmarks a place, if it shows.
+pub fn mark_button(tab: BrowserTab) -> Text { tab.texts(css("#mark-place")).join("") }
 
 pub fn marks_listed(tab: BrowserTab) -> Text { tab.texts(css("#marks")).join("") }
 
@@ -137,3 +151,17 @@ pub const wall_9_begun =
   "cyan yellow yellow blank blank blank blank; cyan yellow blue blank blank blank blank; "
     + "red yellow yellow blank blank blank blank; cyan cyan yellow blank blank blank blank; "
     + "blue blue yellow blank blank blank blank; blue blue blue blank blank blank blank"
+
+// Wall 3 with glances A to D read. That leaves just the two tiles in the corner, which only E covers.
+pub fn wall_3_with_e_left() -> BrowserTab {
+  tab = open_tab("/?wall=3")
+  paint_all(tab, "red blue red blue")
+  tab.click("Go to glance B")
+  paint_all(tab, "cyan red cyan")
+  tab.click("Go to glance C")
+  paint_all(tab, "blue")
+  tab.click("Go to glance D")
+  paint_all(tab, "cyan red red magenta")
+  tab.click("Go to glance E")
+  tab
+}

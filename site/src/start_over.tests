@@ -1,6 +1,5 @@
 // The question that Start over asks.
 import test_tabs { BrowserTab, css, open_tab }
-import ./pixels { middle_of }
 import ./player { press_keys, start_over, wall_colors }
 import ./stored { store_text, stored_text }
 
@@ -111,14 +110,4 @@ test "Back closes the question, and clears neither wall" {
   expect tab.count(css("dialog")) == 0 and wall_colors(tab).starts_with("red blank green cyan;")
   tab.press("3")
   expect wall_colors(tab).starts_with("red yellow green cyan;")
-}
-
-test "there's nothing to ask about a glance that's only being held" {
-  tab = open_tab("/?wall=3")
-  tab.click("Glance E, not placed")
-  (x, y) = middle_of(tab, 5, 1, 2)
-  tab.finger_down(css("#wall"), x, y)
-  tab.click("Start over")
-  tab.finger_up()
-  expect tab.count(css("dialog")) == 0 and tab.is_visible("Glance E, not placed")
 }

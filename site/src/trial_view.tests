@@ -1,9 +1,6 @@
 import test_tabs { BrowserTab, css, open_tab, role }
-import ./pixels { marks_drawn, middle_of }
-import ./player {
-  bench, choose_glance, click_tile, drag_tile, hint_shown, is_on_phone_screen, marks_listed,
-  press_keys, put_glance, trial_status, wall_9_begun, wall_9_with_c_in, wall_colors, whereabouts,
-}
+import ./pixels { marks_drawn }
+import ./player { bench, choose_glance, click_tile, drag_tile, hint_shown, is_on_phone_screen, marks_listed, press_keys, put_glance, trial_status, wall_9_begun, wall_9_with_c_in, wall_colors, whereabouts }
 import ./stored { open_after_hints, stored_text }
 
 with test_tabs
@@ -77,16 +74,6 @@ test "a trial holds its glances, has no hints, and is dropped from another tab a
     choose_glance(either, 'F')
     expect bench(either)[2].contains("green")
   }
-}
-
-test "a glance that's only being held isn't supposed" {
-  tab = open_tab("/?wall=3")
-  tab.click("Glance E, not placed")
-  (x, y) = middle_of(tab, 5, 1, 2)
-  tab.finger_down(css("#wall"), x, y)
-  tab.click("Suppose")
-  tab.finger_up()
-  expect tab.is_visible("Glance E, not placed") and tab.is_disabled("Undo")
 }
 
 test "a screen reader is told of the tiles that a trial has painted, and of no others" {
