@@ -58,7 +58,7 @@ test "hints solve any hard patchwork, and say to read on" (seed: u32) {
 
 test "a wall's key leads back to it" (id: WallId) { expect WallId.from_key(id.key()) == id }
 
-test "other keys name no wall" {
+test "a key that's malformed or out of range names no wall" {
   expect WallId.from_key(each("", "0", "13", "-1", "huge-1", "small-", "small-4294967296")) is none
 }
 
@@ -144,7 +144,7 @@ test "after a hard patchwork comes the very next one that stops a player who tak
   expect WallId.patchwork(:hard, seed).next() == :patchwork(:hard, later)
 }
 
-// The ticket counted these by a script of its own.
+// This was also counted apart from the model, by a script that played the built page.
 test "notes alone solve 78 of hard-0 to hard-200" {
   set_time_limit(300s)
   expect List.filled_by(201, i => WallId.patchwork(:hard, u32(i))).count(is_solved_with_notes) == 78

@@ -19,7 +19,7 @@ test "an address that names no wall says so" {
   expect tab.address() == "/?wall=1"
 }
 
-test "a large patchwork opens as it did before there were hard ones" {
+test "a large patchwork's address opens the puzzle that was recorded for it" {
   tab = open_tab("/?wall=large-4711")
   tab.click("Paint red")
   painted = wall_colors(tab).replace(";", "").words().list().map(word => Text(word))

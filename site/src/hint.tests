@@ -143,7 +143,7 @@ test "whatever notes there are, a hint names a glance that's down to one place, 
   expect_fair_landings(wall, quarters % 5, seed)
 }
 
-test "the same goes for the walls where hints say to read on" {
+test "on walls 9, 11, 12 and hard-2, a hint names a glance that's down to one place, if any is" {
   wall = each(WallId.exhibit(9), :exhibit(11), :exhibit(12), :patchwork(:hard, 2))
   expect_fair_landings(wall, each(0..=4), 1)
 }

@@ -98,7 +98,7 @@ test "a glance that's fixed or has no place can't be marked" {
   expect mark_button(tab) == "Mark place"
 }
 
-test "a phone shows the button with the whole wall, and a held key marks once" {
+test "a phone shows Mark place with the whole wall, and a held key marks once" {
   set_time_limit(120s)
   tab = open_tab("/?wall=12")
   tab.resize(390, 700)
@@ -152,7 +152,7 @@ test "in a trial, only the other glances can be marked, and only Keep keeps that
   expect trial_status(tab) == "Supposing glance C at row 4, column 3."
 }
 
-test "a phone shows the button with the whole wall in a trial, with notes to paint in" {
+test "a phone shows Unmark place with the whole wall in a trial, with notes to paint in" {
   set_time_limit(120s)
   tab = open_tab("/?wall=12")
   tab.resize(390, 700)

@@ -152,7 +152,8 @@ pub const wall_9_begun =
     + "red yellow yellow blank blank blank blank; cyan cyan yellow blank blank blank blank; "
     + "blue blue yellow blank blank blank blank; blue blue blue blank blank blank blank"
 
-// Wall 3 with glances A to D read. That leaves just the two tiles in the corner, which only E covers.
+// Wall 3 with glances A to D read. That leaves just the two tiles in the corner, which only E
+// covers.
 pub fn wall_3_with_e_left() -> BrowserTab {
   tab = open_tab("/?wall=3")
   paint_all(tab, "red blue red blue")

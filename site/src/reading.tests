@@ -6,7 +6,7 @@ import ./samples { at, landed, sample, sample_work }
 import ./scribbles { Scribble, scribbled }
 import ./work { Work }
 
-// The ticket's rule, done slowly. It tries each color in the chart, and looks at the cards.
+// Read on's rule, done slowly. It tries each color in the chart, and looks at the cards.
 fn read_on_by_hand(start: Work) -> Attempt {
   var work = copy start
   while work.crossed().is_empty() and next_by_hand(work) is some((spot, color)) {
@@ -45,7 +45,7 @@ test "reading on matches the rule done by hand" (wall: WallId, scribbles: List<S
   }
 }
 
-test "from every place that a hint's glance can take, it matches the rule done by hand" {
+test "reading on from every place that a hint's glance can take matches the rule done by hand" {
   var work = after_hints(each(WallId.exhibit(9), :exhibit(11), :exhibit(12)), 0)
   while hint_for(work) is some(hint) {
     if hint is :landing(number, truth, _) {
@@ -63,14 +63,14 @@ test "from every place that a hint's glance can take, it matches the rule done b
   }
 }
 
-test "a note is neither read from nor removed" {
+test "Read on neither reads from a note nor removes it" {
   puzzle = Puzzle { ..sample(), given: Map() }
   noted = landed(sample_work().with_slot(Slot { number: 2, cell: at(1, 0) }, :green), 1)
   expect read_on(puzzle, noted) == noted
   expect read_on(sample(), noted).notes == noted.notes and read_on(sample(), noted).paint.size == 4
 }
 
-test "a cross that a note makes stops it, as soon as there is one" {
+test "a cross that a note makes stops Read on, as soon as there is one" {
   noted = sample_work().with_slot(Slot { number: 2, cell: at(1, 0) }, :red)
   read = read_on(sample(), noted)
   expect read.paint.keys() == [at(2, 0), at(3, 0)] and sample_work(read).crossed() == [2]

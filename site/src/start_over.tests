@@ -35,7 +35,7 @@ test "starting over can be undone" {
   expect wall_colors(tab).starts_with("red blank green cyan;")
 }
 
-test "agreeing is saved, and puts the cursor back at the start" {
+test "agreeing to Start over is saved, and puts the cursor back at the start" {
   tab = open_tab("/?wall=1")
   ask_after_painting_red(tab)
   tab.click("Clear my work")
@@ -44,7 +44,7 @@ test "agreeing is saved, and puts the cursor back at the start" {
   expect wall_colors(tab).starts_with("blue blank green cyan;")
 }
 
-test "keeping the work changes nothing, whatever keys were pressed meanwhile" {
+test "declining Start over changes nothing, whatever keys were pressed while it asked" {
   set_time_limit(120s)
   tab = open_tab("/?wall=3")
   press_keys(tab, "2 p left 3 shift+down shift+right ctrl+z h")
@@ -62,7 +62,7 @@ test "keeping the work changes nothing, whatever keys were pressed meanwhile" {
   expect tab.is_focused("Start over")
 }
 
-test "the game's keys do nothing from a toast either, while the question is open" {
+test "while Start over asks, the game's keys do nothing, even from a toast" {
   tab = open_tab("/?wall=99")
   ask_after_painting_red(tab)
   tab.press_in("Dismiss", "3")
@@ -71,7 +71,7 @@ test "the game's keys do nothing from a toast either, while the question is open
   expect wall_colors(tab).starts_with("red blank green cyan;")
 }
 
-test "another tab's move closes the question, but only if it's on this wall" {
+test "another tab's move closes Start over's question, but only if it's on this wall" {
   (first, second) = (open_tab("/?wall=1"), open_tab("/?wall=1"))
   ask_after_painting_red(first)
   open_tab("/?wall=3").click("Paint cyan")
@@ -84,7 +84,7 @@ test "another tab's move closes the question, but only if it's on this wall" {
   }
 }
 
-test "agreeing clears nothing in a tab that has missed another's move" {
+test "agreeing to Start over clears nothing in a tab that has missed another's move" {
   tab = open_tab("/?wall=1")
   tab.set_storage_full(each(false, true))
   ask_after_painting_red(tab)
@@ -97,7 +97,7 @@ test "agreeing clears nothing in a tab that has missed another's move" {
   expect stored_text(tab) == theirs
 }
 
-test "Back closes the question, and clears neither wall" {
+test "Back closes Start over's question, and clears neither wall" {
   tab = open_tab("/?wall=3")
   tab.click("Paint cyan")
   earlier = wall_colors(tab)

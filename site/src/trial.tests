@@ -138,7 +138,7 @@ fn marking_about(take work: Work, steps: [(Scribble, u8)]) -> Work {
   work
 }
 
-test "dropping a trial brings back its marks too, through a reload" (
+test "dropping a trial brings back the marks that it began with, through a reload" (
   earlier: List<(Scribble, u8)>,
   later: List<(Scribble, u8)>,
 ) {

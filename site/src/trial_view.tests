@@ -1,6 +1,9 @@
 import test_tabs { BrowserTab, css, open_tab, role }
 import ./pixels { marks_drawn }
-import ./player { bench, choose_glance, click_tile, drag_tile, hint_shown, is_on_phone_screen, marks_listed, press_keys, put_glance, trial_status, wall_9_begun, wall_9_with_c_in, wall_colors, whereabouts }
+import ./player {
+  bench, choose_glance, click_tile, drag_tile, hint_shown, is_on_phone_screen, marks_listed,
+  press_keys, put_glance, trial_status, wall_9_begun, wall_9_with_c_in, wall_colors, whereabouts,
+}
 import ./stored { open_after_hints, stored_text }
 
 with test_tabs
@@ -20,7 +23,7 @@ test "Suppose is only offered for a glance that the player has placed" {
   expect not tab.is_visible("Suppose")
 }
 
-test "a trial holds its glances, has no hints, and is dropped from another tab after a reload" {
+test "a trial's glances stay put, it has no hints, and another tab can drop it after a reload" {
   set_time_limit(120s)
   tab = wall_9_with_c_in(4)
   tab.click("Suppose")
@@ -227,7 +230,7 @@ test "Drop's key puts back what the trial began with, through Undo and Redo" {
   expect stored_text(tab) == before
 }
 
-test "each command is one move, which another tab sees and Undo takes back" {
+test "each command on a trial or a mark is one move, which another tab sees and Undo takes back" {
   set_time_limit(120s)
   tab = wall_9_with_c_in(4)
   other = open_tab("/?wall=9")

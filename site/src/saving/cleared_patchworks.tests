@@ -32,7 +32,7 @@ test "a page that Back restores follows Start over, though another patchwork was
   expect page.texts(css(".unfinished button")) == ["Small patchwork 7 1 tile painted"]
 }
 
-test "so does a frozen tab, after five more were cleared" {
+test "a frozen tab follows Start over, though five more patchworks were cleared since" {
   set_time_limit(120s)
   page = open_after_hints("small-7", 3)
   while_frozen(page, "/?wall=small-7", tab => {

@@ -132,7 +132,7 @@ test "a save that failed on a fifty-first patchwork doesn't cost the oldest its 
   expect wall_colors(second).words().list()[1] == "red"
 }
 
-test "nor does it in one tab, if the player takes the move back" {
+test "a failed save and an Undo on a fifty-first patchwork don't cost the oldest its work" {
   set_time_limit(120s)
   tab = with_fifty_unfinished()
   tab.visit("/?wall=small-1")

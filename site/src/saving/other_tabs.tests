@@ -63,7 +63,7 @@ test "no move replaces saved work that the player hasn't seen" {
   expect wall_colors(tab).ends_with("; blank blank blank blank blue") and tab.is_disabled("Undo")
 }
 
-test "nor does a trial's command, or a change to the marks" {
+test "no command on a trial or a mark replaces saved work that the player hasn't seen" {
   set_time_limit(120s)
   (earlier, key) =
     each(("", "s"), ("", "m"), ("", "b"), ("s", "r"), ("s", "k"), ("s", "d"), ("s", "x"))
