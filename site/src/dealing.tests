@@ -1,5 +1,5 @@
 // Which wall the player is given by Next wall, or by asking Walls for a new patchwork.
-import test_tabs { open_tab }
+import test_tabs { BrowserTab, css, open_tab }
 import ./catalog { WallId }
 import ./note_taker { is_solved_with_notes }
 import ./player { listed, solve_by_hints }
@@ -8,6 +8,28 @@ import ./progress { Progress }
 import ./stored { open_with_progress }
 
 with test_tabs
+
+fn open_solved(wall_key: Str) -> BrowserTab {
+  wall = WallId.from_key(wall_key) else panic("this names a wall")
+  var progress = Progress {}
+  progress.record(wall, answer_to(wall), true)
+  open_with_progress("/?wall={wall_key}", progress)
+}
+
+test "Next wall goes round to 0 after the last patchwork" {
+  tab = open_solved("small-4294967295")
+  tab.click("Next wall")
+  expect tab.address() == "/?wall=small-0"
+}
+
+test "the last drawn wall has no Next wall, and offers Walls instead" {
+  tab = open_solved("12")
+  expect tab.texts(css("#tally"))
+    == ["You recovered 48 tiles and 6 unknown jumps, from 12 glances and 1 true tile."]
+  expect not tab.is_visible("Next wall")
+  tab.click("Choose another wall")
+  expect tab.is_visible("A new patchwork") and tab.address() == "/?wall=12"
+}
 
 test "Walls offers hard patchworks, which are listed and lead on like the others" {
   set_time_limit(120s)
@@ -48,10 +70,7 @@ test "Next wall passes over the hard patchworks that notes alone can solve" {
     ("small-7", "small-8"),
   )
 
-  wall = WallId.from_key(from) else panic("this names a wall")
-  var progress = Progress {}
-  progress.record(wall, answer_to(wall), true)
-  tab = open_with_progress("/?wall={from}", progress)
+  tab = open_solved(from)
   tab.click("Next wall")
   expect tab.address() == "/?wall={to}"
 }

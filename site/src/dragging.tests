@@ -3,7 +3,8 @@ import test_tabs { css, open_tab }
 import ./pixels { middle_of }
 import ./player {
   advice, choose_glance, click_tile, drag_tile, hint_shown, mark_button, marks_listed, paint_all,
-  point_at_tile, press_keys, slide_to_tile, touch_tile, wall_3_with_e_left, whereabouts,
+  point_at_tile, press_keys, put_glance, slide_to_tile, touch_tile, trial_status,
+  wall_3_with_e_left, wall_9_with_c_in, whereabouts,
 }
 
 with test_tabs
@@ -131,4 +132,39 @@ test "in the middle of a drag, B does what's on offer, at the place that the gla
   tab.press("b")
   tab.pointer_up()
   expect whereabouts(tab).starts_with("Glance E is at row 1, column 1.") and marks_listed(tab) == ""
+}
+
+test "a trial's buttons and Mark place act where the held glance goes back to" {
+  set_time_limit(120s)
+  tab = wall_9_with_c_in(4)
+  put_glance(tab, 'E', 1, 5)
+  choose_glance(tab, 'C')
+  tab.click("Suppose")
+  choose_glance(tab, 'E')
+  touch_tile(tab, 7, 5, 1)
+  slide_to_tile(tab, 7, 5, 2)
+  expect whereabouts(tab).starts_with("Glance E is at row 2, column 5.")
+  button = each("Read on", "Keep", "Drop", "Rule out", "Mark place")
+  tab.click(button)
+  tab.finger_up()
+  choose_glance(tab, 'E')
+  expect whereabouts(tab).starts_with("Glance E is at row 1, column 5.")
+  expect trial_status(tab).ends_with("Read on painted 21 tiles. Nothing is left to read.")
+    == (button == "Read on")
+  expect marks_listed(tab)
+    == (if button == "Mark place" { "Ruled out for glance E: row 1, column 5." } else { "" })
+}
+
+// The cursor is on a tile that no glance covers, until dragging C brings D over it.
+test "Lift off in the middle of a drag leaves the glance that the page named chosen" {
+  set_time_limit(120s)
+  tab = wall_9_with_c_in(4)
+  click_tile(tab, 7, 4, 0)
+  expect whereabouts(tab).starts_with("Glance C is at row 4, column 4.")
+  touch_tile(tab, 7, 4, 4)
+  slide_to_tile(tab, 7, 5, 4)
+  expect whereabouts(tab).starts_with("Glance D is at row 1, column 3.")
+  tab.click("Lift off")
+  tab.finger_up()
+  expect whereabouts(tab).starts_with("Where did glance D land?")
 }

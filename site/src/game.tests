@@ -26,3 +26,11 @@ test "a large patchwork's address opens the puzzle that was recorded for it" {
   found = List.filled_by(49, i => (i / 7 + 1, i % 7 + 1, painted[i])).filter(it => it.2 != "blank")
   expect found == [(1, 4, "magenta"), (2, 3, "cyan"), (2, 5, "magenta"), (4, 5, "red")]
 }
+
+test "an address with leading zeros opens the same patchwork, with its work" {
+  tab = open_tab("/?wall=small-7")
+  tab.click("Paint red")
+  tab.visit("/?wall=small-007")
+  expect tab.is_visible("Small patchwork 7")
+  expect wall_colors(tab).starts_with("blank blank red blank;")
+}

@@ -46,3 +46,17 @@ test "a hint counts the player's notes before it says to read on" {
   tab.click("Show me")
   expect whereabouts(tab).starts_with("Glance C is at row 4, column 4.")
 }
+
+test "one more note can be what leaves a glance with only one place" {
+  set_time_limit(120s)
+  tab = open_after_hints("9", 9)
+  paint_all(tab, "yellow yellow yellow")
+  expect bench(tab)[2].starts_with("Under glance C: yellow yellow yellow; blank blank blank;")
+  tab.click("Hint")
+  expect hint_shown(tab)
+    == "Glance C has only one place left. The others clash once you read on from them."
+  tab.click("Paint yellow")
+  expect bench(tab)[2].starts_with("Under glance C: yellow yellow yellow; yellow blank blank;")
+  tab.click("Hint")
+  expect hint_shown(tab) == "Glance C has only one place where nothing clashes."
+}

@@ -9,7 +9,7 @@ import ./player {
   whereabouts,
 }
 import ./positions { after_hints, with_glance_at }
-import ./stored { open_after_hints, stored_text }
+import ./stored { open_after_hints, stored_progress, stored_text }
 import ./wall_scene { wall_scene }
 
 with test_tabs
@@ -254,4 +254,17 @@ test "a hint removes just the mark that's on the true place, which blocks nothin
   }
 
   expect tab.is_visible("Duck")
+}
+
+test "a hint names a wrong mark by the first of the joined glances, and turns to that one" {
+  set_time_limit(120s)
+  tab = open_after_hints("9", 9)
+  put_glance(tab, 'D', 1, 2)
+  press_keys(tab, "b l")
+  choose_glance(tab, 'E')
+  tab.click("Hint")
+  expect hint_shown(tab) == "The mark for glance C at row 4, column 4 is wrong."
+  expect tab.attribute("Glance C, not placed", "aria-pressed") == "true"
+  tab.click("Remove it")
+  expect marks_listed(tab) == "" and stored_progress(tab).attempts["9"].marks.is_empty()
 }

@@ -3,12 +3,47 @@ import test_tabs { css, open_tab }
 import ../attempt { Attempt }
 import ../player { press_keys, start_over, wall_colors }
 import ../samples { tiles }
-import ../stored { open_after_hints, store_progress, store_text, stored_progress, while_frozen }
+import ../stored {
+  open_after_hints, store_progress, store_text, stored_progress, stored_text, while_frozen,
+}
 
 with test_tabs
 
 const fresh_small_7 = "blank blank blank blank; blank blank blank blank; "
   + "blank blank green red; blank blank magenta yellow"
+
+test "Start over saves its clearing in both forms, and Undo takes back just the older one" {
+  tab = open_tab("/?wall=small-7")
+  tab.click("Paint red")
+  painted = stored_progress(tab).attempts
+  start_over(tab)
+  expect stored_text(tab)
+    == `{"attempts":{},"solved":[],"latest":"small-7","kinds":{},"cleared":"small-7",`
+      + `"clearings":{"count":1,"latest":["small-7"]}}`
+
+  clearings = stored_progress(tab).clearings
+  tab.click("Undo")
+  saved = stored_progress(tab)
+  expect wall_colors(tab).starts_with("blank blank red blank;") and saved.attempts == painted
+  expect saved.cleared == "" and saved.clearings == clearings
+}
+
+test "a frozen tab that missed Start over and its Undo makes its move, and keeps its own Undo" {
+  page = open_tab("/?wall=small-7")
+  page.click("Paint red")
+  while_frozen(page, "/?wall=small-7", tab => {
+    start_over(tab)
+    tab.click("Undo")
+  })
+
+  page.click("Paint blue")
+  expect not page.is_visible("Another tab had changed this wall, so that move wasn't made.")
+  expect wall_colors(page).starts_with("blank blank blue blank;")
+  page.click("Undo")
+  expect wall_colors(page).starts_with("blank blank red blank;")
+  page.click("Undo")
+  expect wall_colors(page) == fresh_small_7
+}
 
 test "a page that Back restores follows Start over, though another patchwork was cleared since" {
   set_time_limit(120s)

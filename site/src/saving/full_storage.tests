@@ -1,7 +1,7 @@
 // What becomes of work that can't be saved, in one tab or several.
 import random
 import test_tabs { BrowserTab, css, open_tab }
-import ../player { listed, wall_colors }
+import ../player { listed, solve_by_hints, start_over, wall_colors }
 import ../stored { store_text }
 
 with test_tabs
@@ -148,4 +148,22 @@ test "a patchwork that couldn't be saved is listed, and is saved with a move on 
   second.click("Paint red")
   first.click("Paint red")
   expect listed(second) == ["Small patchwork 6 1 tile painted", "Small patchwork 5 1 tile painted"]
+}
+
+test "a title that couldn't be saved outlasts Start over, and joins another tab's" {
+  set_time_limit(120s)
+  (first, second) = (open_tab("/?wall=1"), open_tab("/?wall=2"))
+  first.set_storage_full(true)
+  solve_by_hints(first)
+  start_over(first)
+  first.set_storage_full(false)
+  solve_by_hints(second)
+  second.click("Walls")
+  expect second.is_visible("Wall 1, 4 × 3") and second.is_visible("Wall 2, Sunset")
+  first.click("Paint red")
+  for tab in [first, second] {
+    tab.reload()
+    tab.click("Walls")
+    expect tab.is_visible("Wall 1, Ribbon") and tab.is_visible("Wall 2, Sunset")
+  }
 }
