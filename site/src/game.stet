@@ -85,7 +85,7 @@ fn open(next: WallId) {
 // Another tab has saved. If it was on this wall, Undo would now erase its work.
 fn take_outside_work(was: Progress) {
   theirs = @progress.attempt_at(@wall, @level)
-  if theirs == @attempt or @progress.has_forgotten(@wall.key(), was) { return }
+  if theirs == @attempt or @progress.fate_of(@wall.key(), was) == :dropped { return }
   forget_passing_state()
   @attempt = theirs
   @history.clear()

@@ -6,6 +6,8 @@ import ./clearings { Clearings }
 import ./level { Level }
 import ./work { Work }
 
+part progress/fate
+
 // There's no end to the patchworks, so only the latest of each kind are kept.
 pub table Kind | kept: Size {
   unfinished   | 50
@@ -63,7 +65,7 @@ pub fn Progress.record(edit self, wall: WallId, attempt: Attempt, is_solved: Boo
   // No page that misses this move takes a patchwork that it cleared for one that was dropped.
   claim every was: Progress {
     if attempt == (Attempt {}) and was.clearings.count <= old @clearings.count {
-      not @has_forgotten(wall.key(), was)
+      @fate_of(wall.key(), was) != :dropped
     }
   }
 
@@ -93,14 +95,14 @@ pub fn Progress.take_in(edit self, was: Progress, now: Progress) {
 
   // So does this tab's work on any wall that the others left alone.
   claim every key, own in old @attempts {
-    if was.attempts.get(key) == now.attempts.get(key) and not now.has_cleared(key, was) {
+    if was.attempts.get(key) == now.attempts.get(key) and now.fate_of(key, was) != :cleared {
       @attempts.get(key) == own
     }
   }
 
   // What another tab cleared is gone.
   claim every key: Text {
-    if now.has_cleared(key, was) { not @attempts.has(key) }
+    if now.fate_of(key, was) is :cleared | :vanished { not @attempts.has(key) }
   }
 
   claim every key: Text {
@@ -108,9 +110,10 @@ pub fn Progress.take_in(edit self, was: Progress, now: Progress) {
   }
 
   (played_here, order) = (@played_since(was), @order_with(was, now))
-  @attempts.retain((key, _) => {
-    is_dropped = was.attempts.has(key) and not now.attempts.has(key) and not played_here.has(key)
-    not is_dropped and not now.has_cleared(key, was)
+  @attempts.retain((key, _) => match now.fate_of(key, was) {
+    :unchanged | :changed => true
+    :dropped => played_here.has(key)
+    :cleared | :vanished => false
   })
 
   spec left = @attempts
@@ -149,12 +152,7 @@ pub fn Progress.take_in(edit self, was: Progress, now: Progress) {
   @cleared = now.cleared
   @clearings = now.clearings
   for key in unsaved {
-    is_overtaken = match now.attempts.get(key) {
-      some(theirs) => was.attempts.get(key) != theirs
-      none => now.lists_as_cleared(key, was) == true
-    }
-
-    if not is_overtaken { @note_clearing(key) }
+    if now.fate_of(key, was) is not (:changed | :cleared) { @note_clearing(key) }
   }
 }
 
@@ -304,28 +302,6 @@ pub fn Progress.with_kinds(self) -> Progress {
   }
 
   progress
-}
-
-// Whether this is a patchwork that has no work here, though it's known that no move has cleared it
-// since `was`. So any work that a page has on it was dropped as too old.
-pub fn Progress.has_forgotten(self, key: Str, was: Progress) -> Bool {
-  is_patchwork(key) and not @attempts.has(key) and @lists_as_cleared(key, was) == false
-}
-
-// Whether a wall counts as cleared since `was`. Work that has gone does, unless it's known to have
-// been dropped.
-fn Progress.has_cleared(self, key: Str, was: Progress) -> Bool {
-  if was.attempts.has(key) {
-    not @attempts.has(key) and not @has_forgotten(key, was)
-  } else {
-    not @attempts.has(key) and @lists_as_cleared(key, was) == true
-  }
-}
-
-// It's none if too much has happened since `was` to tell.
-fn Progress.lists_as_cleared(self, key: Str, was: Progress) -> Bool? {
-  if @cleared == key and was.cleared != key { return true }
-  (try @clearings.since(was.clearings.count)).has(key)
 }
 
 // The saved work on a wall, or a fresh start if there's none that suits it.

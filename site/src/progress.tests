@@ -123,3 +123,23 @@ test "a tab that has missed too much gives up the work that was stored, and keep
   mine.take_in(was, now)
   expect mine.attempts.keys() == ["small-2"]
 }
+
+test "a wall's fate says whether its work stayed, changed, was cleared or was dropped" {
+  var was = Progress {}
+  for wall in [WallId.exhibit(1), :exhibit(2), :exhibit(3), small(1), small(2)] {
+    was.record(wall, drawn("r"), false)
+  }
+
+  var now = copy was
+  now.record(:exhibit(2), drawn("b"), false)
+  for wall in [WallId.exhibit(3), small(1)] { now.record(wall, Attempt {}, false) }
+  for seed in 11..=60 { now.record(small(seed), drawn("r"), false) }
+  now.tidy()
+  expect ["1", "2", "3", "4", "small-1", "small-2"].map(key => now.fate_of(key, was))
+    == [:unchanged, :changed, :vanished, :unchanged, :cleared, :dropped]
+
+  // With over 100 clearings missed, there's no telling the last two apart.
+  for seed in 101..=200 { now.record(small(seed), Attempt {}, false) }
+  now.tidy()
+  expect ["small-1", "small-2"].map(key => now.fate_of(key, was)) == [:vanished, :vanished]
+}

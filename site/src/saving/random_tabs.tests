@@ -71,7 +71,7 @@ fn World.catch_up(edit self, me: Int) {
   edit tab = @tabs[me]
   cleared = @cleared_at.filter((_, time) => time > tab.looked_at)
   if tab.has_failed { tab.progress.take_in(tab.seen, @stored) } else { tab.progress = @stored }
-  if not tab.progress.has_forgotten(tab.open, tab.seen) {
+  if tab.progress.fate_of(tab.open, tab.seen) != :dropped {
     theirs = tab.progress.attempts.get(tab.open) else Attempt {}
     if theirs == (Attempt {}) and tab.shown != theirs { expect cleared.has(tab.open) }
     tab.shown = theirs
