@@ -15,6 +15,12 @@ pub fn Clearings.since(self, known: Size) -> List<Text>? {
   if 0 <= missed <= @latest.size { @latest[@latest.size - missed..] } else { none }
 }
 
+// Those that a tab has added to the `saved` record, as a record of their own.
+pub fn Clearings.unsaved(self, saved: Clearings) -> Clearings {
+  latest = @since(saved.count) else @latest
+  Clearings { count: latest.size, latest }
+}
+
 // A page that misses this one finds it among those that it missed, unless it can't tell.
 pub fn Clearings.add(edit self, key: Str) {
   claim every known: Size {

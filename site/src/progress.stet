@@ -6,7 +6,7 @@ import ./clearings { Clearings }
 import ./level { Level }
 import ./work { Work }
 
-part progress/fate
+part progress/fate, progress/merging
 
 // There's no end to the patchworks, so only the latest of each kind are kept.
 pub table Kind | kept: Size {
@@ -85,112 +85,9 @@ pub fn Progress.record(edit self, wall: WallId, attempt: Attempt, is_solved: Boo
   if is_solved and wall is :exhibit(_) and not @solved.has(key) { @solved.push(key) }
 }
 
-// For a tab that has work which it couldn't save. Storage has gone from `was` to `now` since this
-// tab's last move, so what the other tabs did there is the later, and stands.
-pub fn Progress.take_in(edit self, was: Progress, now: Progress) {
-  // What another tab saved stands.
-  claim every key, theirs in now.attempts {
-    if was.attempts.get(key) != theirs { @attempts.get(key) == theirs }
-  }
-
-  // So does this tab's work on any wall that the others left alone.
-  claim every key, own in old @attempts {
-    if was.attempts.get(key) == now.attempts.get(key) and now.fate_of(key, was) != :cleared {
-      @attempts.get(key) == own
-    }
-  }
-
-  // What another tab cleared is gone.
-  claim every key: Text {
-    if now.fate_of(key, was) is :cleared | :vanished { not @attempts.has(key) }
-  }
-
-  claim every key: Text {
-    @solved.has(key) == ((old @solved).has(key) or now.solved.has(key))
-  }
-
-  (played_here, order) = (@played_since(was), @order_with(was, now))
-  @attempts.retain((key, _) => match now.fate_of(key, was) {
-    :unchanged | :changed => true
-    :dropped => played_here.has(key)
-    :cleared | :vanished => false
-  })
-
-  spec left = @attempts
-  for key, theirs in now.attempts {
-    invariant identical(@solved, old @solved)
-    invariant every other: Text {
-      (now.attempts.has(other) and was.attempts.get(other) != now.attempts.get(other))
-        or identical(@attempts.get(other), left.get(other))
-    }
-
-    invariant every other, work in now.attempts {
-      _rest.has(other)
-        or was.attempts.get(other) == work
-        or identical(@attempts.get(other), now.attempts.get(other))
-    }
-
-    if was.attempts.get(key) == theirs { continue }
-    @put(key, theirs)
-    if now.kinds.get(key) is some(kind) { @kinds[key] = kind }
-  }
-
-  spec merged = @attempts
-  for key in order {
-    invariant identical(@solved, old @solved)
-    invariant every other: Text { identical(@attempts.get(other), merged.get(other)) }
-
-    @put(key, copy @attempts.get(key))
-  }
-
-  for key in now.solved {
-    if not @solved.has(key) { @solved.push(key) }
-  }
-
-  // This tab's own clearings come after storage's, unless another tab has had the last word.
-  unsaved = @clearings.since(was.clearings.count) else @clearings.latest
-  @cleared = now.cleared
-  @clearings = now.clearings
-  for key in unsaved {
-    if now.fate_of(key, was) is not (:changed | :cleared) { @note_clearing(key) }
-  }
-}
-
 fn Progress.note_clearing(edit self, key: Str) {
   @cleared = key
   @clearings.add(key)
-}
-
-// The walls in storage's order, with those that were played here in their places among the ones
-// that nobody has played. A wall that's listed twice belongs in its later place.
-fn Progress.order_with(self, was: Progress, now: Progress) -> List<Text> {
-  (played_here, played_there) = (@played_since(was), now.played_since(was))
-  var order = List<Text>(), rest = now.attempts.keys()
-  for key, _ in @attempts {
-    if played_here.has(key) {
-      order.push(key)
-    } else if not played_there.has(key) and rest.find(key) is some(at) {
-      order.extend(rest[..at + 1])
-      rest.remove_range(0, at + 1)
-    }
-  }
-
-  order + rest
-}
-
-// The walls with work that have been moved on since `was`. A move that was undone leaves the same
-// work, and only shows in their order.
-fn Progress.played_since(self, was: Progress) -> List<Text> {
-  var played = List<Text>(), furthest = 0
-  for key, work in @attempts {
-    if was.attempts.get(key) == work and was.attempts.position(key) is some(at) and at >= furthest {
-      furthest = at
-    } else {
-      played.push(key)
-    }
-  }
-
-  played
 }
 
 // Replaces a wall's work, which is then the most recent.
