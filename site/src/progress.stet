@@ -1,4 +1,5 @@
-// What the browser keeps between visits.
+// What the browser keeps between visits. The parts in progress/ tell what became of a wall, merge
+// tabs, and take care of earlier versions.
 import json { Json }
 import ./attempt { Attempt, has_room, leader, runs_are_rigid }
 import ./catalog { WallId }
@@ -6,7 +7,7 @@ import ./clearings { Clearings }
 import ./level { Level }
 import ./work { Work }
 
-part progress/fate, progress/merging
+part progress/earlier_versions, progress/fate, progress/merging, proofs/progress
 
 // There's no end to the patchworks, so only the latest of each kind are kept.
 pub table Kind | kept: Size {
@@ -18,8 +19,7 @@ pub Kind is Json
 
 // Walls are known by their keys, and `attempts` ends with the latest. A drawn wall stays in
 // `solved` even if it's played again. Each patchwork's kind is saved, since setting its puzzle is
-// slow. `cleared` is the last patchwork that a move left with no work, until it has some again. A
-// tab that runs an earlier version of the page has only that, and not `clearings`.
+// slow. `cleared` is only there for earlier versions of the page.
 pub data Progress {
   attempts: Map<Text, Attempt> = Map(),
   solved: List<Text> = [],
@@ -86,8 +86,8 @@ pub fn Progress.record(edit self, wall: WallId, attempt: Attempt, is_solved: Boo
 }
 
 fn Progress.note_clearing(edit self, key: Str) {
-  @cleared = key
   @clearings.add(key)
+  @update_cleared(just_cleared: key)
 }
 
 // Replaces a wall's work, which is then the most recent.
@@ -142,7 +142,7 @@ pub fn Progress.tidy(edit self) {
   }
 
   spec before = self
-  if @attempts.has(@cleared) { @cleared = "" }
+  @update_cleared()
   too_old = @oldest(:unfinished) + @oldest(:solved)
   @attempts.retain((key, _) => not too_old.has(key))
   @kinds.retain((key, _) => @attempts.has(key))
@@ -183,24 +183,6 @@ pub fn Progress.unfinished(self) -> List<Unfinished> {
 
 fn is_patchwork(key: Str) -> Bool { WallId.from_key(key) is some(:patchwork(_, _)) }
 
-// Earlier versions of the page saved no kinds, so those are worked out from the puzzles.
-pub fn Progress.with_kinds(self) -> Progress {
-  var progress = copy self
-  for key, _ in @attempts {
-    wall = WallId.from_key(key) else continue
-    if wall is :exhibit(_) or @kinds.has(key) { continue }
-    level = wall.level()
-    attempt = @attempt_at(wall, level)
-    if attempt == (Attempt {}) {
-      progress.put(key, none)
-    } else {
-      progress.kinds[key] = if Work(level, attempt).is_solved() { :solved } else { :unfinished }
-    }
-  }
-
-  progress
-}
-
 // The saved work on a wall, or a fresh start if there's none that suits it.
 pub fn Progress.attempt_at(self, wall: WallId, level: Level) -> Attempt {
   claim result.is_in_bounds(level.puzzle)
@@ -222,23 +204,4 @@ pub fn Progress.attempt_at(self, wall: WallId, level: Level) -> Attempt {
 // Whether the first wall was moved on after the second.
 spec fn Progress.is_later(self, first: Text, second: Text) -> Bool {
   @attempts.position(first) is some(a) and @attempts.position(second) is some(b) and a > b
-}
-
-// If just the oldest of a kind have gone, a full set is left, and each is later than any of those.
-proof fn the_newest_remain(before: Progress, after: Progress, kind: Kind) {
-  require every key: Text {
-    after.patchworks(kind).has(key)
-      == (before.patchworks(kind).has(key) and not before.oldest(kind).has(key))
-  }
-
-  claim every key in before.oldest(kind) {
-    after.patchworks(kind).size >= kind.kept
-      and (every later in after.patchworks(kind) { before.is_later(later, key) })
-  }
-
-  keys = before.patchworks(kind)
-  if keys.size > kind.kept {
-    newest = keys[keys.size - kind.kept..]
-    pigeonhole(newest, key => key, after.patchworks(kind))
-  }
 }

@@ -7,7 +7,7 @@ const storage_key = "progress"
 // `on.outside_change` is told what storage held when this tab last looked.
 pub helper store(on.outside_change: Progress) {
   // A slot whose save has failed stops hearing other tabs. So one slot only reads, and one writes.
-  live reader = storage.slot(storage_key, Progress {}, on.outside_change: take_in())
+  live reader = storage.slot(storage_key, Progress {}, on.outside_change: follow_storage())
   live writer = storage.slot(storage_key, Progress {}, shows_notice: false)
 
   live stored = @reader.value.with_kinds()
@@ -20,16 +20,18 @@ pub helper store(on.outside_change: Progress) {
   // A tab that was frozen hasn't heard what the others saved.
   pub fn catch_up() { @reader.read_again() }
 
-  fn take_in() {
-    now = copy @stored
+  fn follow_storage() {
+    if @reader.found is none { forget_what_was_stored() }
+    was = replace(edit @seen, @stored)
+    if @writer.has_failed { @progress.take_in(was, @seen) } else { @progress = @seen }
+    on.outside_change(was)
+  }
 
-    // Storage that's been emptied to make room holds nobody's move.
-    is_emptied = @reader.found is none
-    if is_emptied { @seen = Progress { clearings: @seen.clearings } }
-    was = copy @seen
-    if @writer.has_failed { @progress.take_in(was, now) } else { @progress = now }
-    @seen = now
-    on.outside_change(if is_emptied { now } else { was })
+  // Storage that's been emptied to make room holds nobody's move, so the tab goes on as if it had
+  // always been empty. The clearings that it listed mustn't pass for ones that are yet to be saved.
+  fn forget_what_was_stored() {
+    @progress.clearings = @progress.clearings.unsaved(@seen.clearings)
+    @seen = Progress {}
   }
 
   pub fn change(make_change: fn(edit Progress)) {

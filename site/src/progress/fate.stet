@@ -22,7 +22,7 @@ pub fn Progress.fate_of(self, key: Str, was: Progress) -> Fate {
     return if was.attempts.get(key) == work { :unchanged } else { :changed }
   }
 
-  if @cleared == key and was.cleared != key { return :cleared }
+  if @names_as_cleared(key, was) { return :cleared }
   if @clearings.since(was.clearings.count) is some(missed) {
     if missed.has(key) { return :cleared }
     if is_patchwork(key) { return :dropped }
