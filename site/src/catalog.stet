@@ -5,8 +5,8 @@ import ./gallery { exhibits, large_view, small_view, wide_view }
 import ./grid { Extent }
 import ./level { Level }
 import ./mosaic { Mosaic, read_picture }
-import ./noting { stops_a_note_taker }
-import ./setter { Recipe, needs_reading_on, set_level }
+import ./noting { needs_reading_on }
+import ./setter { Recipe, set_level, stalls_without_notes }
 
 pub table Scale | label: Str {
   small         | "Small"
@@ -54,7 +54,7 @@ pub fn WallId.has_next(self) -> Bool { self != :exhibit(exhibits.size) }
 // The next drawn wall, or another patchwork of the same kind. Finding a hard one takes a moment.
 pub fn WallId.next(self) -> WallId? {
   claim (result is not none) == @has_next()
-  claim if result is some(:patchwork(:hard, seed)) { is_hard_enough(seed) }
+  claim if result is some(wall) and wall is :patchwork(:hard, _) { needs_reading_on(wall.level()) }
 
   match self {
     :exhibit(number) => :exhibit(try ExhibitNumber.of(number + 1))
@@ -68,17 +68,18 @@ pub fn WallId.next(self) -> WallId? {
 pub fn deal(scale: Scale, from: u32) -> WallId {
   claim result is :patchwork(dealt, seed)
     and dealt == scale
-    and (if scale == :hard { is_hard_enough(seed) } else { seed == from })
+    and (if scale == :hard { needs_reading_on(result.level()) } else { seed == from })
 
   var seed = from
-  while scale == :hard and not is_hard_enough(seed) { seed = seed +% 1 }
+  while scale == :hard and not needs_reading_on(WallId.patchwork(scale, seed).level()) {
+    seed = seed +% 1
+  }
+
   :patchwork(scale, seed)
 }
 
-fn is_hard_enough(seed: u32) -> Bool { stops_a_note_taker(WallId.patchwork(:hard, seed).level()) }
-
 pub fn WallId.level(self) -> Level {
-  claim if self is :patchwork(:hard, _) { needs_reading_on(result.puzzle) }
+  claim if self is :patchwork(:hard, _) { stalls_without_notes(result.puzzle) }
 
   match self {
     :exhibit(number) => {
@@ -100,7 +101,7 @@ table recipe_of(scale: Scale) -> Recipe {
   :small  => Recipe { view: small_view, unknown_jumps: 2, shows_start: true }
   :medium => Recipe { view: wide_view, unknown_jumps: 4, shows_start: true }
   :large  => Recipe { view: large_view, unknown_jumps: 5 }
-  :hard   => Recipe { view: large_view, unknown_jumps: 6, depth: :lookahead, needs_lookahead: true, drafts_to_compare: 2 }
+  :hard   => Recipe { view: large_view, unknown_jumps: 6, depth: :lookahead, stalls_without_notes: true, drafts_to_compare: 2 }
 }
 
 // The colors are dealt evenly, so no patchwork is so plain that its glances can't be placed.

@@ -149,3 +149,9 @@ test "notes alone solve 78 of hard-0 to hard-200" {
   set_time_limit(300s)
   expect List.filled_by(201, i => WallId.patchwork(:hard, u32(i))).count(is_solved_with_notes) == 78
 }
+
+test "hard-0 stalls without notes but needs no reading on, and hard-1 needs it" {
+  (seed, is_needed) = each((u32(0), false), (u32(1), true))
+  level = WallId.patchwork(:hard, seed).level()
+  expect stalls_without_notes(level.puzzle) and needs_reading_on(level) == is_needed
+}

@@ -88,19 +88,19 @@ test "following a hint makes its step, and no other" {
 test "a hint asks the player to read on just when several places have no cross" {
   number = each(3..=12)
   level = WallId.exhibit(ExhibitNumber(number)).level()
-  var work = Work(level, Attempt {}), needs_lookahead = false
+  var work = Work(level, Attempt {}), says_to_read_on = false
   for _ in 0..300 {
     hint = hint_for(work) else break
     if hint is :landing(glance, place, depth) {
       places = places_with_no_cross(work, glance)
       expect places.has(place) and (places.size == 1) == (depth == :glance)
-      if depth == :lookahead { needs_lookahead = true }
+      if depth == :lookahead { says_to_read_on = true }
     }
 
     work = Work(level, hint.followed(work))
   }
 
-  expect work.is_solved() and needs_lookahead == (number is 9 | 11 | 12)
+  expect work.is_solved() and says_to_read_on == (number is 9 | 11 | 12)
 }
 
 // Notes the true color of about this many cells in four, in the glances that have no place.

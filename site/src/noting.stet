@@ -10,7 +10,7 @@ part proofs/noting
 
 // Whether a player gets stuck who takes every note, and places each glance that's down to one
 // place, but never reads on from a supposed one.
-pub fn stops_a_note_taker(level: Level) -> Bool {
+pub fn needs_reading_on(level: Level) -> Bool {
   var work = with_chart_read(level, Attempt {})
   while cornered_glance(work) is some(number) {
     var attempt = copy work.attempt

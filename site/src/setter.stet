@@ -8,22 +8,22 @@ import ./mosaic { Mosaic }
 import ./puzzle { Glance, Puzzle }
 
 // `extra_glances` come on top of those that it takes to cover the wall. With `shows_start`, all the
-// tiles under the opening stare are given. With `needs_lookahead`, a draft is turned down if it can
-// be solved with no notes and no reading on.
+// tiles under the opening stare are given. With `stalls_without_notes`, only a draft that does so
+// is accepted.
 pub data Recipe {
   view: Extent,
   unknown_jumps: Size = 0,
   extra_glances: Size = 0,
   depth: Depth = :glance,
   shows_start: Bool = false,
-  needs_lookahead: Bool = false,
+  stalls_without_notes: Bool = false,
   drafts_to_compare: Size = 4,
 }
 
 // The same arguments always give the same level. Of a few drafts, it's the one that gives away the
 // fewest tiles.
 pub fn set_level(mosaic: Mosaic, recipe: Recipe, seed: Int) -> Level {
-  claim if recipe.needs_lookahead { needs_reading_on(result.puzzle) }
+  claim if recipe.stalls_without_notes { stalls_without_notes(result.puzzle) }
 
   var rng = random.new(seed), drafts = List<Level>()
   for _ in 0..1000 {
@@ -35,7 +35,9 @@ pub fn set_level(mosaic: Mosaic, recipe: Recipe, seed: Int) -> Level {
 }
 
 fn draft(mosaic: Mosaic, recipe: Recipe, edit rng: Rng) -> Level? {
-  claim if recipe.needs_lookahead and result is some(level) { needs_reading_on(level.puzzle) }
+  claim if recipe.stalls_without_notes and result is some(level) {
+    stalls_without_notes(level.puzzle)
+  }
 
   path = wander(mosaic.extent, recipe, edit rng)
   var puzzle = observe(mosaic, recipe.view, path)
@@ -50,13 +52,16 @@ fn draft(mosaic: Mosaic, recipe: Recipe, edit rng: Rng) -> Level? {
 
   added = try give_enough(edit puzzle, mosaic, recipe.depth, edit rng)
   take_back_spares(edit puzzle, added, recipe.depth)
-  if recipe.needs_lookahead and not needs_reading_on(puzzle) { return none }
+  if recipe.stalls_without_notes and not stalls_without_notes(puzzle) { return none }
   Level.of(puzzle, recipe.depth)
 }
 
-// Whether a player gets stuck who takes no notes, and never reads on from a supposed place. The
-// puzzles behind the addresses depend on this, so notes are left to `catalog.deal`.
-pub fn needs_reading_on(puzzle: Puzzle) -> Bool { not puzzle.is_filled(deduce(puzzle, :glance)) }
+// Whether a player gets stuck who takes no notes, and never reads on from a supposed place. Notes
+// may yet be enough, as they are on hard-0. The puzzles behind the addresses depend on this test,
+// so the harder one, `noting.needs_reading_on`, is left to `catalog.deal`.
+pub fn stalls_without_notes(puzzle: Puzzle) -> Bool {
+  not puzzle.is_filled(deduce(puzzle, :glance))
+}
 
 // A start, and then glances that cover the wall between them. No two are in the same place, except
 // that the eye may come back to its start.
