@@ -1,5 +1,5 @@
-// Solves a puzzle as a person would, one forced step at a time. The setter uses it to make sure of
-// a single answer, and the hints are its steps.
+// Solves a puzzle one forced step at a time, as a person would who takes no notes. The setter uses
+// it to make sure of a single answer. Hints draw on its steps, and on noting.stet for the rest.
 import ./color { Color, tile_before, tile_now, tinted }
 import ./grid { Spot }
 import ./puzzle { Board, Puzzle, a_clash_stays, explains, fits_clues, keeps_jumps }
@@ -188,7 +188,6 @@ pub fn chart_step(puzzle: Puzzle, board: Board) -> Step? {
   none
 }
 
-// Where one tile of a mixture is known, the chart gives the other.
 fn read_glance(puzzle: Puzzle, board: Board, number: Int) -> Step? {
   require 1 <= number < puzzle.glances.size
   claim if result is some(step) { is_forced(puzzle, board, step) and is_new(board, step) }
@@ -206,16 +205,21 @@ fn read_glance(puzzle: Puzzle, board: Board, number: Int) -> Step? {
   place = try board.places.get(number)
   for cell, seen in puzzle.glances[number].seen {
     (left, reached) = (previous.plus(cell), place.plus(cell))
-    (role, spot, color) = match (board.tiles.get(left), board.tiles.get(reached)) {
-      (some(before), none) => (Role.now, reached, tile_now(before, seen))
-      (none, some(now)) => (Role.before, left, tile_before(now, seen))
-      else => continue
-    }
-
+    (role, color) = look_up(board.tiles.get(left), board.tiles.get(reached), seen) else continue
+    spot = if role == :now { reached } else { left }
     return :read_chart(Reading { number, cell, role, spot, color })
   }
 
   none
+}
+
+// Where just one tile of a mixture is known, the chart gives the other.
+pub fn look_up(before: Color?, now: Color?, seen: Color) -> (Role, Color)? {
+  match (before, now) {
+    (some(known), none) => (:now, tile_now(known, seen))
+    (none, some(known)) => (:before, tile_before(known, seen))
+    else => none
+  }
 }
 
 fn fit_step(puzzle: Puzzle, board: Board, depth: Depth) -> Step? {

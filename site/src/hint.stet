@@ -48,22 +48,24 @@ pub fn hint_for(work: Work) -> Hint? {
   if wrong_note(work) is some(slot) { return :wrong_note(slot) }
   if wrong_mark(work) is some(mark) { return :wrong_mark(mark) }
   if glance_with_loose_notes(work) is some(number) { return :loose_notes(number) }
+  if deduced_step(work, :glance) is some(hint) { return hint }
 
-  for depth in Depth.all {
-    if depth == :lookahead and cornered_glance(work) is some(number) {
-      return :landing(number, work.level.answer.places[number], :glance)
-    }
-
-    match next_step(work.level.puzzle, work.board, depth) else continue {
-      :read_chart(reading) => return :reading(reading)
-      :only_fit(number, place) | :follow_jump(number, place) => {
-        proof clashes_elsewhere_show(work, number, place)
-        return :landing(number, place, depth)
-      }
-    }
+  // The deduction takes no notes, so the player's are counted before any hint says to read on.
+  if cornered_glance(work) is some(number) {
+    return :landing(number, work.level.answer.places[number], :glance)
   }
 
-  none
+  deduced_step(work, :lookahead)
+}
+
+fn deduced_step(work: Work, depth: Depth) -> Hint? {
+  match try next_step(work.level.puzzle, work.board, depth) {
+    :read_chart(reading) => :reading(reading)
+    :only_fit(number, place) | :follow_jump(number, place) => {
+      proof clashes_elsewhere_show(work, number, place)
+      :landing(number, place, depth)
+    }
+  }
 }
 
 // A hint never calls a right or missing thing wrong. It only fills a blank, and only with the

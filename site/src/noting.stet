@@ -1,7 +1,6 @@
 // What a player can tell with notes, which the deduction doesn't take.
-import ./attempt { Attempt, has_room_for_run, leader, offset_in_run }
-import ./color { tile_before, tile_now }
-import ./deduce { Role }
+import ./attempt { Attempt, Slot, has_room_for_run, leader, offset_in_run }
+import ./deduce { look_up }
 import ./grid { Spot }
 import ./level { Level }
 import ./work { Work, slot_for }
@@ -25,18 +24,18 @@ pub fn needs_reading_on(level: Level) -> Bool {
 fn with_chart_read(level: Level, begun: Attempt) -> Work {
   var work = Work(level, begun)
   slots = work.puzzle().seen_glances().flat_map(number => work.slots(number))
-  while slots.first_where(slot => work.mixture(slot).verdict() == :readable) is some(slot) {
-    mixture = work.mixture(slot)
-    (role, color) = match (mixture.before, mixture.now) {
-      (some(before), _) => (Role.now, tile_now(before, mixture.seen))
-      (_, some(now)) => (Role.before, tile_before(now, mixture.seen))
-      else => panic("a readable mixture has a tile that's known")
-    }
+  while with_one_more(work, slots) is some(attempt) { work = Work(level, attempt) }
+  work
+}
 
-    work = Work(level, work.with_slot(slot_for(slot, role), color))
+fn with_one_more(work: Work, slots: [Slot]) -> Attempt? {
+  for slot in slots {
+    mixture = work.mixture(slot)
+    (role, color) = look_up(mixture.before, mixture.now, mixture.seen) else continue
+    return work.with_slot(slot_for(slot, role), color)
   }
 
-  work
+  none
 }
 
 // The first glance with no place that would earn a cross anywhere but in its true one.
