@@ -1,17 +1,17 @@
-// Paints the marks of a scene.
+// Paints the layers of a scene.
 import browser
 import ./color { Color }
 import ./drawing {
   Pen, chalk, fill, ink, stroke, trace_area, trace_circle, trace_line, trace_square, within,
 }
 import ./faces { draw_face, hue }
-import ./scene { Area, Line, Mark }
+import ./scene { Area, Layer, Line }
 
 const amber = "#ffc46b"
 
-pub fn draw(pen: Pen, mark: Mark) {
-  area = mark.area
-  match mark.shape {
+pub fn draw(pen: Pen, layer: Layer) {
+  area = layer.area
+  match layer.shape {
     :face(face) => within(pen, area, () => draw_face(pen, face))
     :faded(face) => within(pen, area, () => {
       draw_face(pen, face)
@@ -27,7 +27,7 @@ pub fn draw(pen: Pen, mark: Mark) {
     }
     :tick => within(pen, area, () => draw_tick(pen))
     :cross => within(pen, area, () => draw_cross(pen))
-    :ruled_out => within(pen, area, () => draw_ruled_out(pen))
+    :mark => within(pen, area, () => draw_mark(pen))
     :frame(line) => draw_frame(pen, area, line)
     :tag(text, line) => draw_tag(pen, area, text, line)
     :caption(text) => write(pen, area, text, "13px", "#aca5bb")
@@ -83,7 +83,7 @@ fn draw_cross(pen: Pen) {
 }
 
 // A barred ring in the corner of a frame. It's amber, like all that's about an unknown jump.
-fn draw_ruled_out(pen: Pen) {
+fn draw_mark(pen: Pen) {
   trace_line(pen, [(-50.0, 75.0), (-50.0, -50.0), (75.0, -50.0)])
   stroke(pen, ink, 22.0)
   stroke(pen, amber, 10.0)

@@ -1,4 +1,4 @@
-// Reads the marks back from the page's pixels. Positions are in their scene's units.
+// Reads the ticks, crosses, frames and outlines back from the page's pixels.
 import test_tabs { BrowserTab, TestColor, css, open_tab }
 import ./pixels { Picture, chart_picture, picture, wall_picture }
 import ./player { paint_all }

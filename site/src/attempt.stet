@@ -74,10 +74,10 @@ pub fn Attempt.can_move(self, puzzle: Puzzle, number: Int) -> Bool {
   require 0 <= number < puzzle.glances.size
   claim result == (leader(puzzle, number) > 0 and not @is_on_trial(puzzle, number))
 
-  not run_of(puzzle, number).is_fixed() and not @is_held(puzzle, number)
+  not run_of(puzzle, number).is_fixed() and not @is_in_supposed_run(puzzle, number)
 }
 
-fn Attempt.is_held(self, puzzle: Puzzle, number: Int) -> Bool {
+fn Attempt.is_in_supposed_run(self, puzzle: Puzzle, number: Int) -> Bool {
   require 0 <= number < puzzle.glances.size
   claim result == @is_on_trial(puzzle, number)
 
@@ -139,7 +139,7 @@ pub fn Attempt.lift(edit self, puzzle: Puzzle, number: Int) {
 
   claim if (old self).is_in_bounds(puzzle) { @is_in_bounds(puzzle) }
 
-  if not @is_held(puzzle, number) { @landings.swap_remove(run_of(puzzle, number).first) }
+  if not @is_in_supposed_run(puzzle, number) { @landings.swap_remove(run_of(puzzle, number).first) }
 }
 
 // Whether this could be work on the puzzle. What's saved may have come from anywhere.

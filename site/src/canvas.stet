@@ -25,7 +25,7 @@ pub view Canvas(scene: Scene, ...canvas) {
     canvas.height = (scene.height * density).to_int_clamped(1, 4096)
     pen = canvas.get_context("2d") else return
     pen.scale(density, density)
-    for mark in scene.marks { art.draw(pen, mark) }
+    for layer in scene.layers { art.draw(pen, layer) }
   }
 
   <canvas on.mount={adopt(element)} ...></canvas>

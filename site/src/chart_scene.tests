@@ -9,10 +9,10 @@ test "a tile in the chart's margin picks itself, and the gaps pick nothing" {
 
 test "the entry that's drawn at a point is the mixture of the colors that a click there picks" {
   var entries = 0
-  for mark in chart_scene(:nothing).marks {
-    :face(:seen(seen)) = mark.shape else continue
-    before = picked_color(mark.area.middle(), :before) else panic("an entry has a row")
-    now = picked_color(mark.area.middle(), :now) else panic("an entry has a column")
+  for layer in chart_scene(:nothing).layers {
+    :face(:seen(seen)) = layer.shape else continue
+    before = picked_color(layer.area.middle(), :before) else panic("an entry has a row")
+    now = picked_color(layer.area.middle(), :now) else panic("an entry has a column")
     expect seen == tinted(before, now)
     entries += 1
   }
@@ -22,11 +22,11 @@ test "the entry that's drawn at a point is the mixture of the colors that a clic
 
 // The faces that are inside the lit band, from left to right or from top to bottom.
 fn faces_in_band(lit: Lit) -> List<Face> {
-  marks = chart_scene(lit).marks
-  outline = marks.first_where(mark => mark.shape == :band)?.area else panic("nothing is lit")
-  marks.filter_map(mark => {
-    :face(face) = mark.shape else return none
-    Point { x, y } = mark.area.middle()
+  layers = chart_scene(lit).layers
+  outline = layers.first_where(layer => layer.shape == :band)?.area else panic("nothing is lit")
+  layers.filter_map(layer => {
+    :face(face) = layer.shape else return none
+    Point { x, y } = layer.area.middle()
     is_inside = 0.0 < x - outline.x < outline.width and 0.0 < y - outline.y < outline.height
     if is_inside { face } else { none }
   })

@@ -273,12 +273,12 @@ fn leads_to_clash(puzzle: Puzzle, board: Board, number: Int, place: Spot, depth:
 
   claim if result and depth == :glance { clashes_at_once(puzzle, board, number, place) }
 
-  var trial = copy board
-  trial.places[number] = place
-  while consequence(puzzle, trial, depth) is some(step) {
+  var imagined = copy board
+  imagined.places[number] = place
+  while consequence(puzzle, imagined, depth) is some(step) {
     invariant every answer: Board {
       if completes(puzzle, board, answer) and answer.places.get(number) == place {
-        answer.includes(trial)
+        answer.includes(imagined)
       }
     }
 
@@ -287,34 +287,34 @@ fn leads_to_clash(puzzle: Puzzle, board: Board, number: Int, place: Spot, depth:
           and moved.includes(board)
           and keeps_jumps(puzzle, moved)
           and moved.places.get(number) == place {
-        moved.includes(trial)
+        moved.includes(imagined)
       }
     }
 
-    apply(edit trial, step)
+    apply(edit imagined, step)
   }
 
   prove every moved: Board {
-    if puzzle.has_clash(trial) and moved.includes(trial) { puzzle.has_clash(moved) }
+    if puzzle.has_clash(imagined) and moved.includes(imagined) { puzzle.has_clash(moved) }
   } by {
-    a_clash_stays(puzzle, trial, moved)
+    a_clash_stays(puzzle, imagined, moved)
   }
 
-  puzzle.has_clash(trial)
+  puzzle.has_clash(imagined)
 }
 
-// The next thing that follows from a trial landing. A trial that has already clashed needs no more.
-fn consequence(puzzle: Puzzle, trial: Board, depth: Depth) -> Step? {
-  claim if result is some(step) { is_forced(puzzle, trial, step) }
+// The next thing that follows on an imagined board. One that has already clashed needs no more.
+fn consequence(puzzle: Puzzle, imagined: Board, depth: Depth) -> Step? {
+  claim if result is some(step) { is_forced(puzzle, imagined, step) }
   claim every moved: Board {
     if depth == :glance
         and result is some(step)
-        and moved.includes(trial)
+        and moved.includes(imagined)
         and keeps_jumps(puzzle, moved) {
       is_true_of(step, moved)
     }
   }
 
-  if jump_step(puzzle, trial) is some(step) { return step }
-  if depth == :glance or puzzle.has_clash(trial) { none } else { chart_step(puzzle, trial) }
+  if jump_step(puzzle, imagined) is some(step) { return step }
+  if depth == :glance or puzzle.has_clash(imagined) { none } else { chart_step(puzzle, imagined) }
 }

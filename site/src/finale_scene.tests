@@ -5,16 +5,16 @@ import ./samples { at, sample_work }
 test "the eye carries the ghost of the tiles that it left" {
   scene = solved_scene(sample_work().level, Beat { number: 1, progress: 0.2 })
   ghosts =
-    scene.marks.filter_map(mark => if mark.shape is :face(:ghost(color)) { color } else { none })
+    scene.layers.filter_map(layer => if layer.shape is :face(:ghost(color)) { color } else { none })
   expect ghosts == [Color.cyan, Color.blue, Color.yellow, Color.green]
 }
 
 // The faces that are over the wall's eight tiles, each with the tile that it's on.
 fn under_the_eye(beat: Beat) -> List<(Face, Spot)> {
   level = sample_work().level
-  faces = solved_scene(level, beat).marks.filter_map(mark => {
-    :face(face) = mark.shape else return none
-    (face, wall_lattice(level.puzzle.wall).spot_at(mark.area.middle()))
+  faces = solved_scene(level, beat).layers.filter_map(layer => {
+    :face(face) = layer.shape else return none
+    (face, wall_lattice(level.puzzle.wall).spot_at(layer.area.middle()))
   })
 
   faces[8..]

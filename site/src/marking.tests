@@ -179,7 +179,7 @@ test "a mark leaves its glance's letter whole, and the letter leaves the mark wh
   set_time_limit(120s)
   (row, (width, height)) = (each(2, 1), each((1280, 800), (390, 700)))
   work = with_glance_at(after_hints(:exhibit(9), 9), 5, row, 4)
-  tag = wall_scene(work, focus_on(work, 5)).marks.first_where(it => it.shape == :tag("E", :solid))
+  tag = wall_scene(work, focus_on(work, 5)).layers.first_where(it => it.shape == :tag("E", :solid))
     else panic("the frame has a tag")
 
   tab = open_after_hints("9", 9)

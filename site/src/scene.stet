@@ -42,7 +42,7 @@ pub type Shape =
   | band
   | tick
   | cross
-  | ruled_out
+  | mark
   | frame(Line)
   | tag(Text, Line)
   | caption(Text)
@@ -50,12 +50,13 @@ pub type Shape =
   | flat(Color?)
   | dot
 
-pub data Mark { shape: Shape, area: Area }
+pub data Layer { shape: Shape, area: Area }
 
-// A scene's units are about a pixel when it's shown at its largest. Later marks cover earlier ones.
-pub data Scene { width: F64, height: F64, marks: List<Mark> = [] }
+// A scene's units are about a pixel when it's shown at its largest. Later layers cover earlier
+// ones.
+pub data Scene { width: F64, height: F64, layers: List<Layer> = [] }
 
-pub fn Scene.add(edit self, shape: Shape, area: Area) { @marks.push(Mark { shape, area }) }
+pub fn Scene.add(edit self, shape: Shape, area: Area) { @layers.push(Layer { shape, area }) }
 
 // Equal squares in rows and columns, from `origin`.
 pub data Lattice { origin: Point, pitch: F64 }

@@ -47,7 +47,7 @@ pub fn wall_scene(work: Work, focus: Focus) -> Scene {
   }
 
   for place in marked_places(work, focus.number) {
-    scene.add(:ruled_out, wall_lattice(wall).square(place).grown(-2.0).corner(26.0))
+    scene.add(:mark, wall_lattice(wall).square(place).grown(-2.0).corner(26.0))
   }
 
   for number in moving { add_crosses(edit scene, work, number) }

@@ -119,8 +119,9 @@ pub fn advice(work: Work, focus: Focus) -> Text {
 
 // What to do with a glance that's been read, or that clashes where the player put it.
 fn what_next(work: Work, number: Int) -> Text? {
-  is_tentative = work.board.places.has(number) and not run_of(work.puzzle(), number).is_fixed()
-  if is_tentative and work.standing(number) == :clashing {
+  is_placed_by_player =
+    work.board.places.has(number) and not run_of(work.puzzle(), number).is_fixed()
+  if is_placed_by_player and work.standing(number) == :clashing {
     return "Perhaps a glance is in the wrong place."
   }
 
