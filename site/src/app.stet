@@ -8,7 +8,8 @@ import ./game
 import ./glance_views { Bench, Glances }
 import ./help { Help }
 import ./keys
-import ./trial_view { Marks, TrialPanel }
+import ./marks_view { Marks }
+import ./trial_view { TrialPanel }
 import ./wall_view { Palette, Toolbar, Wall, Whereabouts }
 
 // No button or key starts over unless the player has just agreed to it.

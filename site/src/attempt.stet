@@ -15,11 +15,11 @@ pub data Attempt {
   landings: Map<Int, Spot> = Map(),
   notes: Map<Slot, Color> = Map(),
   trial: Trial? = none,
-  marks: List<Landing> = [],
+  marks: List<Mark> = [],
 }
 
-// A place for a run, given as that of its first glance. A mark is one that's been ruled out.
-pub data Landing { first: Int, place: Spot }
+// A place that the player has ruled out for a run, given as that of its first glance.
+pub data Mark { first: Int, place: Spot }
 
 // A trial of the place of glance `number`. The rest is the work as it was at Suppose. The marks are
 // only recorded when the trial first changes them, so none means that they're as they were.
@@ -28,12 +28,12 @@ pub data Trial {
   paint: Map<Spot, Color>,
   landings: Map<Int, Spot>,
   notes: Map<Slot, Color>,
-  marks: List<Landing>? = none,
+  marks: List<Mark>? = none,
 }
 
 pub Slot is Json
 pub Trial is Json
-pub Landing is Json
+pub Mark is Json
 pub Attempt is Json
 
 // The puzzle's clues, with the player's work added.
@@ -157,7 +157,7 @@ pub fn Attempt.suits(self, puzzle: Puzzle) -> Bool {
     and (trial.marks else []).all(mark => mark.suits(puzzle))
 }
 
-fn Landing.suits(self, puzzle: Puzzle) -> Bool {
+fn Mark.suits(self, puzzle: Puzzle) -> Bool {
   claim result == @is_in_bounds(puzzle)
 
   if not (0 < @first < puzzle.glances.size and puzzle.room().has(@place)) { return false }
@@ -289,7 +289,7 @@ pub spec fn Attempt.is_in_bounds(self, puzzle: Puzzle) -> Bool {
     })
 }
 
-pub spec fn Landing.is_in_bounds(self, puzzle: Puzzle) -> Bool {
+pub spec fn Mark.is_in_bounds(self, puzzle: Puzzle) -> Bool {
   0 < @first < puzzle.glances.size
     and leader(puzzle, @first) == @first
     and has_room_for_run(puzzle, @first, @place)

@@ -11,6 +11,7 @@ import ./drag { Drag }
 import ./focus { Focus, cell_at, first_focus, focus_on }
 import ./grid { Spot }
 import ./hint { Hint, hint_for }
+import ./marks { mark_here, mark_toggled, marks_cleared }
 import ./progress { Progress }
 import ./reading
 import ./store { store }
@@ -264,16 +265,16 @@ pub fn rule_out() {
 // Whether the chosen glance's place has a mark, if it can be marked. A press ends a drag, so this
 // is about where the glance was put down, and not where it's being held.
 pub live is_marked =
-  trial.mark_here(@level.puzzle, @attempt, @focus.number).map(mark => @attempt.marks.has(mark))
+  mark_here(@level.puzzle, @attempt, @focus.number).map(mark => @attempt.marks.has(mark))
 
 pub fn toggle_mark() {
   cancel_drag()
-  change(trial.mark_toggled(@level.puzzle, @attempt, @focus.number))
+  change(mark_toggled(@level.puzzle, @attempt, @focus.number))
 }
 
 pub fn clear_marks() {
   cancel_drag()
-  change(trial.unmarked(@work, @focus.number))
+  change(marks_cleared(@work, @focus.number))
 }
 
 // Asks for a hint, or follows the one that's showing.

@@ -1,7 +1,7 @@
 // A hint points out a mistake if there is one, and otherwise the easiest step that's left. There
 // are none in a trial, since they'd say whether it's right.
 import ./attempt {
-  Attempt, Landing, Slot, has_room, has_room_for_run, leader, offset_in_run, runs_are_rigid,
+  Attempt, Mark, Slot, has_room, has_room_for_run, leader, offset_in_run, runs_are_rigid,
 }
 import ./deduce { Depth, Reading, clashes_elsewhere, is_readable, next_step }
 import ./focus { Focus, focus_on }
@@ -16,7 +16,7 @@ pub type Hint =
   | wrong_place(number: Int)
   | wrong_tile(Spot)
   | wrong_note(Slot)
-  | wrong_mark(Landing)
+  | wrong_mark(Mark)
   | loose_notes(number: Int)
   | reading(Reading)
   | landing(number: Int, place: Spot, depth: Depth)
@@ -125,7 +125,7 @@ fn wrong_note(work: Work) -> Slot? {
 }
 
 // A mark is wrong if it rules out the true place.
-fn wrong_mark(work: Work) -> Landing? {
+fn wrong_mark(work: Work) -> Mark? {
   work.attempt.marks.first_where(mark => work.level.answer.places.get(mark.first) == mark.place)
 }
 
@@ -161,7 +161,7 @@ pub fn Hint.followed(self, work: Work) -> Attempt {
   }
 
   // The same goes for marks, and removing one changes nothing else.
-  claim every mark: Landing {
+  claim every mark: Mark {
     result.marks.has(mark) == (work.attempt.marks.has(mark) and self != :wrong_mark(mark))
   }
 

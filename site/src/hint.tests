@@ -1,9 +1,10 @@
 import random
 import ./catalog { ExhibitNumber, WallId }
+import ./marks { marked_places }
 import ./note_taker { places_with_no_cross }
 import ./samples { at, landed, painted, sample_work }
 import ./scribbles { Scribble, scribbled }
-import ./trial { marked_places, ruled_out, supposed }
+import ./trial { ruled_out, supposed }
 
 test "a mistake comes before a step" {
   work = sample_work()
@@ -30,7 +31,7 @@ test "erasing a wrong tile leaves the right note that it hid" {
 }
 
 test "a mark on the true place comes after the other mistakes, and before any step" {
-  (right, wrong) = (Landing { first: 2, place: at(0, 0) }, Landing { first: 2, place: at(1, 0) })
+  (right, wrong) = (Mark { first: 2, place: at(0, 0) }, Mark { first: 2, place: at(1, 0) })
   slot = Slot { number: 2, cell: at(1, 0) }
   work = sample_work(Attempt { marks: [right, wrong] })
   expect hint_for(sample_work(landed(work.attempt, 0))) == :wrong_place(2)

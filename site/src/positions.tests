@@ -2,7 +2,9 @@
 import ./attempt { Attempt }
 import ./catalog { WallId }
 import ./hint { hint_for }
+import ./marks { mark_toggled }
 import ./samples { at }
+import ./trial { ruled_out, supposed }
 import ./work { Work }
 
 pub fn after_hints(wall: WallId, hints: Int) -> Work {
@@ -31,4 +33,17 @@ pub fn answer_to(wall: WallId) -> Attempt {
       (number, _) => number > 0 and puzzle.glances[number].jump is none
     ),
   }
+}
+
+// Wall 9 after nine hints, with glance C in its true place. D is joined to C.
+pub fn placed_c() -> Work { with_glance_at(after_hints(:exhibit(9), 9), 3, 4, 4) }
+
+pub fn supposing(work: Work, number: Int) -> Work { Work(work.level, supposed(work, number)) }
+
+pub fn ruling_out(work: Work, number: Int, row: Int, column: Int) -> Work {
+  Work(work.level, ruled_out(supposing(with_glance_at(work, number, row, column), number)))
+}
+
+pub fn toggling(work: Work, number: Int) -> Work {
+  Work(work.level, mark_toggled(work.puzzle(), work.attempt, number))
 }

@@ -1,13 +1,10 @@
 // On wall 9, the jump to glance C is unknown, and D is joined to C.
 import json
 import ./hint { hint_for }
-import ./positions { after_hints, with_glance_at }
+import ./marks { marked_places }
+import ./positions { after_hints, placed_c, ruling_out, supposing, toggling, with_glance_at }
 import ./samples { at, landed, painted, sample_work, tiles }
 import ./scribbles { Scribble, scribbled }
-
-fn placed_c() -> Work { with_glance_at(after_hints(:exhibit(9), 9), 3, 4, 4) }
-
-fn supposing(work: Work, number: Int) -> Work { Work(work.level, supposed(work, number)) }
 
 test "only a glance that the player has placed can be supposed, and one at a time" {
   work = with_glance_at(placed_c(), 5, 1, 5)
@@ -58,14 +55,10 @@ test "a saved trial that no play could leave doesn't suit its wall" {
     Trial { ..sound, number: 99 },
     Trial { ..sound, paint: tiles("rrrrrrrr") },
     Trial { ..sound, landings: Map.of_pairs([(3, at(4, 3))]) },
-    Trial { ..sound, marks: some([Landing { first: 3, place: at(0, 0) }]) },
+    Trial { ..sound, marks: some([Mark { first: 3, place: at(0, 0) }]) },
   )
 
   expect not Attempt { ..work.attempt, trial: damaged }.suits(work.puzzle())
-}
-
-fn ruling_out(work: Work, number: Int, row: Int, column: Int) -> Work {
-  Work(work.level, ruled_out(supposing(with_glance_at(work, number, row, column), number)))
 }
 
 test "ruling out drops the trial, lifts its run, and marks the place once for the whole run" {
@@ -78,55 +71,15 @@ test "ruling out drops the trial, lifts its run, and marks the place once for th
   expect ruled_out(placed_c()) == placed_c().attempt
 }
 
-test "marks are cleared for one run at a time, and never in a trial" {
-  work = ruling_out(ruling_out(ruling_out(placed_c(), 3, 4, 5), 5, 1, 1), 3, 4, 4)
-  expect unmarked(work, each(3, 4)).marks == [Landing { first: 5, place: at(0, 0) }]
-  on_trial = supposing(with_glance_at(work, 5, 1, 5), 5)
-  expect unmarked(on_trial, 3) == on_trial.attempt
-  expect dropped(on_trial.attempt).marks == work.attempt.marks
-}
-
-test "a saved mark that no play could leave doesn't suit its wall" {
-  (first, place) = each(
-    (0, at(0, 0)),
-    (1, at(0, 0)),
-    (4, at(2, 0)),
-    (99, at(0, 0)),
-    (3, at(0, 0)),
-    (3, at(Int.min_value(), 0)),
-  )
-
-  expect not Attempt { marks: [Landing { first, place }] }.suits(placed_c().puzzle())
-}
-
-fn toggling(work: Work, number: Int) -> Work {
-  Work(work.level, mark_toggled(work.puzzle(), work.attempt, number))
-}
-
-test "a press marks a run's place from any of its glances, and another unmarks it" {
-  work = with_glance_at(ruling_out(placed_c(), 3, 4, 5), 3, 4, 3)
-  marked = toggling(work, each(3, 4))
-  expect marked_places(marked, 3) == [at(4, 3), at(2, 3)]
-  expect marked_places(marked, 4) == [at(2, 0), at(0, 0)]
-  expect Attempt { ..marked.attempt, marks: work.attempt.marks } == work.attempt
-  expect toggling(marked, each(3, 4)).attempt == work.attempt
-}
-
-test "a glance that's fixed, unplaced or on trial can't be marked" {
-  (work, number) = each((placed_c(), 1), (placed_c(), 5), (supposing(placed_c(), 3), 4))
-  expect mark_here(work.puzzle(), work.attempt, number) is none
-  expect toggling(work, number).attempt == work.attempt
-}
-
 test "a trial's marks stay if it's kept, and go if it's dropped or ruled out" {
   begun = toggling(with_glance_at(placed_c(), 5, 1, 1), 5)
   unmarked_e = toggling(supposing(begun, 3), 5)
   expect unmarked_e.attempt.marks.is_empty()
   work = toggling(with_glance_at(unmarked_e, 5, 1, 5), 5)
-  expect kept(work.attempt).marks == [Landing { first: 5, place: at(4, 0) }]
+  expect kept(work.attempt).marks == [Mark { first: 5, place: at(4, 0) }]
   expect dropped(work.attempt) == begun.attempt
   expect ruled_out(work).marks
-    == [Landing { first: 5, place: at(0, 0) }, Landing { first: 3, place: at(3, 3) }]
+    == [Mark { first: 5, place: at(0, 0) }, Mark { first: 3, place: at(3, 3) }]
 }
 
 // Each step is a move, and then a press on one of the seven glances.

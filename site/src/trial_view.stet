@@ -40,14 +40,3 @@ pub view TrialPanel() {
     </p>
   </div>
 }
-
-pub view Marks() {
-  live listed = words.describe_marks(game.work, game.focus.number)
-
-  <div class="marks" tabindex="-1">
-    <p id="marks" role="status">{@listed else ""}</p>
-    if @listed is not none and game.work.attempt.trial is none {
-      <button class="small" on.click={game.clear_marks()}>"Clear marks"</button>
-    }
-  </div>
-}

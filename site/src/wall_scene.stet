@@ -2,8 +2,8 @@
 import ./attempt { run_of }
 import ./focus { Focus }
 import ./grid { Extent, Spot }
+import ./marks { marked_places }
 import ./scene { Area, Face, Lattice, Line, Point, Scene }
-import ./trial { marked_places }
 import ./words { glance_letter }
 import ./work { Work }
 

@@ -1,4 +1,4 @@
-import ./attempt { Attempt, Landing, Slot }
+import ./attempt { Attempt, Mark, Slot }
 import ./catalog { WallId }
 import ./color { Color }
 import ./focus { focus_on }
@@ -76,7 +76,7 @@ test "no letter, mark or cross covers another or leaves the picture, wherever th
   for number in puzzle.seen_glances() {
     for place in puzzle.room().spots() + [level.answer.places[number]] {
       attempt.land(puzzle, number, place)
-      mark = Landing { first: number, place: attempt.landings.get(number) else continue }
+      mark = Mark { first: number, place: attempt.landings.get(number) else continue }
       if not attempt.marks.has(mark) { attempt.marks.push(mark) }
     }
   }

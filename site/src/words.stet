@@ -6,8 +6,8 @@ import ./deduce { Role }
 import ./focus { Focus }
 import ./grid { Extent, Spot }
 import ./hint { Hint }
+import ./marks { marked_places }
 import ./puzzle { Puzzle }
-import ./trial { marked_places }
 import ./work { Mixture, Work }
 
 pub fn glance_letter(number: Int) -> Text {

@@ -1,4 +1,4 @@
-import ./attempt { Landing, Slot }
+import ./attempt { Mark, Slot }
 import ./deduce { Reading }
 import ./samples { at }
 
@@ -6,14 +6,14 @@ const reading = Reading { number: 3, cell: at(0, 1), role: :now, spot: at(4, 1),
 
 // What's proved of each kind of hint is what these sentences say.
 test describe_hint {
-  :wrong_place(2)                                    => ("Glance B didn't land there.", "Lift it off")
-  :wrong_tile(at(2, 0))                              => ("The tile at row 1, column 3 is the wrong color.", "Erase it")
-  :wrong_note(Slot { number: 4, cell: at(1, 0) })    => ("The note at row 1, column 2 of glance D is the wrong color.", "Erase it")
-  :wrong_mark(Landing { first: 3, place: at(3, 1) }) => ("The mark for glance C at row 2, column 4 is wrong.", "Remove it")
-  :loose_notes(2)                                    => ("Your notes are right, and they're in the right place.", "Paint them in")
-  :reading(reading)                                  => ("Glance C can tell you the tile at row 2, column 5.", "Show me")
-  :landing(5, at(1, 0), :glance)                     => ("Glance E has only one place where nothing clashes.", "Show me")
-  :landing(5, at(1, 0), :lookahead)                  => ("Glance E has only one place left. The others clash once you read on from them.", "Show me")
+  :wrong_place(2)                                 => ("Glance B didn't land there.", "Lift it off")
+  :wrong_tile(at(2, 0))                           => ("The tile at row 1, column 3 is the wrong color.", "Erase it")
+  :wrong_note(Slot { number: 4, cell: at(1, 0) }) => ("The note at row 1, column 2 of glance D is the wrong color.", "Erase it")
+  :wrong_mark(Mark { first: 3, place: at(3, 1) }) => ("The mark for glance C at row 2, column 4 is wrong.", "Remove it")
+  :loose_notes(2)                                 => ("Your notes are right, and they're in the right place.", "Paint them in")
+  :reading(reading)                               => ("Glance C can tell you the tile at row 2, column 5.", "Show me")
+  :landing(5, at(1, 0), :glance)                  => ("Glance E has only one place where nothing clashes.", "Show me")
+  :landing(5, at(1, 0), :lookahead)               => ("Glance E has only one place left. The others clash once you read on from them.", "Show me")
 }
 
 // A hint stays up while the cursor moves on, so its words have to say what it's about.
@@ -22,7 +22,7 @@ test "no two mistakes are described alike" {
   var mistakes = spots.map(spot => Hint.wrong_tile(spot))
   for number in 1..=12 {
     mistakes.push(:wrong_place(number))
-    mistakes.extend(spots.map(place => Hint.wrong_mark(Landing { first: number, place })))
+    mistakes.extend(spots.map(place => Hint.wrong_mark(Mark { first: number, place })))
     mistakes.extend(spots.map(cell => Hint.wrong_note(Slot { number, cell })))
   }
 
