@@ -16,7 +16,7 @@ pub view Chart() {
     <Clickable
       scene={chart_scene(@lit)}
       label={words.describe_chart(@lit)}
-      on.pick={if picked_color(value, @role) is some(color) { game.paint(color) }}
+      on.pick={if picked_color(value, @role) is some(color) { game.carry_out(:paint(color)) }}
     />
   </div>
 }
@@ -37,7 +37,7 @@ pub view LitLine() {
         <button
           class="plain"
           aria-label="Pick {choice.seen.name}, which paints {choice.tile.name}"
-          on.click={game.paint(choice.tile)}
+          on.click={game.carry_out(:paint(choice.tile))}
         >
           <Canvas scene={choice_scene(choice)} aria-hidden="true"/>
         </button>
@@ -75,7 +75,7 @@ pub view Hints() {
         {@wording?.0 else ""}
       }
     </p>
-    <button disabled={@is_off} on.click={game.take_hint()}>
+    <button disabled={@is_off} on.click={game.carry_out(:hint)}>
       <Icon name={icons.lightbulb}/>{@wording?.1 else "Hint"}
     </button>
   </div>

@@ -55,6 +55,13 @@ tested claim if @focus.cursor is :on_wall(spot) {
   @level.puzzle.seen_glances().all(number => cell_at(@work, number, spot) is none)
 }
 
+// Whether the chosen glance's place has a mark, if it can be marked. A press ends a drag, so this
+// is about where the glance was put down, and not where it's being held.
+pub live is_marked =
+  mark_here(@level.puzzle, @attempt, @focus.number).map(mark => @attempt.marks.has(mark))
+
+pub live is_asking = ask_to_start_over.running
+
 task follow_address {
   restart on router.url
 
@@ -116,28 +123,72 @@ fn save() {
   @saved.change(it => it.record(id, latest, has_won))
 }
 
-fn change(next: Attempt) {
-  cancel_drag()
+fn make_move(next: Attempt) {
   if next == @attempt or was_overtaken() { return }
   @history.record(@attempt)
   @attempt = if next.trial is none { next } else { trial.concluded(Work(@level, next)) }
   save()
 }
 
-pub fn undo_move() {
+// What a key or a button can ask for.
+pub type Order =
+  | paint(Color?)
+  | move_cursor(Spot)
+  | other_tile
+  | move_glance(Spot)
+  | turn(by: Int)
+  | copy_notes
+  | lift
+  | suppose
+  | read_on
+  | keep
+  | drop
+  | rule_out
+  | toggle_mark
+  | clear_marks
+  | hint
+  | undo
+  | redo
+  | start_over
+
+// Every order comes through here. `work` has a glance where it's being held, so the drag is ended
+// first, and no order's function has to think of it. To add a move, give it an order and a private
+// function, which works out the next attempt, passes it to `make_move`, and then moves the focus.
+pub fn carry_out(order: Order) {
+  cancel_drag()
+  match order {
+    :paint(color) => paint(color)
+    :move_cursor(move) => move_cursor(move)
+    :other_tile => choose_other_tile()
+    :move_glance(move) => move_glance(move)
+    :turn(by) => turn(by)
+    :copy_notes => copy_notes()
+    :lift => lift_glance()
+    :suppose => suppose()
+    :read_on => read_on()
+    :keep => keep_trial()
+    :drop => drop_trial()
+    :rule_out => rule_out()
+    :toggle_mark => toggle_mark()
+    :clear_marks => clear_marks()
+    :hint => take_hint()
+    :undo => undo_move()
+    :redo => redo_move()
+    :start_over => ask_to_start_over()
+  }
+}
+
+fn undo_move() {
   if not was_overtaken() and @history.undo(edit @attempt) { save() }
 }
 
-pub fn redo_move() {
+fn redo_move() {
   if not was_overtaken() and @history.redo(edit @attempt) { save() }
 }
 
-pub live is_asking = ask_to_start_over.running
-
-pub action ask_to_start_over() {
+action ask_to_start_over() {
   skip if running
 
-  cancel_drag()
   if @attempt == (Attempt {}) or was_overtaken() { return }
   has_agreed = await dialog.confirm(
     "Start over on {@wall.label()}?",
@@ -152,20 +203,102 @@ pub action ask_to_start_over() {
 
 // This is one move, so Undo brings the work back.
 pub fn start_over() {
-  change(Attempt {})
+  make_move(Attempt {})
   @chosen = first_focus(@work)
 }
 
-pub fn choose_glance(number: Int) { @chosen = focus_on(@work, number) }
-
 // Turns to a later or an earlier glance, going round at the ends.
-pub fn turn(by: Int) {
+fn turn(by: Int) {
   choose_glance((@focus.number - 1 + by).floor_mod(@level.puzzle.seen_glances().size) + 1)
 }
 
-pub fn move_cursor(move: Spot) { @chosen = @focus.moved(@work, move) }
+fn move_cursor(move: Spot) { @chosen = @focus.moved(@work, move) }
 
-pub fn choose_other_tile() { @chosen = @focus.at_other_tile() }
+fn choose_other_tile() { @chosen = @focus.at_other_tile() }
+
+// A glance that has no place begins in the top left corner.
+fn move_glance(move: Spot) {
+  number = @focus.number
+  place = @work.board.places.get(number)?.plus(move) else Spot { x: 0, y: 0 }
+  var next = copy @attempt
+  next.land(@level.puzzle, number, place)
+  if next == @attempt { return }
+  make_move(next)
+  choose_glance(number)
+}
+
+fn lift_glance() {
+  number = @focus.number
+  if not @attempt.can_move(@level.puzzle, number) { return }
+  var next = copy @attempt
+  next.lift(@level.puzzle, number)
+  make_move(next)
+  choose_glance(number)
+}
+
+fn copy_notes() {
+  make_move(@work.with_notes_copied(@focus.number))
+  choose_glance(@focus.number)
+}
+
+// Paints at the cursor, or erases there if `color` is none.
+fn paint(color: Color?) {
+  next = @focus.painted(@work, color)
+  if next == @attempt { return }
+  make_move(next)
+  @chosen = @focus.advanced(@work)
+}
+
+fn suppose() { make_move(trial.supposed(@work, @focus.number)) }
+
+// If it paints up to a cross, it turns to that glance.
+fn read_on() {
+  if @attempt.trial is none or was_overtaken() { return }
+  next = reading.read_on(@level.puzzle, @attempt)
+  count = next.paint.size - @attempt.paint.size
+  make_move(next)
+  crossed = @work.crossed()
+  if count > 0 { choose_glance(crossed.first() else @focus.number) }
+  @last_reading = (count, crossed)
+}
+
+fn keep_trial() { make_move(trial.kept(@attempt)) }
+
+fn drop_trial() { make_move(trial.dropped(@attempt)) }
+
+// It turns to the supposed glance, so that the new mark shows.
+fn rule_out() {
+  number = @attempt.trial?.number else return
+  make_move(trial.ruled_out(@work))
+  choose_glance(number)
+}
+
+fn toggle_mark() {
+  make_move(mark_toggled(@level.puzzle, @attempt, @focus.number))
+}
+
+fn clear_marks() { make_move(marks_cleared(@work, @focus.number)) }
+
+// Asks for a hint, or follows the one that's showing.
+fn take_hint() {
+  if @attempt.trial is not none { return }
+  if @hint is none { ask_for_hint() } else { follow_hint() }
+}
+
+fn ask_for_hint() {
+  found = hint_for(@work) else panic("outside a trial, an unsolved wall always has a hint")
+  @chosen = found.focus(@work, @focus)
+  @hint = found
+}
+
+fn follow_hint() {
+  advised = copy (@hint else return)
+  make_move(advised.followed(@work))
+  @chosen = advised.focus(@work, @focus)
+}
+
+// A click on a card or on the bench is no order, and a drag goes on through it.
+pub fn choose_glance(number: Int) { @chosen = focus_on(@work, number) }
 
 pub fn choose_cell(cell: Spot, role: Role) {
   if @work.puzzle().view.has(cell) { @chosen = Focus { ..@focus, cursor: :in_glance(cell, role) } }
@@ -188,110 +321,11 @@ pub fn release_wall(pointer: Int) {
   @drag = none
   next = held.dropped(@level.puzzle, @attempt)
   if next != @attempt {
-    change(next)
+    make_move(next)
     choose_glance(held.number)
   } else if @level.puzzle.wall.has(held.spot) {
     @chosen = @focus.at_tile(@work, held.spot)
   }
 }
 
-// `work` has the glance where it's being held. So a move that builds on `work` ends the drag first.
 pub fn cancel_drag() { @drag = none }
-
-// A glance that has no place begins in the top left corner.
-pub fn move_glance(move: Spot) {
-  number = @focus.number
-  place = @work.board.places.get(number)?.plus(move) else Spot { x: 0, y: 0 }
-  var next = copy @attempt
-  next.land(@level.puzzle, number, place)
-  if next == @attempt { return }
-  change(next)
-  choose_glance(number)
-}
-
-pub fn lift_glance() {
-  number = @focus.number
-  if not @attempt.can_move(@level.puzzle, number) { return }
-  var next = copy @attempt
-  next.lift(@level.puzzle, number)
-  change(next)
-  choose_glance(number)
-}
-
-pub fn copy_notes() {
-  cancel_drag()
-  change(@work.with_notes_copied(@focus.number))
-  choose_glance(@focus.number)
-}
-
-// Paints at the cursor, or erases there if `color` is none.
-pub fn paint(color: Color?) {
-  cancel_drag()
-  next = @focus.painted(@work, color)
-  if next == @attempt { return }
-  change(next)
-  @chosen = @focus.advanced(@work)
-}
-
-pub fn suppose() {
-  cancel_drag()
-  change(trial.supposed(@work, @focus.number))
-}
-
-// If it paints up to a cross, it turns to that glance.
-pub fn read_on() {
-  cancel_drag()
-  if @attempt.trial is none or was_overtaken() { return }
-  next = reading.read_on(@level.puzzle, @attempt)
-  count = next.paint.size - @attempt.paint.size
-  change(next)
-  crossed = @work.crossed()
-  if count > 0 { choose_glance(crossed.first() else @focus.number) }
-  @last_reading = (count, crossed)
-}
-
-pub fn keep_trial() { change(trial.kept(@attempt)) }
-
-pub fn drop_trial() { change(trial.dropped(@attempt)) }
-
-// It turns to the supposed glance, so that the new mark shows.
-pub fn rule_out() {
-  cancel_drag()
-  number = @attempt.trial?.number else return
-  change(trial.ruled_out(@work))
-  choose_glance(number)
-}
-
-// Whether the chosen glance's place has a mark, if it can be marked. A press ends a drag, so this
-// is about where the glance was put down, and not where it's being held.
-pub live is_marked =
-  mark_here(@level.puzzle, @attempt, @focus.number).map(mark => @attempt.marks.has(mark))
-
-pub fn toggle_mark() {
-  cancel_drag()
-  change(mark_toggled(@level.puzzle, @attempt, @focus.number))
-}
-
-pub fn clear_marks() {
-  cancel_drag()
-  change(marks_cleared(@work, @focus.number))
-}
-
-// Asks for a hint, or follows the one that's showing.
-pub fn take_hint() {
-  cancel_drag()
-  if @attempt.trial is not none { return }
-  if @hint is none { ask_for_hint() } else { follow_hint() }
-}
-
-fn ask_for_hint() {
-  found = hint_for(@work) else panic("outside a trial, an unsolved wall always has a hint")
-  @chosen = found.focus(@work, @focus)
-  @hint = found
-}
-
-fn follow_hint() {
-  advised = copy (@hint else return)
-  change(advised.followed(@work))
-  @chosen = advised.focus(@work, @focus)
-}

@@ -1,7 +1,7 @@
 // The keyboard. The same list runs the keys and fills the help's sheet.
 import widgets/shortcuts { Command }
 import ./color { Color }
-import ./game
+import ./game { Order }
 import ./grid { Spot }
 
 table Direction | x: Int | y: Int {
@@ -11,28 +11,9 @@ table Direction | x: Int | y: Int {
   down          | 0      | 1
 }
 
-pub type Order =
-  | paint(Color?)
-  | move_cursor(Spot)
-  | other_tile
-  | move_glance(Spot)
-  | turn(by: Int)
-  | copy_notes
-  | lift
-  | suppose
-  | read_on
-  | keep
-  | drop
-  | rule_out
-  | toggle_mark
-  | clear_marks
-  | hint
-  | undo
-  | redo
-
-// Whether it's done again and again while its key is held.
-fn Order.repeats(self) -> Bool {
-  self is :move_cursor(_) | :move_glance(_) | :turn(_) | :undo | :redo
+// Whether an order is given again and again while its key is held.
+fn repeats(order: Order) -> Bool {
+  order is :move_cursor(_) | :move_glance(_) | :turn(_) | :undo | :redo
 }
 
 const history_commands: List<Command<Order>> = [
@@ -92,25 +73,6 @@ pub fn press(event: KeyEvent) {
   if game.is_asking { return }
   order =
     @listener.press(event, if game.is_solved { history_commands } else { commands }) else return
-  if event.repeat and not order.repeats() { return }
-  game.cancel_drag()
-  match order {
-    :paint(color) => game.paint(color)
-    :move_cursor(move) => game.move_cursor(move)
-    :other_tile => game.choose_other_tile()
-    :move_glance(move) => game.move_glance(move)
-    :turn(by) => game.turn(by)
-    :copy_notes => game.copy_notes()
-    :lift => game.lift_glance()
-    :suppose => game.suppose()
-    :read_on => game.read_on()
-    :keep => game.keep_trial()
-    :drop => game.drop_trial()
-    :rule_out => game.rule_out()
-    :toggle_mark => game.toggle_mark()
-    :clear_marks => game.clear_marks()
-    :hint => game.take_hint()
-    :undo => game.undo_move()
-    :redo => game.redo_move()
-  }
+  if event.repeat and not repeats(order) { return }
+  game.carry_out(order)
 }

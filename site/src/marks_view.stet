@@ -8,7 +8,7 @@ pub view Marks() {
   <div class="marks" tabindex="-1">
     <p id="marks" role="status">{@listed else ""}</p>
     if @listed is not none and game.work.attempt.trial is none {
-      <button class="small" on.click={game.clear_marks()}>"Clear marks"</button>
+      <button class="small" on.click={game.carry_out(:clear_marks)}>"Clear marks"</button>
     }
   </div>
 }

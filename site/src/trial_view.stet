@@ -8,7 +8,7 @@ pub view TrialPanel() {
   live is_open = game.work.attempt.trial is not none
 
   fn suppose() {
-    game.suppose()
+    game.carry_out(:suppose)
     if @is_open { Window.focus("read-on") }
   }
 
@@ -19,13 +19,16 @@ pub view TrialPanel() {
           id="read-on"
           class="primary"
           title="Paint what the chart tells"
-          on.click={game.read_on()}
+          on.click={game.carry_out(:read_on)}
         >
           "Read on"
         </button>
-        <button title="Keep the trial's work" on.click={game.keep_trial()}>"Keep"</button>
-        <button title="Put everything back" on.click={game.drop_trial()}>"Drop"</button>
-        <button title="Put everything back, and mark this place" on.click={game.rule_out()}>
+        <button title="Keep the trial's work" on.click={game.carry_out(:keep)}>"Keep"</button>
+        <button title="Put everything back" on.click={game.carry_out(:drop)}>"Drop"</button>
+        <button
+          title="Put everything back, and mark this place"
+          on.click={game.carry_out(:rule_out)}
+        >
           "Rule out"
         </button>
       </div>

@@ -17,7 +17,7 @@ pub view Toolbar() {
       aria-label="Undo"
       title="Undo"
       disabled={not game.history.can_undo()}
-      on.click={game.undo_move()}
+      on.click={game.carry_out(:undo)}
     >
       <Icon name={icons.undo_2}/>
     </button>
@@ -26,7 +26,7 @@ pub view Toolbar() {
       aria-label="Redo"
       title="Redo"
       disabled={not game.history.can_redo()}
-      on.click={game.redo_move()}
+      on.click={game.carry_out(:redo)}
     >
       <Icon name={icons.redo_2}/>
     </button>
@@ -35,7 +35,7 @@ pub view Toolbar() {
       aria-label="Start over"
       title="Start over"
       disabled={game.work.attempt == Attempt {}}
-      on.click={game.ask_to_start_over()}
+      on.click={game.carry_out(:start_over)}
     >
       <Icon name={icons.rotate_ccw}/>
     </button>
@@ -67,20 +67,28 @@ pub view Whereabouts() {
   live number = game.focus.number
   live is_movable = game.work.attempt.can_move(game.work.puzzle(), @number)
 
+  // A drag can turn the page to another glance, and ending it would turn the page back.
+  fn lift_off() {
+    game.choose_glance(@number)
+    game.carry_out(:lift)
+  }
+
   <div class="whereabouts">
     <p id="whereabouts" role="status">{words.whereabouts(game.work, @number)}</p>
     if @is_movable and game.work.board.places.has(@number) {
       <div class="moves">
         if game.work.can_copy_notes(@number) {
-          <button class="small primary" on.click={game.copy_notes()}>"Paint in my notes"</button>
+          <button class="small primary" on.click={game.carry_out(:copy_notes)}>
+            "Paint in my notes"
+          </button>
         }
         // One button marks and unmarks, so it keeps the focus.
         if game.is_marked is some(is_marked) {
-          <button id="mark-place" class="small" on.click={game.toggle_mark()}>
+          <button id="mark-place" class="small" on.click={game.carry_out(:toggle_mark)}>
             if is_marked { "Unmark place" } else { "Mark place" }
           </button>
         }
-        <button class="small" on.click={game.lift_glance()}>"Lift off"</button>
+        <button class="small" on.click={lift_off()}>"Lift off"</button>
       </div>
     }
   </div>
@@ -93,14 +101,14 @@ pub view Palette() {
         class="plain"
         aria-label="Paint {color.name}"
         title="{color.name}, {color.symbol}"
-        on.click={game.paint(color)}
+        on.click={game.carry_out(:paint(color))}
       >
         <Canvas scene={swatch(:tile(color))} aria-hidden="true"/>
         <small>{color.name}</small>
         <kbd aria-hidden="true">"{i + 1}"</kbd>
       </button>
     }
-    <button class="plain" aria-label="Erase" on.click={game.paint(none)}>
+    <button class="plain" aria-label="Erase" on.click={game.carry_out(:paint(none))}>
       <span class="eraser"><Icon name={icons.eraser}/></span>
       <small>"erase"</small>
     </button>
