@@ -38,8 +38,7 @@ pub var hint: Hint? = none
 // What's proved of a hint only holds for the attempt that it was made for.
 tested claim if @hint is some(shown) { hint_for(Work(@level, @attempt)) == shown }
 
-// How many tiles Read on has just painted, and the glances with a cross that stopped it.
-pub var last_reading: (Int, List<Int>)? = none
+pub var last_reading: reading.Report? = none
 
 pub live work = Work(@level, @drag?.dropped(@level.puzzle, @attempt) else @attempt)
 
@@ -99,14 +98,17 @@ fn take_outside_work(was: Progress) {
   @history.clear()
 }
 
-// A tab that was frozen hasn't heard what the others saved, so this looks before each move. If the
-// wall has changed, the move was meant for the old one, and saving it would erase their work.
-fn was_overtaken() -> Bool {
+type Footing = up_to_date | overtaken
+
+// A tab that was frozen hasn't heard what the others saved, so this takes that in before each move.
+// If the wall has changed, the move was meant for the old one, and saving it would erase their
+// work. The player is then told that it wasn't made.
+fn catch_up_before_move() -> Footing {
   shown = copy @attempt
   @saved.catch_up()
-  if @attempt == shown { return false }
+  if @attempt == shown { return :up_to_date }
   toasts.show("Another tab had changed this wall, so that move wasn't made.")
-  true
+  :overtaken
 }
 
 // A drag, a hint, a reading or a question is about the attempt as it was.
@@ -124,7 +126,7 @@ fn save() {
 }
 
 fn make_move(next: Attempt) {
-  if next == @attempt or was_overtaken() { return }
+  if next == @attempt or catch_up_before_move() == :overtaken { return }
   @history.record(@attempt)
   @attempt = if next.trial is none { next } else { trial.concluded(Work(@level, next)) }
   save()
@@ -179,17 +181,19 @@ pub fn carry_out(order: Order) {
 }
 
 fn undo_move() {
-  if not was_overtaken() and @history.undo(edit @attempt) { save() }
+  if catch_up_before_move() == :overtaken { return }
+  if @history.undo(edit @attempt) { save() }
 }
 
 fn redo_move() {
-  if not was_overtaken() and @history.redo(edit @attempt) { save() }
+  if catch_up_before_move() == :overtaken { return }
+  if @history.redo(edit @attempt) { save() }
 }
 
 action ask_to_start_over() {
   skip if running
 
-  if @attempt == (Attempt {}) or was_overtaken() { return }
+  if @attempt == (Attempt {}) or catch_up_before_move() == :overtaken { return }
   has_agreed = await dialog.confirm(
     "Start over on {@wall.label()}?",
     detail: "This clears your tiles, your notes, your marks, any trial and the glances that you've placed. Undo brings them back, until you reload or leave this wall.",
@@ -251,15 +255,16 @@ fn paint(color: Color?) {
 
 fn suppose() { make_move(trial.supposed(@work, @focus.number)) }
 
-// If it paints up to a cross, it turns to that glance.
+// If it paints up to a cross, it turns to that glance. It reports even when it paints nothing, so
+// it has to catch up before it knows whether there's a move.
 fn read_on() {
-  if @attempt.trial is none or was_overtaken() { return }
+  if @attempt.trial is none or catch_up_before_move() == :overtaken { return }
   next = reading.read_on(@level.puzzle, @attempt)
-  count = next.paint.size - @attempt.paint.size
+  tiles_painted = next.paint.size - @attempt.paint.size
   make_move(next)
   crossed = @work.crossed()
-  if count > 0 { choose_glance(crossed.first() else @focus.number) }
-  @last_reading = (count, crossed)
+  if tiles_painted > 0 { choose_glance(crossed.first() else @focus.number) }
+  @last_reading = reading.Report { tiles_painted, crossed }
 }
 
 fn keep_trial() { make_move(trial.kept(@attempt)) }

@@ -6,6 +6,9 @@ import ./deduce { chart_step, is_read_out }
 import ./puzzle { Board, Puzzle, fits_clues }
 import ./work { Work }
 
+// What one press of Read on did. `crossed` has the glances whose crosses stopped it.
+pub data Report { tiles_painted: Int, crossed: List<Int> }
+
 // Paints the blanks that the chart can tell from the wall, until there's a cross or none are left.
 pub fn read_on(puzzle: Puzzle, take attempt: Attempt) -> Attempt {
   spec shown = (old attempt).board(puzzle)

@@ -37,9 +37,7 @@ pub view TrialPanel() {
     }
     <p id="trial" role="status">
       {words.describe_trial(game.work) else ""}
-      if @is_open and game.last_reading is some((count, crossed)) {
-        " {words.describe_reading(count, crossed)}"
-      }
+      if @is_open and game.last_reading is some(report) { " {words.describe_reading(report)}" }
     </p>
   </div>
 }

@@ -8,6 +8,7 @@ import ./grid { Extent, Spot }
 import ./hint { Hint }
 import ./marks { marked_places }
 import ./puzzle { Puzzle }
+import ./reading { Report }
 import ./work { Mixture, Work }
 
 pub fn glance_letter(number: Int) -> Text {
@@ -84,9 +85,10 @@ pub fn describe_marks(work: Work, number: Int) -> Text? {
 }
 
 // What Read on did, and why it stopped.
-pub fn describe_reading(count: Int, crossed: [Int]) -> Text {
+pub fn describe_reading(report: Report) -> Text {
+  count = report.tiles_painted
   tiles = if count == 0 { "nothing" } else { count.with_noun("tile", "tiles") }
-  letters = crossed.map(glance_letter)
+  letters = report.crossed.map(glance_letter)
   reason = match letters {
     [] => "Nothing is left to read."
     [only] => "Glance {only} has a cross."

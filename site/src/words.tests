@@ -2,7 +2,7 @@ import ./attempt { Mark, Slot }
 import ./deduce { Reading }
 import ./samples { at }
 
-const reading = Reading { number: 3, cell: at(0, 1), role: :now, spot: at(4, 1), color: :red }
+const red_tile = Reading { number: 3, cell: at(0, 1), role: :now, spot: at(4, 1), color: :red }
 
 // What's proved of each kind of hint is what these sentences say.
 test describe_hint {
@@ -11,7 +11,7 @@ test describe_hint {
   :wrong_note(Slot { number: 4, cell: at(1, 0) }) => ("The note at row 1, column 2 of glance D is the wrong color.", "Erase it")
   :wrong_mark(Mark { first: 3, place: at(3, 1) }) => ("The mark for glance C at row 2, column 4 is wrong.", "Remove it")
   :loose_notes(2)                                 => ("Your notes are right, and they're in the right place.", "Paint them in")
-  :reading(reading)                               => ("Glance C can tell you the tile at row 2, column 5.", "Show me")
+  :reading(red_tile)                              => ("Glance C can tell you the tile at row 2, column 5.", "Show me")
   :landing(5, at(1, 0), :glance)                  => ("Glance E has only one place where nothing clashes.", "Show me")
   :landing(5, at(1, 0), :lookahead)               => ("Glance E has only one place left. The others clash once you read on from them.", "Show me")
 }
@@ -37,7 +37,7 @@ test "the chart's lit row and column are spoken as they're drawn" {
 }
 
 test describe_reading {
-  12, []       => "Read on painted 12 tiles. Nothing is left to read."
-  1, [4]       => "Read on painted 1 tile. Glance D has a cross."
-  0, [1, 2, 5] => "Read on painted nothing. Glances A, B and E have crosses."
+  Report { tiles_painted: 12, crossed: [] }       => "Read on painted 12 tiles. Nothing is left to read."
+  Report { tiles_painted: 1, crossed: [4] }       => "Read on painted 1 tile. Glance D has a cross."
+  Report { tiles_painted: 0, crossed: [1, 2, 5] } => "Read on painted nothing. Glances A, B and E have crosses."
 }
