@@ -43,7 +43,7 @@ fn after_key(focus: Focus, order: Order, work: Work) -> Focus? {
     :other_tile => focus.at_other_tile()
     :turn(by) =>
       focus_on(work, work.puzzle().seen_glances().get(focus.number - 1 + by) else return none)
-    :paint(_) | :move_glance(_) | :copy_notes | :lift | :hint | :undo | :redo | :start_over => none
+    :paint(_) | :move_glance(_) | :copy_notes | :lift | :hint | :undo | :redo => none
     :suppose | :read_on | :keep | :drop | :rule_out | :toggle_mark | :clear_marks => none
   }
 }

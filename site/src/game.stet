@@ -151,7 +151,6 @@ pub type Order =
   | hint
   | undo
   | redo
-  | start_over
 
 // Every order comes through here. `work` has a glance where it's being held, so the drag is ended
 // first, and no order's function has to think of it. To add a move, give it an order and a private
@@ -176,7 +175,6 @@ pub fn carry_out(order: Order) {
     :hint => take_hint()
     :undo => undo_move()
     :redo => redo_move()
-    :start_over => ask_to_start_over()
   }
 }
 
@@ -188,27 +186,6 @@ fn undo_move() {
 fn redo_move() {
   if catch_up_before_move() == :overtaken { return }
   if @history.redo(edit @attempt) { save() }
-}
-
-action ask_to_start_over() {
-  skip if running
-
-  if @attempt == (Attempt {}) or catch_up_before_move() == :overtaken { return }
-  has_agreed = await dialog.confirm(
-    "Start over on {@wall.label()}?",
-    detail: "This clears your tiles, your notes, your marks, any trial and the glances that you've placed. Undo brings them back, until you reload or leave this wall.",
-    accept: "Clear my work",
-    decline: "Keep my work",
-    is_destructive: true,
-  )
-
-  if has_agreed { start_over() }
-}
-
-// This is one move, so Undo brings the work back.
-pub fn start_over() {
-  make_move(Attempt {})
-  @chosen = first_focus(@work)
 }
 
 // Turns to a later or an earlier glance, going round at the ends.
@@ -300,6 +277,29 @@ fn follow_hint() {
   advised = copy (@hint else return)
   make_move(advised.followed(@work))
   @chosen = advised.focus(@work, @focus)
+}
+
+// Start over is no order, so that no key can reach it. It has to end a drag for itself.
+pub action ask_to_start_over() {
+  skip if running
+
+  cancel_drag()
+  if @attempt == (Attempt {}) or catch_up_before_move() == :overtaken { return }
+  has_agreed = await dialog.confirm(
+    "Start over on {@wall.label()}?",
+    detail: "This clears your tiles, your notes, your marks, any trial and the glances that you've placed. Undo brings them back, until you reload or leave this wall.",
+    accept: "Clear my work",
+    decline: "Keep my work",
+    is_destructive: true,
+  )
+
+  if has_agreed { start_over() }
+}
+
+// This is one move, so Undo brings the work back.
+pub fn start_over() {
+  make_move(Attempt {})
+  @chosen = first_focus(@work)
 }
 
 // A click on a card or on the bench is no order, and a drag goes on through it.

@@ -35,7 +35,7 @@ pub view Toolbar() {
       aria-label="Start over"
       title="Start over"
       disabled={game.work.attempt == Attempt {}}
-      on.click={game.carry_out(:start_over)}
+      on.click={game.ask_to_start_over()}
     >
       <Icon name={icons.rotate_ccw}/>
     </button>
