@@ -34,7 +34,17 @@ pub fn Progress.take_in(edit self, was: Progress, now: Progress) {
   }
 
   played_here = @played_since(was)
-  for key in @order_with(was, now, played_here) {
+  order = @order_with(was, now, played_here)
+  for at, key in order {
+    invariant identical(merged.solved, @solved_with(now))
+    invariant every other: Text {
+      if order[..at].has(other) {
+        identical(merged.attempts.get(other), @work_that_stands(other, was, now, played_here))
+      } else {
+        not merged.attempts.has(other)
+      }
+    }
+
     merged.put(key, @work_that_stands(key, was, now, played_here))
   }
 
@@ -66,6 +76,9 @@ fn Progress.work_that_stands(
 // played here in their places among those that nobody has played. A wall that's listed twice
 // belongs in its later place.
 fn Progress.order_with(self, was: Progress, now: Progress, played_here: [Text]) -> List<Text> {
+  claim every key, _ in now.attempts { result.has(key) }
+  claim every key, _ in @attempts { result.has(key) or not played_here.has(key) }
+
   played_there = now.played_since(was)
   var order = List<Text>(), rest = now.attempts.keys()
   for key, _ in @attempts {
@@ -83,6 +96,8 @@ fn Progress.order_with(self, was: Progress, now: Progress, played_here: [Text]) 
 // The walls with work that have been moved on since `was`. A move that was undone leaves the same
 // work, and only shows in their order.
 fn Progress.played_since(self, was: Progress) -> List<Text> {
+  claim every key, _ in @attempts { was.attempts.has(key) or result.has(key) }
+
   var played = List<Text>(), furthest = 0
   for key, work in @attempts {
     if was.attempts.get(key) == work and was.attempts.position(key) is some(at) and at >= furthest {
@@ -97,6 +112,8 @@ fn Progress.played_since(self, was: Progress) -> List<Text> {
 
 // A title that either tab has earned is kept.
 fn Progress.solved_with(self, now: Progress) -> List<Text> {
+  claim every key: Text { result.has(key) == (@solved.has(key) or now.solved.has(key)) }
+
   var solved = copy @solved
   for key in now.solved {
     if not solved.has(key) { solved.push(key) }
