@@ -81,14 +81,29 @@ patchwork, though Walls lists only the latest 50.
 ## Limits
 
 - A browser that crashes can lose the last minute of saves.
-- If two tabs save within a few milliseconds, one save may be lost, since a browser has no lock on
-  this storage.
+- If two tabs save at nearly the same time, one save may be lost, since a browser has no lock on
+  this storage. With 69 patchworks saved, one was lost with moves 20 ms apart, and none at 50 ms.
 - Storage lists the last 100 times that a patchwork was cleared, by Start over or by any move that
   left it with no work. A page that has missed more than 100 can't tell whether a patchwork that has
   gone from storage was cleared or dropped, and counts its work as cleared. It keeps unsaved work on
   a patchwork that wasn't in storage when it last looked.
 - Emptying storage loses that list, and so does a save in a tab that still runs a version from
   before it. A page that missed Start over before then may not follow it.
+- Erasing a glance's cells by hand takes its notes along with the paint, and only Undo brings them
+  back.
+- When another tab's save replaces work that couldn't be saved, the page doesn't say so, and Undo
+  can't bring it back.
+- With 50 unfinished patchworks, one move on another drops the oldest for good, even if it's undone.
+- A save in a tab that runs a version from before Mark place makes an open trial forget its earlier
+  marks. Drop then leaves the marks as they are.
+- A damaged save is set aside with no notice, and every wall starts afresh. The text is kept in
+  storage as `progress.unread`, but the page has no way back to it.
+- A large patchwork has the same colors as the hard one with its number, and sometimes the same
+  path, so one gives the other away.
+- The letter keys do nothing on a Russian keyboard layout, though Ctrl+Z works.
+- On a phone, the notice of a failed save can cover a trial's words and part of its buttons until
+  the page is scrolled, and each failed save brings it back.
+- On a small phone, the stare's dot jumps just as the colors go, by 13 pixels at 360 × 640.
 - Stet's pages are experimental, and this one is tested in Chromium alone.
 
 ## What was decided where the brief is silent
