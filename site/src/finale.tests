@@ -1,12 +1,14 @@
 import test_tabs { BrowserTab, css, open_tab, wait }
 import ./pixels { drawn_color }
-import ./player { paint_all, point_at_tile, solve_by_hints, start_over }
+import ./player { click_chart, paint_all, point_at_tile, solve_by_hints, start_over }
 
 with test_tabs
 
+// These are the steps of the example in README.md.
 fn solve_first_wall() -> BrowserTab {
-  tab = open_tab("/")
-  paint_all(tab, "red yellow yellow green")
+  tab = open_tab("/?wall=1")
+  click_chart(tab, 3, 1)
+  paint_all(tab, "yellow yellow green")
   tab.click("Go to glance C")
   paint_all(tab, "blue magenta")
   tab.click("Go to glance D")
